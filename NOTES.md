@@ -1,0 +1,49 @@
+# Notes
+
+## Open questions
+The brief leaves these open. Each line says what the app does until the owner decides otherwise.
+
+- **How small is a "very small overlap"?** One or two books. Three in common are enough to compare two readers, so a newcomer is someone who has rated fewer than three.
+- **Does a private rating shape its owner's recommendations?** Yes, since the brief only protects other people's. So Ann may see Bo as a closer match than Bo sees Ann.
+- **What if someone disliked the first book of a series, and a match loved the third?** They're offered the second, as the brief says. They can answer "Not for me".
+- **Who is a regular?** Anyone who joins with a confirmed email address. To have booksellers invite everyone, change share/joining.stet.
+
+## Rules that always hold
+Who may do what:
+- A visitor sees nothing but the way to sign in or join.
+- A reader sees the catalog, the staff picks, and everyone's name and shared ratings. They rate books and keep a reading list.
+- A bookseller is also a reader. Only booksellers change the catalog, a series or a staff pick, invite readers and disable them, or see email addresses.
+- An admin is also a bookseller, and gives out roles.
+
+Ratings:
+- Nobody else ever sees my private rating or its review, or can tell that it exists. That includes booksellers and admins.
+- My private rating never changes anyone else's matches or recommendations, or a book's average.
+- Nobody else sees my reading list.
+- Nobody rates a book in my name, or changes or removes my rating. A bookseller can take down the words of a shared review, and its stars stay.
+- I have at most one rating of a book, from one to five stars, and it's either shared or private.
+
+Recommendations, which include the staff picks that are shown in their place:
+- I'm never recommended a book that I've rated, even privately.
+- I'm never recommended a book in a series until I've rated all those before it. I get the first one that I haven't rated instead.
+- I'm never compared with someone on fewer than three books.
+- Each recommendation from other readers names the matches who loved it, and books that we both rated.
+- Until I've rated three books, I see staff picks.
+- I'm never recommended a book that's withdrawn, or that I've said isn't for me.
+
+The catalog:
+- A book is never deleted, so no rating loses its book. It can be withdrawn, and brought back.
+- No two books have the same title and author.
+- A book has at most one place in one series.
+- A withdrawn book is neither in a series nor a staff pick.
+
+## Other rules
+- To love a book is to give it four or five stars. A shared favorite is a book that we both love.
+- Each book that two readers have rated scores 100 for the same stars, 75 for one apart, 25 for two apart, and otherwise 0. Their match is the average, rounded down, with two extra books of 50 counted in, so that a long record outweighs a short one.
+- My closest matches are the best eight at 65% or more. A tie goes to whoever has more books in common with me.
+- Recommendations are ordered by my matches' stars above or below three, each weighted by how close that match is. A match who loved several books of a series counts once.
+- If my matches have nothing new for me, or I have none, I see staff picks again.
+- "Not for me" on a book in a series also holds back the later ones.
+- Rating a book takes it off my reading list.
+- A withdrawn book keeps its page and its ratings, which still count toward matches, and can still be rated.
+- A book has one staff pick at most, signed by the bookseller who last wrote its note.
+- A disabled account's shared ratings stay, and still count.
