@@ -1,0 +1,43 @@
+// The dialogs in which a bookseller describes a book.
+import editing { Draft }
+import widgets/dialog
+import widgets/toasts
+import ../../src/shop { Genre }
+import ../../src/stock { Details }
+import ./genres { genre_label }
+import ./layout { Field }
+
+pub view NewBookDialog(on.close) {
+  var draft = Draft<Details>.blank()
+
+  <dialog.AlertDialog aria-label="Add a book" on.close={on.close()}>
+    <form
+      edits={edit @draft}
+      key={1}
+      on.submit={
+        _ = await Server.stock.add(form)
+        toasts.show("Added to the catalog.", kind: :success)
+        on.close()
+      }
+    >
+      <h2>"Add a book"</h2>
+      <BookFields book={edit @draft}/>
+      <footer>
+        <button type="button" on.click={on.close()}>"Cancel"</button>
+        <button class="primary">"Add"</button>
+      </footer>
+    </form>
+  </dialog.AlertDialog>
+}
+
+view BookFields(edit book: Draft<Details>) {
+  <Field label="Title" value={edit @book.title} required autofocus/>
+  <Field label="Author" value={edit @book.author} required/>
+  <label>
+    "Genre"
+    <select value={edit @book.genre}>
+      for genre in Genre.all { <option value={genre.name}>{genre_label(genre)}</option> }
+    </select>
+  </label>
+  <div><label>"Blurb" <textarea rows="4" value={edit @book.blurb}></textarea></label></div>
+}

@@ -1,0 +1,27 @@
+// Every book, as the booksellers see it.
+import extra/data_table { DataTable, FilterOption, column }
+import ../../src/shop { Genre }
+import ../../src/stock
+import ./book_forms { NewBookDialog }
+import ./desk { Desk }
+import ./genres { genre_label }
+
+view DeskBooksScreen() at "/desk" in Desk {
+  live books = await Server.stock.list()
+  live genres = Genre.all.map(it => FilterOption { value: it.name, label: genre_label(it) })
+  live columns = [
+    column("title", "Title"),
+    column("author", "Author"),
+    column("genre", "Genre", filter: true, options: @genres),
+  ]
+  live table = data_table.table(@books, book => book.id, @columns, default_sort: "title")
+  var is_adding = false
+
+  <title>"The booksellers' desk"</title>
+  <DataTable table={@table} label="Books" empty="No books yet. Add the first one.">
+    view buttons() {
+      <button class="primary" on.click={@is_adding = true}>"Add a book"</button>
+    }
+  </DataTable>
+  if @is_adding { <NewBookDialog on.close={@is_adding = false}/> }
+}

@@ -1,0 +1,45 @@
+// The booksellers' side of the catalog.
+import calls
+import fields
+import unicode
+import server/backend { Staff }
+import ./shop { Author, Blurb, Book, Genre, Shop, Title }
+import ./slug
+import ./state { State }
+
+// What a bookseller types about a book.
+pub data Details { title: Title, author: Author, genre: Genre = :fiction, blurb: Blurb = "" }
+
+pub data StockRow { key id: Text, title: Text, author: Text, genre: Genre }
+
+pub StockRow is fields.Fields
+
+export query list(_: Staff, db: State) -> List<StockRow> {
+  db.shop.books.all().to_list().map(((id, book)) => {
+    StockRow { id, title: book.title, author: book.author, genre: book.genre }
+  })
+}
+
+// Returns the new book's id.
+export mutation add(_: Staff, edit db: State, details: Details) -> Text {
+  book = book_from(details)
+  id = slug.unused(book.title, "book", id => db.shop.books.has(id))
+  check_is_distinct(db.shop, id, book)
+  db.shop.books.insert(id, book)
+  id
+}
+
+fn book_from(details: Details) -> Book {
+  title =
+    Title.of(unicode.trim(details.title)) else fail calls.invalid("Enter a title.", field: "title")
+  author = Author.of(unicode.trim(details.author))
+    else fail calls.invalid("Enter an author.", field: "author")
+  Book { title, author, genre: details.genre, blurb: details.blurb }
+}
+
+// Two entries for one book would split its ratings, and offer it to people who have read it.
+fn check_is_distinct(shop: Shop, id: Str, book: Book) {
+  if shop.books.has_conflict(id, book) {
+    fail calls.invalid("{book.title} by {book.author} is already in the catalog.", field: "title")
+  }
+}
