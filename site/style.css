@@ -9,9 +9,11 @@
   --background: light-dark(#fcfaf5, #171513);
 }
 
+h1, h2, h3 { font-family: var(--font-heading); overflow-wrap: anywhere }
 h1 { font-size: 2.1rem; letter-spacing: -.01em }
 h2 { font-size: 1.45rem }
 .brand { font: 700 1.35rem var(--font-heading); color: var(--primary-text) }
+.eyebrow { color: var(--primary-text); font-size: .78rem; font-weight: 600; letter-spacing: .08em; text-decoration: none; text-transform: uppercase }
 .account-link { display: flex; text-decoration: none }
 .short-form { max-width: 30rem }
 

@@ -4,6 +4,7 @@ import server/two_worlds
 import ./account { joined, signed_in }
 import ./main { play }
 import ./people { invited }
+import ./stock { add_books }
 
 // This fails if a user can see or change what's another's, or use what's only for staff. It finds
 // each export by itself, so what's meant to be shared is listed here.
@@ -12,6 +13,7 @@ test "each route keeps users apart" with scenarios {
   access_test.run(play, set_up_users, [
     :shared("/_calls/account/join"),
     :shared("/_calls/reset/*"),
+    :shared("/_calls/catalog/*"),
   ])
 }
 
@@ -44,6 +46,7 @@ fn set_up_users(name: Str) -> Customer {
   expect signed_out.post("/_calls/sign_out", "").status() == 204
   ((clerk, _), (leaver, leaver_id)) =
     (invited("clerk-{name}", :staff), invited("left-{name}", :staff))
+  add_books(admin, ["Tales of the {name}"])
   Customer {
     people: [user],
     staff: [copy admin, copy clerk],  // They may see every user's data.

@@ -4,7 +4,7 @@ import ./account { joined, signed_in }
 import ./main { play }
 
 // Adds novels by one author, whose ids are then their titles in lower case.
-pub fn add_books(bookseller: TestClient, titles: [Str]) {
+pub fn add_books(bookseller: TestClient, titles: List<Text>) {
   for title in titles {
     _ = bookseller.send(Server.stock.add(Details { title, author: "A. Writer" }))
   }

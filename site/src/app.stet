@@ -2,6 +2,8 @@
 // import that file here.
 import calls { CallError }
 import site
+import ./book_screen
+import ./catalog_screen
 import ./layout { Layout }
 import ./account_screen
 import ./desk_books_screen

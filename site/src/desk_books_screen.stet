@@ -19,6 +19,12 @@ view DeskBooksScreen() at "/desk" in Desk {
 
   <title>"The booksellers' desk"</title>
   <DataTable table={@table} label="Books" empty="No books yet. Add the first one.">
+    view cell(book, field) {
+      match field {
+        "title" => <a href="/books/{book.id}">{book.title}</a>
+        else => "{@table.cell_text(book, field)}"
+      }
+    }
     view buttons() {
       <button class="primary" on.click={@is_adding = true}>"Add a book"</button>
     }

@@ -35,6 +35,7 @@ pub view Shell(children: view()) in Layout {
     <header>
       <a class="brand" href="/"><Icon name={icons.library_big}/>"Regulars"</a>
       <nav>
+        <Section href="/books" icon={icons.book_open} label="Books"/>
         if @is_bookseller { <Section href="/desk" icon={icons.store} label="Desk"/> }
       </nav>
       <div class="row">

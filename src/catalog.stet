@@ -1,0 +1,45 @@
+// Browsing the catalog, and each book's own page.
+import text_search
+import extra/text_order
+import server/backend { User }
+import ./shop { Book, Genre, Shop }
+import ./state { State }
+
+// What it takes to draw a book's cover and link to it.
+pub data Jacket { key id: Text, title: Text, author: Text }
+
+pub fn jacket(shop: Shop, id: Str) -> Jacket {
+  book = shop.book(id)
+  Jacket { id, title: book.title, author: book.author }
+}
+
+pub data Search { words: Text = "", genre: Genre? = none, page: Int = 1 }
+pub data Results { books: List<Jacket>, total: Size, page: Size, page_count: Size }
+
+const page_size = 24
+
+export query browse(_: User, db: State, search: Search) -> Results { results(db.shop, search) }
+
+fn results(shop: Shop, search: Search) -> Results {
+  var found = shop.books.all().to_list().filter(((_, book)) => fits(book, search))
+  found.sort_by(((_, book)) => text_order.sort_key(book.title))
+  page_count = max(1, found.size.ceil_div(page_size))
+  page = search.page.clamp(1, page_count)
+  books = found.chunk_up_to(page - 1, page_size).map(((id, _)) => jacket(shop, id))
+  Results { books, total: found.size, page, page_count }
+}
+
+fn fits(book: Book, search: Search) -> Bool {
+  if book.is_withdrawn or (search.genre is some(genre) and genre != book.genre) { return false }
+  text = "{book.title} {book.author}"
+  search.words.words().list().all(word => text_search.contains(text, word))
+}
+
+pub data BookPage { jacket: Jacket, genre: Genre, blurb: Text }
+
+export query book(_: User, db: State, id: Text) -> BookPage { book_page(db.shop, id) }
+
+fn book_page(shop: Shop, id: Str) -> BookPage {
+  saved = shop.book(id)
+  BookPage { jacket: jacket(shop, id), genre: saved.genre, blurb: saved.blurb }
+}

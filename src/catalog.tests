@@ -1,0 +1,47 @@
+import test_tabs { css }
+import server/scenarios { anonymous, wait }
+import ./account { joined, signed_in }
+import ./main { play }
+import ./stock { Details, add_books }
+
+test "a reader searches by title, author and genre, and opens a book" with scenarios, test_tabs {
+  play(() => {
+    sam = signed_in("admin")
+    add_books(sam, ["Zola's Paris", "Emma"])
+    germinal = Details { title: "Germinal", author: "Émile Zola", genre: :history, blurb: "Coal." }
+    _ = sam.send(Server.stock.add(germinal))
+    tab = joined("ann").open_tab("/books")
+    expect tab.texts(css(".wall h3")) == ["Emma", "Germinal", "Zola's Paris"]
+
+    tab.type("Search", "zola")
+    wait(1s)
+    expect tab.texts(css(".wall h3")) == ["Germinal", "Zola's Paris"] and tab.is_visible("2 books")
+    tab.type("Genre", "Crime")
+    expect tab.has_text(css(".empty"), "No books were found.")
+    tab.type("Genre", "History")
+    tab.type("Search", "emile germ")
+    wait(1s)
+    tab.click("Germinal")
+    expect tab.is_visible("by Émile Zola") and tab.is_visible("Coal.")
+  })
+}
+
+test "a long catalog comes in pages, and a new search starts at the first"
+    with scenarios, test_tabs {
+  play(() => {
+    sam = signed_in("admin")
+    add_books(sam, List.filled_by(26, i => "Volume {i + 1}"))
+    tab = sam.open_tab("/books?page=99")
+    expect tab.texts(css(".wall h3")) == ["Volume 25", "Volume 26"] and tab.is_visible("26 books")
+    tab.type("Search", "volume")
+    wait(1s)
+    expect tab.count(css(".wall h3")) == 24
+  })
+}
+
+test "a visitor sees no books, and a wrong address is explained" with scenarios, test_tabs {
+  play(() => {
+    expect anonymous().send(Server.catalog.browse(Search {})) fails e and e.kind is :signed_out
+    expect joined("ann").open_tab("/books/emma").is_visible("That book isn't in the catalog.")
+  })
+}
