@@ -4,6 +4,7 @@ import extra/text_order
 import server/backend { User }
 import ./shop { Book, Genre, Shop }
 import ./state { State }
+import ./stock { Details }
 
 // What it takes to draw a book's cover and link to it.
 pub data Jacket { key id: Text, title: Text, author: Text }
@@ -35,11 +36,11 @@ fn fits(book: Book, search: Search) -> Bool {
   search.words.words().list().all(word => text_search.contains(text, word))
 }
 
-pub data BookPage { jacket: Jacket, genre: Genre, blurb: Text }
+pub data BookPage { jacket: Jacket, details: Details, is_withdrawn: Bool }
 
 export query book(_: User, db: State, id: Text) -> BookPage { book_page(db.shop, id) }
 
 fn book_page(shop: Shop, id: Str) -> BookPage {
   saved = shop.book(id)
-  BookPage { jacket: jacket(shop, id), genre: saved.genre, blurb: saved.blurb }
+  BookPage { jacket: jacket(shop, id), details: Details(saved), is_withdrawn: saved.is_withdrawn }
 }

@@ -1,5 +1,5 @@
 // The booksellers' side of the catalog.
-import calls
+import calls { Edit }
 import fields
 import unicode
 import server/backend { Staff }
@@ -10,13 +10,18 @@ import ./state { State }
 // What a bookseller types about a book.
 pub data Details { title: Title, author: Author, genre: Genre = :fiction, blurb: Blurb = "" }
 
-pub data StockRow { key id: Text, title: Text, author: Text, genre: Genre }
+pub fn Details.new(book: Book) -> Details {
+  Details { title: book.title, author: book.author, genre: book.genre, blurb: book.blurb }
+}
+
+pub data StockRow { key id: Text, title: Text, author: Text, genre: Genre, is_withdrawn: Bool }
 
 pub StockRow is fields.Fields
 
 export query list(_: Staff, db: State) -> List<StockRow> {
   db.shop.books.all().to_list().map(((id, book)) => {
-    StockRow { id, title: book.title, author: book.author, genre: book.genre }
+    Book { title, author, genre, is_withdrawn, .. } = book
+    StockRow { id, title, author, genre, is_withdrawn }
   })
 }
 
@@ -27,6 +32,19 @@ export mutation add(_: Staff, edit db: State, details: Details) -> Text {
   check_is_distinct(db.shop, id, book)
   db.shop.books.insert(id, book)
   id
+}
+
+export mutation update(_: Staff, edit db: State, id: Text, change: Edit<Details>) -> Details {
+  saved = db.shop.book(id)
+  book = Book { ..book_from(change.over(Details(saved))), is_withdrawn: saved.is_withdrawn }
+  check_is_distinct(db.shop, id, book)
+  db.shop.books.put(id, book)
+  Details(book)
+}
+
+// There's no deleting. That would either destroy private ratings, or give them away by refusing.
+export mutation set_withdrawn(_: Staff, edit db: State, id: Text, is_withdrawn: Bool) {
+  db.shop.books.put(id, Book { ..db.shop.book(id), is_withdrawn })
 }
 
 fn book_from(details: Details) -> Book {

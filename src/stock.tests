@@ -1,7 +1,8 @@
 import test_tabs { css }
-import server/scenarios { TestClient, anonymous }
+import server/scenarios { TestClient, anonymous, becomes_true }
 import ./account { joined, signed_in }
 import ./main { play }
+import ./catalog
 
 // Adds novels by one author, whose ids are then their titles in lower case.
 pub fn add_books(bookseller: TestClient, titles: List<Text>) {
@@ -40,10 +41,59 @@ test "a book can't be added twice, however it's typed" with scenarios, test_tabs
   })
 }
 
-test "only a bookseller can add a book" with scenarios {
+test "an edit doesn't overwrite another bookseller's, or copy another book"
+    with scenarios, test_tabs {
   play(() => {
+    sam = signed_in("admin")
+    add_books(sam, ["Emma", "Kim"])
+    was = sam.send(Server.catalog.book("emma")).details
+    tab = sam.open_tab("/books/emma")
+    tab.click("Edit details")
+    tab.type("Author", "Jane Austen")
+    tab.click("Save")
+    expect tab.is_visible("by Jane Austen")
+
+    late = Edit.of(was, Details { ..was, author: "J. Austin" })
+    expect sam.send(Server.stock.update("emma", late)) fails e and e.code == "changed_elsewhere"
+    now = sam.send(Server.catalog.book("emma")).details
+    expect sam.send(Server.stock.update("emma", Edit.of(now, Details {
+      ..was,
+      title: "Kim",
+    }))) fails e and e.message == "Kim by A. Writer is already in the catalog."
+  })
+}
+
+test "a withdrawn book isn't listed until it's brought back" with scenarios, test_tabs {
+  play(() => {
+    sam = signed_in("admin")
+    add_books(sam, ["Emma", "Kim"])
+    (tab, wall) = (sam.open_tab("/books/emma"), joined("ann").open_tab("/books"))
+    tab.click("Withdraw")
+    tab.click("Withdraw it")
+    expect becomes_true(5s, () => wall.texts(css(".wall h3")) == ["Kim"])
+    expect sam.open_tab("/desk").texts(css("tbody tr"))
+      == ["Emma A. Writer Fiction Withdrawn", "Kim A. Writer Fiction"]
+
+    // Correcting its details doesn't bring it back.
+    tab.click("Edit details")
+    tab.type("Blurb", "Handsome, clever and rich.")
+    tab.click("Save")
+    tab.click("Bring it back")
+    expect becomes_true(5s, () => wall.texts(css(".wall h3")) == ["Emma", "Kim"])
+  })
+}
+
+test "only a bookseller can add, edit or withdraw a book" with scenarios, test_tabs {
+  play(() => {
+    add_books(signed_in("admin"), ["Kim"])
+    ann = joined("ann")
+    expect not ann.open_tab("/books/kim").is_visible("Edit details")
+    details = ann.send(Server.catalog.book("kim")).details
+    expect ann.send(Server.stock.update("kim", Edit.of(details, details))) fails e
+      and e.kind is :forbidden
+    expect ann.send(Server.stock.set_withdrawn("kim", true)) fails e and e.kind is :forbidden
     adding = Server.stock.add(Details { title: "Emma", author: "Jane Austen" })
-    expect joined("ann").send(adding) fails e and e.kind is :forbidden
+    expect ann.send(adding) fails e and e.kind is :forbidden
     expect anonymous().send(adding) fails e and e.kind is :signed_out
   })
 }

@@ -30,6 +30,28 @@ pub view NewBookDialog(on.close) {
   </dialog.AlertDialog>
 }
 
+pub view EditBookDialog(id: Text, details: Details, on.close) {
+  var draft = Draft.of(details)
+
+  <dialog.AlertDialog aria-label="Edit this book" on.close={on.close()}>
+    <form
+      edits={edit @draft}
+      key={id}
+      on.submit={
+        await Server.stock.update(id, form)
+        on.close()
+      }
+    >
+      <h2>"Edit this book"</h2>
+      <BookFields book={edit @draft}/>
+      <footer>
+        <button type="button" on.click={on.close()}>"Cancel"</button>
+        <button class="primary">"Save"</button>
+      </footer>
+    </form>
+  </dialog.AlertDialog>
+}
+
 view BookFields(edit book: Draft<Details>) {
   <Field label="Title" value={edit @book.title} required autofocus/>
   <Field label="Author" value={edit @book.author} required/>

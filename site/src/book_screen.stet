@@ -1,22 +1,36 @@
 // One book's page.
+import ../../src/account
 import ../../src/catalog
+import ./bookseller_tools { BooksellerTools }
 import ./cover { Cover }
 import ./genres { genre_label }
 import ./layout { Shell }
 
 view BookScreen(id: Text) at "/books/{id}" in Shell {
   live book = await Server.catalog.book(id)
+  live is_bookseller = await Server.account.is_staff()
+  live details = @book.details
 
   <title>{@book.jacket.title}</title>
   <div class="book">
-    <div class="jacket"><Cover book={@book.jacket}/></div>
+    <div class="stack">
+      <div class="jacket"><Cover book={@book.jacket}/></div>
+      if @is_bookseller { <BooksellerTools book={@book}/> }
+    </div>
     <div class="stack about">
       <hgroup>
-        <a class="eyebrow" href="/books?genre={@book.genre.name}">{genre_label(@book.genre)}</a>
+        <a class="eyebrow" href="/books?genre={@details.genre.name}">
+          {genre_label(@details.genre)}
+        </a>
         <h1>{@book.jacket.title}</h1>
         <p class="author">"by {@book.jacket.author}"</p>
       </hgroup>
-      if not @book.blurb.is_blank() { <p class="blurb">{@book.blurb}</p> }
+      if @book.is_withdrawn {
+        <p class="alert warning">
+          "This book has been withdrawn, so it's no longer listed or recommended."
+        </p>
+      }
+      if not @details.blurb.is_blank() { <p class="blurb">{@details.blurb}</p> }
     </div>
   </div>
 }

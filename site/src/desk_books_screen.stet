@@ -6,6 +6,11 @@ import ./book_forms { NewBookDialog }
 import ./desk { Desk }
 import ./genres { genre_label }
 
+const statuses = [
+  FilterOption { value: "false", label: "Listed" },
+  FilterOption { value: "true", label: "Withdrawn" },
+]
+
 view DeskBooksScreen() at "/desk" in Desk {
   live books = await Server.stock.list()
   live genres = Genre.all.map(it => FilterOption { value: it.name, label: genre_label(it) })
@@ -13,6 +18,7 @@ view DeskBooksScreen() at "/desk" in Desk {
     column("title", "Title"),
     column("author", "Author"),
     column("genre", "Genre", filter: true, options: @genres),
+    column("is_withdrawn", "Status", filter: true, options: statuses),
   ]
   live table = data_table.table(@books, book => book.id, @columns, default_sort: "title")
   var is_adding = false
@@ -22,6 +28,7 @@ view DeskBooksScreen() at "/desk" in Desk {
     view cell(book, field) {
       match field {
         "title" => <a href="/books/{book.id}">{book.title}</a>
+        "is_withdrawn" => if book.is_withdrawn { <span class="badge warning">"Withdrawn"</span> }
         else => "{@table.cell_text(book, field)}"
       }
     }

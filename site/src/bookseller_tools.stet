@@ -1,0 +1,37 @@
+// What a bookseller can do to a book from its page.
+import icons { Icon }
+import widgets/dialog
+import ../../src/catalog { BookPage }
+import ../../src/stock
+import ./book_forms { EditBookDialog }
+
+pub view BooksellerTools(book: BookPage) {
+  live id = book.jacket.id
+  var is_editing = false
+
+  fn withdraw() {
+    detail =
+      "It will no longer be listed or recommended. Its ratings stay, and you can bring it back."
+    if await dialog.confirm("Withdraw {book.jacket.title}?", detail, accept: "Withdraw it") {
+      await Server.stock.set_withdrawn(@id, true)
+    }
+  }
+
+  <div class="row" role="group" aria-label="For booksellers">
+    <button class="small" on.click={@is_editing = true}>
+      <Icon name={icons.pencil}/>"Edit details"
+    </button>
+    if book.is_withdrawn {
+      <button class="small" on.click={await Server.stock.set_withdrawn(@id, false)}>
+        <Icon name={icons.archive_restore}/>"Bring it back"
+      </button>
+    } else {
+      <button class="small" on.click={await withdraw()}>
+        <Icon name={icons.archive}/>"Withdraw"
+      </button>
+    }
+  </div>
+  if @is_editing {
+    <EditBookDialog id={@id} details={book.details} on.close={@is_editing = false}/>
+  }
+}
