@@ -22,12 +22,18 @@ const page_size = 24
 export query browse(_: User, db: State, search: Search) -> Results { results(db.shop, search) }
 
 fn results(shop: Shop, search: Search) -> Results {
-  var found = shop.books.all().to_list().filter(((_, book)) => fits(book, search))
-  found.sort_by(((_, book)) => text_order.sort_key(book.title))
+  found = matching_ids(shop, search)
   page_count = max(1, found.size.ceil_div(page_size))
   page = search.page.clamp(1, page_count)
-  books = found.chunk_up_to(page - 1, page_size).map(((id, _)) => jacket(shop, id))
+  books = found.chunk_up_to(page - 1, page_size).map(id => jacket(shop, id))
   Results { books, total: found.size, page, page_count }
+}
+
+// Returns them in the order of their titles.
+pub fn matching_ids(shop: Shop, search: Search) -> List<Text> {
+  var found = shop.books.all().to_list().filter(((_, book)) => fits(book, search))
+  text_order.sort_by(edit found, ((_, book)) => book.title)
+  found.map(((id, _)) => copy id)
 }
 
 fn fits(book: Book, search: Search) -> Bool {

@@ -44,10 +44,35 @@ pub BookIndexes is store.Indexes<Text, Book> {
   fn add_keys(edit self, _id: Text, book: Book) { @name.add_unique(book.name_key()) }
 }
 
+pub type SeriesName = Text
+  where not it.is_blank() and it.char_count() <= 100, "Enter a name of up to 100 characters."
+
+pub data Series { name: SeriesName }
+pub data SeriesIndexes { name: store.Index<Text> }
+
+pub SeriesIndexes is store.Indexes<Text, Series> {
+  fn add_keys(edit self, _id: Text, series: Series) {
+    @name.add_unique(unicode.name_key(series.name))
+  }
+}
+
+// Where a book comes in its series, whose first book is number 1.
+pub data Place { series_id: Text, number: Int }
+pub data PlaceIndexes { series: store.Index<Text>, number: store.Index<(Text, Int)> }
+
+pub PlaceIndexes is store.Indexes<Text, Place> {
+  fn add_keys(edit self, _book_id: Text, place: Place) {
+    @series.add(place.series_id)
+    @number.add_unique((place.series_id, place.number))
+  }
+}
+
 pub type Shop {
   // By user id. Show these to others, and not email addresses.
   pub names: store.Table<Text, UserName> = store.Table(),
-  pub books: store.Table<Text, Book, store.InMemory, BookIndexes> = store.Table(),  // by id
+  pub books: store.Table<Text, Book, store.InMemory, BookIndexes> = store.Table(),       // by id
+  pub series: store.Table<Text, Series, store.InMemory, SeriesIndexes> = store.Table(),  // by id
+  pub places: store.Table<Text, Place, store.InMemory, PlaceIndexes> = store.Table(),    // by book
 }
 
 pub Shop is store.Tables
@@ -56,4 +81,16 @@ pub fn Shop.name_of(self, user_id: Str) -> Text { @names.get(user_id) else "" }
 
 pub fn Shop.book(self, id: Str) -> Book {
   @books.get(id) else fail calls.not_found("That book isn't in the catalog.")
+}
+
+pub fn Shop.is_listed(self, id: Str) -> Bool { @books.get(id)?.is_withdrawn == false }
+
+pub fn Shop.series_with(self, id: Str) -> Series {
+  @series.get(id) else fail calls.not_found("That series has been deleted.")
+}
+
+// Returns the ids of a series' books, in reading order.
+pub fn Shop.books_in(self, series_id: Str) -> List<Text> {
+  rows = @places.all_with_key(it => it.series, series_id).to_list()
+  rows.sorted_by(((_, place)) => place.number).map(((book_id, _)) => copy book_id)
 }

@@ -31,13 +31,15 @@ pub State is saved_state.Stored {
   // nothing is saved. state.tests breaks each one on purpose.
   fn rules(before: State, after: State, edit tx: saved_state.Tx) {
     // A new table won't compile until it's listed here.
-    State { shop: Shop { names, books } } = after
+    State { shop: Shop { names, books, series, places } } = after
     is_bookseller = tx.role >= Role.staff.rank()
 
     only_own_name = names.all_changes(before.shop.names, (id, _, _) => id == tx.user_id)
     tx.guard_rule("only a bookseller sets someone else's name", only_own_name or is_bookseller)
 
     is_catalog_unchanged = books.all_changes(before.shop.books, (_, _, _) => false)
+      and series.all_changes(before.shop.series, (_, _, _) => false)
+      and places.all_changes(before.shop.places, (_, _, _) => false)
     kept_catalog =
       tx.keeps_rule("only a bookseller changes the catalog", is_catalog_unchanged or is_bookseller)
     proved require kept_catalog
@@ -45,5 +47,32 @@ pub State is saved_state.Stored {
     no_book_is_deleted = books.all_changes(before.shop.books, (_, _, book) => book is not none)
     kept_books = tx.keeps_rule("a book is never deleted", no_book_is_deleted)
     proved require kept_books
+  }
+
+  // These run after every change too, and a new release tests them on all the rows that it finds.
+  fn invariants(before: State, after: State, edit checks: saved_state.Checks) {
+    Shop { books, series, places, .. } = after.shop
+
+    series_exists = places.all_new_values(
+      before.shop.places,
+      it => it.series_id,
+      id => series.has(id),
+    )
+      and series.all_changes(before.shop.series, (id, _, _) => {
+        series.has(id) or places.count_by(it => it.series, id) == 0
+      })
+
+    checks.guard_rule("a book's series exists", series_exists)
+
+    // Otherwise a reader could be sent back to a first book that can't be recommended.
+    is_placed_if_listed = (places.all_changes(
+      before.shop.places,
+      (id, _, place) => place is none or after.shop.is_listed(id),
+    )
+      and books.all_changes(
+        before.shop.books,
+        (id, _, _) => after.shop.is_listed(id) or not places.has(id),
+      ))
+    checks.guard_rule("a book in a series is listed", is_placed_if_listed)
   }
 }

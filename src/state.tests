@@ -1,14 +1,17 @@
 // These tests break each rule on purpose. The mutations never do, so nothing else would notice if a
 // rule were weakened or removed.
-import ./shop { Book }
+import ./shop { Book, Place, Series }
 
 fn novel(title: Str) -> Book {
   Book { title, author: "Someone", genre: :fiction, blurb: "" }
 }
 
+// Dune is the only book in the series "sands".
 fn sample_state() -> State {
   var sample = State {}
   for id in ["emma", "dune"] { sample.shop.books.insert(id, novel(id)) }
+  sample.shop.series.insert("sands", Series { name: "Sands" })
+  sample.shop.places.insert("dune", Place { series_id: "sands", number: 1 })
   sample
 }
 
@@ -36,5 +39,27 @@ test "only a bookseller changes the catalog" {
 }
 
 test "a book is never deleted" {
-  expect broken_by("sam", db => db.shop.books.remove("dune")) == "a book is never deleted"
+  expect broken_by("sam", db => db.shop.books.remove("emma")) == "a book is never deleted"
+}
+
+test "only a bookseller changes a series" {
+  rule = "only a bookseller changes the catalog"
+  expect broken_by("sam", db => db.shop.places.remove("dune")) is none
+  expect broken_by("ann", db => db.shop.places.remove("dune")) == rule
+  expect broken_by("ann", db => db.shop.series.put("sands", Series { name: "Worms" })) == rule
+}
+
+test "a book's series exists" {
+  rule = "a book's series exists"
+  expect broken_by("sam", db => db.shop.series.remove("sands")) == rule
+  expect broken_by("sam", db => db.shop.places.put("emma", Place { series_id: "no", number: 1 }))
+    == rule
+}
+
+test "a book in a series is listed" {
+  (rule, withdrawn) = ("a book in a series is listed", Book { ..novel("Gone"), is_withdrawn: true })
+  expect broken_by("sam", db => db.shop.books.put("emma", withdrawn)) is none
+  expect broken_by("sam", db => db.shop.books.put("dune", withdrawn)) == rule
+  expect broken_by("sam", db => db.shop.places.put("no", Place { series_id: "sands", number: 2 }))
+    == rule
 }

@@ -44,7 +44,12 @@ export mutation update(_: Staff, edit db: State, id: Text, change: Edit<Details>
 
 // There's no deleting. That would either destroy private ratings, or give them away by refusing.
 export mutation set_withdrawn(_: Staff, edit db: State, id: Text, is_withdrawn: Bool) {
-  db.shop.books.put(id, Book { ..db.shop.book(id), is_withdrawn })
+  book = db.shop.book(id)
+  if is_withdrawn and db.shop.places.has(id) {
+    fail calls.invalid("Take {book.title} out of its series before you withdraw it.")
+  }
+
+  db.shop.books.put(id, Book { ..book, is_withdrawn })
 }
 
 fn book_from(details: Details) -> Book {

@@ -1,0 +1,102 @@
+// How booksellers record each series and its order.
+import calls { Edit, Seen }
+import unicode
+import extra/text_order
+import server/backend { Staff }
+import ./catalog { Jacket, jacket }
+import ./shop { Place, Series, SeriesName, Shop }
+import ./slug
+import ./state { State }
+
+pub data SeriesOrder { key id: Text, name: SeriesName, books: List<Jacket> }
+
+fn order_of(shop: Shop, id: Str) -> SeriesOrder {
+  books = shop.books_in(id).map(book_id => jacket(shop, book_id))
+  SeriesOrder { id, name: shop.series_with(id).name, books }
+}
+
+export query list(_: Staff, db: State) -> List<SeriesOrder> {
+  var all = db.shop.series.all().keys().map(id => order_of(db.shop, id))
+  text_order.sort_by(edit all, series => series.name)
+  all
+}
+
+// Returns the first few books that fit the search, and could join a series.
+export query loose_books(_: Staff, db: State, words: Text) -> List<Jacket> {
+  found = catalog.matching_ids(db.shop, catalog.Search { words })
+  found.filter(id => not db.shop.places.has(id)).first_items(20).map(id => jacket(db.shop, id))
+}
+
+// Returns the new series' id.
+export mutation start(_: Staff, edit db: State, name: SeriesName) -> Text {
+  id = slug.unused(name, "series", id => db.shop.series.has(id))
+  db.shop.series.insert(id, named(db.shop, id, name))
+  id
+}
+
+export mutation rename(_: Staff, edit db: State, id: Text, name: Edit<SeriesName>) -> SeriesName {
+  series = named(db.shop, id, name.over(db.shop.series_with(id).name))
+  db.shop.series.put(id, series)
+  series.name
+}
+
+fn named(shop: Shop, id: Str, typed: Str) -> Series {
+  name = SeriesName.of(unicode.trim(typed)) else fail calls.invalid("Enter a name.")
+  if shop.series.has_conflict(id, Series { name }) {
+    fail calls.invalid("There's already a series called {name}.")
+  }
+
+  Series { name }
+}
+
+// Its books stay in the catalog.
+export mutation delete(_: Staff, edit db: State, seen: Seen<SeriesOrder>) {
+  id = seen.value.id
+  seen.check_unchanged(order_of(db.shop, id))
+  set_order(edit db.shop, id, [])
+  db.shop.series.remove(id)
+}
+
+// The book goes at the end.
+export mutation add_book(_: Staff, edit db: State, id: Text, book_id: Text) {
+  _ = db.shop.series_with(id)
+  book = db.shop.book(book_id)
+  if book.is_withdrawn { fail calls.invalid("{book.title} has been withdrawn.") }
+  if db.shop.places.get(book_id) is some(place) {
+    fail calls.invalid("{book.title} is already in {db.shop.series_with(place.series_id).name}.")
+  }
+
+  set_order(edit db.shop, id, db.shop.books_in(id) + [book_id])
+}
+
+// Puts a book just ahead of another, or else at the end. Since it names a neighbor and not a
+// position, it still does what was meant if another bookseller has changed the series meanwhile.
+export mutation move_book(_: Staff, edit db: State, id: Text, book_id: Text, ahead_of: Text?) {
+  var order = order_without(db.shop, id, book_id)
+  position = match ahead_of {
+    some(neighbor) => order.find(neighbor) else fail series_has_changed()
+    none => order.size
+  }
+
+  order.insert(position, book_id)
+  set_order(edit db.shop, id, order)
+}
+
+export mutation remove_book(_: Staff, edit db: State, id: Text, book_id: Text) {
+  set_order(edit db.shop, id, order_without(db.shop, id, book_id))
+}
+
+fn order_without(shop: Shop, id: Str, book_id: Text) -> List<Text> {
+  order = shop.books_in(id)
+  if not order.has(book_id) { fail series_has_changed() }
+  order.filter(other => other != book_id)
+}
+
+fn series_has_changed() -> calls.CallError {
+  calls.invalid("Another bookseller has just changed this series. Look again before you go on.")
+}
+
+fn set_order(edit shop: Shop, series_id: Str, book_ids: [Text]) {
+  for book_id in shop.books_in(series_id) { shop.places.remove(book_id) }
+  for i, book_id in book_ids { shop.places.put(book_id, Place { series_id, number: i + 1 }) }
+}

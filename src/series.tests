@@ -1,0 +1,91 @@
+import tasks
+import server/scenarios { TestClient }
+import ./account { joined, signed_in }
+import ./main { play }
+import ./stock { add_books }
+
+pub fn add_series(bookseller: TestClient, name: Str, book_ids: List<Text>) {
+  id = bookseller.send(Server.series.start(name))
+  for book_id in book_ids { bookseller.send(Server.series.add_book(id, book_id)) }
+}
+
+// Returns a bookseller whose shop has the series "saga", of Cain, Abel and Seth, and also Emma.
+fn with_saga() -> TestClient {
+  sam = signed_in("admin")
+  add_books(sam, ["Abel", "Cain", "Emma", "Seth"])
+  add_series(sam, "Saga", ["cain", "abel", "seth"])
+  sam
+}
+
+fn saga_order(bookseller: TestClient) -> List<Text> {
+  bookseller.send(Server.series.list())[0].books.map(book => book.id)
+}
+
+test "a series keeps the order that it's given" with scenarios {
+  play(() => {
+    sam = with_saga()
+    expect saga_order(sam) == ["cain", "abel", "seth"]
+    sam.send(Server.series.move_book("saga", "seth", "cain"))
+    expect saga_order(sam) == ["seth", "cain", "abel"]
+    sam.send(Server.series.move_book("saga", "cain", none))
+    sam.send(Server.series.remove_book("saga", "seth"))
+    expect saga_order(sam) == ["abel", "cain"]
+    expect sam.send(Server.series.loose_books("")).map(book => book.id) == ["emma", "seth"]
+  })
+}
+
+test "a screen that's behind can't move a book that has left, or delete unseen books"
+    with scenarios {
+  play(() => {
+    sam = with_saga()
+    seen = Seen.of(sam.send(Server.series.list())[0])
+    sam.send(Server.series.remove_book("saga", "abel"))
+    for (book_id, ahead_of) in [("abel", "cain"), ("seth", "abel")] {
+      expect sam.send(Server.series.move_book("saga", book_id, ahead_of)) fails e
+        and e.message.contains("has just changed this series")
+    }
+
+    expect sam.send(Server.series.delete(seen)) fails e and e.code == "changed_elsewhere"
+    expect saga_order(sam) == ["cain", "seth"]
+  })
+}
+
+test "of two series that claim a book at once, one gets it" with scenarios {
+  play(() => {
+    simulate(only: [], () => {
+      sam = signed_in("admin")
+      add_books(sam, ["Emma"])
+      ids = ["One", "Two"].map(name => sam.send(Server.series.start(name)))
+      replies = tasks.map_index(2, i => sam.post_call(Server.series.add_book(ids[i], "emma")))
+      expect replies.count(reply => reply.status() == 200) == 1
+      expect replies.count(reply => reply.contains("Emma is already in")) == 1
+    })
+  })
+}
+
+test "a series has no withdrawn book, and a name of its own" with scenarios {
+  play(() => {
+    sam = with_saga()
+    expect sam.send(Server.stock.set_withdrawn("cain", true)) fails e
+      and e.message == "Take Cain out of its series before you withdraw it."
+    sam.send(Server.stock.set_withdrawn("emma", true))
+    expect sam.send(Server.series.add_book("saga", "emma")) fails e
+      and e.message == "Emma has been withdrawn."
+    expect sam.send(Server.series.start(" SAGA")) fails e
+      and e.message == "There's already a series called SAGA."
+  })
+}
+
+test "a reader can't change a series" with scenarios {
+  play(() => {
+    (sam, ann) = (with_saga(), joined("ann"))
+    for call in [
+      Server.series.add_book("saga", "emma"),
+      Server.series.move_book("saga", "cain", none),
+      Server.series.remove_book("saga", "cain"),
+      Server.series.delete(Seen.of(sam.send(Server.series.list())[0])),
+    ] {
+      expect ann.send(call) fails e and e.kind is :forbidden
+    }
+  })
+}
