@@ -42,11 +42,23 @@ fn fits(book: Book, search: Search) -> Bool {
   search.words.words().list().all(word => text_search.contains(text, word))
 }
 
-pub data BookPage { jacket: Jacket, details: Details, is_withdrawn: Bool }
+pub data SeriesShelf { name: Text, number: Int, books: List<Jacket> }
+pub data BookPage { jacket: Jacket, details: Details, is_withdrawn: Bool, series: SeriesShelf? }
 
 export query book(_: User, db: State, id: Text) -> BookPage { book_page(db.shop, id) }
 
 fn book_page(shop: Shop, id: Str) -> BookPage {
   saved = shop.book(id)
-  BookPage { jacket: jacket(shop, id), details: Details(saved), is_withdrawn: saved.is_withdrawn }
+  BookPage {
+    jacket: jacket(shop, id),
+    details: Details(saved),
+    is_withdrawn: saved.is_withdrawn,
+    series: series_shelf(shop, id),
+  }
+}
+
+fn series_shelf(shop: Shop, book_id: Str) -> SeriesShelf? {
+  place = try shop.places.get(book_id)
+  books = shop.books_in(place.series_id).map(id => jacket(shop, id))
+  SeriesShelf { name: shop.series_with(place.series_id).name, number: place.number, books }
 }

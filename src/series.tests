@@ -1,5 +1,6 @@
 import tasks
-import server/scenarios { TestClient }
+import test_tabs { css }
+import server/scenarios { TestClient, wait }
 import ./account { joined, signed_in }
 import ./main { play }
 import ./stock { add_books }
@@ -87,5 +88,51 @@ test "a reader can't change a series" with scenarios {
     ] {
       expect ann.send(call) fails e and e.kind is :forbidden
     }
+  })
+}
+
+// ## Through the page
+
+test "a bookseller builds a series, and readers see its order" with scenarios, test_tabs {
+  play(() => {
+    sam = signed_in("admin")
+    add_books(sam, ["Abel", "Cain"])
+    tab = sam.open_tab("/desk/series")
+    tab.type("New series", "Saga")
+    tab.click("Start a series")
+    for title in ["Abel", "Cain"] {
+      tab.type("Next book of Saga", title)
+      wait(1s)
+      tab.click("{title}, by A. Writer")
+      tab.click("Add to Saga")
+    }
+
+    expect tab.texts(css(".entry")) == ["1. Abel", "2. Cain"]
+    tab.set_network(:late_request(3s))
+    tab.focus("Move Cain")
+    for key in ["space", "up", "space"] { tab.press(key) }
+    expect tab.texts(css(".entry")) == ["1. Cain", "2. Abel"]
+    tab.set_network(:ok)
+    wait(10s)
+
+    page = joined("ann").open_tab("/books/abel")
+    expect page.is_visible("Book 2 of 2 in Saga")
+    expect page.texts(css(".series li")) == ["1. Cain", "2. Abel"]
+  })
+}
+
+test "a bookseller shortens, renames and deletes a series" with scenarios, test_tabs {
+  play(() => {
+    sam = with_saga()
+    tab = sam.open_tab("/desk/series")
+    tab.click("Take out Cain")
+    tab.click("Rename Saga")
+    tab.type("Name", "Epic")
+    tab.click("Save")
+    expect sam.open_tab("/books/seth").is_visible("Book 2 of 2 in Epic")
+    tab.click("Delete Epic")
+    tab.click("Delete")
+    expect tab.has_text(css(".empty"), "No series yet.")
+    expect sam.send(Server.catalog.book("seth")).series is none
   })
 }

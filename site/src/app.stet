@@ -4,6 +4,7 @@ import calls { CallError }
 import site
 import ./book_screen
 import ./catalog_screen
+import ./desk_series_screen
 import ./layout { Layout }
 import ./account_screen
 import ./desk_books_screen

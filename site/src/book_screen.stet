@@ -1,6 +1,6 @@
 // One book's page.
 import ../../src/account
-import ../../src/catalog
+import ../../src/catalog { SeriesShelf }
 import ./bookseller_tools { BooksellerTools }
 import ./cover { Cover }
 import ./genres { genre_label }
@@ -31,6 +31,23 @@ view BookScreen(id: Text) at "/books/{id}" in Shell {
         </p>
       }
       if not @details.blurb.is_blank() { <p class="blurb">{@details.blurb}</p> }
+      if @book.series is some(series) { <SeriesBooks series={series}/> }
     </div>
   </div>
+}
+
+view SeriesBooks(series: SeriesShelf) {
+  <section class="stack">
+    <h2>"Book {series.number} of {series.books.size} in {series.name}"</h2>
+    <ol class="series">
+      for i, book in series.books {
+        <li>
+          <a href="/books/{book.id}" aria-current={if i + 1 == series.number { "page" }}>
+            <Cover book={book}/>
+            <span>"{i + 1}. {book.title}"</span>
+          </a>
+        </li>
+      }
+    </ol>
+  </section>
 }

@@ -11,6 +11,9 @@ pub view Desk(children: view()) in Shell {
       <a href="/desk" aria-current={if @section == "" { "page" }}>
         "Books"
       </a>
+      <a href="/desk/series" aria-current={if @section == "series" { "page" }}>
+        "Series"
+      </a>
       <a href="/desk/people" aria-current={if @section == "people" { "page" }}>
         "People"
       </a>
