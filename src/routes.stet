@@ -5,6 +5,7 @@ import ./account
 import ./account_mail
 import ./catalog
 import ./people
+import ./ratings
 import ./reset
 import ./series
 import ./state { database }
@@ -22,6 +23,7 @@ pub fn add(edit router: backend.Router) {
   account.add_routes(edit router)
   catalog.add_routes(edit router)
   people.add_routes(edit router)
+  ratings.add_routes(edit router)
   reset.add_routes(edit router)
   series.add_routes(edit router)
   stock.add_routes(edit router)

@@ -67,12 +67,25 @@ pub PlaceIndexes is store.Indexes<Text, Place> {
   }
 }
 
+pub type Stars = Int where 1 <= it <= 5, "Choose from one to five stars."
+pub type Review = Text where it.char_count() <= 600, "Keep your review to 600 characters."
+
+pub data Rating { stars: Stars, review: Review, at: Moment }
+pub data RatingIndexes { book: store.Index<Text> }
+
+pub RatingIndexes is store.Indexes<(Text, Text), Rating> {
+  fn add_keys(edit self, key: (Text, Text), _rating: Rating) { @book.add(key.1) }
+}
+
 pub type Shop {
   // By user id. Show these to others, and not email addresses.
   pub names: store.Table<Text, UserName> = store.Table(),
   pub books: store.Table<Text, Book, store.InMemory, BookIndexes> = store.Table(),       // by id
   pub series: store.Table<Text, Series, store.InMemory, SeriesIndexes> = store.Table(),  // by id
   pub places: store.Table<Text, Place, store.InMemory, PlaceIndexes> = store.Table(),    // by book
+
+  // By reader and book. These are only the shared ones.
+  pub ratings: store.Table<(Text, Text), Rating, store.InMemory, RatingIndexes> = store.Table(),
 }
 
 pub Shop is store.Tables

@@ -1,12 +1,17 @@
 // What the server saves, and the rules that it follows. Rows are held in memory, and each change is
 // synced to a log on disk before the reply is sent.
 import server/members
+import server/private_rows { Private }
 import server/saved_state
 import server/store
+import ./notebook { Notebook }
 import ./roles { Role }
 import ./shop { Shop }
 
-pub type State { pub shop: Shop = Shop {} }
+pub type State {
+  pub shop: Shop = Shop {},
+  pub notebooks: store.Table<Text, Private<Notebook>> = store.Table(),  // by reader
+}
 
 pub State is store.Tables
 
@@ -31,7 +36,7 @@ pub State is saved_state.Stored {
   // nothing is saved. state.tests breaks each one on purpose.
   fn rules(before: State, after: State, edit tx: saved_state.Tx) {
     // A new table won't compile until it's listed here.
-    State { shop: Shop { names, books, series, places } } = after
+    State { shop: Shop { names, books, series, places, ratings }, notebooks } = after
     is_bookseller = tx.role >= Role.staff.rank()
 
     only_own_name = names.all_changes(before.shop.names, (id, _, _) => id == tx.user_id)
@@ -47,6 +52,27 @@ pub State is saved_state.Stored {
     no_book_is_deleted = books.all_changes(before.shop.books, (_, _, book) => book is not none)
     kept_books = tx.keeps_rule("a book is never deleted", no_book_is_deleted)
     proved require kept_books
+
+    only_own_ratings = ratings.all_changes(before.shop.ratings, (key, _, _) => key.0 == tx.user_id)
+    kept_ratings = tx.keeps_rule("only its owner changes a rating", only_own_ratings)
+    proved require kept_ratings
+
+    only_own_notebook = notebooks.all_changes(before.notebooks, (id, _, row) => {
+      id == tx.user_id and (row is none or row?.owner == id)
+    })
+
+    kept_notebooks = tx.keeps_rule("only its owner changes a notebook", only_own_notebook)
+    proved require kept_notebooks
+
+    // By the rules above, only this reader's ratings can have been added.
+    is_never_both = if notebooks.get(tx.user_id) is some(row)
+        and row.read(private_rows.read_as(tx.user_id)) is some(notebook) {
+      notebook.ratings.all((book_id, _) => not ratings.has((tx.user_id, book_id)))
+    } else {
+      true
+    }
+
+    tx.guard_rule("a private rating isn't shared too", is_never_both)
   }
 
   // These run after every change too, and a new release tests them on all the rows that it finds.

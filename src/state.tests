@@ -1,17 +1,25 @@
 // These tests break each rule on purpose. The mutations never do, so nothing else would notice if a
 // rule were weakened or removed.
-import ./shop { Book, Place, Series }
+import ./shop { Book, Place, Rating, Series }
 
 fn novel(title: Str) -> Book {
   Book { title, author: "Someone", genre: :fiction, blurb: "" }
 }
 
-// Dune is the only book in the series "sands".
+const praise = Rating { stars: 5, review: "Wonderful.", at: Moment.epoch() }
+
+fn notebook_with(owner: Str, book_id: Str) -> Private<Notebook> {
+  Private(owner, Notebook { ratings: Map.of([book_id], id => (Text(id), praise)) })
+}
+
+// Dune is the only book in the series "sands". Ann has rated it privately, and Emma openly.
 fn sample_state() -> State {
   var sample = State {}
   for id in ["emma", "dune"] { sample.shop.books.insert(id, novel(id)) }
   sample.shop.series.insert("sands", Series { name: "Sands" })
   sample.shop.places.insert("dune", Place { series_id: "sands", number: 1 })
+  sample.shop.ratings.insert(("ann", "emma"), praise)
+  sample.notebooks.insert("ann", notebook_with("ann", "dune"))
   sample
 }
 
@@ -62,4 +70,26 @@ test "a book in a series is listed" {
   expect broken_by("sam", db => db.shop.books.put("dune", withdrawn)) == rule
   expect broken_by("sam", db => db.shop.places.put("no", Place { series_id: "sands", number: 2 }))
     == rule
+}
+
+test "only its owner changes a rating" {
+  (rule, other) = ("only its owner changes a rating", each("bo", "sam"))
+  expect broken_by("ann", db => db.shop.ratings.remove(("ann", "emma"))) is none
+  expect broken_by(other, db => db.shop.ratings.remove(("ann", "emma"))) == rule
+  expect broken_by(other, db => db.shop.ratings.put(("cy", "emma"), praise)) == rule
+  expect broken_by(other, db => db.shop.ratings.put(("ann", "emma"), Rating { ..praise, stars: 1 }))
+    == rule
+}
+
+test "only its owner changes a notebook" {
+  rule = "only its owner changes a notebook"
+  expect broken_by("bo", db => db.notebooks.put("bo", notebook_with("bo", "emma"))) is none
+  expect broken_by("bo", db => db.notebooks.put("bo", notebook_with("ann", "emma"))) == rule
+  expect broken_by(each("bo", "sam"), db => db.notebooks.remove("ann")) == rule
+}
+
+test "a private rating isn't shared too" {
+  rule = "a private rating isn't shared too"
+  expect broken_by("ann", db => db.shop.ratings.put(("ann", "dune"), praise)) == rule
+  expect broken_by("ann", db => db.notebooks.put("ann", notebook_with("ann", "emma"))) == rule
 }

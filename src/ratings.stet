@@ -1,0 +1,59 @@
+// A reader's own ratings. A shared one is a row in the shop, and a private one is in their
+// notebook.
+import calls { Edit, Seen }
+import server/backend { Now, User }
+import ./access { Viewer }
+import ./shop { Rating, Review, Shop, Stars }
+import ./state { State }
+
+// A rating, as its owner sees it and changes it.
+pub data Opinion { stars: Stars, review: Review = "", is_private: Bool }
+
+fn Opinion.new(rating: Rating, is_private: Bool) -> Opinion {
+  Opinion { stars: rating.stars, review: rating.review, is_private }
+}
+
+pub fn opinion_of(shop: Shop, me: Viewer, book_id: Str) -> Opinion? {
+  if me.notebook.ratings.get(book_id) is some(rating) { return Opinion(rating, true) }
+  Opinion(try shop.ratings.get((me.id, book_id)), false)
+}
+
+export query mine(user: User, db: State, book_id: Text) -> Opinion? {
+  opinion_of(db.shop, access.viewer(db, user), book_id)
+}
+
+// This takes an Edit so that a form left open on one device can't publish a rating that has since
+// been made private on another.
+export mutation save(
+  user: User,
+  edit db: State,
+  now: Now,
+  book_id: Text,
+  change: Edit<Opinion?>,
+) -> Opinion? {
+  _ = db.shop.book(book_id)
+  saved = opinion_of(db.shop, access.viewer(db, user), book_id)
+  opinion = change.over(saved) else fail calls.invalid("Choose from one to five stars.")
+  if saved == opinion { return opinion }
+
+  rating = Rating { stars: opinion.stars, review: opinion.review, at: now }
+  forget(edit db, user, book_id)
+  if opinion.is_private {
+    access.edit_notebook(edit db, user, notebook => notebook.ratings[book_id] = rating)
+  } else {
+    db.shop.ratings.put((user.id, book_id), rating)
+  }
+
+  opinion
+}
+
+export mutation remove(user: User, edit db: State, book_id: Text, seen: Seen<Opinion?>) {
+  saved = opinion_of(db.shop, access.viewer(db, user), book_id) else return
+  seen.check_unchanged(saved)
+  forget(edit db, user, book_id)
+}
+
+fn forget(edit db: State, user: User, book_id: Str) {
+  db.shop.ratings.remove((user.id, book_id))
+  access.edit_notebook(edit db, user, notebook => notebook.ratings.swap_remove(book_id))
+}

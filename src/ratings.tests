@@ -1,0 +1,90 @@
+import calls { ExportCall }
+import tasks
+import server/scenarios { TestClient, anonymous, kill, start }
+import ./account { joined, signed_in }
+import ./main { play }
+import ./stock { add_books }
+
+// Rates a book, or changes the rating that the reader has.
+pub fn rate(
+  reader: TestClient,
+  book_id: Str,
+  stars: Stars,
+  review: Str = "",
+  is_private: Bool = false,
+) {
+  was = reader.send(Server.ratings.mine(book_id))
+  _ = reader.send(Server.ratings.save(book_id, Edit.of(was, Opinion { stars, review, is_private })))
+}
+
+pub fn first_rating(book_id: Str, opinion: Opinion) -> ExportCall<Opinion?> {
+  Server.ratings.save(book_id, Edit<Opinion?>.of(none, opinion))
+}
+
+fn ann_and_emma() -> TestClient {
+  add_books(signed_in("admin"), ["Emma"])
+  joined("ann")
+}
+
+test "a rating can be changed, made private, shared again and removed" with scenarios {
+  play(() => {
+    ann = ann_and_emma()
+    for (stars, is_private) in [(3, false), (4, true), (5, true), (2, false), (1, true)] {
+      rate(ann, "emma", stars, "Hm.", is_private)
+      expect ann.send(Server.ratings.mine("emma")) == Opinion { stars, review: "Hm.", is_private }
+    }
+
+    expect joined("bo").send(Server.ratings.mine("emma")) is none
+    ann.send(Server.ratings.remove("emma", Seen.of(ann.send(Server.ratings.mine("emma")))))
+    expect ann.send(Server.ratings.mine("emma")) is none
+  })
+}
+
+test "a screen that's behind can't publish or remove a rating that's now private" with scenarios {
+  play(() => {
+    ann = ann_and_emma()
+    rate(ann, "emma", 3)
+    seen = ann.send(Server.ratings.mine("emma"))
+    rate(ann, "emma", 3, is_private: true)
+    late = Edit.of(seen, Opinion { stars: 4, is_private: false })
+    expect ann.send(Server.ratings.save("emma", late)) fails e and e.code == "changed_elsewhere"
+    expect ann.send(Server.ratings.remove("emma", Seen.of(seen))) fails e
+      and e.code == "changed_elsewhere"
+    expect ann.send(Server.ratings.mine("emma")) == Opinion { stars: 3, is_private: true }
+  })
+}
+
+test "of two devices that rate a book at once, one is saved and the other is told" with scenarios {
+  play(() => {
+    simulate(only: [], () => {
+      ann = ann_and_emma()
+      opinions = [Opinion { stars: 5, is_private: true }, Opinion { stars: 2, is_private: false }]
+      replies = tasks.map_index(2, i => ann.post_call(first_rating("emma", opinions[i])))
+      winner = replies.find_where(reply => reply.status() == 200) else never
+      expect replies[1 - winner].contains("changed_elsewhere")
+      expect ann.send(Server.ratings.mine("emma")) == opinions[winner]
+    })
+  })
+}
+
+test "a private rating is still there, and still private, after a crash" with scenarios {
+  play(() => {
+    ann = ann_and_emma().with_header("idempotency-key", "first-rating")
+    opinion = Opinion { stars: 5, review: "Don't tell.", is_private: true }
+    _ = simulate(() => ann.post_call(first_rating("emma", opinion)))
+    _ = ann.send(first_rating("emma", opinion))
+    kill()
+    start([])
+    expect ann.send(Server.ratings.mine("emma")) == opinion
+  })
+}
+
+test "a rating needs an account, a book and some stars" with scenarios {
+  play(() => {
+    (ann, opinion) = (ann_and_emma(), Opinion { stars: 5, is_private: false })
+    expect anonymous().send(first_rating("emma", opinion)) fails e and e.kind is :signed_out
+    expect ann.send(first_rating("kim", opinion)) fails e and e.kind is :not_found
+    expect ann.send(Server.ratings.save("emma", Edit<Opinion?>.of(none, none))) fails e
+      and e.message == "Choose from one to five stars."
+  })
+}
