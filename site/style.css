@@ -6,6 +6,7 @@
 :root {
   --font-heading: "Iowan Old Style", "Palatino Linotype", Palatino, Georgia, "Liberation Serif", serif;
   --font-size: 15px;
+  --gold: light-dark(#b9770e, #e8b04b);
   --background: light-dark(#fcfaf5, #171513);
 }
 
@@ -14,6 +15,7 @@ h1 { font-size: 2.1rem; letter-spacing: -.01em }
 h2 { font-size: 1.45rem }
 .brand { font: 700 1.35rem var(--font-heading); color: var(--primary-text) }
 .eyebrow { color: var(--primary-text); font-size: .78rem; font-weight: 600; letter-spacing: .08em; text-decoration: none; text-transform: uppercase }
+.review { font: 1.1rem/1.45 var(--font-heading); white-space: pre-line; overflow-wrap: anywhere }
 .account-link { display: flex; text-decoration: none }
 .short-form { max-width: 30rem }
 

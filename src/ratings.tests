@@ -1,6 +1,7 @@
 import calls { ExportCall }
 import tasks
-import server/scenarios { TestClient, anonymous, kill, start }
+import test_tabs { css }
+import server/scenarios { TestClient, anonymous, kill, start, wait }
 import ./account { joined, signed_in }
 import ./main { play }
 import ./stock { add_books }
@@ -86,5 +87,75 @@ test "a rating needs an account, a book and some stars" with scenarios {
     expect ann.send(first_rating("kim", opinion)) fails e and e.kind is :not_found
     expect ann.send(Server.ratings.save("emma", Edit<Opinion?>.of(none, none))) fails e
       and e.message == "Choose from one to five stars."
+  })
+}
+
+// ## Through the page
+
+test "a reader rates a book privately, shares the rating, and removes it"
+    with scenarios, test_tabs {
+  play(() => {
+    ann = ann_and_emma()
+    tab = ann.open_tab("/books/emma")
+    tab.click("Rate this book")
+    tab.click(css("input[value='4']"))
+    tab.type("Your review", "Sly.")
+    tab.click("Keep this private")
+    tab.click("Save")
+    expect tab.texts(css(".own-rating")) == ["Your rating ★★★★☆ Private Change Remove Sly."]
+
+    tab.click("Change")
+    tab.click("Keep this private")
+    tab.click("Save")
+    expect ann.send(Server.ratings.mine("emma"))
+      == Opinion { stars: 4, review: "Sly.", is_private: false }
+    tab.click("Remove")
+    tab.click("Remove it")
+    expect tab.is_visible("Rate this book")
+  })
+}
+
+test "a missing star or a long review is explained, and the words stay" with scenarios, test_tabs {
+  play(() => {
+    ann = ann_and_emma()
+    tab = ann.open_tab("/books/emma")
+    tab.click("Rate this book")
+    tab.type("Your review", "é".repeat(601))
+    tab.click("Save")
+    expect tab.count(css(".field-error")) == 2
+      and tab.is_visible("Keep your review to 600 characters.")
+    expect tab.value("Your review").char_count() == 601
+      and ann.send(Server.ratings.mine("emma")) is none
+  })
+}
+
+test "a rating is saved, whatever the network does" with scenarios, test_tabs {
+  play(() => {
+    ann = ann_and_emma()
+    tab = ann.open_tab("/books/emma")
+    tab.click("Rate this book")
+    tab.click(css("input[value='2']"))
+    tab.set_network(each(:lost_request(1), :lost_reply(1), :repeat(5s)))
+    tab.click("Save")
+    wait(45s)
+    expect tab.texts(css(".own-rating .stars")) == ["★★☆☆☆"] and tab.count(css("dialog")) == 0
+  })
+}
+
+test "a form that was left open doesn't undo making a rating private" with scenarios, test_tabs {
+  play(() => {
+    ann = ann_and_emma()
+    rate(ann, "emma", 3)
+    tab = ann.open_tab("/books/emma")
+    tab.click("Change")
+    tab.type("Your review", "Second thoughts.")
+    tab.hide()
+    rate(ann, "emma", 3, is_private: true)
+    tab.show()
+    tab.click("Save")
+    expect tab.is_checked("Keep this private")
+    tab.click("Save")
+    expect ann.send(Server.ratings.mine("emma"))
+      == Opinion { stars: 3, review: "Second thoughts.", is_private: true }
   })
 }

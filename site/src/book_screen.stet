@@ -1,13 +1,16 @@
 // One book's page.
 import ../../src/account
 import ../../src/catalog { SeriesShelf }
+import ../../src/ratings
 import ./bookseller_tools { BooksellerTools }
 import ./cover { Cover }
 import ./genres { genre_label }
 import ./layout { Shell }
+import ./own_rating { OwnRating }
 
 view BookScreen(id: Text) at "/books/{id}" in Shell {
   live book = await Server.catalog.book(id)
+  live opinion = await Server.ratings.mine(id)
   live is_bookseller = await Server.account.is_staff()
   live details = @book.details
 
@@ -31,6 +34,7 @@ view BookScreen(id: Text) at "/books/{id}" in Shell {
         </p>
       }
       if not @details.blurb.is_blank() { <p class="blurb">{@details.blurb}</p> }
+      <OwnRating book={@book.jacket} opinion={@opinion}/>
       if @book.series is some(series) { <SeriesBooks series={series}/> }
     </div>
   </div>

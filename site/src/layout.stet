@@ -5,6 +5,7 @@ import router
 import widgets/dialog
 import widgets/toasts
 import ../../src/account
+import ./rating_dialog { RatingDialog }
 import ./sign_in { SignInAgain }
 
 // Goes around every screen.
@@ -45,6 +46,7 @@ pub view Shell(children: view()) in Layout {
     </header>
     <main class="flow">children()</main>
   </div>
+  <RatingDialog/>
 }
 
 view Section(href: Href, icon: icons.Drawing, label: Str) {

@@ -1,0 +1,43 @@
+// The reader's own rating, on a book's page.
+import calls
+import icons { Icon }
+import widgets/dialog
+import ../../src/catalog { Jacket }
+import ../../src/ratings { Opinion }
+import ./rating_dialog { open_rating }
+import ./stars { PrivateBadge, StarRow }
+
+pub view OwnRating(book: Jacket, opinion: Opinion?) {
+  live decision = calls.deciding_on(opinion)
+
+  fn remove() {
+    detail = "Your review goes with it, and the book may be recommended to you."
+    if await dialog.confirm(
+      "Remove your rating?",
+      detail,
+      accept: "Remove it",
+      is_destructive: true,
+    ) {
+      await Server.ratings.remove(book.id, @decision.seen)
+    }
+  }
+
+  if opinion is some(mine) {
+    <div class="card stack own-rating">
+      <div class="row">
+        <strong>"Your rating"</strong>
+        <StarRow stars={mine.stars}/>
+        if mine.is_private { <PrivateBadge/> }
+        <button class="small end" on.click={open_rating(book)}>"Change"</button>
+        <button class="small ghost" on.click={await remove()}>"Remove"</button>
+      </div>
+      if not mine.review.is_blank() { <p class="review">{mine.review}</p> }
+    </div>
+  } else {
+    <div class="row">
+      <button class="primary" on.click={open_rating(book)}>
+        <Icon name={icons.star}/>"Rate this book"
+      </button>
+    </div>
+  }
+}
