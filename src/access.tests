@@ -13,6 +13,8 @@ test "each route keeps users apart" with scenarios {
   access_test.run(play, set_up_users, [
     :shared("/_calls/account/join"),
     :shared("/_calls/reset/*"),
+    :shared("/_calls/reviews/of_book"),
+    :shared("/_calls/reviews/board"),
     :shared("/_calls/catalog/*"),
   ])
 }

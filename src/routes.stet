@@ -7,6 +7,7 @@ import ./catalog
 import ./people
 import ./ratings
 import ./reset
+import ./reviews
 import ./series
 import ./state { database }
 import ./stock
@@ -25,6 +26,7 @@ pub fn add(edit router: backend.Router) {
   people.add_routes(edit router)
   ratings.add_routes(edit router)
   reset.add_routes(edit router)
+  reviews.add_routes(edit router)
   series.add_routes(edit router)
   stock.add_routes(edit router)
   backend.add_sign_out(edit router, database)

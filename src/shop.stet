@@ -71,10 +71,13 @@ pub type Stars = Int where 1 <= it <= 5, "Choose from one to five stars."
 pub type Review = Text where it.char_count() <= 600, "Keep your review to 600 characters."
 
 pub data Rating { stars: Stars, review: Review, at: Moment }
-pub data RatingIndexes { book: store.Index<Text> }
+pub data RatingIndexes { book: store.Index<Text>, reviewed: store.Index<Moment> }
 
 pub RatingIndexes is store.Indexes<(Text, Text), Rating> {
-  fn add_keys(edit self, key: (Text, Text), _rating: Rating) { @book.add(key.1) }
+  fn add_keys(edit self, key: (Text, Text), rating: Rating) {
+    @book.add(key.1)
+    if not rating.review.is_blank() { @reviewed.add(rating.at) }
+  }
 }
 
 pub type Shop {

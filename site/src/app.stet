@@ -2,6 +2,7 @@
 // import that file here.
 import calls { CallError }
 import site
+import ./board_screen
 import ./book_screen
 import ./catalog_screen
 import ./desk_series_screen

@@ -2,6 +2,8 @@
 import ../../src/account
 import ../../src/catalog { SeriesShelf }
 import ../../src/ratings
+import ../../src/reviews
+import ./book_reviews { Reviews }
 import ./bookseller_tools { BooksellerTools }
 import ./cover { Cover }
 import ./genres { genre_label }
@@ -11,6 +13,7 @@ import ./own_rating { OwnRating }
 view BookScreen(id: Text) at "/books/{id}" in Shell {
   live book = await Server.catalog.book(id)
   live opinion = await Server.ratings.mine(id)
+  live said = await Server.reviews.of_book(id)
   live is_bookseller = await Server.account.is_staff()
   live details = @book.details
 
@@ -36,6 +39,7 @@ view BookScreen(id: Text) at "/books/{id}" in Shell {
       if not @details.blurb.is_blank() { <p class="blurb">{@details.blurb}</p> }
       <OwnRating book={@book.jacket} opinion={@opinion}/>
       if @book.series is some(series) { <SeriesBooks series={series}/> }
+      <Reviews reviews={@said}/>
     </div>
   </div>
 }

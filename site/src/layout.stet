@@ -37,6 +37,7 @@ pub view Shell(children: view()) in Layout {
       <a class="brand" href="/"><Icon name={icons.library_big}/>"Regulars"</a>
       <nav>
         <Section href="/books" icon={icons.book_open} label="Books"/>
+        <Section href="/board" icon={icons.message_square_quote} label="Board"/>
         if @is_bookseller { <Section href="/desk" icon={icons.store} label="Desk"/> }
       </nav>
       <div class="row">

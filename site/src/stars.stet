@@ -2,11 +2,16 @@
 import editing { Draft }
 import icons { Icon }
 import ../../src/shop { Stars }
+import ../../src/tally { Tally }
 
 pub view StarRow(stars: Int) {
   <span class="stars" role="img" aria-label={stars.with_noun("star", "stars")}>
     {"★".repeat(stars)}<span class="unlit">{"☆".repeat(5 - stars)}</span>
   </span>
+}
+
+pub fn average_text(tally: Tally) -> Text {
+  "{tally.average_tenths / 10}.{tally.average_tenths % 10}"
 }
 
 pub view PrivateBadge() {

@@ -1,0 +1,51 @@
+// Everyone's shared ratings. These never look in a notebook, so all readers see the same figures.
+import server/backend { User }
+import ./catalog { Jacket, jacket }
+import ./shop { Rating, Shop }
+import ./state { State }
+import ./tally { Tally }
+
+pub data Post { reader_id: Text, reader: Text, book: Jacket, stars: Int, review: Text, at: Moment }
+
+pub fn post(shop: Shop, key: (Text, Text), rating: Rating) -> Post {
+  (reader_id, book_id) = key
+  Rating { stars, review, at, .. } = rating
+  Post {
+    reader_id,
+    reader: shop.name_of(reader_id),
+    book: jacket(shop, book_id),
+    stars,
+    review,
+    at,
+  }
+}
+
+// `next` is what to pass as `before` for older posts, if there are any.
+pub data Board { posts: List<Post>, next: Text? }
+
+const page_size = 18
+
+// The ratings that have a review, newest first.
+export query board(_: User, db: State, before: Text?) -> Board {
+  board_page(db.shop, before else "")
+}
+
+fn board_page(shop: Shop, cursor: Str) -> Board {
+  newest_first = shop.ratings.all_by(it => it.reviewed).reversed()
+  page = newest_first.page(cursor, page_size, (key, rating) => post(shop, key, rating))
+  Board { posts: page.items, next: page.next }
+}
+
+pub data BookReviews { tally: Tally, posts: List<Post> }
+
+export query of_book(_: User, db: State, book_id: Text) -> BookReviews {
+  book_reviews(db.shop, book_id)
+}
+
+// Those with words come first, and then the newest.
+fn book_reviews(shop: Shop, book_id: Str) -> BookReviews {
+  rows = shop.ratings.all_with_key(it => it.book, book_id).to_list()
+  var posts = rows.map(((key, rating)) => post(shop, key, rating))
+  posts.sort_by(it => (it.review.is_blank(), -it.at.ms()))
+  BookReviews { tally: tally.of_book(shop, book_id), posts }
+}

@@ -1,0 +1,62 @@
+import test_tabs { css }
+import server/scenarios { becomes_true, wait }
+import ./account { joined, signed_in }
+import ./main { play }
+import ./ratings { rate }
+import ./stock { add_books }
+
+test "a book's figures count just its shared ratings, even for their owner"
+    with scenarios, test_tabs {
+  play(() => {
+    add_books(signed_in("admin"), ["Emma", "Kim"])
+    (ann, bo, cy, di) = (joined("ann"), joined("bo"), joined("cy"), joined("di"))
+    rate(bo, "emma", 5, "Perfect.")
+    rate(cy, "emma", 4)
+    rate(di, "emma", 5)
+    rate(ann, "emma", 1, "Tiresome.", is_private: true)
+    rate(bo, "kim", 2)
+
+    tab = each(ann, signed_in("admin")).open_tab("/books/emma")
+    expect tab.texts(css(".average")) == ["4.7 from 3 shared ratings"]
+    expect tab.texts(css(".tally dl div")) == ["5 ★ 2", "4 ★ 1", "3 ★ 0", "2 ★ 0", "1 ★ 0"]
+    expect tab.count(css(".track span[style*='66%']")) == 1
+    expect tab.texts(css(".post .reader")) == ["bo", "di", "cy"]
+    expect tab.texts(css(".post .stars")) == ["★★★★★", "★★★★★", "★★★★☆"]
+    expect tab.texts(css(".post .review")) == ["Perfect."]
+  })
+}
+
+test "the board follows reviews as they're written and made private" with scenarios, test_tabs {
+  play(() => {
+    add_books(signed_in("admin"), ["Emma", "Kim"])
+    (ann, bo) = (joined("ann"), joined("bo"))
+    tab = bo.open_tab("/board")
+    expect tab.has_text(css(".empty"), "Nothing is pinned up yet.")
+    rate(bo, "emma", 3, "Long.")
+    rate(bo, "kim", 3, " ")
+    rate(ann, "kim", 5, "Vivid.")
+    expect becomes_true(5s, () => tab.texts(css(".review")) == ["Vivid.", "Long."])
+    expect tab.texts(css(".post h3")) == ["Kim", "Emma"]
+      and tab.texts(css(".reader")) == ["ann", "bo"]
+
+    rate(ann, "kim", 5, "Vivid.", is_private: true)
+    expect becomes_true(5s, () => tab.texts(css(".review")) == ["Long."])
+  })
+}
+
+test "older reviews begin where the newest end" with scenarios, test_tabs {
+  play(() => {
+    sam = signed_in("admin")
+    add_books(sam, List.filled_by(20, i => "{i + 1}"))
+    for number in 1..=20 {
+      rate(sam, "{number}", 3, "Review {number}")
+      wait(1s)
+    }
+
+    tab = sam.open_tab("/board")
+    expect tab.count(css(".post")) == 18
+    tab.click("Older reviews")
+    expect tab.texts(css(".review")) == ["Review 2", "Review 1"]
+      and not tab.is_visible("Older reviews")
+  })
+}
