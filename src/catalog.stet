@@ -2,6 +2,7 @@
 import text_search
 import extra/text_order
 import server/backend { User }
+import ./access { Viewer }
 import ./shop { Book, Genre, Shop }
 import ./state { State }
 import ./stock { Details }
@@ -43,17 +44,27 @@ fn fits(book: Book, search: Search) -> Bool {
 }
 
 pub data SeriesShelf { name: Text, number: Int, books: List<Jacket> }
-pub data BookPage { jacket: Jacket, details: Details, is_withdrawn: Bool, series: SeriesShelf? }
 
-export query book(_: User, db: State, id: Text) -> BookPage { book_page(db.shop, id) }
+pub data BookPage {
+  jacket: Jacket,
+  details: Details,
+  is_withdrawn: Bool,
+  series: SeriesShelf?,
+  is_my_review_taken_down: Bool,
+}
 
-fn book_page(shop: Shop, id: Str) -> BookPage {
+export query book(user: User, db: State, id: Text) -> BookPage {
+  book_page(db.shop, access.viewer(db, user), id)
+}
+
+fn book_page(shop: Shop, me: Viewer, id: Str) -> BookPage {
   saved = shop.book(id)
   BookPage {
     jacket: jacket(shop, id),
     details: Details(saved),
     is_withdrawn: saved.is_withdrawn,
     series: series_shelf(shop, id),
+    is_my_review_taken_down: shop.ratings.get((me.id, id))?.is_taken_down == true,
   }
 }
 

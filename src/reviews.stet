@@ -1,5 +1,6 @@
 // Everyone's shared ratings. These never look in a notebook, so all readers see the same figures.
-import server/backend { User }
+import calls { Seen }
+import server/backend { Staff, User }
 import ./catalog { Jacket, jacket }
 import ./shop { Rating, Shop }
 import ./state { State }
@@ -48,4 +49,13 @@ fn book_reviews(shop: Shop, book_id: Str) -> BookReviews {
   var posts = rows.map(((key, rating)) => post(shop, key, rating))
   posts.sort_by(it => (it.review.is_blank(), -it.at.ms()))
   BookReviews { tally: tally.of_book(shop, book_id), posts }
+}
+
+// The stars stay. A rating that's private gets the same answer as one that never existed.
+export mutation take_down(_: Staff, edit db: State, seen: Seen<Post>) {
+  key = (seen.value.reader_id, seen.value.book.id)
+  rating = db.shop.ratings.get(key) else fail calls.not_found("That review is no longer shared.")
+  seen.check_unchanged(post(db.shop, key, rating))
+  if rating.review.is_blank() { return }
+  db.shop.ratings.put(key, Rating { ..rating, review: "", is_taken_down: true })
 }

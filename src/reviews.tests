@@ -60,3 +60,36 @@ test "older reviews begin where the newest end" with scenarios, test_tabs {
       and not tab.is_visible("Older reviews")
   })
 }
+
+test "a bookseller takes down a review's words, and its writer is told" with scenarios, test_tabs {
+  play(() => {
+    (sam, ann) = (signed_in("admin"), joined("ann"))
+    add_books(sam, ["Emma"])
+    rate(ann, "emma", 2, "Something rude.")
+    tab = sam.open_tab("/board")
+    tab.click("Take down ann's review of Emma")
+    tab.click("Take it down")
+    expect tab.count(css(".post")) == 0
+
+    own = ann.open_tab("/books/emma")
+    expect own.texts(css(".post .stars")) == ["★★☆☆☆"] and own.count(css(".review")) == 0
+    expect own.has_text(css(".alert"), "A bookseller took down the words of your review.")
+    expect sam.open_tab("/books/emma").count(css(".alert")) == 0
+  })
+}
+
+test "a review isn't taken down by a reader, or once it's rewritten or private"
+    with scenarios, test_tabs {
+  play(() => {
+    (sam, ann, bo) = (signed_in("admin"), joined("ann"), joined("bo"))
+    add_books(sam, ["Emma"])
+    rate(ann, "emma", 2, "Something rude.")
+    taking_down = Server.reviews.take_down(Seen.of(sam.send(Server.reviews.board(none)).posts[0]))
+    expect not bo.open_tab("/board").has_text(css("main"), "Take down")
+    expect bo.send(taking_down) fails e and e.kind is :forbidden
+    rate(ann, "emma", 2, "Something kinder.")
+    expect sam.send(taking_down) fails e and e.code == "changed_elsewhere"
+    rate(ann, "emma", 2, "Something rude.", is_private: true)
+    expect sam.send(taking_down) fails e and e.message == "That review is no longer shared."
+  })
+}

@@ -70,7 +70,8 @@ pub PlaceIndexes is store.Indexes<Text, Place> {
 pub type Stars = Int where 1 <= it <= 5, "Choose from one to five stars."
 pub type Review = Text where it.char_count() <= 600, "Keep your review to 600 characters."
 
-pub data Rating { stars: Stars, review: Review, at: Moment }
+// `is_taken_down` means that a bookseller has removed its words.
+pub data Rating { stars: Stars, review: Review, at: Moment, is_taken_down: Bool = false }
 pub data RatingIndexes { book: store.Index<Text>, reviewed: store.Index<Moment> }
 
 pub RatingIndexes is store.Indexes<(Text, Text), Rating> {

@@ -6,7 +6,7 @@ import server/saved_state
 import server/store
 import ./notebook { Notebook }
 import ./roles { Role }
-import ./shop { Shop }
+import ./shop { Rating, Shop }
 
 pub type State {
   pub shop: Shop = Shop {},
@@ -53,8 +53,17 @@ pub State is saved_state.Stored {
     kept_books = tx.keeps_rule("a book is never deleted", no_book_is_deleted)
     proved require kept_books
 
-    only_own_ratings = ratings.all_changes(before.shop.ratings, (key, _, _) => key.0 == tx.user_id)
-    kept_ratings = tx.keeps_rule("only its owner changes a rating", only_own_ratings)
+    only_own_ratings = ratings.all_changes(before.shop.ratings, (key, was, now) => {
+      key.0 == tx.user_id
+        or (is_bookseller
+          and was is some(rating)
+          and now == Rating { ..rating, review: "", is_taken_down: true })
+    })
+
+    kept_ratings = tx.keeps_rule(
+      "only its owner changes a rating, though a bookseller may take down its words",
+      only_own_ratings,
+    )
     proved require kept_ratings
 
     only_own_notebook = notebooks.all_changes(before.notebooks, (id, _, row) => {

@@ -73,12 +73,17 @@ test "a book in a series is listed" {
 }
 
 test "only its owner changes a rating" {
-  (rule, other) = ("only its owner changes a rating", each("bo", "sam"))
+  rule = "only its owner changes a rating, though a bookseller may take down its words"
+  (other, taken_down) = (each("bo", "sam"), Rating { ..praise, review: "", is_taken_down: true })
+  expect broken_by("sam", db => db.shop.ratings.put(("ann", "emma"), taken_down)) is none
+  expect broken_by("bo", db => db.shop.ratings.put(("ann", "emma"), taken_down)) == rule
   expect broken_by("ann", db => db.shop.ratings.remove(("ann", "emma"))) is none
   expect broken_by(other, db => db.shop.ratings.remove(("ann", "emma"))) == rule
   expect broken_by(other, db => db.shop.ratings.put(("cy", "emma"), praise)) == rule
-  expect broken_by(other, db => db.shop.ratings.put(("ann", "emma"), Rating { ..praise, stars: 1 }))
-    == rule
+  expect broken_by(other, db => db.shop.ratings.put(("ann", "emma"), Rating {
+    ..taken_down,
+    stars: 1,
+  })) == rule
 }
 
 test "only its owner changes a notebook" {

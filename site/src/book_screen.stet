@@ -38,6 +38,11 @@ view BookScreen(id: Text) at "/books/{id}" in Shell {
       }
       if not @details.blurb.is_blank() { <p class="blurb">{@details.blurb}</p> }
       <OwnRating book={@book.jacket} opinion={@opinion}/>
+      if @book.is_my_review_taken_down {
+        <p class="alert">
+          "A bookseller took down the words of your review. Your stars still count."
+        </p>
+      }
       if @book.series is some(series) { <SeriesBooks series={series}/> }
       <Reviews reviews={@said}/>
     </div>

@@ -1,6 +1,9 @@
 // Shared ratings, as the board and other screens show them.
 import avatar { Avatar }
+import calls
+import widgets/dialog
 import widgets/relative_time { RelativeTime }
+import ../../src/account
 import ../../src/reviews { Post }
 import ./cover { CoverLink }
 import ./stars { StarRow }
@@ -30,10 +33,33 @@ pub view PostRow(post: Post) {
 }
 
 view Byline(post: Post, children: view()) {
+  live is_bookseller = Server.account.is_staff()
+
   <div class="row byline">
     <Avatar name={post.reader} aria-hidden="true"/>
     <strong class="reader">{post.reader}</strong>
     children()
     <RelativeTime class="muted end" at={post.at} is_past={true}/>
+    if @is_bookseller == true and not post.review.is_blank() { <TakeDownButton post={post}/> }
   </div>
+}
+
+view TakeDownButton(post: Post) {
+  live decision = calls.deciding_on(post)
+
+  fn take_down() {
+    (question, detail) =
+      ("Take down {post.reader}'s review?", "Its words go for good, and its stars stay.")
+    if await dialog.confirm(question, detail, accept: "Take it down", is_destructive: true) {
+      await Server.reviews.take_down(@decision.seen)
+    }
+  }
+
+  <button
+    class="ghost small"
+    aria-label="Take down {post.reader}'s review of {post.book.title}"
+    on.click={await take_down()}
+  >
+    "Take down"
+  </button>
 }
