@@ -4,13 +4,15 @@ import server/two_worlds
 import ./account { joined, signed_in }
 import ./main { play }
 import ./people { invited }
+import ./ratings { rate }
+import ./series { add_series }
 import ./stock { add_books }
 
 // This fails if a user can see or change what's another's, or use what's only for staff. It finds
 // each export by itself, so what's meant to be shared is listed here.
 test "each route keeps users apart" with scenarios {
   set_time_limit(5m)
-  access_test.run(play, set_up_users, [
+  access_test.run(play_with_catalog, set_up_users, [
     :shared("/_calls/account/join"),
     :shared("/_calls/reset/*"),
     :shared("/_calls/reviews/of_book"),
@@ -35,6 +37,16 @@ test "only staff can tell what a member's email address is" with scenarios {
   })
 }
 
+// The catalog is nobody's own, so it's there before the users are.
+fn play_with_catalog(scene: fn()) {
+  play(() => {
+    sam = signed_in("admin")
+    add_books(sam, ["Abel", "Cain", "Dune", "Emma", "Kim"])
+    add_series(sam, "Saga", ["cain", "abel"])
+    scene()
+  })
+}
+
 // List what a lower role may use after `except`, so that a route that's added later is refused too.
 const only_for_admins = """
   /_calls/people/* except /_calls/people/list /_calls/people/invite /_calls/people/withdraw
@@ -48,7 +60,8 @@ fn set_up_users(name: Str) -> Customer {
   expect signed_out.post("/_calls/sign_out", "").status() == 204
   ((clerk, _), (leaver, leaver_id)) =
     (invited("clerk-{name}", :staff), invited("left-{name}", :staff))
-  add_books(admin, ["Tales of the {name}"])
+  rate(user, "emma", 4, "What {name} tells everyone")
+  rate(user, "dune", 4, "What {name} keeps quiet", is_private: true)
   Customer {
     people: [user],
     staff: [copy admin, copy clerk],  // They may see every user's data.

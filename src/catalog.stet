@@ -3,9 +3,11 @@ import text_search
 import extra/text_order
 import server/backend { User }
 import ./access { Viewer }
+import ./ratings { Opinion }
 import ./shop { Book, Genre, Shop }
 import ./state { State }
 import ./stock { Details }
+import ./tally { Tally }
 
 // What it takes to draw a book's cover and link to it.
 pub data Jacket { key id: Text, title: Text, author: Text }
@@ -15,26 +17,48 @@ pub fn jacket(shop: Shop, id: Str) -> Jacket {
   Jacket { id, title: book.title, author: book.author }
 }
 
-pub data Search { words: Text = "", genre: Genre? = none, page: Int = 1 }
-pub data Results { books: List<Jacket>, total: Size, page: Size, page_count: Size }
+pub type Order = title | best_loved | most_rated
+pub data Search { words: Text = "", genre: Genre? = none, order: Order = :title, page: Int = 1 }
+pub data Tile { jacket: Jacket, tally: Tally, mine: Opinion? }
+pub data Results { books: List<Tile>, total: Size, page: Size, page_count: Size }
 
 const page_size = 24
 
-export query browse(_: User, db: State, search: Search) -> Results { results(db.shop, search) }
+export query browse(user: User, db: State, search: Search) -> Results {
+  results(db.shop, access.viewer(db, user), search)
+}
 
-fn results(shop: Shop, search: Search) -> Results {
+fn results(shop: Shop, me: Viewer, search: Search) -> Results {
   found = matching_ids(shop, search)
   page_count = max(1, found.size.ceil_div(page_size))
   page = search.page.clamp(1, page_count)
-  books = found.chunk_up_to(page - 1, page_size).map(id => jacket(shop, id))
+  books = found.chunk_up_to(page - 1, page_size).map(id => tile(shop, me, id))
   Results { books, total: found.size, page, page_count }
 }
 
-// Returns them in the order of their titles.
+fn tile(shop: Shop, me: Viewer, id: Str) -> Tile {
+  Tile {
+    jacket: jacket(shop, id),
+    tally: tally.of_book(shop, id),
+    mine: ratings.opinion_of(shop, me, id),
+  }
+}
+
+// Books that tie are in the order of their titles.
 pub fn matching_ids(shop: Shop, search: Search) -> List<Text> {
   var found = shop.books.all().to_list().filter(((_, book)) => fits(book, search))
   text_order.sort_by(edit found, ((_, book)) => book.title)
-  found.map(((id, _)) => copy id)
+  var ranked = found.map(((id, _)) => (rank(shop, id, search.order), copy id))
+  ranked.sort_by(it => -it.0)
+  ranked.map(it => copy it.1)
+}
+
+fn rank(shop: Shop, id: Str, order: Order) -> Int {
+  match order {
+    :title => 0
+    :best_loved => tally.of_book(shop, id).lovers()
+    :most_rated => shop.ratings.count_by(it => it.book, id)
+  }
 }
 
 fn fits(book: Book, search: Search) -> Bool {

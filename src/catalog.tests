@@ -2,6 +2,7 @@ import test_tabs { css }
 import server/scenarios { anonymous, wait }
 import ./account { joined, signed_in }
 import ./main { play }
+import ./ratings { rate }
 import ./stock { Details, add_books }
 
 test "a reader searches by title, author and genre, and opens a book" with scenarios, test_tabs {
@@ -43,5 +44,24 @@ test "a visitor sees no books, and a wrong address is explained" with scenarios,
   play(() => {
     expect anonymous().send(Server.catalog.browse(Search {})) fails e and e.kind is :signed_out
     expect joined("ann").open_tab("/books/emma").is_visible("That book isn't in the catalog.")
+  })
+}
+
+test "the wall shows averages and the reader's own stars, in each order" with scenarios, test_tabs {
+  play(() => {
+    add_books(signed_in("admin"), ["Ada", "Dune", "Emma", "Kim"])
+    (ann, bo, cy) = (joined("ann"), joined("bo"), joined("cy"))
+    for (book_id, stars) in [("dune", 5), ("emma", 3), ("kim", 4)] { rate(bo, book_id, stars) }
+    for (book_id, stars) in [("emma", 2), ("kim", 5)] { rate(cy, book_id, stars) }
+    rate(ann, "emma", 3)
+    rate(ann, "ada", 5, is_private: true)
+
+    tab = ann.open_tab("/books")
+    expect tab.texts(css(".figures"))
+      == ["You: 5 ★", "★ 5.0 (1)", "★ 2.7 (3) You: 3 ★", "★ 4.5 (2)"]
+    tab.type("Order", "Most loved")
+    expect tab.texts(css(".wall h3")) == ["Kim", "Dune", "Ada", "Emma"]
+    tab.type("Order", "Most rated")
+    expect tab.texts(css(".wall h3")) == ["Emma", "Kim", "Dune", "Ada"]
   })
 }

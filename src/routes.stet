@@ -9,6 +9,7 @@ import ./ratings
 import ./reset
 import ./reviews
 import ./series
+import ./shelf
 import ./state { database }
 import ./stock
 
@@ -28,6 +29,7 @@ pub fn add(edit router: backend.Router) {
   reset.add_routes(edit router)
   reviews.add_routes(edit router)
   series.add_routes(edit router)
+  shelf.add_routes(edit router)
   stock.add_routes(edit router)
   backend.add_sign_out(edit router, database)
   router.background(() => account_mail.send_codes(database))

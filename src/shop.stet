@@ -111,3 +111,8 @@ pub fn Shop.books_in(self, series_id: Str) -> List<Text> {
   rows = @places.all_with_key(it => it.series, series_id).to_list()
   rows.sorted_by(((_, place)) => place.number).map(((book_id, _)) => copy book_id)
 }
+
+// Returns a reader's shared ratings, by book.
+pub fn Shop.ratings_by(self, reader_id: Str) -> Map<Text, Rating> {
+  Map.of_pairs(@ratings.all().under(reader_id).map(row => (row.key().1, row.value())))
+}

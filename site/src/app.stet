@@ -12,6 +12,7 @@ import ./desk_books_screen
 import ./home_screen
 import ./people_screen
 import ./reset_screens
+import ./shelf_screen
 import ./welcome { Welcome }
 
 // The page's settings, which an ordinary app leaves as they are.

@@ -7,3 +7,5 @@
 .wall a { color: inherit; text-decoration: none }
 .wall a:hover h3 { text-decoration: underline }
 .wall h3 { margin-top: .75rem; font-size: 1.1rem; line-height: 1.2 }
+.figures { --gap: .4rem }
+.star { color: var(--gold) }

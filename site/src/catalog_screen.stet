@@ -1,17 +1,26 @@
 // The catalog, as a wall of covers. The search is kept in the address.
 import extra/data_table/pagination { Pagination }
-import ../../src/catalog { Jacket, Search }
+import ../../src/catalog { Order, Search, Tile }
 import ../../src/shop { Genre }
 import ./cover { Cover }
 import ./genres { genre_label }
 import ./layout { Shell }
+import ./stars { average_text }
+
+table order_label(order: Order) -> Str {
+  :title      => "By title"
+  :best_loved => "Most loved"
+  :most_rated => "Most rated"
+}
 
 view CatalogScreen(
   edit words: Text = "",
   edit genre: Genre? = none,
+  edit order: Order = :title,
   edit page: Int = 1,
 ) at "/books" in Shell {
-  live found = await Server.catalog.browse(Search { words: @words, genre: @genre, page: @page })
+  live found =
+    await Server.catalog.browse(Search { words: @words, genre: @genre, order: @order, page: @page })
 
   <title>"Books"</title>
   <header>
@@ -31,21 +40,38 @@ view CatalogScreen(
         <option value={choice.name}>{genre_label(choice)}</option>
       }
     </select>
+    <select aria-label="Order" value={edit @order} on.change={@page = 1}>
+      for choice in Order.all {
+        <option value={choice.name}>{order_label(choice)}</option>
+      }
+    </select>
   </div>
   if @found.books.is_empty() {
     <p class="empty">"No books were found. If we're missing one, ask a bookseller to add it."</p>
   }
   <ul class="wall">
-    for book in @found.books { <BookTile book={book}/> }
+    for tile in @found.books key tile.jacket.id { <BookTile tile={tile}/> }
   </ul>
   if @found.page_count > 1 {
     <Pagination page={@found.page} page_count={@found.page_count} on.change={@page = value}/>
   }
 }
 
-view BookTile(book: Jacket) {
+view BookTile(tile: Tile) {
+  book = tile.jacket
+
   <li>
     <a href="/books/{book.id}"><Cover book={book}/><h3>{book.title}</h3></a>
     <p class="muted">{book.author}</p>
+    <div class="row figures">
+      if tile.tally.total > 0 {
+        <span>
+          <span class="star">"★"</span>
+          " {average_text(tile.tally)} "
+          <span class="muted">"({tile.tally.total})"</span>
+        </span>
+      }
+      if tile.mine is some(mine) { <span class="badge primary">"You: {mine.stars} ★"</span> }
+    </div>
   </li>
 }

@@ -15,7 +15,9 @@ pub view Cover(book: Jacket) {
 
 // For beside a link to the same book, so the keyboard skips it.
 pub view CoverLink(book: Jacket) {
-  <a href="/books/{book.id}" tabindex="-1" aria-hidden="true"><Cover book={book}/></a>
+  <a href="/books/{book.id}" tabindex="-1" aria-hidden="true" aria-label={book.title}>
+    <Cover book={book}/>
+  </a>
 }
 
 // Returns a number below `count`, which is always the same for the same text.

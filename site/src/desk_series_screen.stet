@@ -114,6 +114,7 @@ view AddBookForm(order: SeriesOrder) {
     label: "{it.title}, by {it.author}",
   }))
 
+  // allow(unchecked-edit): This only adds a book, and its field starts blank.
   <form
     class="row"
     on.submit={

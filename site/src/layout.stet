@@ -38,6 +38,7 @@ pub view Shell(children: view()) in Layout {
       <nav>
         <Section href="/books" icon={icons.book_open} label="Books"/>
         <Section href="/board" icon={icons.message_square_quote} label="Board"/>
+        <Section href="/shelf" icon={icons.bookmark} label="Shelf"/>
         if @is_bookseller { <Section href="/desk" icon={icons.store} label="Desk"/> }
       </nav>
       <div class="row">
