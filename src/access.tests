@@ -8,6 +8,12 @@ import ./ratings { rate }
 import ./series { add_series }
 import ./stock { add_books }
 
+// For tests that have a State but no server.
+pub fn viewer_with_id(db: State, id: Str) -> Viewer {
+  stored = db.notebooks.get(id) else return Viewer { id, notebook: Notebook {} }
+  Viewer { id, notebook: stored.read(private_rows.read_as(id)) else never }
+}
+
 // This fails if a user can see or change what's another's, or use what's only for staff. It finds
 // each export by itself, so what's meant to be shared is listed here.
 test "each route keeps users apart" with scenarios {
