@@ -21,6 +21,7 @@ test "each route keeps users apart" with scenarios {
   access_test.run(play_with_catalog, set_up_users, [
     :shared("/_calls/account/join"),
     :shared("/_calls/reset/*"),
+    :shared("/_calls/regulars/*"),
     :shared("/_calls/reviews/of_book"),
     :shared("/_calls/reviews/board"),
     :shared("/_calls/catalog/*"),

@@ -28,11 +28,18 @@ pub spec fn is_true_pair(shop: Shop, me: Viewer, reader_id: Text, pair: Pair) ->
     and shop.ratings.row((reader_id, pair.book_id))?.stars == pair.theirs
 }
 
-pub fn in_common(shop: Shop, mine: [(Text, Stars)], reader_id: Str) -> List<Pair> {
+fn in_common(shop: Shop, mine: [(Text, Stars)], reader_id: Str) -> List<Pair> {
   taste.most_telling_first(mine.filter_map(((book_id, stars)) => {
     theirs = try shop.ratings.get((reader_id, book_id))
     Pair { book_id, mine: stars, theirs: theirs.stars }
   }))
+}
+
+// `mine` is the viewer's `own_stars`. Returns none if they have too few books in common.
+pub fn compare(shop: Shop, me: Viewer, mine: [(Text, Stars)], reader_id: Str) -> Match? {
+  if reader_id == me.id { return none }
+  pairs = in_common(shop, mine, reader_id)
+  Match { reader_id, percent: try taste.match_percent(pairs), pairs }
 }
 
 // Returns everyone who can be compared with the viewer, the most alike first.
@@ -40,12 +47,7 @@ pub fn everyone(shop: Shop, me: Viewer) -> List<Match> {
   claim every found in result { is_sound(shop, me, found) }
 
   mine = own_stars(shop, me)
-  var compared = shop.names.all().keys().filter_map(reader_id => {
-    if reader_id == me.id { return none }
-    pairs = in_common(shop, mine, reader_id)
-    Match { reader_id, percent: try taste.match_percent(pairs), pairs }
-  })
-
+  var compared = shop.names.all().keys().filter_map(id => compare(shop, me, mine, id))
   compared.sort_by(it => (-it.percent, -it.pairs.size))
   compared
 }

@@ -6,6 +6,7 @@ import ./account_mail
 import ./catalog
 import ./people
 import ./ratings
+import ./regulars
 import ./reset
 import ./reviews
 import ./series
@@ -26,6 +27,7 @@ pub fn add(edit router: backend.Router) {
   catalog.add_routes(edit router)
   people.add_routes(edit router)
   ratings.add_routes(edit router)
+  regulars.add_routes(edit router)
   reset.add_routes(edit router)
   reviews.add_routes(edit router)
   series.add_routes(edit router)

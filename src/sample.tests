@@ -1,6 +1,5 @@
 // Builds small shops for tests that need no server.
 import server/private_rows { Private }
-import ./access { Viewer }
 import ./notebook { Notebook }
 import ./shop { Book, Place, Rating, Series, Stars }
 import ./state { State }

@@ -11,6 +11,8 @@ import ./account_screen
 import ./desk_books_screen
 import ./home_screen
 import ./people_screen
+import ./regular_screen
+import ./regulars_screen
 import ./reset_screens
 import ./shelf_screen
 import ./welcome { Welcome }

@@ -34,10 +34,11 @@ pub view Shell(children: view()) in Layout {
 
   <div class="shell">
     <header>
-      <a class="brand" href="/"><Icon name={icons.library_big}/>"Regulars"</a>
+      <a class="brand" href="/"><Icon name={icons.library_big}/>"Read Like You"</a>
       <nav>
         <Section href="/books" icon={icons.book_open} label="Books"/>
         <Section href="/board" icon={icons.message_square_quote} label="Board"/>
+        <Section href="/regulars" icon={icons.users} label="Regulars"/>
         <Section href="/shelf" icon={icons.bookmark} label="Shelf"/>
         if @is_bookseller { <Section href="/desk" icon={icons.store} label="Desk"/> }
       </nav>

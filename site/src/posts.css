@@ -4,4 +4,4 @@
 .subject { display: grid; grid-template-columns: 4rem minmax(0, 1fr); gap: 1rem; align-items: center }
 .subject h3 { font-size: 1.15rem; line-height: 1.2 }
 .byline { --gap: .6rem; font-size: .9rem }
-.reader { min-width: 0; overflow-wrap: anywhere }
+.reader { font-weight: 600; min-width: 0; overflow-wrap: anywhere }

@@ -37,7 +37,7 @@ view Byline(post: Post, children: view()) {
 
   <div class="row byline">
     <Avatar name={post.reader} aria-hidden="true"/>
-    <strong class="reader">{post.reader}</strong>
+    <a class="reader quiet" href="/regulars/{post.reader_id}">{post.reader}</a>
     children()
     <RelativeTime class="muted end" at={post.at} is_past={true}/>
     if @is_bookseller == true and not post.review.is_blank() { <TakeDownButton post={post}/> }
