@@ -7,6 +7,7 @@
   --font-heading: "Iowan Old Style", "Palatino Linotype", Palatino, Georgia, "Liberation Serif", serif;
   --font-size: 15px;
   --gold: light-dark(#b9770e, #e8b04b);
+  --manila: light-dark(#f9efd4, #332a17);
   --background: light-dark(#fcfaf5, #171513);
 }
 

@@ -73,7 +73,8 @@ fn set_up_users(name: Str) -> Customer {
     people: [user],
     staff: [copy admin, copy clerk],  // They may see every user's data.
     staff_only: [
-      "/_calls/people/*", "/_calls/reviews/take_down", "/_calls/series/*", "/_calls/stock/*",
+      "/_calls/people/*", "/_calls/picks/*", "/_calls/reviews/take_down", "/_calls/series/*",
+      "/_calls/stock/*",
     ],
     refused: [(signed_out, "/_calls/account/my_name"), (clerk, only_for_admins)],
     leavers: [(leaver, admin.new_call(Server.people.set_disabled(leaver_id, true)))],

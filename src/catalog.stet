@@ -3,6 +3,7 @@ import text_search
 import extra/text_order
 import server/backend { User }
 import ./access { Viewer }
+import ./picks { ShelfCard }
 import ./ratings { Opinion }
 import ./shop { Book, Genre, Shop }
 import ./state { State }
@@ -18,8 +19,16 @@ pub fn jacket(shop: Shop, id: Str) -> Jacket {
 }
 
 pub type Order = title | best_loved | most_rated
-pub data Search { words: Text = "", genre: Genre? = none, order: Order = :title, page: Int = 1 }
-pub data Tile { jacket: Jacket, tally: Tally, mine: Opinion? }
+
+pub data Search {
+  words: Text = "",
+  genre: Genre? = none,
+  only_picks: Bool = false,
+  order: Order = :title,
+  page: Int = 1,
+}
+
+pub data Tile { jacket: Jacket, tally: Tally, mine: Opinion?, is_pick: Bool }
 pub data Results { books: List<Tile>, total: Size, page: Size, page_count: Size }
 
 const page_size = 24
@@ -41,12 +50,14 @@ fn tile(shop: Shop, me: Viewer, id: Str) -> Tile {
     jacket: jacket(shop, id),
     tally: tally.of_book(shop, id),
     mine: ratings.opinion_of(shop, me, id),
+    is_pick: shop.picks.has(id),
   }
 }
 
 // Books that tie are in the order of their titles.
 pub fn matching_ids(shop: Shop, search: Search) -> List<Text> {
   var found = shop.books.all().to_list().filter(((_, book)) => fits(book, search))
+  if search.only_picks { found.retain(((id, _)) => shop.picks.has(id)) }
   text_order.sort_by(edit found, ((_, book)) => book.title)
   var ranked = found.map(((id, _)) => (rank(shop, id, search.order), copy id))
   ranked.sort_by(it => -it.0)
@@ -74,6 +85,7 @@ pub data BookPage {
   details: Details,
   is_withdrawn: Bool,
   series: SeriesShelf?,
+  pick: ShelfCard?,
   is_my_review_taken_down: Bool,
 }
 
@@ -88,6 +100,7 @@ fn book_page(shop: Shop, me: Viewer, id: Str) -> BookPage {
     details: Details(saved),
     is_withdrawn: saved.is_withdrawn,
     series: series_shelf(shop, id),
+    pick: picks.card_for(shop, id),
     is_my_review_taken_down: shop.ratings.get((me.id, id))?.is_taken_down == true,
   }
 }

@@ -5,6 +5,7 @@ import ./account
 import ./account_mail
 import ./catalog
 import ./people
+import ./picks
 import ./ratings
 import ./regulars
 import ./reset
@@ -26,6 +27,7 @@ pub fn add(edit router: backend.Router) {
   account.add_routes(edit router)
   catalog.add_routes(edit router)
   people.add_routes(edit router)
+  picks.add_routes(edit router)
   ratings.add_routes(edit router)
   regulars.add_routes(edit router)
   reset.add_routes(edit router)

@@ -67,6 +67,11 @@ pub PlaceIndexes is store.Indexes<Text, Place> {
   }
 }
 
+pub type PickNote = Text
+  where not it.is_blank() and it.char_count() <= 300, "Say why, in up to 300 characters."
+
+pub data Pick { bookseller_id: Text, note: PickNote, at: Moment }
+
 pub type Stars = Int where 1 <= it <= 5, "Choose from one to five stars."
 pub type Review = Text where it.char_count() <= 600, "Keep your review to 600 characters."
 
@@ -87,6 +92,7 @@ pub type Shop {
   pub books: store.Table<Text, Book, store.InMemory, BookIndexes> = store.Table(),       // by id
   pub series: store.Table<Text, Series, store.InMemory, SeriesIndexes> = store.Table(),  // by id
   pub places: store.Table<Text, Place, store.InMemory, PlaceIndexes> = store.Table(),    // by book
+  pub picks: store.Table<Text, Pick> = store.Table(),                                    // by book
 
   // By reader and book. These are only the shared ones.
   pub ratings: store.Table<(Text, Text), Rating, store.InMemory, RatingIndexes> = store.Table(),

@@ -36,7 +36,7 @@ pub State is saved_state.Stored {
   // nothing is saved. state.tests breaks each one on purpose.
   fn rules(before: State, after: State, edit tx: saved_state.Tx) {
     // A new table won't compile until it's listed here.
-    State { shop: Shop { names, books, series, places, ratings }, notebooks } = after
+    State { shop: Shop { names, books, series, places, picks, ratings }, notebooks } = after
     is_bookseller = tx.role >= Role.staff.rank()
 
     only_own_name = names.all_changes(before.shop.names, (id, _, _) => id == tx.user_id)
@@ -45,6 +45,7 @@ pub State is saved_state.Stored {
     is_catalog_unchanged = books.all_changes(before.shop.books, (_, _, _) => false)
       and series.all_changes(before.shop.series, (_, _, _) => false)
       and places.all_changes(before.shop.places, (_, _, _) => false)
+      and picks.all_changes(before.shop.picks, (_, _, _) => false)
     kept_catalog =
       tx.keeps_rule("only a bookseller changes the catalog", is_catalog_unchanged or is_bookseller)
     proved require kept_catalog
@@ -86,7 +87,7 @@ pub State is saved_state.Stored {
 
   // These run after every change too, and a new release tests them on all the rows that it finds.
   fn invariants(before: State, after: State, edit checks: saved_state.Checks) {
-    Shop { books, series, places, .. } = after.shop
+    Shop { books, series, places, picks, .. } = after.shop
 
     series_exists = places.all_new_values(
       before.shop.places,
@@ -99,15 +100,17 @@ pub State is saved_state.Stored {
 
     checks.guard_rule("a book's series exists", series_exists)
 
-    // Otherwise a reader could be sent back to a first book that can't be recommended.
-    is_placed_if_listed = (places.all_changes(
+    // Otherwise a reader could be sent to a book that can't be recommended.
+    is_listed_if_used = places.all_changes(
       before.shop.places,
-      (id, _, place) => place is none or after.shop.is_listed(id),
+      (id, _, _) => is_listed_or_unused(after.shop, id),
     )
-      and books.all_changes(
-        before.shop.books,
-        (id, _, _) => after.shop.is_listed(id) or not places.has(id),
-      ))
-    checks.guard_rule("a book in a series is listed", is_placed_if_listed)
+      and picks.all_changes(before.shop.picks, (id, _, _) => is_listed_or_unused(after.shop, id))
+      and books.all_changes(before.shop.books, (id, _, _) => is_listed_or_unused(after.shop, id))
+    checks.guard_rule("a staff pick or a book in a series is listed", is_listed_if_used)
   }
+}
+
+fn is_listed_or_unused(shop: Shop, book_id: Str) -> Bool {
+  shop.is_listed(book_id) or not (shop.places.has(book_id) or shop.picks.has(book_id))
 }

@@ -1,12 +1,14 @@
 // These tests break each rule on purpose. The mutations never do, so nothing else would notice if a
 // rule were weakened or removed.
-import ./shop { Book, Place, Rating, Series }
+import ./shop { Book, Pick, Place, Rating, Series }
 
 fn novel(title: Str) -> Book {
   Book { title, author: "Someone", genre: :fiction, blurb: "" }
 }
 
 const praise = Rating { stars: 5, review: "Wonderful.", at: Moment.epoch() }
+
+const sams_pick = Pick { bookseller_id: "sam", note: "Read it.", at: Moment.epoch() }
 
 fn notebook_with(owner: Str, book_id: Str) -> Private<Notebook> {
   Private(owner, Notebook { ratings: Map.of([book_id], id => (Text(id), praise)) })
@@ -50,10 +52,11 @@ test "a book is never deleted" {
   expect broken_by("sam", db => db.shop.books.remove("emma")) == "a book is never deleted"
 }
 
-test "only a bookseller changes a series" {
+test "only a bookseller changes a series or a staff pick" {
   rule = "only a bookseller changes the catalog"
   expect broken_by("sam", db => db.shop.places.remove("dune")) is none
   expect broken_by("ann", db => db.shop.places.remove("dune")) == rule
+  expect broken_by("ann", db => db.shop.picks.put("emma", sams_pick)) == rule
   expect broken_by("ann", db => db.shop.series.put("sands", Series { name: "Worms" })) == rule
 }
 
@@ -64,10 +67,12 @@ test "a book's series exists" {
     == rule
 }
 
-test "a book in a series is listed" {
-  (rule, withdrawn) = ("a book in a series is listed", Book { ..novel("Gone"), is_withdrawn: true })
+test "a staff pick or a book in a series is listed" {
+  (rule, withdrawn) =
+    ("a staff pick or a book in a series is listed", Book { ..novel("Gone"), is_withdrawn: true })
   expect broken_by("sam", db => db.shop.books.put("emma", withdrawn)) is none
   expect broken_by("sam", db => db.shop.books.put("dune", withdrawn)) == rule
+  expect broken_by("sam", db => db.shop.picks.put("no", sams_pick)) == rule
   expect broken_by("sam", db => db.shop.places.put("no", Place { series_id: "sands", number: 2 }))
     == rule
 }

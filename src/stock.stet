@@ -14,14 +14,22 @@ pub fn Details.new(book: Book) -> Details {
   Details { title: book.title, author: book.author, genre: book.genre, blurb: book.blurb }
 }
 
-pub data StockRow { key id: Text, title: Text, author: Text, genre: Genre, is_withdrawn: Bool }
+pub type Status = listed | picked | withdrawn
+pub data StockRow { key id: Text, title: Text, author: Text, genre: Genre, status: Status }
 
 pub StockRow is fields.Fields
 
 export query list(_: Staff, db: State) -> List<StockRow> {
   db.shop.books.all().to_list().map(((id, book)) => {
-    Book { title, author, genre, is_withdrawn, .. } = book
-    StockRow { id, title, author, genre, is_withdrawn }
+    status: Status = if book.is_withdrawn {
+      :withdrawn
+    } else if db.shop.picks.has(id) {
+      :picked
+    } else {
+      :listed
+    }
+
+    StockRow { id, title: book.title, author: book.author, genre: book.genre, status }
   })
 }
 
@@ -49,6 +57,7 @@ export mutation set_withdrawn(_: Staff, edit db: State, id: Text, is_withdrawn: 
     fail calls.invalid("Take {book.title} out of its series before you withdraw it.")
   }
 
+  if is_withdrawn { db.shop.picks.remove(id) }
   db.shop.books.put(id, Book { ..book, is_withdrawn })
 }
 

@@ -9,6 +9,7 @@ import ./cover { Cover }
 import ./genres { genre_label }
 import ./layout { Shell }
 import ./own_rating { OwnRating }
+import ./staff_pick { PickCard }
 
 view BookScreen(id: Text) at "/books/{id}" in Shell {
   live book = await Server.catalog.book(id)
@@ -37,6 +38,7 @@ view BookScreen(id: Text) at "/books/{id}" in Shell {
         </p>
       }
       if not @details.blurb.is_blank() { <p class="blurb">{@details.blurb}</p> }
+      if @book.pick is some(card) { <PickCard card={card}/> }
       <OwnRating book={@book.jacket} opinion={@opinion}/>
       if @book.is_my_review_taken_down {
         <p class="alert">

@@ -1,5 +1,5 @@
-.filters { display: flex; flex-wrap: wrap; gap: .5rem }
-.filters input { flex: 3 1 16rem; width: auto }
+.filters { display: flex; flex-wrap: wrap; gap: .5rem; align-items: center }
+.filters > input { flex: 3 1 16rem; width: auto }
 .filters select { flex: 1 1 8rem; width: auto }
 
 .wall { display: grid; grid-template-columns: repeat(auto-fill, minmax(9.5rem, 1fr)); gap: 2.25rem 2rem; padding: 0; list-style: none }

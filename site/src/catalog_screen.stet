@@ -16,11 +16,17 @@ table order_label(order: Order) -> Str {
 view CatalogScreen(
   edit words: Text = "",
   edit genre: Genre? = none,
+  edit only_picks: Bool = false,
   edit order: Order = :title,
   edit page: Int = 1,
 ) at "/books" in Shell {
-  live found =
-    await Server.catalog.browse(Search { words: @words, genre: @genre, order: @order, page: @page })
+  live found = await Server.catalog.browse(Search {
+    words: @words,
+    genre: @genre,
+    only_picks: @only_picks,
+    order: @order,
+    page: @page,
+  })
 
   <title>"Books"</title>
   <header>
@@ -45,6 +51,9 @@ view CatalogScreen(
         <option value={choice.name}>{order_label(choice)}</option>
       }
     </select>
+    <label>
+      <input type="checkbox" checked={edit @only_picks} on.change={@page = 1}/> "Staff picks"
+    </label>
   </div>
   if @found.books.is_empty() {
     <p class="empty">"No books were found. If we're missing one, ask a bookseller to add it."</p>
@@ -71,6 +80,7 @@ view BookTile(tile: Tile) {
           <span class="muted">"({tile.tally.total})"</span>
         </span>
       }
+      if tile.is_pick { <span class="badge warning">"Staff pick"</span> }
       if tile.mine is some(mine) { <span class="badge primary">"You: {mine.stars} ★"</span> }
     </div>
   </li>

@@ -7,8 +7,9 @@ import ./desk { Desk }
 import ./genres { genre_label }
 
 const statuses = [
-  FilterOption { value: "false", label: "Listed" },
-  FilterOption { value: "true", label: "Withdrawn" },
+  FilterOption { value: "listed", label: "Listed" },
+  FilterOption { value: "picked", label: "Staff pick" },
+  FilterOption { value: "withdrawn", label: "Withdrawn" },
 ]
 
 view DeskBooksScreen() at "/desk" in Desk {
@@ -18,7 +19,7 @@ view DeskBooksScreen() at "/desk" in Desk {
     column("title", "Title"),
     column("author", "Author"),
     column("genre", "Genre", filter: true, options: @genres),
-    column("is_withdrawn", "Status", filter: true, options: statuses),
+    column("status", "Status", filter: true, options: statuses),
   ]
   live table = data_table.table(@books, book => book.id, @columns, default_sort: "title")
   var is_adding = false
@@ -28,7 +29,11 @@ view DeskBooksScreen() at "/desk" in Desk {
     view cell(book, field) {
       match field {
         "title" => <a href="/books/{book.id}">{book.title}</a>
-        "is_withdrawn" => if book.is_withdrawn { <span class="badge warning">"Withdrawn"</span> }
+        "status" => match book.status {
+          :listed => {}
+          :picked => <span class="badge primary">"Staff pick"</span>
+          :withdrawn => <span class="badge warning">"Withdrawn"</span>
+        }
         else => "{@table.cell_text(book, field)}"
       }
     }
