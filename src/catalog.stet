@@ -3,6 +3,7 @@ import text_search
 import extra/text_order
 import server/backend { User }
 import ./access { Viewer }
+import ./notebook { Mark }
 import ./picks { ShelfCard }
 import ./ratings { Opinion }
 import ./shop { Book, Genre, Shop }
@@ -86,6 +87,7 @@ pub data BookPage {
   is_withdrawn: Bool,
   series: SeriesShelf?,
   pick: ShelfCard?,
+  mark: Mark?,
   is_my_review_taken_down: Bool,
 }
 
@@ -101,6 +103,7 @@ fn book_page(shop: Shop, me: Viewer, id: Str) -> BookPage {
     is_withdrawn: saved.is_withdrawn,
     series: series_shelf(shop, id),
     pick: picks.card_for(shop, id),
+    mark: me.notebook.marks.get(id),
     is_my_review_taken_down: shop.ratings.get((me.id, id))?.is_taken_down == true,
   }
 }

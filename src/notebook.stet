@@ -2,4 +2,8 @@
 // and a row for each rating would show which books they'd rated.
 import ./shop { Rating }
 
-pub data Notebook { ratings: Map<Text, Rating> = Map() }  // by book
+// What a reader has said of a book that they haven't rated: "Want to read" or "Not for me".
+pub type Mark = wanted | passed
+
+// Both are by book.
+pub data Notebook { ratings: Map<Text, Rating> = Map(), marks: Map<Text, Mark> = Map() }

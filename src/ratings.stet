@@ -53,7 +53,11 @@ export mutation remove(user: User, edit db: State, book_id: Text, seen: Seen<Opi
   forget(edit db, user, book_id)
 }
 
+// Removes all that the reader has said of a book, which includes wanting to read it.
 fn forget(edit db: State, user: User, book_id: Str) {
   db.shop.ratings.remove((user.id, book_id))
-  access.edit_notebook(edit db, user, notebook => notebook.ratings.swap_remove(book_id))
+  access.edit_notebook(edit db, user, notebook => {
+    notebook.ratings.swap_remove(book_id)
+    notebook.marks.swap_remove(book_id)
+  })
 }

@@ -7,6 +7,7 @@ import ./catalog
 import ./people
 import ./picks
 import ./ratings
+import ./reading_list
 import ./regulars
 import ./reset
 import ./reviews
@@ -29,6 +30,7 @@ pub fn add(edit router: backend.Router) {
   people.add_routes(edit router)
   picks.add_routes(edit router)
   ratings.add_routes(edit router)
+  reading_list.add_routes(edit router)
   regulars.add_routes(edit router)
   reset.add_routes(edit router)
   reviews.add_routes(edit router)

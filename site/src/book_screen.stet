@@ -39,7 +39,7 @@ view BookScreen(id: Text) at "/books/{id}" in Shell {
       }
       if not @details.blurb.is_blank() { <p class="blurb">{@details.blurb}</p> }
       if @book.pick is some(card) { <PickCard card={card}/> }
-      <OwnRating book={@book.jacket} opinion={@opinion}/>
+      <OwnRating book={@book.jacket} opinion={@opinion} mark={@book.mark}/>
       if @book.is_my_review_taken_down {
         <p class="alert">
           "A bookseller took down the words of your review. Your stars still count."

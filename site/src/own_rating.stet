@@ -3,11 +3,13 @@ import calls
 import icons { Icon }
 import widgets/dialog
 import ../../src/catalog { Jacket }
+import ../../src/notebook { Mark }
 import ../../src/ratings { Opinion }
 import ./rating_dialog { open_rating }
 import ./stars { PrivateBadge, StarRow }
+import ./want_button { WantButton }
 
-pub view OwnRating(book: Jacket, opinion: Opinion?) {
+pub view OwnRating(book: Jacket, opinion: Opinion?, mark: Mark?) {
   live decision = calls.deciding_on(opinion)
 
   fn remove() {
@@ -38,6 +40,10 @@ pub view OwnRating(book: Jacket, opinion: Opinion?) {
       <button class="primary" on.click={open_rating(book)}>
         <Icon name={icons.star}/>"Rate this book"
       </button>
+      <WantButton book={book} mark={mark}/>
+      if mark == :passed {
+        <span class="muted">"You've said that this isn't for you."</span>
+      }
     </div>
   }
 }

@@ -1,14 +1,20 @@
-// The reader's own shelf.
+// The reader's own shelf: what they've rated, what they want to read, and what they've turned down.
 import extra/data_table { DataTable, FilterOption, column }
 import widgets/relative_time { RelativeTime }
+import widgets/tabs
 import ../../src/catalog { Jacket }
+import ../../src/reading_list
 import ../../src/shelf { RatedRow }
 import ./layout { Shell }
+import ./marked_books { MarkedBooks }
 import ./rating_dialog { open_rating }
 import ./stars { PrivateBadge, StarRow }
 
-view ShelfScreen() at "/shelf" in Shell {
+type Part = rated | wanted | passed
+
+view ShelfScreen(edit part: Part = :rated) at "/shelf" in Shell {
   live rated = await Server.shelf.rated()
+  live list = await Server.reading_list.mine()
 
   <title>"Your shelf"</title>
   <hgroup>
@@ -17,7 +23,36 @@ view ShelfScreen() at "/shelf" in Shell {
       "{@rated.size.with_noun("book", "books")} rated, {@rated.count(it => it.is_private)} of them privately."
     </p>
   </hgroup>
-  <RatedTable rated={@rated}/>
+  <tabs.Tabs
+    id="shelf"
+    aria-label="Your shelf"
+    items={Part.all}
+    selected={@part}
+    on.select={@part = value}
+  >
+    view label(tab) {
+      match tab {
+        :rated => "Rated ({@rated.size})"
+        :wanted => "Want to read ({@list.wanted.size})"
+        :passed => "Not for me ({@list.passed.size})"
+      }
+    }
+  </tabs.Tabs>
+  <tabs.Panel id="shelf">
+    match @part {
+      :rated => <RatedTable rated={@rated}/>
+      :wanted => <MarkedBooks
+        books={@list.wanted}
+        empty="Save books here for your next visit. Only you see this list."
+        clear_label="Take off"
+      />
+      :passed => <MarkedBooks
+        books={@list.passed}
+        empty="If you turn down a recommendation, you can change your mind here."
+        clear_label="Reconsider"
+      />
+    }
+  </tabs.Panel>
 }
 
 const audiences = [
