@@ -1,5 +1,6 @@
 // Builds small shops for tests that need no server.
 import server/private_rows { Private }
+import ./access { viewer_with_id }
 import ./notebook { Notebook }
 import ./shop { Book, Place, Rating, Series, Stars }
 import ./state { State }
@@ -27,4 +28,18 @@ pub fn add_reader(edit db: State, id: Str, ratings: Str) {
   }
 
   db.notebooks.put(id, Private(id, notebook))
+}
+
+pub fn add_saga(edit db: State, series_id: Str, book_ids: List<Text>) {
+  db.shop.series.put(series_id, Series { name: series_id })
+  for i, id in book_ids {
+    add_book(edit db, id)
+    db.shop.places.put(id, Place { series_id, number: i + 1 })
+  }
+}
+
+pub fn pass_on(edit db: State, reader_id: Str, book_id: Str) {
+  var notebook = viewer_with_id(db, reader_id).notebook
+  notebook.marks[book_id] = :passed
+  db.notebooks.put(reader_id, Private(reader_id, notebook))
 }
