@@ -21,6 +21,7 @@ test "each route keeps users apart" with scenarios {
   access_test.run(play_with_catalog, set_up_users, [
     :shared("/_calls/account/join"),
     :shared("/_calls/reset/*"),
+    :shared_reply("/_calls/for_you/page"),
     :shared("/_calls/regulars/*"),
     :shared("/_calls/reviews/of_book"),
     :shared("/_calls/reviews/board"),

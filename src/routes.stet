@@ -4,6 +4,7 @@ import server/http
 import ./account
 import ./account_mail
 import ./catalog
+import ./for_you
 import ./people
 import ./picks
 import ./ratings
@@ -27,6 +28,7 @@ pub fn config() -> http.Config {
 pub fn add(edit router: backend.Router) {
   account.add_routes(edit router)
   catalog.add_routes(edit router)
+  for_you.add_routes(edit router)
   people.add_routes(edit router)
   picks.add_routes(edit router)
   ratings.add_routes(edit router)

@@ -36,6 +36,7 @@ pub view Shell(children: view()) in Layout {
     <header>
       <a class="brand" href="/"><Icon name={icons.library_big}/>"Read Like You"</a>
       <nav>
+        <Section href="/" icon={icons.sparkles} label="For you"/>
         <Section href="/books" icon={icons.book_open} label="Books"/>
         <Section href="/board" icon={icons.message_square_quote} label="Board"/>
         <Section href="/regulars" icon={icons.users} label="Regulars"/>
