@@ -1,9 +1,10 @@
 import test_tabs { BrowserTab, css }
-import server/scenarios { TestClient }
+import server/scenarios { TestClient, becomes_true }
 import ./account { joined, signed_in }
 import ./main { play }
 import ./picks { pick }
 import ./ratings { rate }
+import ./regulars { joined_with }
 import ./series { add_series }
 import ./stock { add_books }
 
@@ -61,5 +62,63 @@ test "a book that's turned down goes, and Undo brings it back as it was" with sc
     tab.click("Undo")
     expect offered(tab) == ["Kim", "Emma"]
     expect tab.attribute("Want to read Kim", "aria-pressed") == "true"
+  })
+}
+
+test "the third rating turns staff picks into recommendations, with their reasons"
+    with scenarios, test_tabs {
+  play(() => {
+    pick(open_shop(), "nana", "Read it.")
+    bo = joined_with("bo", "ada 5, dune 5, emma 1, seth 5")
+    rate(bo, "kim", 4, "A fine road.")
+    ann = joined_with("ann", "ada 5, dune 4 private")
+    tab = ann.open_tab("/")
+    expect offered(tab) == ["Nana"] and tab.is_visible("Staff picks, while we get to know you.")
+
+    rate(ann, "emma", 2)
+    expect becomes_true(5s, () => offered(tab) == ["Cain", "Kim"])
+    expect tab.texts(css(".verdict")) == [
+      "bo, your 70% match, loved Seth ★★★★★ That comes later in the series, so read this first.",
+      "bo, your 70% match, loved it ★★★★☆",
+    ]
+    expect tab.texts(css(".offer:last-child .evidence li")) == [
+      "You both loved Ada (5★ each)",
+      "You both loved Dune (you 4★, bo 5★)",
+      "You both rated Emma (you 2★, bo 1★)",
+    ]
+    expect tab.count(css(".offer:last-child .evidence li:nth-child(2) [role=img]")) == 1
+    expect tab.texts(css(".review")) == ["“A fine road.”"]
+      and not tab.is_visible("Find your matches")
+    expect tab.texts(css(".kindred")) == ["70% bo 3 books in common, 2 shared favorites"]
+  })
+}
+
+test "a sequel's review isn't quoted, and other fans are listed" with scenarios, test_tabs {
+  play(() => {
+    _ = open_shop()
+    rate(joined_with("bo", "ada 5, dune 5, emma 1"), "abel", 5, "Cain did it.")
+    _ = joined_with("cy", "ada 4, dune 5, emma 1, cain 4")
+    tab = joined_with("ann", "ada 5, dune 5, emma 1").open_tab("/")
+    expect offered(tab) == ["Cain"] and not tab.has_text(css("main"), "Cain did it.")
+    tab.click("Also recommended by cy")
+    expect tab.texts(css("details .verdict")) == ["cy, your 75% match, loved it ★★★★☆"]
+  })
+}
+
+test "staff picks come back when the matches have nothing, or are gone" with scenarios, test_tabs {
+  play(() => {
+    pick(open_shop(), "nana", "Read it.")
+    bo = joined_with("bo", "ada 5, dune 5, emma 1, kim 5")
+    tab = joined_with("ann", "ada 5, dune 5, emma 1").open_tab("/")
+    expect offered(tab) == ["Kim"]
+
+    rate(bo, "kim", 5, is_private: true)
+    expect becomes_true(5s, () => offered(tab) == ["Nana"])
+    expect tab.has_text(css("main"), "Your matches have nothing new for you just now")
+    rate(bo, "emma", 1, is_private: true)
+    expect becomes_true(
+      5s,
+      () => tab.is_visible("Staff picks, until we find a regular who reads like you."),
+    )
   })
 }

@@ -1,8 +1,8 @@
 .home { display: grid; grid-template-columns: minmax(0, 1fr) 20rem; gap: 2rem; align-items: start }
-aside { order: 1 }
+aside { grid-area: 1 / 2 }
 .offers { display: grid; gap: 1.25rem; padding: 0; list-style: none }
 
 @media (width < 60rem) {
   .home { grid-template-columns: minmax(0, 1fr); gap: 1.25rem }
-  aside { order: 0 }
+  aside { grid-area: auto }
 }

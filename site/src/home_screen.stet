@@ -1,9 +1,12 @@
 // The first screen, which has the reader's recommendations.
 import ../../share/taste_limits { min_overlap }
 import ../../src/account
-import ../../src/for_you { PickedOffer }
+import ../../src/for_you { ForYou, PickedOffer }
+import ../../src/regulars { Kindred }
+import ./kindred { KindredCard }
 import ./layout { Shell }
 import ./offer_card { OfferCard }
+import ./reasons { Reasons }
 import ./staff_pick { PickCard }
 
 view HomeScreen() at "/" in Shell {
@@ -13,18 +16,49 @@ view HomeScreen() at "/" in Shell {
   <title>"For you"</title>
   <hgroup>
     <h1>"For you, {@name}"</h1>
-    <p>"Staff picks, while we get to know you."</p>
+    <p>{introduction(@page)}</p>
   </hgroup>
   <div class="home">
-    <aside class="stack">
-      if @page.rated_count < min_overlap { <FirstSteps rated_count={@page.rated_count}/> }
-    </aside>
-    <StaffPicks picks={@page.picks}/>
+    if @page.rated_count < min_overlap { <FirstSteps rated_count={@page.rated_count}/> }
+    if @page.recommendations.is_empty() {
+      <StaffPicks picks={@page.picks}/>
+    } else {
+      <ul class="offers">
+        for it in @page.recommendations key it.offer.book.id {
+          <OfferCard offer={it.offer}><Reasons book_id={it.offer.book.id} reasons={it.reasons}/></OfferCard>
+        }
+      </ul>
+    }
+    if @page.rated_count >= min_overlap { <ClosestMatches closest={@page.closest}/> }
   </div>
 }
 
+fn introduction(page: ForYou) -> Str {
+  if not page.recommendations.is_empty() { return "Loved by the regulars who read like you." }
+  if page.rated_count < min_overlap { return "Staff picks, while we get to know you." }
+  if page.closest.is_empty() { return "Staff picks, until we find a regular who reads like you." }
+  "Your matches have nothing new for you just now, so here are the staff picks."
+}
+
+const matches_shown = 3
+
+view ClosestMatches(closest: List<Kindred>) {
+  <aside class="stack">
+    <h2>"Your closest matches"</h2>
+    if closest.is_empty() {
+      <p class="muted">"None yet. Each book that you rate is another chance of one."</p>
+      <a class="button" href="/books?order=most_rated">"Find books you've read"</a>
+    } else {
+      <ul class="cards">
+        for kindred in closest.first_items(matches_shown) { <KindredCard kindred={kindred}/> }
+      </ul>
+      <a href="/regulars">"See all the regulars"</a>
+    }
+  </aside>
+}
+
 view FirstSteps(rated_count: Int) {
-  <div class="card stack">
+  <aside class="card stack">
     <h2>"Find your matches"</h2>
     <p>
       "Rate {(min_overlap - rated_count).with_noun("more book", "more books")} and we can compare you with the other regulars. "
@@ -35,7 +69,7 @@ view FirstSteps(rated_count: Int) {
       <progress max="{min_overlap}" value="{rated_count}"></progress>
     </label>
     <a class="button primary" href="/books?order=most_rated">"Find books you've read"</a>
-  </div>
+  </aside>
 }
 
 view StaffPicks(picks: List<PickedOffer>) {
