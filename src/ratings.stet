@@ -31,6 +31,12 @@ export mutation save(
   book_id: Text,
   change: Edit<Opinion?>,
 ) -> Opinion? {
+  // Rating a book privately leaves no trace in what others can see.
+  spec was_shared = (old db).shop.ratings.row((user.id, book_id)) is not none
+  claim if succeeds and result?.is_private == true and not was_shared {
+    identical(db.shop, (old db).shop)
+  }
+
   _ = db.shop.book(book_id)
   saved = opinion_of(db.shop, access.viewer(db, user), book_id)
   opinion = change.over(saved) else fail calls.invalid("Choose from one to five stars.")
@@ -55,7 +61,7 @@ export mutation remove(user: User, edit db: State, book_id: Text, seen: Seen<Opi
 
 // Removes all that the reader has said of a book, which includes wanting to read it.
 fn forget(edit db: State, user: User, book_id: Str) {
-  db.shop.ratings.remove((user.id, book_id))
+  if db.shop.ratings.has((user.id, book_id)) { db.shop.ratings.remove((user.id, book_id)) }
   access.edit_notebook(edit db, user, notebook => {
     notebook.ratings.swap_remove(book_id)
     notebook.marks.swap_remove(book_id)

@@ -27,6 +27,8 @@ fn marked(shop: Shop, me: Viewer, mark: Mark) -> List<Jacket> {
 
 // To clear a book's mark, pass none.
 export mutation set_mark(user: User, edit db: State, book_id: Text, mark: Mark?) {
+  claim identical(db.shop, (old db).shop)
+
   book = db.shop.book(book_id)
   if mark is not none
       and ratings.opinion_of(db.shop, access.viewer(db, user), book_id) is not none {

@@ -25,7 +25,9 @@ view HomeScreen() at "/" in Shell {
     } else {
       <ul class="offers">
         for it in @page.recommendations key it.offer.book.id {
-          <OfferCard offer={it.offer}><Reasons book_id={it.offer.book.id} reasons={it.reasons}/></OfferCard>
+          <OfferCard offer={it.offer}>
+            <Reasons book_id={it.offer.book.id} reasons={it.reasons}/>
+          </OfferCard>
         }
       </ul>
     }
@@ -36,7 +38,10 @@ view HomeScreen() at "/" in Shell {
 fn introduction(page: ForYou) -> Str {
   if not page.recommendations.is_empty() { return "Loved by the regulars who read like you." }
   if page.rated_count < min_overlap { return "Staff picks, while we get to know you." }
-  if page.closest.is_empty() { return "Staff picks, until we find a regular who reads like you." }
+  if page.closest.is_empty() {
+    return "Staff picks, until we find a regular who reads like you."
+  }
+
   "Your matches have nothing new for you just now, so here are the staff picks."
 }
 

@@ -7,12 +7,15 @@ import ./stars { StarRow }
 // The closest match speaks first, and the others are a click away.
 pub view Reasons(book_id: Text, reasons: List<Reason>) {
   first = reasons.first() else return
+
   <ReasonBlock book_id={book_id} reason={first}/>
   if reasons.size > 1 {
     <details>
       <summary>"Also recommended by {reasons[1..].map(it => copy it.name).join(", ")}"</summary>
       <div class="stack">
-        for reason in reasons[1..] key reason.reader_id { <ReasonBlock book_id={book_id} reason={reason}/> }
+        for reason in reasons[1..] key reason.reader_id {
+          <ReasonBlock book_id={book_id} reason={reason}/>
+        }
       </div>
     </details>
   }
@@ -25,12 +28,18 @@ view ReasonBlock(book_id: Text, reason: Reason) {
     <p class="verdict">
       <a class="fan" href="/regulars/{reason.reader_id}">{reason.name}</a>
       ", your {reason.percent}% match, loved "
-      if @is_sequel { <a href="/books/{reason.loved.id}">{reason.loved.title}</a> } else { "it" }
+      if @is_sequel {
+        <a href="/books/{reason.loved.id}">{reason.loved.title}</a>
+      } else {
+        "it"
+      }
       " "<StarRow stars={reason.stars}/>
       if @is_sequel { " That comes later in the series, so read this first." }
     </p>
     // A review of a sequel could give away what happens in this book.
-    if not @is_sequel and not reason.review.is_blank() { <p class="review">"“{reason.review.trim()}”"</p> }
+    if not @is_sequel and not reason.review.is_blank() {
+      <p class="review">"“{reason.review.trim()}”"</p>
+    }
     <ul class="evidence" aria-label="Books that you and {reason.name} have both rated">
       for book in reason.evidence { <Evidence book={book} name={reason.name}/> }
     </ul>
@@ -43,9 +52,15 @@ view Evidence(book: CommonBook, name: Str) {
     <span>
       if book.is_favorite { "You both loved " } else { "You both rated " }
       <a class="quiet" href="/books/{book.id}"><cite>{book.title}</cite></a>
-      if book.mine == book.theirs { " ({book.mine}★ each)" } else { " (you {book.mine}★, {name} {book.theirs}★)" }
+      if book.mine == book.theirs {
+        " ({book.mine}★ each)"
+      } else {
+        " (you {book.mine}★, {name} {book.theirs}★)"
+      }
       if book.is_private {
-        <span role="img" aria-label="Your rating is private" title="Your rating is private"><Icon name={icons.lock}/></span>
+        <span role="img" aria-label="Your rating is private" title="Your rating is private">
+          <Icon name={icons.lock}/>
+        </span>
       }
     </span>
   </li>

@@ -1,0 +1,68 @@
+// Each scene is played twice, with a secret and without it. Another reader, the admin and a visitor
+// then make every call, including any that's added later, and no reply may differ.
+import calls { Seen }
+import server/scenarios { TestClient, anonymous }
+import server/two_worlds
+import ./account { signed_in }
+import ./main { play }
+import ./ratings { Opinion, first_rating }
+import ./regulars { joined_with }
+import ./series { add_series }
+import ./stock { add_books }
+
+const praise = Opinion { stars: 5, review: "A guilty pleasure.", is_private: true }
+
+// If Ann's rating of Emma counted, she'd become Bo's match. If her rating of Kim did, it would be
+// recommended to the admin, whose match she is already. Returns Ann, Bo and the admin.
+fn fill_shop() -> (TestClient, TestClient, TestClient) {
+  admin = signed_in("admin")
+  add_books(admin, ["Ada", "Dune", "Emma", "Kim", "Nana"])
+  add_series(admin, "Saga", ["ada", "kim"])
+  for id in ["ada", "dune", "nana"] { ratings.rate(admin, id, 5) }
+  (joined_with("ann", "ada 5, dune 5, nana 5"), joined_with("bo", "ada 5, dune 5, emma 5"), admin)
+}
+
+test "nobody can tell that Ann has rated a book privately" with scenarios {
+  set_time_limit(5m)
+  book_id = each("emma", "kim")
+  two_worlds.run(play, worlds => {
+    (ann, bo, admin) = fill_shop()
+    post =
+      admin.send(Server.regulars.one(admin.send(Server.regulars.list()).closest[0].id)).posts[0]
+    _ = worlds.secretly(
+      owner: ann,
+      outsiders: [bo, admin, anonymous()],
+      () => ann.post_call(first_rating(book_id, praise)),
+    )
+
+    // The admin fishes for it by taking it down.
+    guess = reviews.Post { ..post, book: admin.send(Server.catalog.book(book_id)).jacket }
+    _ = admin.post_call(Server.reviews.take_down(Seen.of(guess)))
+  })
+}
+
+test "nobody can tell what's on Ann's reading list" with scenarios {
+  set_time_limit(5m)
+  two_worlds.run(play, worlds => {
+    (ann, bo, admin) = fill_shop()
+    _ = worlds.secretly(
+      owner: ann,
+      outsiders: [bo, admin, anonymous()],
+      () => ann.post_call(Server.reading_list.set_mark("kim", :wanted)),
+    )
+  })
+}
+
+test "a rating that's made private looks just like one that's removed" with scenarios {
+  set_time_limit(5m)
+  two_worlds.run(play, worlds => {
+    (ann, bo, admin) = fill_shop()
+    shared = ann.send(Server.ratings.mine("nana"))
+    _ = worlds.secretly_either(
+      owner: ann,
+      outsiders: [bo, admin, anonymous()],
+      () => ann.post_call(Server.ratings.save("nana", calls.Edit.of(shared, praise))),
+      () => ann.post_call(Server.ratings.remove("nana", Seen.of(shared))),
+    )
+  })
+}
