@@ -1,5 +1,6 @@
+import calls { Seen }
 import server/access_test { Customer }
-import server/scenarios { anonymous }
+import server/scenarios { TestClient, anonymous }
 import server/two_worlds
 import ./account { joined, signed_in }
 import ./main { play }
@@ -7,6 +8,7 @@ import ./people { invited }
 import ./ratings { rate }
 import ./series { add_series }
 import ./stock { add_books }
+import ./reading_list
 
 // For tests that have a State but no server.
 pub fn viewer_with_id(db: State, id: Str) -> Viewer {
@@ -30,12 +32,13 @@ test "each route keeps users apart" with scenarios {
 }
 
 // The test above lets a `:shared` route send anything. This one plays a scene twice, changing only
-// a secret, and fails if any route then sends an outsider something different. Copy it for each
-// thing that your app hides, such as a private title or a bid.
+// a secret, and fails if any route then sends an outsider something different. privacy.tests does
+// the same for private ratings.
 test "only staff can tell what a member's email address is" with scenarios {
   set_time_limit(5m)
-  two_worlds.run(play, worlds => {
+  two_worlds.run(play_with_catalog, worlds => {
     (admin, (bo, _)) = (signed_in("admin"), invited("bo"))
+    rate(bo, "emma", 4)
     _ = worlds.secretly_either(
       owner: admin,
       outsiders: [bo, anonymous()],
@@ -70,6 +73,8 @@ fn set_up_users(name: Str) -> Customer {
     (invited("clerk-{name}", :staff), invited("left-{name}", :staff))
   rate(user, "emma", 4, "What {name} tells everyone")
   rate(user, "dune", 4, "What {name} keeps quiet", is_private: true)
+  user.send(Server.reading_list.set_mark("cain", :wanted))
+  use_the_desk(admin, name)
   Customer {
     people: [user],
     staff: [copy admin, copy clerk],  // They may see every user's data.
@@ -80,4 +85,17 @@ fn set_up_users(name: Str) -> Customer {
     refused: [(signed_out, "/_calls/account/my_name"), (clerk, only_for_admins)],
     leavers: [(leaver, admin.new_call(Server.people.set_disabled(leaver_id, true)))],
   }
+}
+
+// Sends the booksellers' requests that the test can't work out by itself.
+fn use_the_desk(admin: TestClient, name: Str) {
+  id = admin.send(Server.series.start("Brief"))
+  admin.send(Server.series.add_book(id, "kim"))
+  brief = admin.send(Server.series.list()).first_where(it => it.id == id) else never
+  admin.send(Server.series.delete(Seen.of(brief)))
+
+  admin.send(Server.people.invite("Guest", "guest-{name}@example.com", :member))
+  guest_id = people.id_of(admin, "guest-{name}")
+  admin.send(Server.people.set_role(guest_id, :staff))
+  admin.send(Server.people.withdraw(guest_id))
 }
