@@ -20,6 +20,7 @@ h2 { font-size: 1.45rem }
 .cards { display: grid; grid-template-columns: repeat(auto-fill, minmax(min(19rem, 100%), 1fr)); gap: 1.25rem; padding: 0; list-style: none }
 a.quiet { color: inherit; text-decoration: none }
 a.quiet:hover { text-decoration: underline }
+main > hgroup { margin-bottom: 1.5rem }
 .account-link { display: flex; text-decoration: none }
 .short-form { max-width: 30rem }
 

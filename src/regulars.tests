@@ -49,7 +49,7 @@ test "two readers are shown side by side, each with only their own secrets"
     expect tab.is_visible("You've both rated 4 books.") and tab.is_visible("5 shared ratings")
     expect tab.texts(css("tbody a")) == ["Ada", "Dune", "Emma", "Kim"]
     expect tab.texts(css("tbody tr", showing: "Dune"))
-      == ["Dune Shared favorite ★★★★☆ Private ★★★★★"]
+      == ["Dune Shared favorite Private ★★★★☆ ★★★★★"]
     expect tab.texts(css("tbody tr", showing: "Kim")) == ["Kim ★★★★☆ ★★★☆☆"]
 
     other = bo.open_tab("/regulars")

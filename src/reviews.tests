@@ -85,7 +85,8 @@ test "a review isn't taken down by a reader, or once it's rewritten or private"
     add_books(sam, ["Emma"])
     rate(ann, "emma", 2, "Something rude.")
     taking_down = Server.reviews.take_down(Seen.of(sam.send(Server.reviews.board(none)).posts[0]))
-    expect not bo.open_tab("/board").has_text(css("main"), "Take down")
+    expect sam.open_tab("/board").count(css(".post button")) == 1
+    expect bo.open_tab("/board").count(css(".post button")) == 0
     expect bo.send(taking_down) fails e and e.kind is :forbidden
     rate(ann, "emma", 2, "Something kinder.")
     expect sam.send(taking_down) fails e and e.code == "changed_elsewhere"

@@ -1,5 +1,6 @@
 .book { display: grid; grid-template-columns: 15rem minmax(0, 46rem); gap: 2.5rem 3.5rem; align-items: start; justify-content: center }
 .about { --gap: 1.5rem }
+.about > :global(section) { margin-top: 1rem }
 .author { font: italic 1.25rem var(--font-heading) }
 .blurb { font-size: 1.05rem; white-space: pre-line }
 

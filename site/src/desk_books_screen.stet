@@ -31,8 +31,8 @@ view DeskBooksScreen() at "/desk" in Desk {
         "title" => <a href="/books/{book.id}">{book.title}</a>
         "status" => match book.status {
           :listed => {}
-          :picked => <span class="badge primary">"Staff pick"</span>
-          :withdrawn => <span class="badge warning">"Withdrawn"</span>
+          :picked => <span class="badge warning">"Staff pick"</span>
+          :withdrawn => <span class="badge">"Withdrawn"</span>
         }
         else => "{@table.cell_text(book, field)}"
       }

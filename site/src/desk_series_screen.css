@@ -2,3 +2,4 @@
 .heading { --gap: .25rem; flex-wrap: nowrap }
 .heading h2, .entry { flex: 1; min-width: 0 }
 .grow { flex: 1 1 8rem }
+.grow :global(input) { width: 100% }

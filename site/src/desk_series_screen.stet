@@ -14,7 +14,7 @@ view DeskSeriesScreen() at "/desk/series" in Desk {
 
   <title>"Series"</title>
   <form
-    class="row"
+    class="row short-form"
     on.submit={
       _ = await Server.series.start(form)
       form.reset()

@@ -1,6 +1,6 @@
 .who { display: flex; gap: .9rem; align-items: center }
 .who h3 { font-size: 1.2rem }
-.who p { font-size: .88rem }
+.who p { margin: .15rem 0 0; font-size: .88rem }
 .favorites { display: grid; grid-template-columns: repeat(5, 1fr); gap: .5rem; padding: 0; list-style: none }
 .favorites a { text-decoration: none }
 

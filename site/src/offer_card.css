@@ -8,4 +8,5 @@ h3 { font-size: 1.5rem; line-height: 1.15 }
 @media (width < 40rem) {
   .offer { grid-template: "jacket title" auto "why why" auto "answers answers" auto / 4.5rem minmax(0, 1fr); gap: 1rem; padding: 1rem }
   hgroup { align-self: center }
+  .answers :global(button) { padding-inline: .5rem; font-size: .88rem }
 }

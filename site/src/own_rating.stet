@@ -30,8 +30,10 @@ pub view OwnRating(book: Jacket, opinion: Opinion?, mark: Mark?) {
         <strong>"Your rating"</strong>
         <StarRow stars={mine.stars}/>
         if mine.is_private { <PrivateBadge/> }
-        <button class="small end" on.click={open_rating(book)}>"Change"</button>
-        <button class="small ghost" on.click={await remove()}>"Remove"</button>
+        <div class="row end">
+          <button class="small" on.click={open_rating(book)}>"Change"</button>
+          <button class="small ghost" on.click={await remove()}>"Remove"</button>
+        </div>
       </div>
       if not mine.review.is_blank() { <p class="review">{mine.review}</p> }
     </div>

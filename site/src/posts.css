@@ -5,3 +5,4 @@
 .subject h3 { font-size: 1.15rem; line-height: 1.2 }
 .byline { --gap: .6rem; font-size: .9rem }
 .reader { font-weight: 600; min-width: 0; overflow-wrap: anywhere }
+.subject p { margin: .15rem 0 }

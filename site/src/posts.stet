@@ -1,6 +1,7 @@
 // Shared ratings, as the board and other screens show them.
 import avatar { Avatar }
 import calls
+import icons { Icon }
 import widgets/dialog
 import widgets/relative_time { RelativeTime }
 import ../../src/account
@@ -56,10 +57,11 @@ view TakeDownButton(post: Post) {
   }
 
   <button
-    class="ghost small"
+    class="ghost icon small"
+    title="Take down this review"
     aria-label="Take down {post.reader}'s review of {post.book.title}"
     on.click={await take_down()}
   >
-    "Take down"
+    <Icon name={icons.message_square_off}/>
   </button>
 }

@@ -7,3 +7,5 @@
 .evidence a { color: var(--foreground) }
 [role=img] { margin-inline-start: .35rem }
 details { padding: 0; border: 0 }
+summary { justify-content: start; min-height: 0; padding: 0; color: var(--muted-foreground); font-size: .9rem }
+details[open] summary { margin-bottom: 1rem }

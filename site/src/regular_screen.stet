@@ -14,7 +14,7 @@ view RegularScreen(id: Text) at "/regulars/{id}" in Shell {
   var shown = batch_size
 
   <title>{@profile.name}</title>
-  <div class="row">
+  <div class="row heading">
     if @profile.comparison is some(comparison) { <MatchRing percent={comparison.percent}/> }
     <hgroup>
       <h1>{@profile.name}</h1>
@@ -50,11 +50,12 @@ view SideBySide(name: Text, books: List<CommonBook>) {
   <data_table.Table table={@table} label="Books that you've both rated" style.max-height="32rem">
     view cell(book, field) {
       match field {
-        "mine" => <span class="row">
-          <StarRow stars={book.mine}/> if book.is_private { <PrivateBadge/> }
+        "mine" => <span class="cell">
+          if book.is_private { <PrivateBadge/> }
+          <StarRow stars={book.mine}/>
         </span>
         "theirs" => <StarRow stars={book.theirs}/>
-        else => <span class="row">
+        else => <span class="cell">
           <a href="/books/{book.id}">{book.title}</a>
           if book.is_favorite { <span class="badge primary">"Shared favorite"</span> }
         </span>

@@ -13,6 +13,6 @@ pub view WantButton(book: Jacket, mark: Mark?) {
     aria-pressed={@is_wanted}
     on.click={Server.reading_list.set_mark(book.id, if @is_wanted { none } else { :wanted })}
   >
-    <Icon name={if @is_wanted { icons.bookmark_check } else { icons.bookmark_plus }}/>"Want to read"
+    <Icon name={icons.bookmark}/>"Want to read"
   </button>
 }
