@@ -58,10 +58,25 @@ test "the wall shows averages and the reader's own stars, in each order" with sc
 
     tab = ann.open_tab("/books")
     expect tab.texts(css(".figures"))
-      == ["You: 5 ★", "★ 5.0 (1)", "★ 2.7 (3) You: 3 ★", "★ 4.5 (2)"]
+      == ["You: 5 ★", "★ 5.0 (1) Rate", "★ 2.7 (3) You: 3 ★", "★ 4.5 (2) Rate"]
     tab.type("Order", "Most loved")
     expect tab.texts(css(".wall h3")) == ["Kim", "Dune", "Ada", "Emma"]
     tab.type("Order", "Most rated")
     expect tab.texts(css(".wall h3")) == ["Emma", "Kim", "Dune", "Ada"]
+  })
+}
+
+test "a newcomer rates several books without leaving the wall" with scenarios, test_tabs {
+  play(() => {
+    add_books(signed_in("admin"), ["Ada", "Dune"])
+    tab = joined("ann").open_tab("/books")
+    for (title, stars) in [("Dune", 2), ("Ada", 5)] {
+      tab.click("Rate {title}")
+      expect tab.is_visible("Choose your stars")
+      tab.click(css("input[value='{stars}']"))
+      tab.click("Save")
+    }
+
+    expect tab.texts(css(".figures")) == ["★ 5.0 (1) You: 5 ★", "★ 2.0 (1) You: 2 ★"]
   })
 }

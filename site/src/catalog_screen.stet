@@ -5,6 +5,7 @@ import ../../src/shop { Genre }
 import ./cover { Cover }
 import ./genres { genre_label }
 import ./layout { Shell }
+import ./rating_dialog { open_rating }
 import ./stars { average_text }
 
 table order_label(order: Order) -> Str {
@@ -81,7 +82,11 @@ view BookTile(tile: Tile) {
         </span>
       }
       if tile.is_pick { <span class="badge warning">"Staff pick"</span> }
-      if tile.mine is some(mine) { <span class="badge primary">"You: {mine.stars} ★"</span> }
+      if tile.mine is some(mine) {
+        <span class="badge primary">"You: {mine.stars} ★"</span>
+      } else {
+        <button class="link" aria-label="Rate {book.title}" on.click={open_rating(book)}>"Rate"</button>
+      }
     </div>
   </li>
 }
