@@ -96,6 +96,6 @@ fn use_the_desk(admin: TestClient, name: Str) {
 
   admin.send(Server.people.invite("Guest", "guest-{name}@example.com", :member))
   guest_id = people.id_of(admin, "guest-{name}")
-  admin.send(Server.people.set_role(guest_id, :staff))
   admin.send(Server.people.withdraw(guest_id))
+  admin.send(Server.people.set_role(people.id_of(admin, "clerk-{name}"), :staff))
 }

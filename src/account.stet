@@ -1,5 +1,5 @@
 // Joining, signing in, and a user's own account.
-import calls
+import calls { Edit }
 import server/backend { Password, Session, User }
 import ../share/joining { anyone_may_join }
 import ./account_mail
@@ -9,7 +9,15 @@ import ./state { database, State }
 
 pub type UserName = shop.UserName
 
-export query my_name(user: User, db: State) -> Text { db.shop.name_of(user.id) }
+export query my_name(user: User, db: State) -> UserName {
+  db.shop.names.get(user.id) else panic("every account is given a name")
+}
+
+export mutation rename(user: User, edit db: State, change: Edit<UserName>) -> UserName {
+  name = change.over(db.shop.names.get(user.id) else panic("every account is given a name"))
+  db.shop.names.put(user.id, name)
+  name
+}
 
 export query is_staff(user: User) -> Bool { user.role >= Role.staff.rank() }
 export query is_admin(user: User) -> Bool { user.role >= Role.admin.rank() }
