@@ -16,6 +16,10 @@ fn open_shop() -> TestClient {
   sam
 }
 
+pub fn recommended_ids(shop: Shop, me: Viewer) -> List<Text> {
+  page_for(shop, me).recommendations.map(it => copy it.offer.book.id)
+}
+
 fn offered(tab: BrowserTab) -> List<Text> { tab.texts(css(".offer h3")) }
 
 test "a newcomer sees the newest staff picks, less those that they rate" with scenarios, test_tabs {
