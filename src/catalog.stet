@@ -65,10 +65,11 @@ pub fn matching_ids(shop: Shop, search: Search) -> List<Text> {
   ranked.map(it => copy it.1)
 }
 
+// The best loved go by a count, since by the average one five-star rating would top the list.
 fn rank(shop: Shop, id: Str, order: Order) -> Int {
   match order {
     :title => 0
-    :best_loved => tally.of_book(shop, id).lovers()
+    :best_loved => shop.ratings.count_by(it => it.loved, id)
     :most_rated => shop.ratings.count_by(it => it.book, id)
   }
 }

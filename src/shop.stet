@@ -2,6 +2,7 @@
 import calls
 import unicode
 import server/store
+import ../share/taste_limits { loved_stars }
 
 pub type UserName = Text
   where not it.is_blank() and it.char_count() <= 100, "Enter a name of up to 100 characters."
@@ -77,11 +78,12 @@ pub type Review = Text where it.char_count() <= 600, "Keep your review to 600 ch
 
 // `is_taken_down` means that a bookseller has removed its words.
 pub data Rating { stars: Stars, review: Review, at: Moment, is_taken_down: Bool = false }
-pub data RatingIndexes { book: store.Index<Text>, reviewed: store.Index<Moment> }
+pub data RatingIndexes { book: store.Index<Text>, loved: store.Index<Text>, reviewed: store.Index<Moment> }
 
 pub RatingIndexes is store.Indexes<(Text, Text), Rating> {
   fn add_keys(edit self, key: (Text, Text), rating: Rating) {
     @book.add(key.1)
+    if rating.stars >= loved_stars { @loved.add(key.1) }
     if not rating.review.is_blank() { @reviewed.add(rating.at) }
   }
 }

@@ -5,9 +5,6 @@ import ./shop { Shop, Stars }
 // the number of one-star ratings.
 pub data Tally { total: Int, average_tenths: Int, counts: List<Int> }
 
-// Unlike the average, this doesn't put a book with a single five-star rating at the top.
-pub fn Tally.lovers(self) -> Int { @counts[3] + @counts[4] }
-
 pub fn of_book(shop: Shop, book_id: Str) -> Tally {
   of(shop.ratings.all_with_key(it => it.book, book_id).map(row => row.value().stars))
 }
