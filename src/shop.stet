@@ -78,7 +78,12 @@ pub type Review = Text where it.char_count() <= 600, "Keep your review to 600 ch
 
 // `is_taken_down` means that a bookseller has removed its words.
 pub data Rating { stars: Stars, review: Review, at: Moment, is_taken_down: Bool = false }
-pub data RatingIndexes { book: store.Index<Text>, loved: store.Index<Text>, reviewed: store.Index<Moment> }
+
+pub data RatingIndexes {
+  book: store.Index<Text>,
+  loved: store.Index<Text>,
+  reviewed: store.Index<Moment>,
+}
 
 pub RatingIndexes is store.Indexes<(Text, Text), Rating> {
   fn add_keys(edit self, key: (Text, Text), rating: Rating) {

@@ -40,7 +40,9 @@ pub State is saved_state.Stored {
     is_bookseller = tx.role >= Role.staff.rank()
 
     only_own_name = names.all_changes(before.shop.names, (id, _, _) => id == tx.user_id)
-    tx.guard_rule("only a bookseller sets someone else's name", only_own_name or is_bookseller)
+    kept_names =
+      tx.keeps_rule("only a bookseller sets someone else's name", only_own_name or is_bookseller)
+    proved require kept_names
 
     is_catalog_unchanged = books.all_changes(before.shop.books, (_, _, _) => false)
       and series.all_changes(before.shop.series, (_, _, _) => false)

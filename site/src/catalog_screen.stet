@@ -85,7 +85,9 @@ view BookTile(tile: Tile) {
       if tile.mine is some(mine) {
         <span class="badge primary">"You: {mine.stars} ★"</span>
       } else {
-        <button class="link" aria-label="Rate {book.title}" on.click={open_rating(book)}>"Rate"</button>
+        <button class="link" aria-label="Rate {book.title}" on.click={open_rating(book)}>
+          "Rate"
+        </button>
       }
     </div>
   </li>
