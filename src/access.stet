@@ -11,6 +11,9 @@ pub type Viewer { pub readonly id: Text, pub readonly notebook: Notebook }
 
 pub fn viewer(db: State, user: User) -> Viewer {
   claim result.id == user.id
+  claim if db.notebooks.row(user.id) is some(row) {
+    own(user, row) is some(notebook) and identical(result.notebook, notebook)
+  }
 
   stored = db.notebooks.get(user.id) else return Viewer { id: user.id, notebook: Notebook {} }
   Viewer {
