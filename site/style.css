@@ -21,6 +21,7 @@ h2 { font-size: 1.45rem }
 a.quiet { color: inherit; text-decoration: none }
 a.quiet:hover { text-decoration: underline }
 main > hgroup { margin-bottom: 1.5rem }
+.error-page { padding: 4rem 1.25rem; text-align: center }
 .account-link { display: flex; text-decoration: none }
 .short-form { max-width: 30rem }
 

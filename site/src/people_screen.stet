@@ -1,5 +1,8 @@
 // The booksellers' list of accounts. For anyone else the query is refused, and they get the error
 // page.
+import extra/data_table { DataTable, FilterOption, column }
+import icons { Icon }
+import widgets/menus { Menu, MenuItem }
 import ../../src/account
 import ../../src/people { Person }
 import ../../src/roles { Role }
@@ -15,12 +18,53 @@ table role_label(role: Role) -> Str {
 view PeopleScreen() at "/desk/people" in Desk {
   live everyone = await Server.people.list()
   live is_admin = await Server.account.is_admin()
+  live role_options = Role.all.map(it => FilterOption { value: it.name, label: role_label(it) })
+  live columns = [
+    column("name", "Name"),
+    column("email", "Email"),
+    column("role", "Role", filter: true, options: @role_options),
+    data_table.actions_column("Manage"),
+  ]
+  live table = data_table.table(@everyone, person => person.id, @columns, default_sort: "name")
 
   <title>"People"</title>
-  <ul class="list">
-    for person in @everyone { <PersonRow person={person} is_admin={@is_admin}/> }
-  </ul>
+  <DataTable table={@table} label="People">
+    view cell(person, field) {
+      match field {
+        "name" => <NameCell person={person}/>
+        "actions" => if person.may_change { <PersonMenu person={person} is_admin={@is_admin}/> }
+        else => "{@table.cell_text(person, field)}"
+      }
+    }
+  </DataTable>
   <h2>"Invite someone"</h2>
+  <InvitationForm is_admin={@is_admin}/>
+}
+
+view NameCell(person: Person) {
+  <span class="row">
+    {person.name}
+    if person.is_invited { <span class="badge">"Invited"</span> }
+    if person.is_disabled { <span class="badge danger">"Disabled"</span> }
+  </span>
+}
+
+view PersonMenu(person: Person, is_admin: Bool) {
+  <Menu class="ghost icon" aria-label="Manage {person.email}">
+    view label() { <Icon name={icons.ellipsis}/> }
+    for role in Role.all.filter(it => is_admin and it != person.role) key role {
+      <MenuItem on.click={Server.people.set_role(person.id, role)}>"Make {role_label(role)}"</MenuItem>
+    }
+    <MenuItem on.click={Server.people.set_disabled(person.id, not person.is_disabled)}>
+      if person.is_disabled { "Enable" } else { "Disable" }
+    </MenuItem>
+    if person.is_invited {
+      <MenuItem on.click={Server.people.withdraw(person.id)}>"Withdraw the invitation"</MenuItem>
+    }
+  </Menu>
+}
+
+view InvitationForm(is_admin: Bool) {
   <form
     class="card short-form"
     on.submit={
@@ -33,54 +77,14 @@ view PeopleScreen() at "/desk/people" in Desk {
     <label>
       "Their role"
       <select name="role">
-        for role in Role.all.filter(it => @is_admin or it is :member) key role {
+        for role in Role.all.filter(it => is_admin or it is :member) key role {
           <option value={role}>{role_label(role)}</option>
         }
       </select>
     </label>
-    if @is_admin {
+    if is_admin {
       <p class="muted">"An admin can demote or disable any other admin, including you."</p>
     }
     <button class="primary">"Invite"</button>
   </form>
-}
-
-view PersonRow(person: Person, is_admin: Bool) {
-  <li tabindex="-1">
-    <div>
-      "{person.name} ({person.email})"
-      <small>
-        {role_label(person.role)}
-        if person.is_invited { ", invited" }
-      </small>
-    </div>
-    if person.may_change {
-      for role in Role.all.filter(it => is_admin and it != person.role) key role {
-        <button
-          class="small"
-          aria-label="Make {person.email} {role_label(role)}"
-          on.click={await Server.people.set_role(person.id, role)}
-        >
-          "Make {role_label(role)}"
-        </button>
-      }
-      verb = if person.is_disabled { "Enable" } else { "Disable" }
-      <button
-        class="small"
-        aria-label="{verb} {person.email}"
-        on.click={await Server.people.set_disabled(person.id, not person.is_disabled)}
-      >
-        {verb}
-      </button>
-      if person.is_invited {
-        <button
-          class="small"
-          aria-label="Delete {person.email}"
-          on.click={await Server.people.withdraw(person.id)}
-        >
-          "Delete"
-        </button>
-      }
-    }
-  </li>
 }
