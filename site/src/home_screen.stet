@@ -63,10 +63,13 @@ view ClosestMatches(closest: List<Kindred>) {
 }
 
 view FirstSteps(rated_count: Int) {
+  live left = min_overlap - rated_count
+  live books = if rated_count == 0 { "{@left} books" } else { @left.with_noun("more book", "more books") }
+
   <aside class="card stack">
     <h2>"Find your matches"</h2>
     <p>
-      "Rate {(min_overlap - rated_count).with_noun("more book", "more books")} and we can compare you with the other regulars. "
+      "Rate {@books} and we can compare you with the other regulars. "
       "Books that you disliked tell us just as much."
     </p>
     <label>

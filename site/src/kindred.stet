@@ -24,7 +24,7 @@ pub view KindredCard(kindred: Kindred) {
       <ul class="favorites" aria-label="Favorites that you share with {kindred.name}">
         for book in @favorites.first_items(max_covers) {
           <li>
-            <a href="/books/{book.id}" title={book.title} aria-label={book.title}>
+            <a href="/books/{book.id}" data-tip={book.title} aria-label={book.title}>
               <Cover book={book}/>
             </a>
           </li>

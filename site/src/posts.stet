@@ -58,7 +58,7 @@ view TakeDownButton(post: Post) {
 
   <button
     class="ghost icon small"
-    title="Take down this review"
+    data-tip="Take down this review"
     aria-label="Take down {post.reader}'s review of {post.book.title}"
     on.click={await take_down()}
   >

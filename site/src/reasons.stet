@@ -58,7 +58,7 @@ view Evidence(book: CommonBook, name: Str) {
         " (you {book.mine}★, {name} {book.theirs}★)"
       }
       if book.is_private {
-        <span role="img" aria-label="Your rating is private" title="Your rating is private">
+        <span role="img" aria-label="Your rating is private" data-tip="Your rating is private">
           <Icon name={icons.lock}/>
         </span>
       }
