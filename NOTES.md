@@ -41,9 +41,13 @@ The catalog:
 - Each book that two readers have rated scores 100 for the same stars, 75 for one apart, 25 for two apart, and otherwise 0. Their match is the average, rounded down, with two extra books of 50 counted in, so that a long record outweighs a short one.
 - My closest matches are the best eight at 65% or more. A tie goes to whoever has more books in common with me.
 - Recommendations are ordered by my matches' stars above or below three, each weighted by how close that match is. A match who loved several books of a series counts once.
+- I see the best twenty recommendations. A review of a sequel isn't quoted in one, in case it gives something away.
 - If my matches have nothing new for me, or I have none, I see staff picks again.
 - "Not for me" on a book in a series also holds back the later ones.
+- The board has the shared ratings that have words, newest first. Changing a rating gives it a new date.
+- What I type in a rating isn't kept on the device, so a reload before Save loses it.
 - Rating a book takes it off my reading list.
+- Withdrawing a book ends its staff pick, and is refused while it's in a series.
 - A withdrawn book keeps its page and its ratings, which still count toward matches, and can still be rated.
 - A book has one staff pick at most, signed by the bookseller who last wrote its note.
 - A disabled account's shared ratings stay, and still count.

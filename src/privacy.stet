@@ -1,5 +1,5 @@
 // Proves that nothing in one reader's notebook affects what anyone else is sent. Nothing calls this
-// code. A new query that takes the user's notebook needs a line here.
+// code. Add each new query for readers to `Replies`.
 import calls { CallError }
 import error
 import server/backend { User }

@@ -64,7 +64,11 @@ view ClosestMatches(closest: List<Kindred>) {
 
 view FirstSteps(rated_count: Int) {
   live left = min_overlap - rated_count
-  live books = if rated_count == 0 { "{@left} books" } else { @left.with_noun("more book", "more books") }
+  live books = if rated_count == 0 {
+    "{@left} books"
+  } else {
+    @left.with_noun("more book", "more books")
+  }
 
   <aside class="card stack">
     <h2>"Find your matches"</h2>

@@ -1,7 +1,7 @@
 // The booksellers' list of accounts. For anyone else the query is refused, and they get the error
 // page.
-import extra/data_table { DataTable, FilterOption, column }
 import icons { Icon }
+import extra/data_table { DataTable, FilterOption, column }
 import widgets/menus { Menu, MenuItem }
 import ../../src/account
 import ../../src/people { Person }
@@ -53,7 +53,9 @@ view PersonMenu(person: Person, is_admin: Bool) {
   <Menu class="ghost icon" aria-label="Manage {person.email}">
     view label() { <Icon name={icons.ellipsis}/> }
     for role in Role.all.filter(it => is_admin and it != person.role) key role {
-      <MenuItem on.click={Server.people.set_role(person.id, role)}>"Make {role_label(role)}"</MenuItem>
+      <MenuItem on.click={Server.people.set_role(person.id, role)}>
+        "Make {role_label(role)}"
+      </MenuItem>
     }
     <MenuItem on.click={Server.people.set_disabled(person.id, not person.is_disabled)}>
       if person.is_disabled { "Enable" } else { "Disable" }
