@@ -27,7 +27,7 @@ A rating is never both private and shared. A book in a series or a staff pick is
 ## What's only tested
 - Who counts as a match, the percentages, ignoring overlaps of under three books, and which books are recommended, in what order. That includes a sequel being replaced and not just dropped. These are compared with a plain model in generated shops, and with examples worked by hand.
 - That newcomers see staff picks, and that making a shared rating private hides it.
-- That no other reply or refusal gives away a private rating, to a reader, an admin or a visitor. Scenes are played with the secret and without it, and every reply is compared.
+- That no other reply or refusal gives away a private rating, to a reader, an admin or a visitor. Scenes are played with the secret and without it, and the replies are compared on every route but the one that sets a password from a mailed link.
 - All that the page shows, and what happens with two people at once, an old screen, a lost reply or a crash.
 
 Private means private from other accounts. Whoever runs the server can read its files, and an open page can tell that something was saved, though not what or by whom.
