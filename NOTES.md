@@ -43,6 +43,7 @@ The catalog:
 - Recommendations are ordered by my matches' stars above or below three, each weighted by how close that match is. A match who loved several books of a series counts once.
 - I see the best twenty recommendations. A review of a sequel isn't quoted in one, in case it gives something away.
 - If my matches have nothing new for me, or I have none, I see staff picks again.
+- Staff picks are shown newest first. A book that several picks lead to is offered once, with its own note if it has one, and otherwise with the newest.
 - "Not for me" on a book in a series also holds back the later ones.
 - The board has the shared ratings that have words, newest first. Changing a rating gives it a new date.
 - What I type in a rating isn't kept on the device, so a reload before Save loses it.

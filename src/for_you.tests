@@ -5,6 +5,7 @@ import ./main { play }
 import ./picks { pick }
 import ./ratings { rate }
 import ./regulars { joined_with }
+import ./sample { add_reader }
 import ./series { add_series }
 import ./stock { add_books }
 
@@ -16,11 +17,22 @@ fn open_shop() -> TestClient {
   sam
 }
 
-pub fn recommended_ids(shop: Shop, me: Viewer) -> List<Text> {
-  page_for(shop, me).recommendations.map(it => copy it.offer.book.id)
+// For tests that have a State but no server.
+pub fn first_screen(db: State, reader_id: Str) -> ForYou {
+  page_for(db.shop, access.viewer_with_id(db, reader_id))
 }
 
 fn offered(tab: BrowserTab) -> List<Text> { tab.texts(css(".offer h3")) }
+
+test "only the best twenty are recommended" {
+  loved_count = each(19, 20, 21, 30)
+  var db = State {}, liked = ""
+  for number in 1..loved_count { liked += ", book-{number.zero_pad(2)} 4" }
+  add_reader(edit db, "ann", "a 5, b 4, c 1")
+  add_reader(edit db, "bo", "a 5, b 4, c 1, zenith 5{liked}")
+  ids = first_screen(db, "ann").recommendations.map(it => copy it.offer.book.id)
+  expect ids.size == min(loved_count, 20) and ids[..2] == ["zenith", "book-01"]
+}
 
 test "a newcomer sees the newest staff picks, less those that they rate" with scenarios, test_tabs {
   play(() => {

@@ -1,5 +1,5 @@
 import ./access { viewer_with_id }
-import ./sample { add_book, add_reader, add_saga, pass_on }
+import ./sample { add_book, add_mark, add_reader, add_saga, withdraw }
 import ./state { State }
 
 // The series runs z, y, x, w, against the order of its ids.
@@ -36,12 +36,12 @@ test "someone who read a series out of order is sent to the first gap" {
 
 test "turning down a book holds back the rest of its series" {
   var db = shop_where_ann_has("")
-  pass_on(edit db, "ann", "z")
+  add_mark(edit db, "ann", "z", :passed)
   expect offered(db, each("z", "x")) is none and offered(db, "b") == "a"
 }
 
 test "a withdrawn book isn't offered" {
   var db = shop_where_ann_has("")
-  _ = db.shop.books.update("emma", book => { book.is_withdrawn = true })
+  withdraw(edit db, "emma")
   expect offered(db, "emma") is none
 }

@@ -1,37 +1,54 @@
-// Works out Ann's recommendations in the plainest way, from the words of NOTES.md, and compares
-// them with the real ones in generated shops. It shares no code with them.
+// Works out Ann's first screen in the plainest way, from the words of NOTES.md, and compares it
+// with the real one in generated shops. It shares no code with it.
 import random
-import ./access { viewer_with_id }
-import ./for_you { recommended_ids }
-import ./sample { add_book, add_reader, add_saga, pass_on }
+import ./for_you { ForYou, first_screen }
+import ./sample { add_book, add_mark, add_pick, add_reader, add_saga, withdraw }
 import ./state { State }
 
-const book_count = 14
 const reader_count = 14
 
 // These hold books' numbers, in reading order.
 const sagas: List<List<Int>> = [[3, 1, 2, 0], [7, 8, 6]]
 
 // Ann is reader 0. Each row of `stars` is a reader's, and has 0 for a book that they haven't rated.
-data World { stars: List<List<Int>>, is_private: List<List<Bool>>, passed: Int }
+// `picks` has the newest first. `passed` and `wanted` are Ann's.
+data World {
+  book_count: Int,
+  stars: List<List<Int>>,
+  is_private: List<List<Bool>>,
+  withdrawn: List<Int>,
+  picks: List<Int>,
+  passed: List<Int>,
+  wanted: List<Int>,
+}
 
-// Everyone's stars are near each book's own merit, so that there are plenty of matches.
+// Everyone's stars are near each book's own merit, so that there are plenty of matches. A small
+// shop has ties and small overlaps, and a large one has more to recommend than fits.
 fn random_world(seed: Int) -> World {
   var rng = random.new(seed)
-  merit = List.filled_by(book_count, _ => 2 + rng.below(4))
-  stars = List.filled_by(reader_count, _ => {
-    merit.map(it => if rng.below(5) < 2 { 0 } else { (it + rng.below(3) - 1).clamp(1, 5) })
+  book_count = [14, 60][rng.below(2)]
+  books = List.filled_by(book_count, book => book)
+  merit = books.map(_ => 2 + rng.below(4))
+  anns_share = [5, 20, 40, 60][rng.below(4)]
+  stars = List.filled_by(reader_count, reader => {
+    share = if reader == 0 { anns_share } else { 60 }
+    merit.map(it => if rng.below(100) < share { (it + rng.below(3) - 1).clamp(1, 5) } else { 0 })
   })
 
-  is_private = List.filled_by(reader_count, _ => List.filled_by(book_count, _ => rng.below(6) == 0))
-  World { stars, is_private, passed: rng.below(book_count) }
+  is_private = List.filled_by(reader_count, _ => books.map(_ => rng.below(6) == 0))
+  withdrawn = books.filter(book => not sagas.any(it => it.has(book)) and rng.below(8) == 0)
+  var picks = books.filter(book => not withdrawn.has(book) and rng.below(3) == 0)
+  rng.shuffle(edit picks)
+  passed = books.filter(book => stars[0][book] == 0 and rng.below(10) == 0)
+  wanted = books.filter(book => stars[0][book] == 0 and not passed.has(book) and rng.below(10) == 0)
+  World { book_count, stars, is_private, withdrawn, picks, passed, wanted }
 }
 
 fn id(number: Int) -> Text { number.zero_pad(2) }
 
 fn World.saved(self) -> State {
   var db = State {}
-  for book in 0..book_count { add_book(edit db, id(book)) }
+  for book in 0..@book_count { add_book(edit db, id(book)) }
   for i, saga in sagas { add_saga(edit db, id(i), saga.map(book => id(book))) }
   for reader, row in @stars {
     var ratings = ""
@@ -44,66 +61,160 @@ fn World.saved(self) -> State {
     add_reader(edit db, id(reader), ratings)
   }
 
-  pass_on(edit db, id(0), id(@passed))
+  for book in @withdrawn { withdraw(edit db, id(book)) }
+  for age, book in @picks {
+    add_pick(edit db, id(book), Moment.epoch() + 1h * (100 - age))
+  }
+
+  for book in @passed { add_mark(edit db, id(0), id(book), :passed) }
+  for book in @wanted { add_mark(edit db, id(0), id(book), :wanted) }
   db
+}
+
+// ## The model
+
+data Neighbor { reader: Int, percent: Int, overlap: Int, favorites: List<Int> }
+data Fan { reader: Int, percent: Int, stars: Int }
+data Choice { book: Int, fans: List<Fan> }
+data Picked { book: Int, picked: Int }
+
+data Screen {
+  rated_count: Int,
+  closest: List<Neighbor>,
+  choices: List<Choice>,
+  picks: List<Picked>,
 }
 
 fn World.shared(self, reader: Int, book: Int) -> Int {
   if @is_private[reader][book] { 0 } else { @stars[reader][book] }
 }
 
-// Returns each one's percentage, overlap and number.
-fn World.closest(self) -> List<(Int, Int, Int)> {
-  var found = List<(Int, Int, Int)>()
+// Returns everyone who is close enough, the closest first.
+fn World.neighbors(self) -> List<Neighbor> {
+  var found = List<Neighbor>()
   for reader in 1..reader_count {
-    var points = 100, overlap = 0
+    var points = 100, overlap = 0, favorites = List<Int>()
     for book, mine in @stars[0] {
-      if mine == 0 or @shared(reader, book) == 0 { continue }
-      points += [100, 75, 25, 0, 0][(mine - @shared(reader, book)).abs()]
+      theirs = @shared(reader, book)
+      if mine == 0 or theirs == 0 { continue }
+      points += [100, 75, 25, 0, 0][(mine - theirs).abs()]
       overlap += 1
+      if mine >= 4 and theirs >= 4 { favorites.push(book) }
     }
 
     percent = points / (overlap + 2)
-    if overlap >= 3 and percent >= 65 { found.push((percent, overlap, reader)) }
+    if overlap >= 3 and percent >= 65 {
+      found.push(Neighbor { reader, percent, overlap, favorites })
+    }
   }
 
-  found.sorted_by(it => (-it.0, -it.1, it.2)).first_items(8)
+  found.sorted_by(it => (-it.percent, -it.overlap, it.reader))
 }
 
 fn World.replacement(self, book: Int) -> Int? {
   if @stars[0][book] > 0 { return none }
-  saga = sagas.first_where(it => it.has(book)) else return book
-  saga.first_where(it => @stars[0][it] == 0)
+  saga = sagas.first_where(it => it.has(book)) else [book]
+  first = try saga.first_where(it => @stars[0][it] == 0)
+  if @passed.has(first) or @withdrawn.has(first) { none } else { first }
 }
 
-// Returns none if no match loved the book, or one that it replaces.
-fn World.score(self, book: Int) -> Int? {
-  var score = 0, has_fan = false
-  for (percent, _, reader) in @closest() {
-    own = @shared(reader, book)
-    var best = 0
-    for other in 0..book_count {
-      if @replacement(other) == book { best = max(best, @shared(reader, other)) }
+// Returns every book that a match loved, or that replaces one, the best first.
+fn World.choices(self, closest: [Neighbor]) -> List<Choice> {
+  var scored = List<(Int, Choice)>()
+  for book in 0..@book_count {
+    replaced = List.filled_by(@book_count, other => other).filter(it => @replacement(it) == book)
+    var score = 0, fans = List<Fan>()
+    for Neighbor { reader, percent, .. } in closest {
+      own = @shared(reader, book)
+      best = replaced.map(other => @shared(reader, other)).max() else 0
+      if best >= 4 {
+        stars = if own >= 4 { own } else { best }
+        fans.push(Fan { reader, percent, stars })
+        score += percent * (stars - 3)
+      }
+
+      if own == 1 or own == 2 { score -= percent * (3 - own) }
     }
 
-    if best >= 4 {
-      has_fan = true
-      score += percent * ((if own >= 4 { own } else { best }) - 3)
-    }
-
-    if own == 1 or own == 2 { score -= percent * (3 - own) }
+    if not fans.is_empty() { scored.push((score, Choice { book, fans })) }
   }
 
-  if has_fan { score } else { none }
+  scored.sorted_by(it => (-it.0, it.1.book)).map(it => copy it.1)
 }
 
-test "the recommendations are those of the plain model" (seed: u32) {
+// A book is offered for its own pick, or else for the newest pick that it replaces.
+fn World.offered_picks(self) -> List<Picked> {
+  @picks.filter_map(picked => {
+    book = try @replacement(picked)
+    source = if @picks.has(book) {
+      book
+    } else {
+      try @picks.first_where(it => @replacement(it) == book)
+    }
+
+    if source == picked { Picked { book, picked } } else { none }
+  })
+}
+
+fn World.screen(self) -> Screen {
+  closest = @neighbors().first_items(8)
+  choices = @choices(closest).first_items(20)
+  picks: List<Picked> = if choices.is_empty() { @offered_picks() } else { [] }
+  Screen { rated_count: @stars[0].count(stars => stars > 0), closest, choices, picks }
+}
+
+// ## The comparison
+
+fn number(text: Str) -> Int { text.to_int() else never }
+
+fn screen_of(reply: ForYou) -> Screen {
+  closest = reply.closest.map(it => Neighbor {
+    reader: number(it.id),
+    percent: it.percent,
+    overlap: it.overlap,
+    favorites: it.favorites.map(book => number(book.id)).sorted(),
+  })
+
+  choices = reply.recommendations.map(it => Choice {
+    book: number(it.offer.book.id),
+    fans: it.reasons.map(given => Fan {
+      reader: number(given.reader_id),
+      percent: given.percent,
+      stars: given.stars,
+    }),
+  })
+
+  picks =
+    reply.picks.map(it => Picked { book: number(it.offer.book.id), picked: number(it.picked.id) })
+  Screen { rated_count: reply.rated_count, closest, choices, picks }
+}
+
+test "the first screen is that of the plain model" (seed: u32) {
   world = random_world(seed)
-  var scored = List<(Int, Text)>()
-  for book in 0..book_count {
-    if book != world.passed and world.score(book) is some(score) { scored.push((-score, id(book))) }
+  expect screen_of(first_screen(world.saved(), id(0))) == world.screen()
+}
+
+// Drawn seeds could miss a case, and the test above would pass without saying so.
+test "the plain model agrees in shops that reach every limit and exception" {
+  worlds = List.filled_by(60, seed => random_world(seed))
+  for world in worlds {
+    expect screen_of(first_screen(world.saved(), id(0))) == world.screen()
   }
 
-  db = world.saved()
-  expect recommended_ids(db.shop, viewer_with_id(db, id(0))) == scored.sorted().map(it => copy it.1)
+  expect worlds.any(it => it.neighbors().size > 8)
+  expect worlds.any(it => it.choices(it.screen().closest).size > 20)
+  expect worlds.any(it => it.is_loved(it.withdrawn))
+  expect worlds.any(it => it.is_loved(it.passed))
+  expect worlds.any(it => it.is_loved(it.wanted))
+
+  screens = worlds.map(it => it.screen())
+  expect screens.any(it => it.rated_count < 3 and not it.picks.is_empty())
+  expect screens.any(it => it.rated_count >= 3 and not it.picks.is_empty())
+  expect screens.any(it => it.picks.any(pick => pick.book != pick.picked))
+}
+
+// Whether one of Ann's closest matches loved any of these books that she hasn't rated.
+fn World.is_loved(self, books: [Int]) -> Bool {
+  @screen().closest
+    .any(it => books.any(book => @stars[0][book] == 0 and @shared(it.reader, book) >= 4))
 }

@@ -1,8 +1,8 @@
 // Builds small shops for tests that need no server.
 import server/private_rows { Private }
 import ./access { viewer_with_id }
-import ./notebook { Notebook }
-import ./shop { Book, Place, Rating, Series, Stars }
+import ./notebook { Mark, Notebook }
+import ./shop { Book, Pick, Place, Rating, Series, Stars }
 import ./state { State }
 
 // Each book's title is its id.
@@ -38,8 +38,17 @@ pub fn add_saga(edit db: State, series_id: Str, book_ids: List<Text>) {
   }
 }
 
-pub fn pass_on(edit db: State, reader_id: Str, book_id: Str) {
+pub fn add_pick(edit db: State, book_id: Str, at: Moment) {
+  add_book(edit db, book_id)
+  db.shop.picks.put(book_id, Pick { bookseller_id: "sam", note: "Read {book_id}.", at })
+}
+
+pub fn withdraw(edit db: State, book_id: Str) {
+  _ = db.shop.books.update(book_id, book => { book.is_withdrawn = true })
+}
+
+pub fn add_mark(edit db: State, reader_id: Str, book_id: Str, mark: Mark) {
   var notebook = viewer_with_id(db, reader_id).notebook
-  notebook.marks[book_id] = :passed
+  notebook.marks[book_id] = mark
   db.notebooks.put(reader_id, Private(reader_id, notebook))
 }
