@@ -129,15 +129,17 @@ spec fn is_explained(shop: Shop, me: Viewer, it: Recommendation) -> Bool {
     and every given in it.reasons { is_true_reason(shop, me, it.offer.book.id, given) }
 }
 
-// Someone else has shared their love of this book or a sequel, and both have rated the evidence.
+// Someone else has shared their love of this book or a sequel, and the evidence is three different
+// books that both have rated.
 spec fn is_true_reason(shop: Shop, me: Viewer, book_id: Text, given: Reason) -> Bool {
   given.reader_id != me.id
     and given.stars >= 4
     and shop.ratings.row((given.reader_id, given.loved.id))?.stars == given.stars
     and next_read.leads_to(shop, book_id, given.loved.id)
     and given.evidence.size == 3
+    and given.evidence.all_distinct(book => book.id)
     and every book in given.evidence {
-      matching.has_given(shop, me, book.id, book.mine)
+      matching.my_stars(shop, me, book.id) == book.mine
         and shop.ratings.row((given.reader_id, book.id))?.stars == book.theirs
     }
 }

@@ -8,27 +8,63 @@ import ./taste { Pair }
 // `pairs` has the most telling books first.
 pub data Match { reader_id: Text, percent: Int, pairs: List<Pair> }
 
-// Returns the viewer's stars for each book that they've rated, whether shared or private.
+// Returns the viewer's stars for each book that they've rated, whether shared or private. No rating
+// is saved as both, but if one were, it would still count once.
 pub fn own_stars(shop: Shop, me: Viewer) -> List<(Text, Stars)> {
-  claim every own in result { has_given(shop, me, own.0, own.1) }
+  claim lists_own_stars(shop, me, result)
 
-  shared =
-    shop.ratings.all().under(me.id).to_list().map(((key, rating)) => (copy key.1, rating.stars))
-  shared + me.notebook.ratings.map((book_id, rating) => (copy book_id, rating.stars))
+  only_shared(shop, me) + kept_private(me)
 }
 
-pub spec fn has_given(shop: Shop, me: Viewer, book_id: Text, stars: Int) -> Bool {
-  shop.ratings.row((me.id, book_id))?.stars == stars
-    or me.notebook.ratings.get(book_id)?.stars == stars
+fn only_shared(shop: Shop, me: Viewer) -> List<(Text, Stars)> {
+  claim result.all_distinct(own => own.0)
+  claim every own in result {
+    shared_stars(shop, me.id, own.0) == own.1 and not me.notebook.ratings.has(own.0)
+  }
+
+  claim every id: Text {
+    if shared_stars(shop, me.id, id) is not none and not me.notebook.ratings.has(id) {
+      any own in result { own.0 == id }
+    }
+  }
+
+  rows = shop.ratings.all().under(me.id).to_list()
+  prove rows.all_distinct(row => row.0)
+  prove every row in rows { row.0.0 == me.id }
+  prove every id: Text {
+    if shared_stars(shop, me.id, id) is not none {
+      any row in rows { row.0 == (me.id, id) }
+    }
+  }
+
+  shared = rows.filter(((key, _)) => not me.notebook.ratings.has(key.1))
+  prove shared.all_distinct(row => row.0)
+  prove every row in shared { row.0.0 == me.id }
+  prove every row in rows {
+    if not me.notebook.ratings.has(row.0.1) {
+      any kept in shared { kept.0 == row.0 }
+    }
+  }
+
+  shared.map(((key, rating)) => (copy key.1, rating.stars))
 }
 
-// Whether both readers really gave the book these stars.
-pub spec fn is_true_pair(shop: Shop, me: Viewer, reader_id: Text, pair: Pair) -> Bool {
-  has_given(shop, me, pair.book_id, pair.mine)
-    and shop.ratings.row((reader_id, pair.book_id))?.stars == pair.theirs
+fn kept_private(me: Viewer) -> List<(Text, Stars)> {
+  claim result.all_distinct(own => own.0)
+  claim every own in result { me.notebook.ratings.get(own.0)?.stars == own.1 }
+  claim every id: Text {
+    if me.notebook.ratings.has(id) {
+      any own in result { own.0 == id }
+    }
+  }
+
+  me.notebook.ratings.map((book_id, rating) => (copy book_id, rating.stars))
 }
 
-fn in_common(shop: Shop, mine: [(Text, Stars)], reader_id: Str) -> List<Pair> {
+fn in_common(shop: Shop, me: Viewer, mine: [(Text, Stars)], reader_id: Str) -> List<Pair> {
+  proved require lists_own_stars(shop, me, mine)
+  claim is_overlap(shop, me, reader_id, result)
+
   taste.most_telling_first(mine.filter_map(((book_id, stars)) => {
     theirs = try shop.ratings.get((reader_id, book_id))
     Pair { book_id, mine: stars, theirs: theirs.stars }
@@ -37,8 +73,11 @@ fn in_common(shop: Shop, mine: [(Text, Stars)], reader_id: Str) -> List<Pair> {
 
 // `mine` is the viewer's `own_stars`. Returns none if they have too few books in common.
 pub fn compare(shop: Shop, me: Viewer, mine: [(Text, Stars)], reader_id: Str) -> Match? {
+  proved require lists_own_stars(shop, me, mine)
+  claim if result is some(found) { found.reader_id == reader_id and is_sound(shop, me, found) }
+
   if reader_id == me.id { return none }
-  pairs = in_common(shop, mine, reader_id)
+  pairs = in_common(shop, me, mine, reader_id)
   Match { reader_id, percent: try taste.match_percent(pairs), pairs }
 }
 
@@ -58,9 +97,48 @@ pub fn closest(shop: Shop, me: Viewer) -> List<Match> {
   everyone(shop, me).filter(it => it.percent >= min_match_percent).first_items(max_matches)
 }
 
-// A match is someone else, and rests on at least three books that both have rated.
+// ## The rules, in terms of the saved rows alone
+
+pub spec fn my_stars(shop: Shop, me: Viewer, book_id: Str) -> Stars? {
+  if me.notebook.ratings.get(book_id) is some(rating) { return rating.stars }
+  shared_stars(shop, me.id, book_id)
+}
+
+pub spec fn shared_stars(shop: Shop, reader_id: Str, book_id: Str) -> Stars? {
+  shop.ratings.row((reader_id, book_id))?.stars
+}
+
+// Whether this has each book that the viewer has rated, once, and no other.
+pub spec fn lists_own_stars(shop: Shop, me: Viewer, mine: [(Text, Stars)]) -> Bool {
+  mine.all_distinct(own => own.0)
+    and (every own in mine { my_stars(shop, me, own.0) == own.1 })
+    and every id: Text {
+      if my_stars(shop, me, id) is not none {
+        any own in mine { own.0 == id }
+      }
+    }
+}
+
+// Whether both readers really gave the book these stars.
+pub spec fn is_true_pair(shop: Shop, me: Viewer, reader_id: Str, pair: Pair) -> Bool {
+  my_stars(shop, me, pair.book_id) == pair.mine
+    and shared_stars(shop, reader_id, pair.book_id) == pair.theirs
+}
+
+// Whether this has each book that both have rated, once, and no other.
+pub spec fn is_overlap(shop: Shop, me: Viewer, reader_id: Str, pairs: [Pair]) -> Bool {
+  pairs.all_distinct(pair => pair.book_id)
+    and (every pair in pairs { is_true_pair(shop, me, reader_id, pair) })
+    and every id: Text {
+      if my_stars(shop, me, id) is not none and shared_stars(shop, reader_id, id) is not none {
+        any pair in pairs { pair.book_id == id }
+      }
+    }
+}
+
+// A match is someone else, and rests on at least three different books that both have rated.
 pub spec fn is_sound(shop: Shop, me: Viewer, found: Match) -> Bool {
   found.reader_id != me.id
     and found.pairs.size >= 3
-    and every pair in found.pairs { is_true_pair(shop, me, found.reader_id, pair) }
+    and is_overlap(shop, me, found.reader_id, found.pairs)
 }

@@ -31,3 +31,11 @@ test "only eight are kept, and a tie goes to the larger overlap" {
   expect matches_of(db, "ann").size == 8
   expect matches_of(db, "ann")[..2] == ["zed 75", "r1 75"]
 }
+
+// No change can save this, but the minimum overlap doesn't depend on that.
+test "a book that's rated both privately and openly would count once" {
+  var db = State {}
+  add_reader(edit db, "ann", "a 5, b 4, b 4 private")
+  add_reader(edit db, "bo", "a 5, b 4, c 1")
+  expect matches_of(db, "ann").is_empty()
+}

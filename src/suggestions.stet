@@ -91,7 +91,7 @@ pub spec fn is_backed(shop: Shop, me: Viewer, suggestion: Suggestion) -> Bool {
 }
 
 // The book may be recommended, the voter is someone else who has shared their love of it or of a
-// sequel, and the evidence is three books that both have rated.
+// sequel, and the evidence is three different books that both have rated.
 pub spec fn is_honest(shop: Shop, me: Viewer, vote: Vote) -> Bool {
   opaque
 
@@ -101,5 +101,6 @@ pub spec fn is_honest(shop: Shop, me: Viewer, vote: Vote) -> Bool {
     and vote.stars >= 4
     and leads_to(shop, vote.book_id, vote.loved_id)
     and vote.evidence.size == 3
+    and vote.evidence.all_distinct(pair => pair.book_id)
     and every pair in vote.evidence { is_true_pair(shop, me, vote.reader_id, pair) }
 }
