@@ -56,7 +56,7 @@ fn page_for(shop: Shop, me: Viewer) -> ForYou {
   recommendations = best.first_items(max_recommendations).map(it => recommendation(shop, me, it))
   ForYou {
     rated_count: matching.own_stars(shop, me).size,
-    closest: matches.map(found => regulars.kindred(shop, found)),
+    closest: regulars.kindreds(shop, me, matches),
     picks: if recommendations.is_empty() { staff_picks(shop, me) } else { [] },
     recommendations,
   }
@@ -119,7 +119,8 @@ fn staff_picks(shop: Shop, me: Viewer) -> List<PickedOffer> {
 // ## What's proved of the reply
 
 spec fn keeps_promises(shop: Shop, me: Viewer, reply: ForYou) -> Bool {
-  (every it in reply.picks { is_fit(shop, me, it.offer.book.id) })
+  regulars.shows_closest(shop, me, reply.closest)
+    and (every it in reply.picks { is_fit(shop, me, it.offer.book.id) })
     and every it in reply.recommendations { is_explained(shop, me, it) }
 }
 

@@ -2,7 +2,7 @@
 // only shared ones.
 import ../share/taste_limits { max_matches, min_match_percent }
 import ./access { Viewer }
-import ./shop { Shop, Stars }
+import ./shop { Rating, Shop, Stars }
 import ./taste { Pair }
 
 // `pairs` has the most telling books first.
@@ -74,16 +74,33 @@ fn in_common(shop: Shop, me: Viewer, mine: [(Text, Stars)], reader_id: Str) -> L
 // `mine` is the viewer's `own_stars`. Returns none if they have too few books in common.
 pub fn compare(shop: Shop, me: Viewer, mine: [(Text, Stars)], reader_id: Str) -> Match? {
   proved require lists_own_stars(shop, me, mine)
+  claim (result is not none) == is_comparable(shop, me, reader_id)
   claim if result is some(found) { found.reader_id == reader_id and is_sound(shop, me, found) }
 
   if reader_id == me.id { return none }
   pairs = in_common(shop, me, mine, reader_id)
+  proof overlap_is_unique(shop, me, reader_id, pairs)
   Match { reader_id, percent: try taste.match_percent(pairs), pairs }
 }
 
 // Returns everyone who can be compared with the viewer, the most alike first.
 pub fn everyone(shop: Shop, me: Viewer) -> List<Match> {
-  claim every found in result { is_sound(shop, me, found) }
+  claim every found in result {
+    is_sound(shop, me, found) and shop.names.row(found.reader_id) is not none
+  }
+
+  claim result.all_distinct(found => found.reader_id)
+  claim every id: Text {
+    if shop.names.row(id) is not none and is_comparable(shop, me, id) {
+      any found in result { found.reader_id == id }
+    }
+  }
+
+  claim every i in 0..result.size {
+    every j in 0..i {
+      not is_closer(shop, me, result[i].reader_id, result[j].reader_id)
+    }
+  }
 
   mine = own_stars(shop, me)
   var compared = shop.names.all().keys().filter_map(id => compare(shop, me, mine, id))
@@ -93,6 +110,7 @@ pub fn everyone(shop: Shop, me: Viewer) -> List<Match> {
 
 pub fn closest(shop: Shop, me: Viewer) -> List<Match> {
   claim every found in result { is_sound(shop, me, found) }
+  claim are_closest(shop, me, result.map(found => found.reader_id))
 
   everyone(shop, me).filter(it => it.percent >= min_match_percent).first_items(max_matches)
 }
@@ -140,5 +158,86 @@ pub spec fn is_overlap(shop: Shop, me: Viewer, reader_id: Str, pairs: [Pair]) ->
 pub spec fn is_sound(shop: Shop, me: Viewer, found: Match) -> Bool {
   found.reader_id != me.id
     and found.pairs.size >= 3
+    and found.pairs.size == overlap(shop, me, found.reader_id)
+    and found.percent == likeness(shop, me, found.reader_id)
     and is_overlap(shop, me, found.reader_id, found.pairs)
+}
+
+spec fn both_rated(shop: Shop, me: Viewer, reader_id: Str) -> [Pair] {
+  shop.ratings.entries().filter_map(row => pair_in(shop, me, reader_id, row))
+}
+
+spec fn pair_in(shop: Shop, me: Viewer, reader_id: Str, row: ((Text, Text), Rating)) -> Pair? {
+  ((rater_id, book_id), rating) = row
+  if rater_id != reader_id { return none }
+  Pair { book_id, mine: try my_stars(shop, me, book_id), theirs: rating.stars }
+}
+
+pub spec fn overlap(shop: Shop, me: Viewer, reader_id: Str) -> Int {
+  opaque
+  both_rated(shop, me, reader_id).size
+}
+
+pub spec fn likeness(shop: Shop, me: Viewer, reader_id: Str) -> Int {
+  opaque
+  taste.percent_for(both_rated(shop, me, reader_id))
+}
+
+pub spec fn is_comparable(shop: Shop, me: Viewer, reader_id: Str) -> Bool {
+  reader_id != me.id and overlap(shop, me, reader_id) >= 3
+}
+
+spec fn is_close(shop: Shop, me: Viewer, reader_id: Str) -> Bool {
+  shop.names.row(reader_id) is not none
+    and is_comparable(shop, me, reader_id)
+    and likeness(shop, me, reader_id) >= 65
+}
+
+spec fn is_closer(shop: Shop, me: Viewer, one: Str, other: Str) -> Bool {
+  likeness(shop, me, one) > likeness(shop, me, other)
+    or (likeness(shop, me, one) == likeness(shop, me, other)
+      and overlap(shop, me, one) > overlap(shop, me, other))
+}
+
+// Whether these are the best eight of those who are close, in order. Someone who is close is only
+// left out for eight who are at least as close.
+pub spec fn are_closest(shop: Shop, me: Viewer, ids: [Text]) -> Bool {
+  ids.size <= 8
+    and ids.all_distinct(id => id)
+    and (every id in ids { is_close(shop, me, id) })
+    and (every i in 0..ids.size {
+      every j in 0..i { not is_closer(shop, me, ids[i], ids[j]) }
+    })
+    and every other: Text {
+      if is_close(shop, me, other) and not ids.has(other) {
+        ids.size == 8 and every id in ids { not is_closer(shop, me, other, id) }
+      }
+    }
+}
+
+proof fn overlap_is_unique(shop: Shop, me: Viewer, reader_id: Str, pairs: [Pair]) {
+  require is_overlap(shop, me, reader_id, pairs)
+  claim pairs.size == overlap(shop, me, reader_id)
+  claim taste.percent_for(pairs) == likeness(shop, me, reader_id)
+
+  spec all = both_rated(shop, me, reader_id)
+  prove shop.ratings.entries().all_distinct(row => row.0)
+  each_book_once(shop, me, reader_id, shop.ratings.entries())
+  prove all.all_distinct(pair => pair.book_id)
+  prove is_overlap(shop, me, reader_id, all)
+  prove is_permutation(pairs, all)
+}
+
+proof fn each_book_once(shop: Shop, me: Viewer, reader_id: Str, rows: [((Text, Text), Rating)]) {
+  require rows.all_distinct(row => row.0)
+  claim rows.filter_map(row => pair_in(shop, me, reader_id, row)).all_distinct(pair => pair.book_id)
+
+  prove every i in 0..rows.size {
+    every j in 0..i {
+      if pair_in(shop, me, reader_id, rows[i]) is some(a)
+          and pair_in(shop, me, reader_id, rows[j]) is some(b) {
+        a.book_id != b.book_id
+      }
+    }
+  }
 }

@@ -14,7 +14,25 @@ import ./taste
 // One of the viewer's closest matches.
 pub data Kindred { key id: Text, name: Text, percent: Int, overlap: Int, favorites: List<Jacket> }
 
-pub fn kindred(shop: Shop, found: Match) -> Kindred {
+pub fn kindreds(shop: Shop, me: Viewer, matches: [Match]) -> List<Kindred> {
+  proved require every found in matches { matching.is_sound(shop, me, found) }
+  claim if succeeds {
+    result.map(it => it.id) == matches.map(found => found.reader_id)
+  }
+
+  claim if succeeds {
+    every it in result { is_true_kindred(shop, me, it) }
+  }
+
+  matches.map(found => kindred(shop, me, found))
+}
+
+fn kindred(shop: Shop, me: Viewer, found: Match) -> Kindred {
+  proved require matching.is_sound(shop, me, found)
+  claim if succeeds {
+    result.id == found.reader_id and is_true_kindred(shop, me, result)
+  }
+
   favorites = found.pairs.filter(pair => pair.is_favorite()).map(pair => jacket(shop, pair.book_id))
   id = found.reader_id
   Kindred {
@@ -30,11 +48,19 @@ pub fn kindred(shop: Shop, found: Match) -> Kindred {
 pub data Regular { key id: Text, name: Text, rating_count: Int, percent: Int? }
 pub data Regulars { closest: List<Kindred>, others: List<Regular> }
 
-export query list(user: User, db: State) -> Regulars { regulars(db.shop, access.viewer(db, user)) }
+export query list(user: User, db: State) -> Regulars {
+  claim if succeeds {
+    shows_closest(db.shop, access.viewer(db, user), result.closest)
+  }
+
+  regulars(db.shop, access.viewer(db, user))
+}
 
 // Someone is only listed once they've shared a rating.
 fn regulars(shop: Shop, me: Viewer) -> Regulars {
-  closest = matching.closest(shop, me).map(found => kindred(shop, found))
+  claim if succeeds { shows_closest(shop, me, result.closest) }
+
+  closest = kindreds(shop, me, matching.closest(shop, me))
   percents = Map.of(matching.everyone(shop, me), found => (copy found.reader_id, found.percent))
   var others = shop.names.all().to_list().filter_map(((id, name)) => {
     rating_count = shop.ratings.count_under(id)
@@ -85,4 +111,30 @@ pub fn common_book(shop: Shop, me: Viewer, pair: taste.Pair) -> CommonBook {
     is_favorite: pair.is_favorite(),
     is_private: me.notebook.ratings.has(pair.book_id),
   }
+}
+
+// ## What's proved of the replies
+
+pub spec fn shows_closest(shop: Shop, me: Viewer, shown: [Kindred]) -> Bool {
+  matching.are_closest(shop, me, shown.map(it => it.id))
+    and every it in shown { is_true_kindred(shop, me, it) }
+}
+
+// The figures are right, and the favorites are just the books that both love, once each.
+pub spec fn is_true_kindred(shop: Shop, me: Viewer, it: Kindred) -> Bool {
+  it.name == (shop.names.row(it.id) else "")
+    and it.percent == matching.likeness(shop, me, it.id)
+    and it.overlap == matching.overlap(shop, me, it.id)
+    and it.favorites.all_distinct(book => book.id)
+    and (every book in it.favorites { both_love(shop, me, it.id, book.id) })
+    and every id: Text {
+      if both_love(shop, me, it.id, id) {
+        any book in it.favorites { book.id == id }
+      }
+    }
+}
+
+spec fn both_love(shop: Shop, me: Viewer, reader_id: Text, book_id: Text) -> Bool {
+  (matching.my_stars(shop, me, book_id) else 0) >= 4
+    and (matching.shared_stars(shop, reader_id, book_id) else 0) >= 4
 }
