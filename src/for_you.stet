@@ -138,9 +138,5 @@ spec fn is_true_reason(shop: Shop, me: Viewer, book_id: Text, given: Reason) -> 
     and shop.ratings.row((given.reader_id, given.loved.id))?.stars == given.stars
     and next_read.leads_to(shop, book_id, given.loved.id)
     and given.evidence.size == 3
-    and given.evidence.all_distinct(book => book.id)
-    and every book in given.evidence {
-      matching.my_stars(shop, me, book.id) == book.mine
-        and shop.ratings.row((given.reader_id, book.id))?.stars == book.theirs
-    }
+    and regulars.are_in_common(shop, me, given.reader_id, given.evidence)
 }

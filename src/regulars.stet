@@ -58,18 +58,27 @@ export query list(user: User, db: State) -> Regulars {
 
 // Someone is only listed once they've shared a rating.
 fn regulars(shop: Shop, me: Viewer) -> Regulars {
-  claim if succeeds { shows_closest(shop, me, result.closest) }
+  claim if succeeds { is_true_list(shop, me, result) }
 
   closest = kindreds(shop, me, matching.closest(shop, me))
-  percents = Map.of(matching.everyone(shop, me), found => (copy found.reader_id, found.percent))
+  percents = percents_by_reader(shop, me)
   var others = shop.names.all().to_list().filter_map(((id, name)) => {
     rating_count = shop.ratings.count_under(id)
     if id == me.id or rating_count == 0 or closest.any(it => it.id == id) { return none }
     Regular { id, name, rating_count, percent: percents.get(id) }
   })
 
+  prove every it in others { is_true_percent(shop, me, it.id, it.percent) }
   others.sort_by(it => (-(it.percent else 0), text_order.sort_key(it.name)))
   Regulars { closest, others }
+}
+
+fn percents_by_reader(shop: Shop, me: Viewer) -> Map<Text, Int> {
+  claim every id: Text {
+    if shop.names.row(id) is not none { is_true_percent(shop, me, id, result.get(id)) }
+  }
+
+  Map.of(matching.everyone(shop, me), found => (copy found.reader_id, found.percent))
 }
 
 pub data CommonBook {
@@ -87,10 +96,16 @@ pub data Comparison { percent: Int, books: List<CommonBook> }
 pub data Profile { name: Text, is_me: Bool, comparison: Comparison?, posts: List<Post> }
 
 export query one(user: User, db: State, id: Text) -> Profile {
+  claim if succeeds {
+    is_true_comparison(db.shop, access.viewer(db, user), id, result.comparison)
+  }
+
   profile(db.shop, access.viewer(db, user), id)
 }
 
 fn profile(shop: Shop, me: Viewer, id: Str) -> Profile {
+  claim if succeeds { is_true_comparison(shop, me, id, result.comparison) }
+
   name = shop.names.get(id) else fail calls.not_found("There's no such regular.")
   var posts = shop.ratings.all().under(id).to_list().map(((key, it)) => reviews.post(shop, key, it))
   posts.sort_by(post => -post.at.ms())
@@ -98,6 +113,8 @@ fn profile(shop: Shop, me: Viewer, id: Str) -> Profile {
 }
 
 fn compare(shop: Shop, me: Viewer, id: Str) -> Comparison? {
+  claim if succeeds { is_true_comparison(shop, me, id, result) }
+
   found = try matching.compare(shop, me, matching.own_stars(shop, me), id)
   Comparison { percent: found.percent, books: found.pairs.map(pair => common_book(shop, me, pair)) }
 }
@@ -114,6 +131,34 @@ pub fn common_book(shop: Shop, me: Viewer, pair: taste.Pair) -> CommonBook {
 }
 
 // ## What's proved of the replies
+
+spec fn is_true_list(shop: Shop, me: Viewer, reply: Regulars) -> Bool {
+  shows_closest(shop, me, reply.closest)
+    and every it in reply.others { is_true_percent(shop, me, it.id, it.percent) }
+}
+
+// There's a percentage just when they have three different books in common.
+spec fn is_true_percent(shop: Shop, me: Viewer, reader_id: Str, shown: Int?) -> Bool {
+  percent = shown else return not matching.is_comparable(shop, me, reader_id)
+  matching.is_comparable(shop, me, reader_id) and percent == matching.likeness(shop, me, reader_id)
+}
+
+spec fn is_true_comparison(shop: Shop, me: Viewer, reader_id: Str, shown: Comparison?) -> Bool {
+  is_true_percent(shop, me, reader_id, shown?.percent)
+    and if shown is some(it) {
+      it.books.size == matching.overlap(shop, me, reader_id)
+        and are_in_common(shop, me, reader_id, it.books)
+    }
+}
+
+// They're different books, and both readers gave each of them the stars that are shown.
+pub spec fn are_in_common(shop: Shop, me: Viewer, reader_id: Str, books: [CommonBook]) -> Bool {
+  books.all_distinct(book => book.id) and every book in books {
+    matching.my_stars(shop, me, book.id) == book.mine
+      and matching.shared_stars(shop, reader_id, book.id) == book.theirs
+      and book.is_favorite == (book.mine >= 4 and book.theirs >= 4)
+  }
+}
 
 pub spec fn shows_closest(shop: Shop, me: Viewer, shown: [Kindred]) -> Bool {
   matching.are_closest(shop, me, shown.map(it => it.id))
