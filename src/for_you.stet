@@ -1,11 +1,13 @@
-// A reader's first screen, which has the books that are recommended to them.
+// A reader's first screen, which has the books that are recommended to them. promises.stet says
+// what's proved of it.
 import server/backend { User }
 import ./access { Viewer }
 import ./catalog { Jacket, jacket }
-import ./matching
+import ./matching { Match }
 import ./next_read { is_fit }
 import ./notebook { Mark }
 import ./picks { ShelfCard }
+import ./promises
 import ./regulars { CommonBook, Kindred }
 import ./shop { Shop }
 import ./state { State }
@@ -43,17 +45,16 @@ pub data ForYou {
 const max_recommendations = 20
 
 export query page(user: User, db: State) -> ForYou {
-  claim if succeeds { keeps_promises(db.shop, access.viewer(db, user), result) }
+  claim if succeeds { promises.are_kept(db.shop, access.viewer(db, user), result) }
 
   page_for(db.shop, access.viewer(db, user))
 }
 
 fn page_for(shop: Shop, me: Viewer) -> ForYou {
-  claim if succeeds { keeps_promises(shop, me, result) }
+  claim if succeeds { promises.are_kept(shop, me, result) }
 
   matches = matching.closest(shop, me)
-  best = suggestions.from_matches(shop, me, matches)
-  recommendations = best.first_items(max_recommendations).map(it => recommendation(shop, me, it))
+  recommendations = recommended(shop, me, matches)
   ForYou {
     rated_count: matching.own_stars(shop, me).size,
     closest: regulars.kindreds(shop, me, matches),
@@ -62,9 +63,25 @@ fn page_for(shop: Shop, me: Viewer) -> ForYou {
   }
 }
 
+fn recommended(shop: Shop, me: Viewer, matches: [Match]) -> List<Recommendation> {
+  proved require every found in matches { matching.is_sound(shop, me, found) }
+  claim if succeeds {
+    promises.follow_matches(shop, me, matches.map(found => found.reader_id), result)
+  }
+
+  best = suggestions.from_matches(shop, me, matches)
+  best.first_items(max_recommendations).map(it => recommendation(shop, me, it))
+}
+
 fn recommendation(shop: Shop, me: Viewer, suggestion: Suggestion) -> Recommendation {
   proved require suggestions.is_backed(shop, me, suggestion)
-  claim if succeeds { is_explained(shop, me, result) }
+  claim if succeeds {
+    promises.is_explained(shop, me, result) and result.offer.book.id == suggestion.book_id
+  }
+
+  claim if succeeds {
+    result.reasons.map(it => it.reader_id) == suggestion.votes.map(it => it.reader_id)
+  }
 
   reasons = suggestion.votes.map(vote => reason(shop, me, vote))
   Recommendation { offer: offer(shop, me, suggestion.book_id), reasons }
@@ -72,7 +89,9 @@ fn recommendation(shop: Shop, me: Viewer, suggestion: Suggestion) -> Recommendat
 
 fn reason(shop: Shop, me: Viewer, vote: Vote) -> Reason {
   proved require suggestions.is_honest(shop, me, vote)
-  claim if succeeds { is_true_reason(shop, me, vote.book_id, result) }
+  claim if succeeds {
+    promises.is_true_reason(shop, me, vote.book_id, result) and result.reader_id == vote.reader_id
+  }
 
   Reason {
     reader_id: vote.reader_id,
@@ -114,29 +133,4 @@ fn staff_picks(shop: Shop, me: Viewer) -> List<PickedOffer> {
   }
 
   offers
-}
-
-// ## What's proved of the reply
-
-spec fn keeps_promises(shop: Shop, me: Viewer, reply: ForYou) -> Bool {
-  regulars.shows_closest(shop, me, reply.closest)
-    and (every it in reply.picks { is_fit(shop, me, it.offer.book.id) })
-    and every it in reply.recommendations { is_explained(shop, me, it) }
-}
-
-spec fn is_explained(shop: Shop, me: Viewer, it: Recommendation) -> Bool {
-  is_fit(shop, me, it.offer.book.id)
-    and it.reasons.size > 0
-    and every given in it.reasons { is_true_reason(shop, me, it.offer.book.id, given) }
-}
-
-// Someone else has shared their love of this book or a sequel, and the evidence is three different
-// books that both have rated.
-spec fn is_true_reason(shop: Shop, me: Viewer, book_id: Text, given: Reason) -> Bool {
-  given.reader_id != me.id
-    and given.stars >= 4
-    and shop.ratings.row((given.reader_id, given.loved.id))?.stars == given.stars
-    and next_read.leads_to(shop, book_id, given.loved.id)
-    and given.evidence.size == 3
-    and regulars.are_in_common(shop, me, given.reader_id, given.evidence)
 }

@@ -129,3 +129,12 @@ pub fn Shop.books_in(self, series_id: Str) -> List<Text> {
 pub fn Shop.ratings_by(self, reader_id: Str) -> Map<Text, Rating> {
   Map.of_pairs(@ratings.all().under(reader_id).map(row => (row.key().1, row.value())))
 }
+
+// No two books have the same place in a series.
+pub spec fn Shop.has_clear_order(self) -> Bool {
+  every one: Text {
+    every other: Text {
+      if @places.row(one) is some(place) and @places.row(other) == place { one == other }
+    }
+  }
+}
