@@ -4,7 +4,7 @@ import server/backend { User }
 import ./access { Viewer }
 import ./catalog { Jacket, jacket }
 import ./matching { Match }
-import ./next_read { is_fit }
+import ./next_read { stands_in_for }
 import ./notebook { Mark }
 import ./picks { ShelfCard }
 import ./promises
@@ -117,12 +117,29 @@ fn offer(shop: Shop, me: Viewer, book_id: Text) -> Offer {
 // The newest come first. If several picks lead to the same book, it's offered once, with its own
 // note if it has one.
 fn staff_picks(shop: Shop, me: Viewer) -> List<PickedOffer> {
-  claim if succeeds {
-    every it in result { is_fit(shop, me, it.offer.book.id) }
-  }
+  claim if succeeds { promises.are_the_picks(shop, me, result) }
 
   var offers = List<PickedOffer>()
-  for (picked_id, _) in shop.picks.all().to_list().sorted_by(((_, pick)) => -pick.at.ms()) {
+  newest_first = shop.picks.all().to_list().sorted_by(((_, pick)) => -pick.at.ms())
+  prove every id: Text {
+    if shop.picks.row(id) is not none {
+      any row in newest_first { row.0 == id }
+    }
+  }
+
+  for at, (picked_id, _) in newest_first {
+    invariant offers.all_distinct(it => it.offer.book.id)
+    invariant every it in offers { promises.is_true_pick(shop, me, it) }
+    invariant if shop.has_clear_order() {
+      every done in newest_first[..at] {
+        every id: Text {
+          if stands_in_for(shop, me, id, done.0) {
+            promises.has_offer(offers, id) or (id != done.0 and shop.picks.row(id) is not none)
+          }
+        }
+      }
+    }
+
     id = next_read.in_place_of(shop, me, picked_id) else continue
     if (id != picked_id and shop.picks.has(id)) or offers.any(it => it.offer.book.id == id) {
       continue

@@ -12,6 +12,7 @@ pub data Match { reader_id: Text, percent: Int, pairs: List<Pair> }
 // is saved as both, but if one were, it would still count once.
 pub fn own_stars(shop: Shop, me: Viewer) -> List<(Text, Stars)> {
   claim lists_own_stars(shop, me, result)
+  claim (result.size < 3) == is_newcomer(shop, me)
 
   only_shared(shop, me) + kept_private(me)
 }
@@ -80,6 +81,13 @@ pub fn compare(shop: Shop, me: Viewer, mine: [(Text, Stars)], reader_id: Str) ->
   if reader_id == me.id { return none }
   pairs = in_common(shop, me, mine, reader_id)
   proof overlap_is_unique(shop, me, reader_id, pairs)
+  prove if pairs.size >= 3 { not is_newcomer(shop, me) } by {
+    prove every i in 0..3 { my_stars(shop, me, pairs[i].book_id) is not none }
+    prove pairs[0].book_id != pairs[1].book_id
+      and pairs[1].book_id != pairs[2].book_id
+      and pairs[0].book_id != pairs[2].book_id
+  }
+
   Match { reader_id, percent: try taste.match_percent(pairs), pairs }
 }
 
@@ -103,7 +111,10 @@ pub fn everyone(shop: Shop, me: Viewer) -> List<Match> {
   }
 
   mine = own_stars(shop, me)
-  var compared = shop.names.all().keys().filter_map(id => compare(shop, me, mine, id))
+  reader_ids = shop.names.all().keys()
+  prove reader_ids.all_distinct(id => id)  // These two steps shorten a long search.
+  var compared = reader_ids.filter_map(id => compare(shop, me, mine, id))
+  prove compared.all_distinct(found => found.reader_id)  // as above
   compared.sort_by(it => (-it.percent, -it.pairs.size))
   compared
 }
@@ -111,6 +122,7 @@ pub fn everyone(shop: Shop, me: Viewer) -> List<Match> {
 pub fn closest(shop: Shop, me: Viewer) -> List<Match> {
   claim every found in result { is_sound(shop, me, found) }
   claim are_closest(shop, me, result.map(found => found.reader_id))
+  claim if is_newcomer(shop, me) { result.is_empty() }
 
   everyone(shop, me).filter(it => it.percent >= min_match_percent).first_items(max_matches)
 }
@@ -137,6 +149,24 @@ pub spec fn lists_own_stars(shop: Shop, me: Viewer, mine: [(Text, Stars)]) -> Bo
     }
 }
 
+// Whether the viewer has yet to rate three different books.
+pub spec fn is_newcomer(shop: Shop, me: Viewer) -> Bool {
+  opaque
+
+  not any a: Text {
+    any b: Text {
+      any c: Text {
+        a != b
+          and b != c
+          and a != c
+          and my_stars(shop, me, a) is not none
+          and my_stars(shop, me, b) is not none
+          and my_stars(shop, me, c) is not none
+      }
+    }
+  }
+}
+
 // Whether both readers really gave the book these stars.
 pub spec fn is_true_pair(shop: Shop, me: Viewer, reader_id: Str, pair: Pair) -> Bool {
   my_stars(shop, me, pair.book_id) == pair.mine
@@ -156,7 +186,10 @@ pub spec fn is_overlap(shop: Shop, me: Viewer, reader_id: Str, pairs: [Pair]) ->
 
 // A match is someone else, and rests on at least three different books that both have rated.
 pub spec fn is_sound(shop: Shop, me: Viewer, found: Match) -> Bool {
+  opaque
+
   found.reader_id != me.id
+    and not is_newcomer(shop, me)
     and found.pairs.size >= 3
     and found.pairs.size == overlap(shop, me, found.reader_id)
     and found.percent == likeness(shop, me, found.reader_id)

@@ -1,7 +1,7 @@
 // What's proved of a reader's first screen, in terms of the saved rows. None of this runs, and it
 // has its own copy of each number in NOTES.md.
 import ./access { Viewer }
-import ./for_you { ForYou, Reason, Recommendation }
+import ./for_you { ForYou, PickedOffer, Reason, Recommendation }
 import ./matching
 import ./next_read { is_fit, stands_in_for }
 import ./regulars
@@ -11,7 +11,15 @@ import ./suggestions { backs }
 pub spec fn are_kept(shop: Shop, me: Viewer, reply: ForYou) -> Bool {
   regulars.shows_closest(shop, me, reply.closest)
     and follow_matches(shop, me, reply.closest.map(it => it.id), reply.recommendations)
-    and every it in reply.picks { is_fit(shop, me, it.offer.book.id) }
+    and (if reply.recommendations.is_empty() {
+      are_the_picks(shop, me, reply.picks)
+    } else {
+      reply.picks.is_empty()
+    })
+    and (reply.rated_count < 3) == matching.is_newcomer(shop, me)
+    and if matching.is_newcomer(shop, me) {
+      reply.closest.is_empty() and are_the_picks(shop, me, reply.picks)
+    }
 }
 
 // ## Recommendations
@@ -66,4 +74,34 @@ pub spec fn is_true_reason(shop: Shop, me: Viewer, book_id: Text, given: Reason)
     and stands_in_for(shop, me, book_id, given.loved.id)
     and given.evidence.size == 3
     and regulars.are_in_common(shop, me, given.reader_id, given.evidence)
+}
+
+// ## Staff picks
+
+// They're different books, and each pick that the reader hasn't rated is there, or else the book
+// that replaces it is.
+pub spec fn are_the_picks(shop: Shop, me: Viewer, shown: [PickedOffer]) -> Bool {
+  shown.all_distinct(it => it.offer.book.id)
+    and (every it in shown { is_true_pick(shop, me, it) })
+    and if shop.has_clear_order() {
+      every picked_id: Text {
+        every id: Text {
+          if shop.picks.row(picked_id) is not none and stands_in_for(shop, me, id, picked_id) {
+            has_offer(shown, id)
+          }
+        }
+      }
+    }
+}
+
+pub spec fn has_offer(shown: [PickedOffer], book_id: Text) -> Bool {
+  any it in shown { it.offer.book.id == book_id }
+}
+
+// A bookseller picked this book or a sequel, and the card has their name and their words.
+pub spec fn is_true_pick(shop: Shop, me: Viewer, it: PickedOffer) -> Bool {
+  stands_in_for(shop, me, it.offer.book.id, it.picked.id)
+    and shop.picks.row(it.picked.id) is some(pick)
+    and it.card.note == pick.note
+    and it.card.bookseller == (shop.names.row(pick.bookseller_id) else "")
 }
