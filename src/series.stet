@@ -97,6 +97,30 @@ fn series_has_changed() -> calls.CallError {
 }
 
 fn set_order(edit shop: Shop, series_id: Str, book_ids: [Text]) {
+  claim identical(shop, Shop { ..old shop, places: shop.places })
+  claim has_order(shop, old shop, series_id, book_ids)
+
   for book_id in shop.books_in(series_id) { shop.places.remove(book_id) }
-  for i, book_id in book_ids { shop.places.put(book_id, Place { series_id, number: i + 1 }) }
+  prove has_order(shop, old shop, series_id, [])
+  for i, book_id in book_ids {
+    invariant has_order(shop, old shop, series_id, book_ids[..i])
+
+    shop.places.put(book_id, Place { series_id, number: i + 1 })
+  }
+}
+
+// The series has just these books, numbered in this order, and other books are where they were.
+spec fn has_order(shop: Shop, was: Shop, series_id: Str, book_ids: [Text]) -> Bool {
+  every id: Text {
+    if book_ids.has(id) {
+      shop.places.row(id) is some(place)
+        and place.series_id == series_id
+        and 1 <= place.number <= book_ids.size
+        and book_ids[place.number - 1] == id
+    } else if was.places.row(id)?.series_id == series_id {
+      shop.places.row(id) is none
+    } else {
+      shop.places.row(id) == was.places.row(id)
+    }
+  }
 }

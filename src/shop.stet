@@ -121,6 +121,8 @@ pub fn Shop.series_with(self, id: Str) -> Series {
 
 // Returns the ids of a series' books, in reading order.
 pub fn Shop.books_in(self, series_id: Str) -> List<Text> {
+  claim every id: Text { result.has(id) == (@places.row(id)?.series_id == series_id) }
+
   rows = @places.all_with_key(it => it.series, series_id).to_list()
   rows.sorted_by(((_, place)) => place.number).map(((book_id, _)) => copy book_id)
 }
@@ -128,6 +130,23 @@ pub fn Shop.books_in(self, series_id: Str) -> List<Text> {
 // Returns a reader's shared ratings, by book.
 pub fn Shop.ratings_by(self, reader_id: Str) -> Map<Text, Rating> {
   Map.of_pairs(@ratings.all().under(reader_id).map(row => (row.key().1, row.value())))
+}
+
+// ## How the rows agree with one another. state.stet proves that every change keeps this true.
+
+pub spec fn Shop.is_valid(self) -> Bool {
+  @has_clear_order()
+    and (every key: (Text, Text) {
+      if @ratings.row(key) is not none { @books.row(key.1) is not none }
+    })
+    and (every id: Text {
+      if @picks.row(id) is not none { @books.row(id)?.is_withdrawn == false }
+    })
+    and every id: Text {
+      if @places.row(id) is some(place) {
+        @books.row(id)?.is_withdrawn == false and @series.row(place.series_id) is not none
+      }
+    }
 }
 
 // No two books have the same place in a series.

@@ -85,11 +85,16 @@ pub State is saved_state.Stored {
     }
 
     tx.guard_rule("a private rating isn't shared too", is_never_both)
+
+    // This is proved of every change, and the invariants below also test it on the rows.
+    if not tx.skips_proof {
+      proved require if before.shop.is_valid() { after.shop.is_valid() }
+    }
   }
 
   // These run after every change too, and a new release tests them on all the rows that it finds.
   fn invariants(before: State, after: State, edit checks: saved_state.Checks) {
-    Shop { books, series, places, picks, .. } = after.shop
+    Shop { books, series, places, picks, ratings, .. } = after.shop
 
     series_exists = places.all_new_values(
       before.shop.places,
@@ -110,9 +115,16 @@ pub State is saved_state.Stored {
       and picks.all_changes(before.shop.picks, (id, _, _) => is_listed_or_unused(after.shop, id))
       and books.all_changes(before.shop.books, (id, _, _) => is_listed_or_unused(after.shop, id))
     checks.guard_rule("a staff pick or a book in a series is listed", is_listed_if_used)
+
+    // A rule above stops a book from being deleted.
+    book_exists =
+      ratings.all_changes(before.shop.ratings, (key, _, row) => row is none or books.has(key.1))
+    checks.guard_rule("a shared rating's book is in the catalog", book_exists)
   }
 }
 
 fn is_listed_or_unused(shop: Shop, book_id: Str) -> Bool {
   shop.is_listed(book_id) or not (shop.places.has(book_id) or shop.picks.has(book_id))
 }
+
+pub proof fn new_state_is_valid() { claim State {}.shop.is_valid() }

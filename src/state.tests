@@ -77,6 +77,12 @@ test "a staff pick or a book in a series is listed" {
     == rule
 }
 
+test "a shared rating's book is in the catalog" {
+  expect broken_by("bo", db => db.shop.ratings.put(("bo", "emma"), praise)) is none
+  expect broken_by("bo", db => db.shop.ratings.put(("bo", "no"), praise))
+    == "a shared rating's book is in the catalog"
+}
+
 test "only its owner changes a rating" {
   rule = "only its owner changes a rating, though a bookseller may take down its words"
   (other, taken_down) = (each("bo", "sam"), Rating { ..praise, review: "", is_taken_down: true })
