@@ -45,12 +45,14 @@ pub data ForYou {
 const max_recommendations = 20
 
 export query page(user: User, db: State) -> ForYou {
+  claim if db.shop.is_valid() { succeeds }
   claim if succeeds { promises.are_kept(db.shop, access.viewer(db, user), result) }
 
   page_for(db.shop, access.viewer(db, user))
 }
 
 fn page_for(shop: Shop, me: Viewer) -> ForYou {
+  claim if shop.is_valid() { succeeds }
   claim if succeeds { promises.are_kept(shop, me, result) }
 
   matches = matching.closest(shop, me)
@@ -65,6 +67,7 @@ fn page_for(shop: Shop, me: Viewer) -> ForYou {
 
 fn recommended(shop: Shop, me: Viewer, matches: [Match]) -> List<Recommendation> {
   proved require every found in matches { matching.is_sound(shop, me, found) }
+  claim if shop.is_valid() { succeeds }
   claim if succeeds {
     promises.follow_matches(shop, me, matches.map(found => found.reader_id), result)
   }
@@ -75,6 +78,7 @@ fn recommended(shop: Shop, me: Viewer, matches: [Match]) -> List<Recommendation>
 
 fn recommendation(shop: Shop, me: Viewer, suggestion: Suggestion) -> Recommendation {
   proved require suggestions.is_backed(shop, me, suggestion)
+  claim if shop.is_valid() { succeeds }
   claim if succeeds {
     promises.is_explained(shop, me, result) and result.offer.book.id == suggestion.book_id
   }
@@ -89,6 +93,7 @@ fn recommendation(shop: Shop, me: Viewer, suggestion: Suggestion) -> Recommendat
 
 fn reason(shop: Shop, me: Viewer, vote: Vote) -> Reason {
   proved require suggestions.is_honest(shop, me, vote)
+  claim if shop.is_valid() { succeeds }
   claim if succeeds {
     promises.is_true_reason(shop, me, vote.book_id, result) and result.reader_id == vote.reader_id
   }
@@ -105,6 +110,7 @@ fn reason(shop: Shop, me: Viewer, vote: Vote) -> Reason {
 }
 
 fn offer(shop: Shop, me: Viewer, book_id: Text) -> Offer {
+  claim succeeds == (shop.books.row(book_id) is not none)
   claim if succeeds { result.book.id == book_id }
 
   series = shop.places.get(book_id).map(place => {
@@ -117,6 +123,7 @@ fn offer(shop: Shop, me: Viewer, book_id: Text) -> Offer {
 // The newest come first. If several picks lead to the same book, it's offered once, with its own
 // note if it has one.
 fn staff_picks(shop: Shop, me: Viewer) -> List<PickedOffer> {
+  claim if shop.is_valid() { succeeds }
   claim if succeeds { promises.are_the_picks(shop, me, result) }
 
   var offers = List<PickedOffer>()

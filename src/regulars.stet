@@ -16,6 +16,7 @@ pub data Kindred { key id: Text, name: Text, percent: Int, overlap: Int, favorit
 
 pub fn kindreds(shop: Shop, me: Viewer, matches: [Match]) -> List<Kindred> {
   proved require every found in matches { matching.is_sound(shop, me, found) }
+  claim if shop.is_valid() { succeeds }
   claim if succeeds {
     result.map(it => it.id) == matches.map(found => found.reader_id)
   }
@@ -29,6 +30,7 @@ pub fn kindreds(shop: Shop, me: Viewer, matches: [Match]) -> List<Kindred> {
 
 fn kindred(shop: Shop, me: Viewer, found: Match) -> Kindred {
   proved require matching.is_sound(shop, me, found)
+  claim if shop.is_valid() { succeeds }
   claim if succeeds {
     result.id == found.reader_id and is_true_kindred(shop, me, result)
   }
@@ -49,6 +51,7 @@ pub data Regular { key id: Text, name: Text, rating_count: Int, percent: Int? }
 pub data Regulars { closest: List<Kindred>, others: List<Regular> }
 
 export query list(user: User, db: State) -> Regulars {
+  claim if db.shop.is_valid() { succeeds }
   claim if succeeds {
     shows_closest(db.shop, access.viewer(db, user), result.closest)
   }
@@ -58,6 +61,7 @@ export query list(user: User, db: State) -> Regulars {
 
 // Someone is only listed once they've shared a rating.
 fn regulars(shop: Shop, me: Viewer) -> Regulars {
+  claim if shop.is_valid() { succeeds }
   claim if succeeds { is_true_list(shop, me, result) }
 
   closest = kindreds(shop, me, matching.closest(shop, me))
