@@ -31,10 +31,20 @@ export mutation save(
   book_id: Text,
   change: Edit<Opinion?>,
 ) -> Opinion? {
+  // It saves what was asked for, whenever the book exists and the form is up to date.
+  spec asked = asked_for(old db, user, book_id, change)
+  claim succeeds == ((old db).shop.books.row(book_id) is not none and asked is not none)
+  claim if succeeds { result == asked }
+
   // Rating a book privately leaves no trace in what others can see.
   spec was_shared = (old db).shop.ratings.row((user.id, book_id)) is not none
   claim if succeeds and result?.is_private == true and not was_shared {
     identical(db.shop, (old db).shop)
+  }
+
+  claim if succeeds { is_all_that_changed(db, old db, user.id, book_id) }
+  claim if succeeds and (old db).has_one_rating_each() {
+    result is some(opinion) and is_saved_as(db, user.id, book_id, opinion)
   }
 
   _ = db.shop.book(book_id)
@@ -54,16 +64,61 @@ export mutation save(
 }
 
 export mutation remove(user: User, edit db: State, book_id: Text, seen: Seen<Opinion?>) {
+  claim if succeeds {
+    is_unrated(db, user.id, book_id) and is_all_that_changed(db, old db, user.id, book_id)
+  }
+
+  // Removing a private rating leaves no trace either.
+  claim if (old db).shop.ratings.row((user.id, book_id)) is none {
+    identical(db.shop, (old db).shop)
+  }
+
   saved = opinion_of(db.shop, access.viewer(db, user), book_id) else return
   seen.check_unchanged(saved)
   forget(edit db, user, book_id)
 }
 
 // Removes all that the reader has said of a book, which includes wanting to read it.
-fn forget(edit db: State, user: User, book_id: Str) {
+fn forget(edit db: State, user: User, book_id: Text) {
+  claim is_unrated(db, user.id, book_id) and is_all_that_changed(db, old db, user.id, book_id)
+  claim if (old db).shop.ratings.row((user.id, book_id)) is none {
+    identical(db.shop, (old db).shop)
+  }
+
   if db.shop.ratings.has((user.id, book_id)) { db.shop.ratings.remove((user.id, book_id)) }
   access.edit_notebook(edit db, user, notebook => {
     notebook.ratings.swap_remove(book_id)
     notebook.marks.swap_remove(book_id)
   })
+}
+
+// ## What's proved of the changes
+
+spec fn asked_for(db: State, user: User, book_id: Text, change: Edit<Opinion?>) -> Opinion? {
+  saved = opinion_of(db.shop, access.viewer(db, user), book_id)
+  if change.over(saved) returns asked { asked } else { none }
+}
+
+// The rating has these stars and words. If it's private, the shop has no row for it, and the shop
+// is all that others can read.
+spec fn is_saved_as(db: State, reader_id: Text, book_id: Text, opinion: Opinion) -> Bool {
+  (shared, private) =
+    (db.shop.ratings.row((reader_id, book_id)), db.private_rating(reader_id, book_id))
+  (kept, other) = if opinion.is_private { (private, shared) } else { (shared, private) }
+  other is none and kept?.stars == opinion.stars and kept?.review == opinion.review
+}
+
+spec fn is_unrated(db: State, reader_id: Text, book_id: Text) -> Bool {
+  db.shop.ratings.row((reader_id, book_id)) is none
+    and db.private_rating(reader_id, book_id) is none
+}
+
+// Nothing else in the shop is different, and nor is any other private rating.
+spec fn is_all_that_changed(db: State, was: State, reader_id: Text, book_id: Text) -> Bool {
+  identical(db.shop, Shop { ..was.shop, ratings: db.shop.ratings }) and every key: (Text, Text) {
+    if key != (reader_id, book_id) {
+      db.shop.ratings.row(key) == was.shop.ratings.row(key)
+        and db.private_rating(key.0, key.1) == was.private_rating(key.0, key.1)
+    }
+  }
 }

@@ -86,9 +86,10 @@ pub State is saved_state.Stored {
 
     tx.guard_rule("a private rating isn't shared too", is_never_both)
 
-    // This is proved of every change, and the invariants below also test it on the rows.
+    // These are proved of every change. The rule above and the invariants below test them too.
     if not tx.skips_proof {
       proved require if before.shop.is_valid() { after.shop.is_valid() }
+      proved require if before.has_one_rating_each() { after.has_one_rating_each() }
     }
   }
 
@@ -127,4 +128,18 @@ fn is_listed_or_unused(shop: Shop, book_id: Str) -> Bool {
   shop.is_listed(book_id) or not (shop.places.has(book_id) or shop.picks.has(book_id))
 }
 
-pub proof fn new_state_is_valid() { claim State {}.shop.is_valid() }
+pub spec fn State.private_rating(self, reader_id: Text, book_id: Text) -> Rating? {
+  row = try @notebooks.row(reader_id)
+  (try row.read(private_rows.read_as(reader_id))).ratings.get(book_id)
+}
+
+// No rating is both private and shared.
+pub spec fn State.has_one_rating_each(self) -> Bool {
+  every key: (Text, Text) {
+    @shop.ratings.row(key) is none or @private_rating(key.0, key.1) is none
+  }
+}
+
+pub proof fn new_state_is_valid() {
+  claim State {}.shop.is_valid() and State {}.has_one_rating_each()
+}
