@@ -1,18 +1,21 @@
 // Proves that nothing in one reader's notebook affects what anyone else is sent. Nothing calls this
-// code. Add each new query for readers to `Replies`.
-import calls { CallError }
+// code. Add each new query to `Replies`, or if it's for booksellers, to `DeskReplies`.
+import calls { CallError, Edit, Seen }
 import error
-import server/backend { User }
+import server/backend { Now, Staff, User }
 import server/private_rows { Private }
+import ./account
 import ./catalog { Search }
 import ./for_you
 import ./notebook { Notebook }
-import ./ratings
+import ./ratings { Opinion }
 import ./reading_list
 import ./regulars
 import ./reviews
+import ./series
 import ./shelf
 import ./state { State }
+import ./stock
 
 type Outcome<T> = replied(T) | refused(CallError) | failed(error.Error)
 
@@ -29,6 +32,7 @@ fn outcome<T>(query: fn() -> T fails CallError | error.Error) -> Outcome<T> {
 
 // Everything that a reader can ask for, or the refusal.
 type Replies {
+  name: Outcome<Text>,
   for_you: Outcome<for_you.ForYou>,
   regulars: Outcome<regulars.Regulars>,
   profile: Outcome<regulars.Profile>,
@@ -43,6 +47,7 @@ type Replies {
 
 fn replies(user: User, db: State, id: Text, cursor: Text?, search: Search) -> Replies {
   Replies {
+    name: outcome(() => account.my_name(user, db)),
     for_you: outcome(() => for_you.page(user, db)),
     regulars: outcome(() => regulars.list(user, db)),
     profile: outcome(() => regulars.one(user, db, id)),
@@ -77,4 +82,61 @@ pub fn notebooks_change_no_reply(
 
   after = replies(user, db, id, cursor, search)
   proof_only(identical(before, after))
+}
+
+// What a bookseller can also ask for. The list of people is left out, since it comes from the
+// store's own accounts.
+type DeskReplies {
+  stock: Outcome<List<stock.StockRow>>,
+  series: Outcome<List<series.SeriesOrder>>,
+  loose_books: Outcome<List<catalog.Jacket>>,
+}
+
+fn desk_replies(staff: Staff, db: State, words: Text) -> DeskReplies {
+  DeskReplies {
+    stock: outcome(() => stock.list(staff, db)),
+    series: outcome(() => series.list(staff, db)),
+    loose_books: outcome(() => series.loose_books(staff, db, words)),
+  }
+}
+
+pub fn notebooks_change_no_desk_reply(
+  edit db: State,
+  staff: Staff,
+  owner: Text,
+  notebook: Private<Notebook>?,
+  words: Text,
+) -> ProofOnly<Bool> fails nothing {
+  claim result
+
+  before = desk_replies(staff, db, words)
+  match notebook {
+    some(row) => db.notebooks.put(owner, row)
+    none => db.notebooks.remove(owner)
+  }
+
+  after = desk_replies(staff, db, words)
+  proof_only(identical(before, after))
+}
+
+// So others can only learn from the shop. ratings.stet and reading_list.stet claim that a private
+// change leaves it alone. And making a shared rating private leaves it just as removing that would.
+pub fn made_private_is_as_removed(
+  edit db: State,
+  owner: User,
+  now: Now,
+  book_id: Text,
+  change: Edit<Opinion?>,
+  seen: Seen<Opinion?>,
+) -> ProofOnly<Bool> fails nothing {
+  claim result
+
+  was = ratings.mine(owner, db, book_id) catch _ { return proof_only(true) }
+  var other = copy db
+  saved = ratings.save(owner, edit db, now, book_id, change) catch _ { return proof_only(true) }
+  if was?.is_private != false or saved?.is_private != true { return proof_only(true) }
+
+  // allow(lost-edit): this copy is only there to be compared.
+  ratings.remove(owner, edit other, book_id, seen) catch _ { return proof_only(true) }
+  proof_only(identical(db.shop, other.shop))
 }
