@@ -8,6 +8,7 @@ import ./regulars { joined_with }
 import ./sample { add_reader }
 import ./series { add_series }
 import ./stock { add_books }
+import ./people
 
 // The series "Saga" is Cain, Abel and Seth. Returns the bookseller.
 fn open_shop() -> TestClient {
@@ -20,6 +21,10 @@ fn open_shop() -> TestClient {
 // For tests that have a State but no server.
 pub fn first_screen(db: State, reader_id: Str) -> ForYou {
   page_for(db.shop, access.viewer_with_id(db, reader_id))
+}
+
+fn recommended_to(reader: TestClient) -> List<Text> {
+  reader.send(Server.for_you.page()).recommendations.map(it => copy it.offer.book.id)
 }
 
 fn offered(tab: BrowserTab) -> List<Text> { tab.texts(css(".offer h3")) }
@@ -136,5 +141,43 @@ test "staff picks come back when the matches have nothing, or are gone" with sce
       5s,
       () => tab.is_visible("Staff picks, until we find a regular who reads like you."),
     )
+  })
+}
+
+test "a withdrawn book can be rated and counts toward a match, but isn't offered" with scenarios {
+  play(() => {
+    sam = open_shop()
+    _ = joined_with("bo", "ada 5, dune 5, emma 1, kim 5, nana 5")
+    for id in ["emma", "kim"] { sam.send(Server.stock.set_withdrawn(id, true)) }
+    ann = joined_with("ann", "ada 5, dune 5, emma 1")
+    expect ann.send(Server.for_you.page()).closest.map(it => "{it.name} {it.overlap}") == ["bo 3"]
+    expect recommended_to(ann) == ["nana"]
+  })
+}
+
+test "a disabled reader's shared ratings stay, and still count" with scenarios {
+  play(() => {
+    sam = open_shop()
+    _ = joined_with("bo", "ada 5, dune 5, emma 1, kim 5")
+    ann = joined_with("ann", "ada 5, dune 5, emma 1")
+    before = ann.send(Server.for_you.page())
+    sam.send(Server.people.set_disabled(before.closest[0].id, true))
+    expect ann.send(Server.for_you.page()) == before
+    expect recommended_to(ann) == ["kim"]
+  })
+}
+
+test "a bookseller's new order changes which book stands in for a sequel" with scenarios {
+  play(() => {
+    sam = open_shop()
+    _ = joined_with("bo", "ada 5, dune 5, emma 1, seth 5")
+    ann = joined_with("ann", "ada 5, dune 5, emma 1")
+    expect recommended_to(ann) == ["cain"]
+    sam.send(Server.series.move_book("saga", "abel", "cain"))
+    expect recommended_to(ann) == ["abel"]
+    sam.send(Server.series.remove_book("saga", "abel"))
+    expect recommended_to(ann) == ["cain"]
+    sam.send(Server.series.move_book("saga", "seth", "cain"))
+    expect recommended_to(ann) == ["seth"]
   })
 }

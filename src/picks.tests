@@ -57,3 +57,14 @@ test "a withdrawn book stops being a pick, and can't become one" with scenarios 
     expect pick(sam, "emma", "Lovely.") fails e and e.message == "Emma has been withdrawn."
   })
 }
+
+test "saving another bookseller's note as it was doesn't sign it" with scenarios {
+  play(() => {
+    (sam, (kit, _)) = (signed_in("admin"), invited("kit", :staff))
+    add_books(sam, ["Emma"])
+    pick(sam, "emma", "Lovely.")
+    _ = kit.send(Server.picks.save("emma", Edit<PickNote?>.of("Lovely.", "Lovely.")))
+    expect kit.send(Server.catalog.book("emma")).pick
+      == ShelfCard { note: "Lovely.", bookseller: "Admin" }
+  })
+}

@@ -5,6 +5,7 @@ import server/scenarios { TestClient, anonymous, kill, start, wait }
 import ./account { joined, signed_in }
 import ./main { play }
 import ./stock { add_books }
+import ./shelf
 
 // Rates a book, or changes the rating that the reader has.
 pub fn rate(
@@ -87,6 +88,33 @@ test "a rating needs an account, a book and some stars" with scenarios {
     expect ann.send(first_rating("kim", opinion)) fails e and e.kind is :not_found
     expect ann.send(Server.ratings.save("emma", Edit<Opinion?>.of(none, none))) fails e
       and e.message == "Choose from one to five stars."
+  })
+}
+
+test "a rating has from one to five stars, whatever the browser sends" with scenarios {
+  play(() => {
+    (ann, stars) = (ann_and_emma(), each(0, 1, 5, 6))
+    call = first_rating("emma", Opinion { stars: 3, is_private: false })
+    reply = ann.post_call(ExportCall { ..call, body: call.body.replace("3", "{stars}") })
+    saved = ann.send(Server.ratings.mine("emma"))
+    if 1 <= stars <= 5 {
+      expect reply.status() == 200 and saved?.stars == stars
+    } else {
+      expect reply.status() == 400 and saved is none
+    }
+  })
+}
+
+test "changing a rating gives it a new date, and saving it as it was doesn't" with scenarios {
+  play(() => {
+    (ann, is_private) = (ann_and_emma(), each(false, true))
+    rate(ann, "emma", 3, "Hm.", is_private)
+    first = ann.send(Server.shelf.rated())[0].at
+    wait(1h)
+    rate(ann, "emma", 3, "Hm.", is_private)
+    expect ann.send(Server.shelf.rated())[0].at == first
+    rate(ann, "emma", 4, "Hm.", is_private)
+    expect ann.send(Server.shelf.rated())[0].at >= first + 1h
   })
 }
 

@@ -52,3 +52,17 @@ test "a book that's rated or unknown can't be marked" with scenarios {
     expect ann.send(Server.reading_list.set_mark("kim", :wanted)) fails e and e.kind is :not_found
   })
 }
+
+test "rating a book clears either mark, and leaves the other books' alone" with scenarios {
+  play(() => {
+    add_books(signed_in("admin"), ["Ada", "Emma", "Kim"])
+    ann = joined("ann")
+    ann.send(Server.reading_list.set_mark("ada", :wanted))
+    ann.send(Server.reading_list.set_mark("kim", :passed))
+    ann.send(Server.reading_list.set_mark("emma", each(Mark.wanted, Mark.passed)))
+    rate(ann, "emma", 3, is_private: each(false, true))
+    list = ann.send(Server.reading_list.mine())
+    expect list.wanted.map(book => book.id) == ["ada"]
+      and list.passed.map(book => book.id) == ["kim"]
+  })
+}
