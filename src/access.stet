@@ -13,6 +13,8 @@ pub fn viewer(db: State, user: User) -> Viewer {
   claim result.id == user.id
   claim if db.notebooks.row(user.id) is some(row) {
     own(user, row) is some(notebook) and identical(result.notebook, notebook)
+  } else {
+    result.notebook.ratings.is_empty() and result.notebook.marks.is_empty()
   }
 
   stored = db.notebooks.get(user.id) else return Viewer { id: user.id, notebook: Notebook {} }
