@@ -174,6 +174,8 @@ fn score(shop: Shop, matches: [Match], suggestion: Suggestion) -> Int {
   praise - blame
 }
 
+// ## The rules, in terms of the saved rows alone
+
 // Whether this reader has shared their love of the book, or of a sequel that it stands in for.
 pub spec fn backs(shop: Shop, me: Viewer, reader_id: Text, book_id: Text) -> Bool {
   opaque
