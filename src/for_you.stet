@@ -135,8 +135,6 @@ fn staff_picks(shop: Shop, me: Viewer) -> List<PickedOffer> {
   }
 
   for at, (picked_id, _) in newest_first {
-    invariant offers.all_distinct(it => it.offer.book.id)
-    invariant every it in offers { promises.is_true_pick(shop, me, it) }
     invariant if shop.has_clear_order() {
       every done in newest_first[..at] {
         every id: Text {

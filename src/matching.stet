@@ -32,7 +32,6 @@ fn only_shared(shop: Shop, me: Viewer) -> List<(Text, Stars)> {
   }
 
   rows = shop.ratings.all().under(me.id).to_list()
-  prove rows.all_distinct(row => row.0)
   prove every row in rows { row.0.0 == me.id }
   prove every id: Text {
     if shared_stars(shop, me.id, id) is not none {
@@ -41,13 +40,6 @@ fn only_shared(shop: Shop, me: Viewer) -> List<(Text, Stars)> {
   }
 
   shared = rows.filter(((key, _)) => not me.notebook.ratings.has(key.1))
-  prove shared.all_distinct(row => row.0)
-  prove every row in shared { row.0.0 == me.id }
-  prove every row in rows {
-    if not me.notebook.ratings.has(row.0.1) {
-      any kept in shared { kept.0 == row.0 }
-    }
-  }
 
   shared.map(((key, rating)) => (copy key.1, rating.stars))
 }
@@ -85,9 +77,6 @@ pub fn compare(shop: Shop, me: Viewer, mine: [(Text, Stars)], reader_id: Str) ->
   proof overlap_is_unique(shop, me, reader_id, pairs)
   prove if pairs.size >= 3 { not is_newcomer(shop, me) } by {
     prove every i in 0..3 { my_stars(shop, me, pairs[i].book_id) is not none }
-    prove pairs[0].book_id != pairs[1].book_id
-      and pairs[1].book_id != pairs[2].book_id
-      and pairs[0].book_id != pairs[2].book_id
   }
 
   Match { reader_id, percent: try taste.match_percent(pairs), pairs }
@@ -114,10 +103,21 @@ pub fn everyone(shop: Shop, me: Viewer) -> List<Match> {
 
   mine = own_stars(shop, me)
   reader_ids = shop.names.all().keys()
-  prove reader_ids.all_distinct(id => id)  // These two steps shorten a long search.
+  prove reader_ids.all_distinct(id => id)  // The steps in this function shorten a long search.
   var compared = reader_ids.filter_map(id => compare(shop, me, mine, id))
-  prove compared.all_distinct(found => found.reader_id)  // as above
+  prove compared.all_distinct(found => found.reader_id)
+  prove every id in reader_ids {
+    if is_comparable(shop, me, id) {
+      any found in compared { found.reader_id == id }
+    }
+  }
+
   compared.sort_by(it => (-it.percent, -it.pairs.size))
+  prove every found in compared {
+    found.percent == likeness(shop, me, found.reader_id)
+      and found.pairs.size == overlap(shop, me, found.reader_id)
+  }
+
   compared
 }
 

@@ -131,7 +131,6 @@ proof fn overlap_is_unique(shop: Shop, me: Viewer, reader_id: Str, pairs: [Pair]
   claim taste.percent_for(pairs) == likeness(shop, me, reader_id)
 
   spec all = both_rated(shop, me, reader_id)
-  prove shop.ratings.entries().all_distinct(row => row.0)
   each_book_once(shop, me, reader_id, shop.ratings.entries())
   prove all.all_distinct(pair => pair.book_id)
   prove is_overlap(shop, me, reader_id, all)
@@ -141,13 +140,4 @@ proof fn overlap_is_unique(shop: Shop, me: Viewer, reader_id: Str, pairs: [Pair]
 proof fn each_book_once(shop: Shop, me: Viewer, reader_id: Str, rows: [((Text, Text), Rating)]) {
   require rows.all_distinct(row => row.0)
   claim rows.filter_map(row => pair_in(shop, me, reader_id, row)).all_distinct(pair => pair.book_id)
-
-  prove every i in 0..rows.size {
-    every j in 0..i {
-      if pair_in(shop, me, reader_id, rows[i]) is some(a)
-          and pair_in(shop, me, reader_id, rows[j]) is some(b) {
-        a.book_id != b.book_id
-      }
-    }
-  }
 }

@@ -72,7 +72,6 @@ fn regulars(shop: Shop, me: Viewer) -> Regulars {
     Regular { id, name, rating_count, percent: percents.get(id) }
   })
 
-  prove every it in others { is_true_percent(shop, me, it.id, it.percent) }
   others.sort_by(it => (-(it.percent else 0), text_order.sort_key(it.name)))
   Regulars { closest, others }
 }

@@ -102,11 +102,7 @@ fn set_order(edit shop: Shop, series_id: Str, book_ids: [Text]) {
 
   for book_id in shop.books_in(series_id) { shop.places.remove(book_id) }
   prove has_order(shop, old shop, series_id, [])
-  for i, book_id in book_ids {
-    invariant has_order(shop, old shop, series_id, book_ids[..i])
-
-    shop.places.put(book_id, Place { series_id, number: i + 1 })
-  }
+  for i, book_id in book_ids { shop.places.put(book_id, Place { series_id, number: i + 1 }) }
 }
 
 // The series has just these books, numbered in this order, and other books are where they were.

@@ -82,9 +82,6 @@ fn votes_of(shop: Shop, me: Viewer, found: Match) -> List<Vote> {
   }
 
   votes = rated.filter_map(key => vote_for(shop, me, found, key.1))
-  prove every key in rated {
-    if vote_for(shop, me, found, key.1) is some(vote) { has_vote_for(votes, vote.book_id) }
-  }
 
   prove if shop.has_clear_order() {
     every key in rated {
@@ -93,22 +90,6 @@ fn votes_of(shop: Shop, me: Viewer, found: Match) -> List<Vote> {
           has_vote_for(votes, id)
         }
       }
-    }
-  }
-
-  prove if shop.has_clear_order() {
-    every loved_id: Text {
-      every id: Text {
-        if loves(shop, found.reader_id, loved_id) and stands_in_for(shop, me, id, loved_id) {
-          has_vote_for(votes, id)
-        }
-      }
-    }
-  }
-
-  prove if shop.has_clear_order() {
-    every id: Text {
-      if backs(shop, me, found.reader_id, id) { has_vote_for(votes, id) }
     }
   }
 
