@@ -6,6 +6,7 @@ The brief leaves these open. Each line says what the app does until the owner de
 - **How small is a "very small overlap"?** One or two books. Three in common are enough to compare two readers, so a newcomer is someone who has rated fewer than three.
 - **Does a private rating shape its owner's recommendations?** Yes, since the brief only protects other people's. So Ann may see Bo as a closer match than Bo sees Ann.
 - **What if someone disliked the first book of a series, and a match loved the third?** They're offered the second, as the brief says. They can answer "Not for me".
+- **What if someone has rated a later book of a series, but not the first?** A match's love of that later book offers nothing, since it's rated. The first is offered only if a match loved it, or another of the series that they haven't rated.
 - **Who is a regular?** Anyone who joins with a confirmed email address. To have booksellers invite everyone, change share/joining.stet.
 
 ## Rules that always hold
@@ -25,7 +26,7 @@ Ratings:
 Recommendations, which include the staff picks that are shown in their place:
 - I'm never recommended a book that I've rated, even privately.
 - I'm never recommended a book in a series until I've rated all those before it. I get the first one that I haven't rated instead.
-- I'm never compared with someone on fewer than three books.
+- I'm never compared with someone on fewer than three different books.
 - Each recommendation from other readers names the matches who loved it, and books that we both rated.
 - Until I've rated three books, I see staff picks.
 - I'm never recommended a book that's withdrawn, or that I've said isn't for me.
@@ -33,7 +34,7 @@ Recommendations, which include the staff picks that are shown in their place:
 The catalog:
 - A book is never deleted, so no rating loses its book. It can be withdrawn, and brought back.
 - No two books have the same title and author.
-- A book has at most one place in one series.
+- A book has at most one place in one series, and no two books have the same place.
 - A withdrawn book is neither in a series nor a staff pick.
 
 ## Other rules
@@ -47,7 +48,7 @@ The catalog:
 - "Not for me" on a book in a series also holds back the later ones.
 - The board has the shared ratings that have words, newest first. Changing a rating gives it a new date.
 - What I type in a rating isn't kept on the device, so a reload before Save loses it.
-- Rating a book takes it off my reading list.
+- Rating a book takes it off my reading list, or clears its "Not for me".
 - Withdrawing a book ends its staff pick, and is refused while it's in a series.
 - A withdrawn book keeps its page and its ratings, which still count toward matches, and can still be rated.
 - A book has one staff pick at most, signed by the bookseller who last wrote its note.

@@ -14,27 +14,46 @@ Open http://127.0.0.1:8081 and sign in with those. At the Desk, add books and se
     stet accept                        # records the saved types, after they change
 
 ## What's proved
-These hold of the server, for any data and any call that returns. They assume that Stet's store and sign-in work as documented.
+These hold of the server's replies and changes, for any call that returns and doesn't panic. They assume that Stet's store and sign-in work as documented.
 
-- **No book that you've rated is recommended to you,** even if you rated it privately. Nor is one that follows a book you haven't rated in its series, one that's withdrawn, or one that you've turned down. That covers the staff picks on your first screen too.
-- **Each recommendation from other readers has a true reason.** Someone else has shared four or five stars for that book or a sequel, and each book that's given as evidence was rated by you both, with the stars that are shown.
-- **Someone else's private ratings and reading list make no difference** to your recommendations, your matches, the catalog, a book's page, the board, a regular's page or your shelf. Saving a private rating of a book that you hadn't shared, or marking a book, changes nothing that others can read.
+Recommendations (src/promises.stet):
+- **No book that you've rated is recommended to you,** even if you rated it privately. Nor is one that follows a book you haven't rated in its series, one that's withdrawn, or one that you've turned down. That covers the staff picks on your first screen too, and no book is offered twice.
+- **A later book is replaced, and not just dropped.** If one of your closest matches loved a book that you haven't rated, you're recommended it in their name, or else the first of its series that you haven't rated. It's only missing if that book is withdrawn or turned down, or you already have twenty, which is the most.†
+- **Each recommendation has a true reason.** One of your closest matches has shared four or five stars for that book or a sequel. The evidence is three different books that you both rated, with the stars that are shown.
+- **Until you've rated three different books, you have no matches, and you get staff picks.** So does anyone with no recommendations. Each is a bookseller's real pick with their note, or the book that replaces it. No pick that you haven't rated is missing, unless you've turned down the book that it leads to.†
+- **Your first screen and the list of regulars are never refused,** once you're signed in.†
+
+Matches (src/matching_rules.stet and src/regulars.stet):
+- **Nobody is compared with you on fewer than three different books,** on any screen. Each percentage is the one that NOTES.md defines, over all the books that you've rated and they've shared.
+- **Your closest matches are the best eight at 65% or more, in order,** among those in the list of names. Each has the true count of books in common, and just the books that you both love as shared favorites.
+
+Privacy (src/privacy.stet and src/ratings.stet):
+- **Someone else's private ratings and reading list make no difference** to your recommendations, your matches, the catalog, a book's page, the board, a regular's page or your shelf, or to a bookseller's lists of books and series. That covers those queries' refusals too.
+- **Making a shared rating private takes it out of all that others can read,** just as removing it would. Saving or removing a private rating of a book that you hadn't shared, or marking a book, changes nothing that they can read.
+- **A rating is saved as you asked,** if its book is in the catalog and your form is up to date, and no other rating changes.†
+
+Every change, by any route (src/state.stet):
 - **Only you change your ratings and your reading list,** except that a bookseller may take down a shared review's words. Only booksellers change the catalog, a series or a pick, and no book is ever deleted.
+- **The saved rows stay in agreement.** A rating is never both private and shared, and a shared one's book is in the catalog. A book in a series or a staff pick is never withdrawn, a book's series exists, and no two books have the same place in one.
+
+† These rest on the rows being in agreement. That's proved of a new shop and of every change that this build makes, and not of rows that another build saved.
 
 ## What's checked on every change
-A rating is never both private and shared. A book in a series or a staff pick is never withdrawn, a book's series exists, and no two books have the same title and author. A change that would break one of these isn't saved.
+No two books have the same title and author. The rules under "Every change" are also checked as the server runs, and a change that would break one isn't saved.
 
 ## What's only tested
-- Who counts as a match, the percentages, ignoring overlaps of under three books, and which books are recommended, in what order. That includes a sequel being replaced and not just dropped. These are compared with a plain model in generated shops, and with examples worked by hand.
-- That newcomers see staff picks, and that making a shared rating private hides it.
-- That no other reply or refusal gives away a private rating, to a reader, an admin or a visitor. Scenes are played with the secret and without it, and the replies are compared on every route but the one that sets a password from a mailed link.
-- All that the page shows, and what happens with two people at once, an old screen, a lost reply or a crash.
+- The order of the recommendations, and so which twenty you get if there are more. Likewise that a match counts once for a series, the order of the staff picks, and which note is shown if several picks lead to one book. These are compared with a plain model in generated shops of up to sixty books, and with examples worked by hand.
+- Which three books are given as evidence. The proofs know a book by its id, so the titles and authors beside those are only tested too.
+- That a series gets the order that a bookseller asked for, a rating's date, the reading list, a book's average, searching, and the order of the board.
+- That a visitor gets nothing, that only booksellers see email addresses, and who may invite, disable or give roles.
+- That no refusal of a change, and no other reply, gives away a private rating, to a reader, an admin or a visitor. Scenes are played with the secret and without it, and the replies are compared on every route but the one that sets a password from a mailed link.
+- All that the page shows, and what happens with two people at once, an old screen, a lost reply or a crash. The server sends a sequel's review, and it's the page that leaves it out.
 
 Private means private from other accounts. Whoever runs the server can read its files, and an open page can tell that something was saved, though not what or by whom.
 
 ## Finding your way
 - src/shop.stet is what every reader may see, and src/notebook.stet is what each keeps private. src/access.stet is the only way into a notebook, and src/state.stet has the rules for every change.
-- A recommendation passes through src/taste, matching, next_read, suggestions and for_you.stet, in that order. share/taste_limits.stet has the numbers, and src/privacy.stet the proof of privacy.
+- A recommendation passes through src/taste, matching, next_read, suggestions and for_you.stet, in that order. share/taste_limits.stet has the numbers. The claims and src/plain_model.tests keep their own copies of those, so that a slip is noticed.
 - site/src/ is the page. src/tour.tests fills a shop for screenshots.
 
 The page uses Stet's look, data tables, sortable lists, dialogs, toasts, tabs, menus, tooltips and combobox. It leaves two that might have fit. The wall of covers takes only the data table's pagination, since it has no columns and the server does the searching. The Desk's sections are links and not tabs, since each is a screen with its own address.
