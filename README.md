@@ -30,7 +30,8 @@ Matches (src/matching_rules.stet and src/regulars.stet):
 Privacy (src/privacy.stet and src/ratings.stet):
 - **Someone else's private ratings and reading list make no difference** to your recommendations, your matches, the catalog, a book's page, the board, a regular's page or your shelf, or to a bookseller's lists of books and series. That covers those queries' refusals too.
 - **Making a shared rating private takes it out of all that others can read,** just as removing it would. Saving or removing a private rating of a book that you hadn't shared, or marking a book, changes nothing that they can read.
-- **A rating is saved as you asked,** if its book is in the catalog and your form is up to date, and no other rating changes.†
+- **A rating is saved as you asked,** if its book is in the catalog and your form is up to date, and no other rating or mark changes.†
+- **Setting or clearing "Want to read" or "Not for me" changes only that mark,** and never a rating.
 
 Every change, by any route (src/state.stet):
 - **Only you change your ratings and your reading list,** except that a bookseller may take down a shared review's words. Only booksellers change the catalog, a series or a pick, and no book is ever deleted.
@@ -44,7 +45,8 @@ No two books have the same title and author. The rules under "Every change" are 
 ## What's only tested
 - The order of the recommendations, and so which twenty you get if there are more. Likewise that a match counts once for a series, the order of the staff picks, and which note is shown if several picks lead to one book. These are compared with a plain model in generated shops of up to sixty books, and with examples worked by hand.
 - Which three books are given as evidence. The proofs know a book by its id, so the titles and authors beside those are only tested too.
-- That a series gets the order that a bookseller asked for, a rating's date, the reading list, a book's average, searching, and the order of the board.
+- That a series gets the order that a bookseller asked for, a rating's date, how the reading list is shown, a book's average, searching, and the order of the board.
+- That a reader's change writes only a few rows, however much they've saved, and that a start moves the first release's notebooks whole.
 - That a visitor gets nothing, that only booksellers see email addresses, and who may invite, disable or give roles.
 - That no refusal of a change, and no other reply, gives away a private rating, to a reader, an admin or a visitor. Scenes are played with the secret and without it, and the replies are compared on every route but the one that sets a password from a mailed link.
 - All that the page shows, and what happens with two people at once, an old screen, a lost reply or a crash. The server sends a sequel's review, and it's the page that leaves it out.
@@ -64,6 +66,6 @@ Stet's pages are experimental, and `stet doc KNOWN.pages` lists their known bugs
 For a hosting service, run `stet release --verify --target x86_64-linux-gnu` and then `stet deploy docker`, which adds a Dockerfile and out/backup. Ship everything in out/, and give it these settings. `stet doc DEPLOY BACKUPS` has the rest.
 - HOST=0.0.0.0 serves other machines, and PORT is 8080 by default. HOSTS lists the names that people call it by, separated by commas, such as notes.example.com or a router's nas.lan or nas.fritz.box. The server refuses any other, apart from an address or a local name such as localhost.
 - STET_BEHIND_PROXY=https says that a proxy in front of it handles TLS. With no proxy, as on a local network, set it to `none`. Passwords and cookies then travel unencrypted.
-- DATA is the folder that it saves in, which has to be on a disk that lasts. After the first start, set DATA_THERE=1, so that it won't start empty if that disk is missing. Back it up with `out/backup --from FOLDER --to NEW_FOLDER`, and never with cp.
+- DATA is the folder that it saves in, which has to be on a disk that lasts. After the first start, set DATA_THERE=1, so that it won't start empty if that disk is missing. Back it up with `out/backup --from FOLDER --to NEW_FOLDER`, and never with cp. Do that before you replace a release that saved each notebook as one row, since it can't read the data afterward.
 - ADMIN_EMAIL and ADMIN_PASSWORD add an admin. Use an address that's yours, since its mail can reset the password. If no admin can sign in, a new address adds another.
 - SMTP is the mail relay's HOST:PORT, and SMTP_LOGIN is user:password@HOST if it needs a login. MAIL_FROM is the sender's address, and SITE_URL is where a mail's links lead.

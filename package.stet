@@ -9,6 +9,8 @@ limits src/main.stet
   may edit ($DATA or data) including $MORE_DATA
   // Otherwise a change could opt out of the proofs in `State.rules`.
   nobody may use saved_state.Tx.skip_proof
+  // Otherwise a change could pass `State.rules` as someone else's.
+  only src/old_notebooks may use saved_state.Tx.act_for
 
 // The sites that the page may load from or send to. It checks each address against this as it runs (stet doc NEEDS, Pages).
 limits site

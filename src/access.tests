@@ -12,8 +12,7 @@ import ./reading_list
 
 // For tests that have a State but no server.
 pub fn viewer_with_id(db: State, id: Str) -> Viewer {
-  stored = db.notebooks.get(id) else return Viewer { id, notebook: Notebook {} }
-  Viewer { id, notebook: stored.read(private_rows.read_as(id)) else never }
+  Viewer { id, notebook: notebook_from(rows_of(db, id)) }
 }
 
 // This fails if a user can see or change what's another's, or use what's only for staff. It finds

@@ -12,14 +12,14 @@ import server/earlier_pages
 import server/http
 import server/private_rows
 import server/saved_state
-import ./access
+import ./old_notebooks
 import ./people
 import ./privacy
 import ./routes
 import ./state { database }
 
-// Nothing else can look inside a notebook.
-claim never uses private_rows.read_as except [access.own, state.State.rules]
+// Nothing else can look inside an old notebook.
+claim never uses private_rows.read_as except [old_notebooks.move_all]
 
 fn main() {
   system.private_file_modes()  // so that this machine's other users can't read what it saves
@@ -27,7 +27,11 @@ fn main() {
   port = settings.port("PORT") else 8080
   routes.config().validate(host)  // so that a bad setting stops it before it upgrades the data
   var page = built_page.load()
-  with saved_state.Store = database.open(state.store_options) {
+  var opened = database.open(state.store_options)
+  operator = opened.operator()
+  with saved_state.Store = edit opened {
+    old_notebooks.move_all(operator)
+
     // After a deploy, a returning visitor then downloads only what has changed in the scripts.
     earlier_pages.remember(edit page, database.upload_folder().path)
     people.add_first_admin()

@@ -3,11 +3,11 @@
 import calls { CallError, Edit, Seen }
 import error
 import server/backend { Now, Staff, User }
-import server/private_rows { Private }
+import ./access
 import ./account
 import ./catalog { Search }
 import ./for_you
-import ./notebook { Notebook }
+import ./notebook { Note }
 import ./ratings { Opinion }
 import ./reading_list
 import ./regulars
@@ -61,12 +61,13 @@ fn replies(user: User, db: State, id: Text, cursor: Text?, search: Search) -> Re
   }
 }
 
-// Adding, replacing or removing someone else's notebook changes none of them.
+// Adding, replacing or removing any of someone else's notes changes none of them.
 pub fn notebooks_change_no_reply(
   edit db: State,
   user: User,
   owner: Text,
-  notebook: Private<Notebook>?,
+  book_id: Text,
+  note: Note?,
   id: Text,
   cursor: Text?,
   search: Search,
@@ -74,12 +75,12 @@ pub fn notebooks_change_no_reply(
   claim result
 
   if owner == user.id { return proof_only(true) }
-  before = replies(user, db, id, cursor, search)
-  match notebook {
-    some(row) => db.notebooks.put(owner, row)
-    none => db.notebooks.remove(owner)
-  }
-
+  (before, me) = (replies(user, db, id, cursor, search), access.viewer(db, user))
+  access.set_note(edit db, owner, book_id, note)
+  prove identical(access.saved_rows(db, user.id), access.saved_rows(old db, user.id))
+  me_after = access.viewer(db, user)
+  prove identical(me, me_after)
+  prove identical(access.saved_note(db, user.id, id), access.saved_note(old db, user.id, id))
   after = replies(user, db, id, cursor, search)
   proof_only(identical(before, after))
 }
@@ -104,17 +105,14 @@ pub fn notebooks_change_no_desk_reply(
   edit db: State,
   staff: Staff,
   owner: Text,
-  notebook: Private<Notebook>?,
+  book_id: Text,
+  note: Note?,
   words: Text,
 ) -> ProofOnly<Bool> fails nothing {
   claim result
 
   before = desk_replies(staff, db, words)
-  match notebook {
-    some(row) => db.notebooks.put(owner, row)
-    none => db.notebooks.remove(owner)
-  }
-
+  access.set_note(edit db, owner, book_id, note)
   after = desk_replies(staff, db, words)
   proof_only(identical(before, after))
 }

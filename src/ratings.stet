@@ -3,6 +3,7 @@
 import calls { Edit, Seen }
 import server/backend { Now, User }
 import ./access { Viewer }
+import ./notebook { Note }
 import ./shop { Rating, Review, Shop, Stars }
 import ./state { State }
 
@@ -13,13 +14,24 @@ fn Opinion.new(rating: Rating, is_private: Bool) -> Opinion {
   Opinion { stars: rating.stars, review: rating.review, is_private }
 }
 
+fn opinion_from(private: Rating?, shared: Rating?) -> Opinion? {
+  if private is some(rating) { Opinion(rating, true) } else { Opinion(try shared, false) }
+}
+
 pub fn opinion_of(shop: Shop, me: Viewer, book_id: Str) -> Opinion? {
-  if me.notebook.ratings.get(book_id) is some(rating) { return Opinion(rating, true) }
-  Opinion(try shop.ratings.get((me.id, book_id)), false)
+  opinion_from(me.notebook.ratings.get(book_id), shop.ratings.get((me.id, book_id)))
+}
+
+// The same, without reading the rest of the notebook.
+pub fn saved_opinion(db: State, user: User, book_id: Str) -> Opinion? {
+  opinion_from(
+    access.own_note(db, user, book_id)?.rating(),
+    db.shop.ratings.get((user.id, book_id)),
+  )
 }
 
 export query mine(user: User, db: State, book_id: Text) -> Opinion? {
-  opinion_of(db.shop, access.viewer(db, user), book_id)
+  saved_opinion(db, user, book_id)
 }
 
 // This takes an Edit so that a form left open on one device can't publish a rating that has since
@@ -48,14 +60,14 @@ export mutation save(
   }
 
   _ = db.shop.book(book_id)
-  saved = opinion_of(db.shop, access.viewer(db, user), book_id)
+  saved = saved_opinion(db, user, book_id)
   opinion = change.over(saved) else fail calls.invalid("Choose from one to five stars.")
   if saved == opinion { return opinion }
 
   rating = Rating { stars: opinion.stars, review: opinion.review, at: now }
   forget(edit db, user, book_id)
   if opinion.is_private {
-    access.edit_notebook(edit db, user, notebook => notebook.ratings[book_id] = rating)
+    access.set_note(edit db, user.id, book_id, Note.rated(rating))
   } else {
     db.shop.ratings.put((user.id, book_id), rating)
   }
@@ -73,7 +85,7 @@ export mutation remove(user: User, edit db: State, book_id: Text, seen: Seen<Opi
     identical(db.shop, (old db).shop)
   }
 
-  saved = opinion_of(db.shop, access.viewer(db, user), book_id) else return
+  saved = saved_opinion(db, user, book_id) else return
   seen.check_unchanged(saved)
   forget(edit db, user, book_id)
 }
@@ -86,16 +98,17 @@ fn forget(edit db: State, user: User, book_id: Text) {
   }
 
   if db.shop.ratings.has((user.id, book_id)) { db.shop.ratings.remove((user.id, book_id)) }
-  access.edit_notebook(edit db, user, notebook => {
-    notebook.ratings.swap_remove(book_id)
-    notebook.marks.swap_remove(book_id)
-  })
+  access.set_note(edit db, user.id, book_id, none)
 }
 
 // ## What's proved of the changes
 
 spec fn asked_for(db: State, user: User, book_id: Text, change: Edit<Opinion?>) -> Opinion? {
-  saved = opinion_of(db.shop, access.viewer(db, user), book_id)
+  private = db.private_rating(user.id, book_id)
+  saved = (private else db.shop.ratings.row((user.id, book_id))).map(it => {
+    Opinion { stars: it.stars, review: it.review, is_private: private is not none }
+  })
+
   if change.over(saved) returns asked { asked } else { none }
 }
 
@@ -113,12 +126,12 @@ spec fn is_unrated(db: State, reader_id: Text, book_id: Text) -> Bool {
     and db.private_rating(reader_id, book_id) is none
 }
 
-// Nothing else in the shop is different, and nor is any other private rating.
-spec fn is_all_that_changed(db: State, was: State, reader_id: Text, book_id: Text) -> Bool {
+// Nothing else in the shop is different, and nor is any other private rating or mark.
+pub spec fn is_all_that_changed(db: State, was: State, reader_id: Text, book_id: Text) -> Bool {
   identical(db.shop, Shop { ..was.shop, ratings: db.shop.ratings }) and every key: (Text, Text) {
     if key != (reader_id, book_id) {
       db.shop.ratings.row(key) == was.shop.ratings.row(key)
-        and db.private_rating(key.0, key.1) == was.private_rating(key.0, key.1)
+        and access.saved_note(db, key.0, key.1) == access.saved_note(was, key.0, key.1)
     }
   }
 }

@@ -4,7 +4,7 @@ import extra/text_order
 import server/backend { User }
 import ./access { Viewer }
 import ./catalog { Jacket, jacket }
-import ./notebook { Mark }
+import ./notebook { Mark, Note }
 import ./ratings
 import ./shop { Shop }
 import ./state { State }
@@ -28,15 +28,18 @@ fn marked(shop: Shop, me: Viewer, mark: Mark) -> List<Jacket> {
 // To clear a book's mark, pass none.
 export mutation set_mark(user: User, edit db: State, book_id: Text, mark: Mark?) {
   claim identical(db.shop, (old db).shop)
+  claim ratings.is_all_that_changed(db, old db, user.id, book_id)
+
+  // A mark and a private rating have the same row, and setting or clearing one never costs the
+  // other.
+  claim db.private_rating(user.id, book_id) == (old db).private_rating(user.id, book_id)
+  claim if succeeds { access.saved_note(db, user.id, book_id)?.mark() == mark }
 
   book = db.shop.book(book_id)
-  if mark is not none
-      and ratings.opinion_of(db.shop, access.viewer(db, user), book_id) is not none {
+  if mark is not none and ratings.saved_opinion(db, user, book_id) is not none {
     fail calls.invalid("You've already rated {book.title}.")
   }
 
-  access.edit_notebook(edit db, user, notebook => match mark {
-    some(chosen) => notebook.marks[book_id] = chosen
-    none => _ = notebook.marks.swap_remove(book_id)
-  })
+  if access.own_note(db, user, book_id) is some(:rated(_)) { return }
+  access.set_note(edit db, user.id, book_id, mark.map(it => Note.marked(it)))
 }

@@ -66,3 +66,14 @@ test "rating a book clears either mark, and leaves the other books' alone" with 
       and list.passed.map(book => book.id) == ["kim"]
   })
 }
+
+test "clearing a mark from a screen that's behind leaves the book's rating" with scenarios {
+  play(() => {
+    add_books(signed_in("admin"), ["Emma"])
+    (ann, is_private) = (joined("ann"), each(false, true))
+    rate(ann, "emma", 3, "Hm.", is_private)
+    ann.send(Server.reading_list.set_mark("emma", none))
+    expect ann.send(Server.ratings.mine("emma"))
+      == ratings.Opinion { stars: 3, review: "Hm.", is_private }
+  })
+}

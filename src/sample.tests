@@ -1,7 +1,6 @@
 // Builds small shops for tests that need no server.
-import server/private_rows { Private }
-import ./access { viewer_with_id }
-import ./notebook { Mark, Notebook }
+import ./access { set_note }
+import ./notebook { Mark, Note }
 import ./shop { Book, Pick, Place, Rating, Series, Stars }
 import ./state { State }
 
@@ -14,20 +13,17 @@ pub fn add_book(edit db: State, id: Str) {
 // Gives a reader ratings such as "emma 5, kim 2 private", and adds any books that are missing.
 pub fn add_reader(edit db: State, id: Str, ratings: Str) {
   db.shop.names.put(id, id)
-  var notebook = Notebook {}
   for entry in ratings.split(',') {
     words = entry.words().list()
     [book_id, digit, ..] = words else continue
     add_book(edit db, book_id)
     rating = Rating { stars: Stars(digit.to_int() else never), review: "", at: Moment.epoch() }
     if words.has("private") {
-      notebook.ratings[book_id] = rating
+      set_note(edit db, id, book_id, Note.rated(rating))
     } else {
       db.shop.ratings.put((id, book_id), rating)
     }
   }
-
-  db.notebooks.put(id, Private(id, notebook))
 }
 
 pub fn add_saga(edit db: State, series_id: Str, book_ids: List<Text>) {
@@ -48,7 +44,5 @@ pub fn withdraw(edit db: State, book_id: Str) {
 }
 
 pub fn add_mark(edit db: State, reader_id: Str, book_id: Str, mark: Mark) {
-  var notebook = viewer_with_id(db, reader_id).notebook
-  notebook.marks[book_id] = mark
-  db.notebooks.put(reader_id, Private(reader_id, notebook))
+  set_note(edit db, reader_id, book_id, Note.marked(mark))
 }

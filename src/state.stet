@@ -4,16 +4,23 @@ import server/members
 import server/private_rows { Private }
 import server/saved_state
 import server/store
+import ./access { Notebooks }
 import ./notebook { Notebook }
 import ./roles { Role }
 import ./shop { Rating, Shop }
 
 pub type State {
   pub shop: Shop = Shop {},
-  pub notebooks: store.Table<Text, Private<Notebook>> = store.Table(),  // by reader
+  pub notebooks: Notebooks = Notebooks(),
+
+  // By reader. This is empty once the server has started (old_notebooks.stet).
+  pub old_notebooks: store.Table<Text, Private<Notebook>> = store.Table(),
 }
 
-pub State is store.Tables
+pub State is store.Tables {
+  notebooks as "private"
+  old_notebooks as "notebooks"
+}
 
 pub const database = saved_state.Database<State>.new()
 
@@ -36,7 +43,12 @@ pub State is saved_state.Stored {
   // nothing is saved. state.tests breaks each one on purpose.
   fn rules(before: State, after: State, edit tx: saved_state.Tx) {
     // A new table won't compile until it's listed here.
-    State { shop: Shop { names, books, series, places, picks, ratings }, notebooks } = after
+    State {
+      shop: Shop { names, books, series, places, picks, ratings },
+      notebooks: _,
+      old_notebooks,
+    } = after
+
     is_bookseller = tx.role >= Role.staff.rank()
 
     only_own_name = names.all_changes(before.shop.names, (id, _, _) => id == tx.user_id)
@@ -69,21 +81,12 @@ pub State is saved_state.Stored {
     )
     proved require kept_ratings
 
-    only_own_notebook = notebooks.all_changes(before.notebooks, (id, _, row) => {
-      id == tx.user_id and (row is none or row?.owner == id)
-    })
-
+    only_own_notebook = access.are_only_own_notes_changed(before, after, tx.user_id)
+      and old_notebooks.all_changes(before.old_notebooks, (id, _, _) => id == tx.user_id)
     kept_notebooks = tx.keeps_rule("only its owner changes a notebook", only_own_notebook)
     proved require kept_notebooks
 
-    // By the rules above, only this reader's ratings can have been added.
-    is_never_both = if notebooks.get(tx.user_id) is some(row)
-        and row.read(private_rows.read_as(tx.user_id)) is some(notebook) {
-      notebook.ratings.all((book_id, _) => not ratings.has((tx.user_id, book_id)))
-    } else {
-      true
-    }
-
+    is_never_both = access.is_no_change_rated_twice(before, after)
     tx.guard_rule("a private rating isn't shared too", is_never_both)
 
     // These are proved of every change. The rule above and the invariants below test them too.
@@ -129,8 +132,7 @@ fn is_listed_or_unused(shop: Shop, book_id: Str) -> Bool {
 }
 
 pub spec fn State.private_rating(self, reader_id: Text, book_id: Text) -> Rating? {
-  row = try @notebooks.row(reader_id)
-  (try row.read(private_rows.read_as(reader_id))).ratings.get(book_id)
+  access.saved_note(self, reader_id, book_id)?.rating()
 }
 
 // No rating is both private and shared.

@@ -1,5 +1,6 @@
 // These tests break each rule on purpose. The mutations never do, so nothing else would notice if a
 // rule were weakened or removed.
+import ./notebook { Note }
 import ./shop { Book, Pick, Place, Rating, Series }
 
 fn novel(title: Str) -> Book {
@@ -10,8 +11,8 @@ const praise = Rating { stars: 5, review: "Wonderful.", at: Moment.epoch() }
 
 const sams_pick = Pick { bookseller_id: "sam", note: "Read it.", at: Moment.epoch() }
 
-fn notebook_with(owner: Str, book_id: Str) -> Private<Notebook> {
-  Private(owner, Notebook { ratings: Map.of([book_id], id => (Text(id), praise)) })
+fn rate_privately(edit db: State, reader_id: Str, book_id: Str) {
+  access.set_note(edit db, reader_id, book_id, Note.rated(praise))
 }
 
 // Dune is the only book in the series "sands". Ann has rated it privately, and Emma openly.
@@ -21,7 +22,7 @@ fn sample_state() -> State {
   sample.shop.series.insert("sands", Series { name: "Sands" })
   sample.shop.places.insert("dune", Place { series_id: "sands", number: 1 })
   sample.shop.ratings.insert(("ann", "emma"), praise)
-  sample.notebooks.insert("ann", notebook_with("ann", "dune"))
+  rate_privately(edit sample, "ann", "dune")
   sample
 }
 
@@ -99,13 +100,14 @@ test "only its owner changes a rating" {
 
 test "only its owner changes a notebook" {
   rule = "only its owner changes a notebook"
-  expect broken_by("bo", db => db.notebooks.put("bo", notebook_with("bo", "emma"))) is none
-  expect broken_by("bo", db => db.notebooks.put("bo", notebook_with("ann", "emma"))) == rule
-  expect broken_by(each("bo", "sam"), db => db.notebooks.remove("ann")) == rule
+  expect broken_by("bo", db => rate_privately(edit db, "bo", "emma")) is none
+  expect broken_by("bo", db => rate_privately(edit db, "cy", "emma")) == rule
+  expect broken_by("bo", db => db.old_notebooks.put("ann", Private("ann", Notebook {}))) == rule
+  expect broken_by(each("bo", "sam"), db => access.set_note(edit db, "ann", "dune", none)) == rule
 }
 
 test "a private rating isn't shared too" {
   rule = "a private rating isn't shared too"
   expect broken_by("ann", db => db.shop.ratings.put(("ann", "dune"), praise)) == rule
-  expect broken_by("ann", db => db.notebooks.put("ann", notebook_with("ann", "emma"))) == rule
+  expect broken_by("ann", db => rate_privately(edit db, "ann", "emma")) == rule
 }
