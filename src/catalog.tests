@@ -1,8 +1,10 @@
+import tasks
 import test_tabs { css }
 import server/scenarios { anonymous, wait }
 import ./account { joined, signed_in }
 import ./main { play }
 import ./ratings { rate }
+import ./sample { add_book }
 import ./stock { Details, add_books }
 
 test "a reader searches by title, author and genre, and opens a book" with scenarios, test_tabs {
@@ -79,4 +81,24 @@ test "a newcomer rates several books without leaving the wall" with scenarios, t
 
     expect tab.texts(css(".figures")) == ["★ 5.0 (1) You: 5 ★", "★ 2.0 (1) You: 2 ★"]
   })
+}
+
+// ## What a search costs
+
+fn shop_of(titles: [Text]) -> Shop {
+  var db = State {}
+  for title in titles { add_book(edit db, title) }
+  db.shop
+}
+
+// A test counts work and not real time, so this limit is the same on every machine.
+fn found_quickly(shop: Shop, words: Text) -> List<Text> {
+  tasks.isolated(limits: tasks.Limits { cpu: :total(200ms) }, () => matching_ids(shop, Search {
+    words,
+  }))
+}
+
+test "a search that repeats a word is as quick as any other" {
+  shop = shop_of(List.filled_by(500, i => "Volume {i}"))
+  expect found_quickly(shop, "e ".repeat(10_000)).size == 500
 }
