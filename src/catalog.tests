@@ -102,3 +102,30 @@ test "a search that repeats a word is as quick as any other" {
   shop = shop_of(List.filled_by(500, i => "Volume {i}"))
   expect found_quickly(shop, "e ".repeat(10_000)).size == 500
 }
+
+const pieces: List<Text> = ["e", "É", "VOL", "ume", "1", "23", "writer", "’", "zz", " ", "\t", ""]
+
+type Piece = Int where 0 <= it < 12
+
+// Searches of tens of kilobytes: of many words, of one, of blanks, or of words that all differ.
+test "any search finds the books that have each of its words, and takes little work" (
+  drawn: [Piece; 3],
+) {
+  titles = List.filled_by(500, i => "Volume {i}")
+  (shop, phrase) = (shop_of(titles), drawn.map(i => copy pieces[i]).join(each("", " ")))
+  words = each(
+    phrase,
+    "{phrase} ".repeat(3_000),
+    phrase.repeat(3_000),
+    phrase + " ".repeat(30_000),
+    List.filled_by(3_000, i => "{phrase}{i}").join(" "),
+  )
+
+  // The plain model tries one word at a time on the books that are left. None has a long word.
+  var expected = copy titles
+  for word in Set.of(words.words().list()) {
+    expected.retain(title => word.size < 100 and text_search.contains("{title} A. Writer", word))
+  }
+
+  expect found_quickly(shop, words) == expected
+}
