@@ -57,7 +57,9 @@ fn tile(shop: Shop, me: Viewer, id: Str) -> Tile {
 
 // Books that tie are in the order of their titles.
 pub fn matching_ids(shop: Shop, search: Search) -> List<Text> {
-  var found = shop.books.all().to_list().filter(((_, book)) => fits(book, search))
+  // Each word is folded once and kept once, so that a long search costs no more for each book.
+  words = Set.of(text_search.fold(search.words).words().list().map(word => Text(word)))
+  var found = shop.books.all().to_list().filter(((_, book)) => fits(book, search.genre, words))
   if search.only_picks { found.retain(((id, _)) => shop.picks.has(id)) }
   text_order.sort_by(edit found, ((_, book)) => book.title)
   var ranked = found.map(((id, _)) => (rank(shop, id, search.order), copy id))
@@ -74,10 +76,11 @@ fn rank(shop: Shop, id: Str, order: Order) -> Int {
   }
 }
 
-fn fits(book: Book, search: Search) -> Bool {
-  if book.is_withdrawn or (search.genre is some(genre) and genre != book.genre) { return false }
-  text = "{book.title} {book.author}"
-  search.words.words().list().all(word => text_search.contains(text, word))
+fn fits(book: Book, genre: Genre?, folded_words: Set<Text>) -> Bool {
+  if book.is_withdrawn or (genre is some(wanted) and wanted != book.genre) { return false }
+  if folded_words.is_empty() { return true }
+  text = text_search.fold("{book.title} {book.author}")
+  folded_words.all(word => text.contains(word))
 }
 
 pub data SeriesShelf { name: Text, number: Int, books: List<Jacket> }
