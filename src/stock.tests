@@ -41,6 +41,15 @@ test "a book can't be added twice, however it's typed" with scenarios, test_tabs
   })
 }
 
+test "a book can't be added twice with a curly apostrophe or an extra space" with scenarios {
+  play(() => {
+    sam = signed_in("admin")
+    add_books(sam, ["Ender's Game"])
+    expect add_books(sam, [each("Ender’s Game", "Ender's  Game")]) fails e
+      and e.message.ends_with("is already in the catalog.")
+  })
+}
+
 test "an edit doesn't overwrite another bookseller's, or copy another book"
     with scenarios, test_tabs {
   play(() => {
