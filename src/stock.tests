@@ -3,6 +3,7 @@ import server/scenarios { TestClient, anonymous, becomes_true }
 import ./account { joined, signed_in }
 import ./main { play }
 import ./catalog
+import ./series
 
 // Adds novels by one author, whose ids are then their titles in lower case.
 pub fn add_books(bookseller: TestClient, titles: List<Text>) {
@@ -48,6 +49,55 @@ test "a book can't be added twice with a curly apostrophe or an extra space" wit
     expect add_books(sam, [each("Ender’s Game", "Ender's  Game")]) fails e
       and e.message.ends_with("is already in the catalog.")
   })
+}
+
+// Each row has ways to type what a reader takes for the same thing. No two rows look alike.
+const spellings: List<List<Text>> = [
+  ["", "\u{ad}", "\u{200b}", "\u{200e}", "\u{2060}"],
+  [" ", "  ", "\t", "\u{a0}", " \u{200b} ", "\u{3000}"],
+  ["'", "’", "‘", "ʼ"],
+  ["\"", "“", "”"],
+  ["-", "‐", "‑", "–", "—"],
+  ["...", "…"],
+  ["fi", "FI", "ﬁ"],
+  ["é", "É", "e\u{301}", "e\u{200d}\u{301}"],
+  ["e"],
+  ["+"],
+  ["++"],
+]
+
+type Naming = new_title | new_author | edited_title | new_series | renamed_series
+
+test "a name is refused just when it looks like one that's taken, however it's given"
+    with scenarios {
+  play(() => {
+    (sam, naming) = (signed_in("admin"), Naming.all[each(0..5)])
+    for row in spellings {
+      expect is_accepted(sam, naming, "Wolf{row[0]}Hall")
+      for other in row { expect not is_accepted(sam, naming, "Wolf{other}Hall") }
+    }
+  })
+}
+
+fn is_accepted(sam: TestClient, naming: Naming, name: Text) -> Bool {
+  spare: Text = "Spare {Random.below(1 << 40)}"
+  (book, spare_book) = (Details { title: name, author: "A" }, Details { title: spare, author: "A" })
+  reply = match naming {
+    :new_title => sam.post_call(Server.stock.add(book))
+    :new_author => sam.post_call(Server.stock.add(Details { title: "Poems", author: name }))
+    :edited_title => {
+      id = sam.send(Server.stock.add(spare_book))
+      sam.post_call(Server.stock.update(id, Edit.of(spare_book, book)))
+    }
+    :new_series => sam.post_call(Server.series.start(name))
+    :renamed_series => {
+      id = sam.send(Server.series.start(spare))
+      sam.post_call(Server.series.rename(id, Edit<shop.SeriesName>.of(spare, name)))
+    }
+  }
+
+  expect reply.status() == 200 or (reply.status() == 400 and reply.contains("already"))
+  reply.status() == 200
 }
 
 test "an edit doesn't overwrite another bookseller's, or copy another book"
