@@ -33,7 +33,7 @@ Recommendations, which include the staff picks that are shown in their place:
 
 The catalog:
 - A book is never deleted, so no rating loses its book. It can be withdrawn, and brought back.
-- No two books have the same title and author.
+- No book is given another's title and author, and no series another's name. That ignores case, repeated spaces, invisible characters, and the style of a quote or a dash.
 - A book has at most one place in one series, and no two books have the same place.
 - A withdrawn book is neither in a series nor a staff pick.
 

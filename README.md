@@ -40,7 +40,7 @@ Every change, by any route (src/state.stet):
 † These rest on the rows being in agreement. That's proved of a new shop and of every change that this build makes, and not of rows that another build saved.
 
 ## What's checked on every change
-No two books have the same title and author. The rules under "Every change" are also checked as the server runs, and a change that would break one isn't saved.
+No book is given a title and author that look like another's, and no series a name. What looks alike is only tested. The rules under "Every change" are also checked as the server runs, and a change that would break one isn't saved.
 
 ## What's only tested
 - The order of the recommendations, and so which twenty you get if there are more. Likewise that a match counts once for a series, the order of the staff picks, and which note is shown if several picks lead to one book. These are compared with a plain model in generated shops of up to sixty books, and with examples worked by hand.

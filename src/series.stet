@@ -42,7 +42,8 @@ export mutation rename(_: Staff, edit db: State, id: Text, name: Edit<SeriesName
 
 fn named(shop: Shop, id: Str, typed: Str) -> Series {
   name = SeriesName.of(unicode.trim(typed)) else fail calls.invalid("Enter a name.")
-  if shop.series.has_conflict(id, Series { name }) {
+  key = Series { name }.name_key()
+  if shop.series.get(id)?.name_key() != key and shop.series.count_by(it => it.name, key) > 0 {
     fail calls.invalid("There's already a series called {name}.")
   }
 

@@ -1,8 +1,8 @@
 // The saved rows that every reader may see. A form shows the message that follows each `where`.
 import calls
-import unicode
 import server/store
 import ../share/taste_limits { loved_stars }
+import ./look_alike
 
 pub type UserName = Text
   where not it.is_blank() and it.char_count() <= 100, "Enter a name of up to 100 characters."
@@ -37,24 +37,27 @@ pub data Book {
 }
 
 // Books that have the same key are the same book, however their titles were typed.
-pub fn Book.name_key(self) -> (Text, Text) { (unicode.name_key(@title), unicode.name_key(@author)) }
+pub fn Book.name_key(self) -> (Text, Text) { (look_alike.key(@title), look_alike.key(@author)) }
 
+// `State.rules` keeps each new name unique, here and for a series. A unique index would stop the
+// server from starting on two look-alikes that an earlier release had let in.
 pub data BookIndexes { name: store.Index<(Text, Text)> }
 
 pub BookIndexes is store.Indexes<Text, Book> {
-  fn add_keys(edit self, _id: Text, book: Book) { @name.add_unique(book.name_key()) }
+  fn add_keys(edit self, _id: Text, book: Book) { @name.add(book.name_key()) }
 }
 
 pub type SeriesName = Text
   where not it.is_blank() and it.char_count() <= 100, "Enter a name of up to 100 characters."
 
 pub data Series { name: SeriesName }
+
+pub fn Series.name_key(self) -> Text { look_alike.key(@name) }
+
 pub data SeriesIndexes { name: store.Index<Text> }
 
 pub SeriesIndexes is store.Indexes<Text, Series> {
-  fn add_keys(edit self, _id: Text, series: Series) {
-    @name.add_unique(unicode.name_key(series.name))
-  }
+  fn add_keys(edit self, _id: Text, series: Series) { @name.add(series.name_key()) }
 }
 
 // Where a book comes in its series, whose first book is number 1.

@@ -68,6 +68,18 @@ pub State is saved_state.Stored {
     kept_books = tx.keeps_rule("a book is never deleted", no_book_is_deleted)
     proved require kept_books
 
+    are_names_new = books.all_new_values(
+      before.shop.books,
+      it => it.name_key(),
+      key => books.count_by(it => it.name, key) == 1,
+    )
+      and series.all_new_values(
+        before.shop.series,
+        it => it.name_key(),
+        key => series.count_by(it => it.name, key) == 1,
+      )
+    tx.guard_rule("no book or series takes another's name", are_names_new)
+
     only_own_ratings = ratings.all_changes(before.shop.ratings, (key, was, now) => {
       key.0 == tx.user_id
         or (is_bookseller

@@ -53,6 +53,14 @@ test "a book is never deleted" {
   expect broken_by("sam", db => db.shop.books.remove("emma")) == "a book is never deleted"
 }
 
+test "no book or series takes another's name" {
+  (rule, id) = ("no book or series takes another's name", each("dune", "new"))
+  expect broken_by("sam", db => db.shop.books.put("emma", novel("EMMA"))) is none
+  expect broken_by("sam", db => db.shop.books.put(id, novel("EMMA"))) == rule
+  expect broken_by("sam", db => db.shop.series.put("sands", Series { name: "SANDS" })) is none
+  expect broken_by("sam", db => db.shop.series.put("new", Series { name: "SANDS" })) == rule
+}
+
 test "only a bookseller changes a series or a staff pick" {
   rule = "only a bookseller changes the catalog"
   expect broken_by("sam", db => db.shop.places.remove("dune")) is none

@@ -71,7 +71,8 @@ fn book_from(details: Details) -> Book {
 
 // Two entries for one book would split its ratings, and offer it to people who have read it.
 fn check_is_distinct(shop: Shop, id: Str, book: Book) {
-  if shop.books.has_conflict(id, book) {
+  key = book.name_key()
+  if shop.books.get(id)?.name_key() != key and shop.books.count_by(it => it.name, key) > 0 {
     fail calls.invalid("{book.title} by {book.author} is already in the catalog.", field: "title")
   }
 }

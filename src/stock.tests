@@ -3,6 +3,7 @@ import server/scenarios { TestClient, anonymous, becomes_true }
 import ./account { joined, signed_in }
 import ./main { play }
 import ./catalog
+import ./sample
 import ./series
 
 // Adds novels by one author, whose ids are then their titles in lower case.
@@ -98,6 +99,14 @@ fn is_accepted(sam: TestClient, naming: Naming, name: Text) -> Bool {
 
   expect reply.status() == 200 or (reply.status() == 400 and reply.contains("already"))
   reply.status() == 200
+}
+
+test "look-alikes that an earlier release let in can still be edited" {
+  var db = State {}
+  for title in ["Ender's Game", "Ender’s Game"] { sample.add_book(edit db, title) }
+  book = Book { ..db.shop.book("Ender’s Game"), blurb: "Battle school." }
+  check_is_distinct(db.shop, "Ender’s Game", book)
+  expect check_is_distinct(db.shop, "a-third", book) fails _
 }
 
 test "an edit doesn't overwrite another bookseller's, or copy another book"
