@@ -48,10 +48,10 @@ No book is given a title and author that look like another's, and no series a na
 - That a series gets the order that a bookseller asked for, a rating's date, how the reading list is shown, a book's average, searching, and the order of the board.
 - That a reader's change writes only a few rows, however much they've saved, and that a start moves the first release's notebooks whole.
 - That a visitor gets nothing, that only booksellers see email addresses, and who may invite, disable or give roles.
-- That no refusal of a change, and no other reply, gives away a private rating, to a reader, an admin or a visitor. Scenes are played with the secret and without it, and the replies are compared on every route but the one that sets a password from a mailed link.
+- That no refusal of a change, and no other reply, gives away a private rating, to a reader, an admin or a visitor. Scenes are played with the secret and without it, and the replies are compared on every route. A page that's open is sent nothing when someone else saves in private.
 - All that the page shows, and what happens with two people at once, an old screen, a lost reply or a crash. The server sends a sequel's review, and it's the page that leaves it out.
 
-Private means private from other accounts. Whoever runs the server can read its files, and an open page can tell that something was saved, though not what or by whom.
+Private means private from other accounts. Whoever runs the server can read its files, and nothing hides how long a reply takes, which may hint that something was being saved.
 
 ## Finding your way
 - src/shop.stet is what every reader may see, and src/notebook.stet is what each keeps private. src/access.stet is the only way into a notebook, and src/state.stet has the rules for every change.

@@ -1,10 +1,12 @@
 // Each scene is played twice, with a secret and without it. Another reader, the admin and a visitor
 // then make every call, including any that's added later, and no reply may differ.
 import calls { Seen }
-import server/scenarios { TestClient, anonymous }
+import test_tabs
+import server/scenarios { TestClient, anonymous, wait }
 import server/two_worlds
 import ./account { signed_in }
 import ./main { play }
+import ./people { invited }
 import ./ratings { Opinion, first_rating }
 import ./regulars { joined_with }
 import ./series { add_series }
@@ -19,6 +21,7 @@ fn fill_shop() -> (TestClient, TestClient, TestClient) {
   add_books(admin, ["Ada", "Dune", "Emma", "Kim", "Nana"])
   add_series(admin, "Saga", ["ada", "kim"])
   for id in ["ada", "dune", "nana"] { ratings.rate(admin, id, 5) }
+  _ = invited("cy")  // This shows the test how to call `set_password`.
   (joined_with("ann", "ada 5, dune 5, nana 5"), joined_with("bo", "ada 5, dune 5, emma 5"), admin)
 }
 
@@ -64,5 +67,23 @@ test "a rating that's made private looks just like one that's removed" with scen
       () => ann.post_call(Server.ratings.save("nana", calls.Edit.of(shared, praise))),
       () => ann.post_call(Server.ratings.remove("nana", Seen.of(shared))),
     )
+  })
+}
+
+// The scenes above don't follow a page's live changes.
+test "a page that's open is sent nothing when Ann saves in private" with scenarios, test_tabs {
+  play(() => {
+    (ann, bo, _) = fill_shop()
+    tab = bo.open_tab(each("/", "/books/emma"))
+    wait(5s)
+    before = tab.received_text()
+    _ = ann.send(first_rating("emma", praise))
+    ann.send(Server.reading_list.set_mark("kim", :wanted))
+    wait(5s)
+    expect tab.received_text() == before
+
+    ratings.rate(ann, "emma", 5)
+    wait(5s)
+    expect tab.received_text() != before
   })
 }
