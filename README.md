@@ -30,7 +30,7 @@ Matches (src/matching_rules.stet and src/regulars.stet):
 Privacy (src/privacy.stet and src/ratings.stet):
 - **Someone else's private ratings and reading list make no difference** to your recommendations, your matches, the catalog, a book's page, the board, a regular's page or your shelf, or to a bookseller's lists of books and series. That covers those queries' refusals too.
 - **Making a shared rating private takes it out of all that others can read,** just as removing it would. Saving or removing a private rating of a book that you hadn't shared, or marking a book, changes nothing that they can read.
-- **A rating is saved as you asked,** if its book is in the catalog and your form is up to date, and no other rating or mark changes.†
+- **A rating is saved as you asked,** if its book is in the catalog and your form is up to date, and no other rating or mark changes.† The form is given your rating as it's saved, private or shared, and removing it from a screen that's up to date is never refused.
 - **Setting or clearing "Want to read" or "Not for me" changes only that mark,** and never a rating.
 
 Every change, by any route (src/state.stet):

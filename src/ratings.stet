@@ -31,6 +31,9 @@ pub fn saved_opinion(db: State, user: User, book_id: Str) -> Opinion? {
 }
 
 export query mine(user: User, db: State, book_id: Text) -> Opinion? {
+  // The form begins from this, so a private rating that was shown as shared would be published.
+  claim succeeds and result == opinion_in_rows(db, user.id, book_id)
+
   saved_opinion(db, user, book_id)
 }
 
@@ -76,6 +79,7 @@ export mutation save(
 }
 
 export mutation remove(user: User, edit db: State, book_id: Text, seen: Seen<Opinion?>) {
+  claim if seen.value == opinion_in_rows(old db, user.id, book_id) { succeeds }
   claim if succeeds {
     is_unrated(db, user.id, book_id) and is_all_that_changed(db, old db, user.id, book_id)
   }
@@ -103,13 +107,14 @@ fn forget(edit db: State, user: User, book_id: Text) {
 
 // ## What's proved of the changes
 
-spec fn asked_for(db: State, user: User, book_id: Text, change: Edit<Opinion?>) -> Opinion? {
-  private = db.private_rating(user.id, book_id)
-  saved = (private else db.shop.ratings.row((user.id, book_id))).map(it => {
-    Opinion { stars: it.stars, review: it.review, is_private: private is not none }
-  })
+spec fn opinion_in_rows(db: State, reader_id: Text, book_id: Text) -> Opinion? {
+  private = db.private_rating(reader_id, book_id)
+  rating = try (private else db.shop.ratings.row((reader_id, book_id)))
+  Opinion { stars: rating.stars, review: rating.review, is_private: private is not none }
+}
 
-  if change.over(saved) returns asked { asked } else { none }
+spec fn asked_for(db: State, user: User, book_id: Text, change: Edit<Opinion?>) -> Opinion? {
+  if change.over(opinion_in_rows(db, user.id, book_id)) returns asked { asked } else { none }
 }
 
 // The rating has these stars and words. If it's private, the shop has no row for it, and the shop

@@ -52,9 +52,7 @@ pub data Regulars { closest: List<Kindred>, others: List<Regular> }
 
 export query list(user: User, db: State) -> Regulars {
   claim if db.shop.is_valid() { succeeds }
-  claim if succeeds {
-    shows_closest(db.shop, access.viewer(db, user), result.closest)
-  }
+  claim if succeeds { is_true_list(db.shop, access.viewer(db, user), result) }
 
   regulars(db.shop, access.viewer(db, user))
 }
