@@ -54,7 +54,7 @@ No book is given a title and author that look like another's, and no series a na
 Private means private from other accounts. Whoever runs the server can read its files, and nothing hides how long a reply takes, which may hint that something was being saved.
 
 ## Finding your way
-- src/shop.stet is what every reader may see, and src/notebook.stet is what each keeps private. src/access.stet is the only way into a notebook, and src/state.stet has the rules for every change.
+- src/shop.stet is what every reader may see, and src/notebook.stet is what each keeps private. src/access.stet is the only way into a notebook, and src/state.stet has the rules for every change. src/old_notebooks.stet converts the first release's data at a start.
 - A recommendation passes through src/taste, matching, next_read, suggestions and for_you.stet, in that order. share/taste_limits.stet has the numbers. The claims and src/plain_model.tests keep their own copies of those, so that a slip is noticed.
 - site/src/ is the page. src/tour.tests fills a shop for screenshots.
 
