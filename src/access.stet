@@ -27,6 +27,7 @@ pub fn viewer(db: State, user: User) -> Viewer {
 }
 
 fn rows_of(db: State, reader_id: Str) -> List<((Text, Text), Note)> {
+  // The order counts too, since privacy.stet compares whole replies.
   claim identical(result[..], saved_rows(db, reader_id))
 
   rows = db.notebooks.notes.all().under(reader_id).to_list()
@@ -74,7 +75,7 @@ pub fn are_only_own_notes_changed(before: State, after: State, user_id: Str) -> 
   after.notebooks.notes.all_changes(before.notebooks.notes, (key, _, _) => key.0 == user_id)
 }
 
-pub fn is_no_change_rated_twice(before: State, after: State) -> Bool {
+pub fn are_changed_books_rated_once(before: State, after: State) -> Bool {
   after.notebooks.notes.all_changes(
     before.notebooks.notes,
     (key, _, _) => is_rated_once(after, key),

@@ -82,6 +82,16 @@ pub fn notebooks_change_no_reply(
   prove identical(me, me_after)
   prove identical(access.saved_note(db, user.id, id), access.saved_note(old db, user.id, id))
   after = replies(user, db, id, cursor, search)
+
+  // These steps shorten a long search.
+  prove identical(before.for_you, after.for_you)
+  prove identical(before.regulars, after.regulars)
+  prove identical(before.profile, after.profile)
+  prove identical(before.wall, after.wall)
+  prove identical(before.book, after.book)
+  prove identical(before.rating, after.rating)
+  prove identical(before.shelf, after.shelf)
+  prove identical(before.reading_list, after.reading_list)
   proof_only(identical(before, after))
 }
 

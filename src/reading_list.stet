@@ -30,8 +30,7 @@ export mutation set_mark(user: User, edit db: State, book_id: Text, mark: Mark?)
   claim identical(db.shop, (old db).shop)
   claim ratings.is_all_that_changed(db, old db, user.id, book_id)
 
-  // A mark and a private rating have the same row, and setting or clearing one never costs the
-  // other.
+  // A mark has the row that a private rating would, and never replaces one.
   claim db.private_rating(user.id, book_id) == (old db).private_rating(user.id, book_id)
   claim if succeeds { access.saved_note(db, user.id, book_id)?.mark() == mark }
 

@@ -98,7 +98,7 @@ pub State is saved_state.Stored {
     kept_notebooks = tx.keeps_rule("only its owner changes a notebook", only_own_notebook)
     proved require kept_notebooks
 
-    is_never_both = access.is_no_change_rated_twice(before, after)
+    is_never_both = access.are_changed_books_rated_once(before, after)
     tx.guard_rule("a private rating isn't shared too", is_never_both)
 
     // These are proved of every change. The rule above and the invariants below test them too.
