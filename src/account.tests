@@ -1,7 +1,7 @@
 // Scenes get their users from `joined`, `signed_in` and `join_by_form`, and from people.tests.
-import test_tabs { BrowserTab, open_tab }
+import test_tabs { BrowserTab, css, open_tab }
 import server/scenarios {
-  Checkpoint, Reply, TestClient, anonymous, as_user, becomes_true, checkpoint, last_as_reply,
+  Checkpoint, Reply, TestClient, anonymous, as_user, becomes_true, checkpoint, last_as_reply, wait,
 }
 import ./main { play }
 import ./people { invited }
@@ -88,5 +88,82 @@ test "someone changes the name that others see" with scenarios, test_tabs {
     tab.click("Change name")
     tab.click("For you")
     expect tab.is_visible("For you, Sam at the till")
+  })
+}
+
+// ## Names
+
+const name_is_taken = "Someone already goes by that name. Add an initial or a surname."
+
+pub fn rename_to(person: TestClient, name: UserName) {
+  _ = person.send(Server.account.rename(Edit.of(person.send(Server.account.my_name()), name)))
+}
+
+// Returns June Park, who is a bookseller.
+fn hire_june() -> TestClient {
+  (june, _) = invited("june", :staff)
+  rename_to(june, "June Park")
+  june
+}
+
+test "a reader can respell their own name, but can't take a bookseller's"
+    with scenarios, test_tabs {
+  play(() => {
+    (_, bo) = (hire_june(), joined("bo"))
+    rename_to(bo, "Bo Diaz")
+    (tab, field) = (bo.open_tab("/account"), "The name that other regulars see")
+    tab.type(field, "june  park")
+    tab.click("Change name")
+    expect tab.is_visible(name_is_taken) and tab.attribute(field, "aria-invalid") == "true"
+    expect bo.send(Server.account.my_name()) == "Bo Diaz"
+
+    tab.type(field, "Bo DIAZ")
+    tab.click("Change name")
+    expect bo.send(Server.account.my_name()) == "Bo DIAZ" and not tab.is_visible(name_is_taken)
+  })
+}
+
+test "nobody is invited under a reader's name, even a disabled one's" with scenarios, test_tabs {
+  play(() => {
+    (june, (bo, bo_id)) = (hire_june(), invited("bo"))
+    rename_to(bo, "Bo Diaz")
+    june.send(Server.people.set_disabled(bo_id, each(false, true)))
+    (everyone, since) = (june.send(Server.people.list()), checkpoint())
+    tab = june.open_tab("/desk/people")
+    tab.type("Their name", "bo diaz")
+    tab.type("Their email", "diaz@example.com")
+    tab.click("Invite")
+    expect tab.is_visible(name_is_taken) and tab.attribute("Their name", "aria-invalid") == "true"
+    wait(1m)
+    expect june.send(Server.people.list()) == everyone and since.outgoing_calls("MAIL").is_empty()
+  })
+}
+
+test "a visitor is only told that a name is taken once they've given the right code"
+    with scenarios, test_tabs {
+  if not anyone_may_join { return }
+  play(() => {
+    (june, tab, since) = (hire_june(), open_tab("/"), checkpoint())
+    everyone = june.send(Server.people.list())
+    tab.click("Create an account")
+    tab.type("Email", "parker@example.com")
+    tab.type("Name", "June Park")
+    tab.type("Password", "a-password")
+    tab.click("Join")
+    code = mailed_code("parker", since)
+    expect tab.is_visible("We've emailed you a code.") and not tab.is_visible(name_is_taken)
+
+    tab.type("Code", "not-the-code")
+    tab.click("Join")
+    expect tab.has_text(css("form"), "That code is wrong") and not tab.is_visible(name_is_taken)
+
+    tab.type("Code", code)
+    tab.click("Join")
+    expect tab.is_visible(name_is_taken) and tab.attribute("Name", "aria-invalid") == "true"
+    expect june.send(Server.people.list()) == everyone
+
+    tab.type("Name", "June Parker")
+    tab.click("Join")
+    expect tab.is_visible("For you, June Parker")
   })
 }
