@@ -1,10 +1,12 @@
 // Scenes get their users from `joined`, `signed_in` and `join_by_form`, and from people.tests.
+import tasks
 import test_tabs { BrowserTab, css, open_tab }
 import server/scenarios {
   Checkpoint, Reply, TestClient, anonymous, as_user, becomes_true, checkpoint, last_as_reply, wait,
 }
 import ./main { play }
 import ./people { invited }
+import ./stock { spellings }
 
 // `Server.FILE.NAME(…)` makes the call that the page would. A client's `send` sends it and returns
 // the result, or fails as it would on the page. `post_call` returns the whole reply.
@@ -165,5 +167,63 @@ test "a visitor is only told that a name is taken once they've given the right c
     tab.type("Name", "June Parker")
     tab.click("Join")
     expect tab.is_visible("For you, June Parker")
+  })
+}
+
+type Way = join | invite | invite_again | rename
+
+// Someone who is one call away from having a name of their choice.
+data Applicant { way: Way, login: Text, sender: TestClient, code: Text? = none }
+
+fn applicant(way: Way, login: Text, admin: TestClient) -> Applicant {
+  since = checkpoint()
+  match way {
+    :rename => return Applicant { way, login, sender: invited(login).0 }
+    :join if anyone_may_join => {
+      _ = post_join(login, none)
+      return Applicant { way, login, sender: anonymous(), code: mailed_code(login, since) }
+    }
+    :invite_again => admin.send(Server.people.invite(login, "{login}@example.com", :member))
+    else => {}
+  }
+
+  Applicant { way: :invite, login, sender: admin }
+}
+
+fn Applicant.is_given(self, name: UserName) -> Bool {
+  email: Text = "{@login}@example.com"
+  reply = match @way {
+    :join => @sender.post_call(Server.account.join(name, email, "a-password", @code))
+    :rename => @sender.post_call(Server.account.rename(Edit<UserName>.of(@login, name)))
+    else => @sender.post_call(Server.people.invite(name, email, :member))
+  }
+
+  expect reply.status() == 200 or (reply.status() == 400 and reply.contains(name_is_taken))
+  reply.status() == 200
+}
+
+test "a person is refused a name just when it looks like another's, however it's given"
+    with scenarios {
+  set_time_limit(2m)
+  play(() => {
+    (admin, way) = (signed_in("admin"), Way.all[each(0..4)])
+    for number, row in spellings {
+      expect applicant(way, "first-{number}", admin).is_given("Jo{row[0]}Ann")
+      second = applicant(way, "second-{number}", admin)
+      for other in row { expect not second.is_given("Jo{other}Ann") }
+    }
+  })
+}
+
+test "of several people who ask for a name at once, one gets it" with scenarios {
+  set_time_limit(2m)
+  play(() => {
+    admin = signed_in("admin")
+    applicants = Way.all.map(way => applicant(way, way.name, admin))
+    simulate(only: [], () => {
+      answers = tasks.map_index(applicants.size, i => applicants[i].is_given("Jo March"))
+      expect answers.count(is_given => is_given) == 1
+      expect admin.send(Server.people.list()).count(it => it.name == "Jo March") == 1
+    })
   })
 }

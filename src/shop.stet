@@ -7,6 +7,12 @@ import ./look_alike
 pub type UserName = Text
   where not it.is_blank() and it.char_count() <= 100, "Enter a name of up to 100 characters."
 
+pub data NameIndexes { name: store.Index<Text> }
+
+pub NameIndexes is store.Indexes<Text, UserName> {
+  fn add_keys(edit self, _id: Text, name: UserName) { @name.add(look_alike.key(name)) }
+}
+
 pub type Title = Text
   where not it.is_blank() and it.char_count() <= 150, "Enter a title of up to 150 characters."
 
@@ -39,7 +45,7 @@ pub data Book {
 // Books that have the same key are the same book, however their titles were typed.
 pub fn Book.name_key(self) -> (Text, Text) { (look_alike.key(@title), look_alike.key(@author)) }
 
-// `State.rules` keeps each new name unique, here and for a series. A unique index would stop the
+// `State.rules` keeps each new name unique, here, for a series and for a person. A unique index would stop the
 // server from starting on two look-alikes that an earlier release had let in.
 pub data BookIndexes { name: store.Index<(Text, Text)> }
 
@@ -98,7 +104,7 @@ pub RatingIndexes is store.Indexes<(Text, Text), Rating> {
 
 pub type Shop {
   // By user id. Show these to others, and not email addresses.
-  pub names: store.Table<Text, UserName> = store.Table(),
+  pub names: store.Table<Text, UserName, store.InMemory, NameIndexes> = store.Table(),
   pub books: store.Table<Text, Book, store.InMemory, BookIndexes> = store.Table(),       // by id
   pub series: store.Table<Text, Series, store.InMemory, SeriesIndexes> = store.Table(),  // by id
   pub places: store.Table<Text, Place, store.InMemory, PlaceIndexes> = store.Table(),    // by book

@@ -5,6 +5,7 @@ import server/private_rows { Private }
 import server/saved_state
 import server/store
 import ./access { Notebooks }
+import ./look_alike
 import ./notebook { Notebook }
 import ./roles { Role }
 import ./shop { Rating, Shop }
@@ -55,6 +56,17 @@ pub State is saved_state.Stored {
     kept_names =
       tx.keeps_rule("only a bookseller sets someone else's name", only_own_name or is_bookseller)
     proved require kept_names
+
+    // Two people who shared a name under an earlier release keep it until one of them changes it.
+    are_names_free = names.all_new_values(
+      before.shop.names,
+      name => copy name,
+      name => names.count_by(it => it.name, look_alike.key(name)) == 1,
+    )
+
+    kept_names_apart =
+      tx.keeps_rule("nobody takes a name that looks like another's", are_names_free)
+    proved require kept_names_apart
 
     is_catalog_unchanged = books.all_changes(before.shop.books, (_, _, _) => false)
       and series.all_changes(before.shop.series, (_, _, _) => false)

@@ -15,9 +15,11 @@ fn rate_privately(edit db: State, reader_id: Str, book_id: Str) {
   access.set_note(edit db, reader_id, book_id, Note.rated(praise))
 }
 
-// Dune is the only book in the series "sands". Ann has rated it privately, and Emma openly.
+// Dune is the only book in the series "sands". Ann has rated it privately, and Emma openly. Two
+// readers have the same name, as an earlier release allowed.
 fn sample_state() -> State {
   var sample = State {}
+  for id in ["cy", "cy-2"] { sample.shop.names.insert(id, "Cy Lee") }
   for id in ["emma", "dune"] { sample.shop.books.insert(id, novel(id)) }
   sample.shop.series.insert("sands", Series { name: "Sands" })
   sample.shop.places.insert("dune", Place { series_id: "sands", number: 1 })
@@ -40,6 +42,13 @@ test "only a bookseller sets someone else's name" {
   expect broken_by(each("ann", "sam"), db => db.shop.names.put("ann", "Ann")) is none
   expect broken_by("bo", db => db.shop.names.put("ann", "Ann"))
     == "only a bookseller sets someone else's name"
+}
+
+test "nobody takes a name that looks like another's" {
+  rule = "nobody takes a name that looks like another's"
+  expect broken_by(each("ann", "sam"), db => db.shop.names.put("ann", "cy  lee")) == rule
+  expect broken_by("cy", db => db.shop.names.put("cy", "CY LEE")) == rule
+  expect broken_by("cy", db => db.shop.names.put("cy", each("Cy Lee", "Cy B. Lee"))) is none
 }
 
 test "only a bookseller changes the catalog" {

@@ -53,7 +53,7 @@ test "a book can't be added twice with a curly apostrophe or an extra space" wit
 }
 
 // Each row has ways to type what a reader takes for the same thing. No two rows look alike.
-const spellings: List<List<Text>> = [
+pub const spellings: List<List<Text>> = [
   ["", "\u{ad}", "\u{200b}", "\u{200e}", "\u{2060}"],
   [" ", "  ", "\t", "\u{a0}", " \u{200b} ", "\u{3000}"],
   ["'", "’", "‘", "ʼ"],
