@@ -8,7 +8,6 @@ The brief leaves these open. Each line says what the app does until the owner de
 - **What if someone disliked the first book of a series, and a match loved the third?** They're offered the second, as the brief says. They can answer "Not for me".
 - **What if someone has rated a later book of a series, but not the first?** A match's love of that later book offers nothing, since it's rated. The first is offered only if a match loved it, or another of the series that they haven't rated.
 - **Who is a regular?** Anyone who joins with a confirmed email address. To have booksellers invite everyone, change share/joining.stet. Nothing stops one person from joining several times to promote a book, and disabling those accounts leaves their ratings counting.
-- **May two people have the same name?** Yes. So a reader can take another's name, or a bookseller's, and sign reviews with it. Only the Desk shows who is who, and a bookseller can't rename them. The alternative is to refuse a name that looks like one in use, which would turn away a second Ann.
 - **What if a book is entered twice, as by "J.K. Rowling" and "J. K. Rowling", or in two editions?** They count as two books, so someone who rated one can be recommended the other. A bookseller can withdraw one, but its ratings don't move to the other. The alternative is a way to merge them.
 - **What if the first book of a series goes out of stock for good?** It has to leave the series before it's withdrawn, and the second is then recommended as the first. The alternative is to keep its place, and hold back the rest.
 - **How short is a "short review"?** Up to 600 characters, with any number of line breaks. One that's mostly blank lines fills many screens until a bookseller takes it down, and its writer may post it again.
@@ -19,12 +18,13 @@ Who may do what:
 - A reader sees the catalog, the staff picks, and everyone's name and shared ratings. They rate books and keep a reading list.
 - A bookseller is also a reader. Only booksellers change the catalog, a series or a staff pick, invite readers and disable them, or see email addresses.
 - An admin is also a bookseller, and gives out roles.
+- No account can take a name that looks like another's, even an invited or a disabled one's. Names are compared as titles are.
 
 Ratings:
 - Nobody else ever sees my private rating or its review, or can tell that it exists. That includes booksellers and admins.
 - My private rating never changes anyone else's matches or recommendations, or a book's average.
 - Nobody else sees my reading list.
-- Nobody rates a book from my account, or changes or removes my rating. A bookseller can take down the words of a shared review, and its stars stay.
+- Nobody rates a book in my name, or changes or removes my rating. A bookseller can take down the words of a shared review, and its stars stay.
 - I have at most one rating of a book, from one to five stars, and it's either shared or private.
 
 Recommendations, which include the staff picks that are shown in their place:
@@ -42,6 +42,9 @@ The catalog:
 - A withdrawn book is neither in a series nor a staff pick.
 
 ## Other rules
+- Someone who is joining is only told that a name is taken once they've given the right code, which still works with another name.
+- People who already shared a name keep it exactly as it is. Respelling it counts as taking the other's.
+- An admin who's added at a start gets the first free name of "Admin", "Admin 2" and so on.
 - To love a book is to give it four or five stars. A shared favorite is a book that we both love.
 - Each book that two readers have rated scores 100 for the same stars, 75 for one apart, 25 for two apart, and otherwise 0. Their match is the average, rounded down, with two extra books of 50 counted in, so that a long record outweighs a short one.
 - My closest matches are the best eight at 65% or more. A tie goes to whoever has more books in common with me.

@@ -35,12 +35,15 @@ Privacy (src/privacy.stet and src/ratings.stet):
 
 Every change, by any route (src/state.stet):
 - **Only you change your ratings and your reading list,** except that a bookseller may take down a shared review's words. Only booksellers change the catalog, a series or a pick, and no book is ever deleted.
+- **No account is given a name that looks like another's.** A name is only refused as taken if another account has one like it. That every account is in the list of names is only tested.
 - **The saved rows stay in agreement.** A rating is never both private and shared, and a shared one's book is in the catalog. A book in a series or a staff pick is never withdrawn, a book's series exists, and no two books have the same place in one.
 
 † These rest on the rows being in agreement. That's proved of a new shop and of every change that this build makes, and not of rows that another build saved.
 
 ## What's checked on every change
-No book is given a title and author that look like another's, and no series a name. What looks alike is only tested. The rules under "Every change" are also checked as the server runs, and a change that would break one isn't saved.
+No book is given a title and author that look like another's, and no series a name. The rules under "Every change" are also checked as the server runs, and a change that would break one isn't saved.
+
+What looks alike is only tested, and is the same for people's names as for titles. It ignores case, repeated spaces, invisible characters, the style of a quote or a dash, and variant forms such as "ﬁ" or full-width letters. **That's its limit.** An accent, other punctuation, a missing space, or a similar letter such as "l" for "I" or a Cyrillic "а" makes a different name, and so do letters that are typed backward and shown reversed. So "June Park." can still join beside June Park, and only the Desk's email addresses show who is who.
 
 ## What's only tested
 - The order of the recommendations, and so which twenty you get if there are more. Likewise that a match counts once for a series, the order of the staff picks, and which note is shown if several picks lead to one book. These are compared with a plain model in generated shops of up to sixty books, and with examples worked by hand.
@@ -67,5 +70,5 @@ For a hosting service, run `stet release --verify --target x86_64-linux-gnu` and
 - HOST=0.0.0.0 serves other machines, and PORT is 8080 by default. HOSTS lists the names that people call it by, separated by commas, such as notes.example.com or a router's nas.lan or nas.fritz.box. The server refuses any other, apart from an address or a local name such as localhost.
 - STET_BEHIND_PROXY=https says that a proxy in front of it handles TLS. With no proxy, as on a local network, set it to `none`. Passwords and cookies then travel unencrypted.
 - DATA is the folder that it saves in, which has to be on a disk that lasts. After the first start, set DATA_THERE=1, so that it won't start empty if that disk is missing. Back it up with `out/backup --from FOLDER --to NEW_FOLDER`, and never with cp. Do that before you replace a release that saved each notebook as one row, since it can't read the data afterward.
-- ADMIN_EMAIL and ADMIN_PASSWORD add an admin. Use an address that's yours, since its mail can reset the password. If no admin can sign in, a new address adds another.
+- ADMIN_EMAIL and ADMIN_PASSWORD add an admin. Use an address that's yours, since its mail can reset the password. If no admin can sign in, a new address adds another, called "Admin 2" and so on.
 - SMTP is the mail relay's HOST:PORT, and SMTP_LOGIN is user:password@HOST if it needs a login. MAIL_FROM is the sender's address, and SITE_URL is where a mail's links lead.

@@ -15,7 +15,7 @@ export query my_name(user: User, db: State) -> UserName {
 
 export mutation rename(user: User, edit db: State, change: Edit<UserName>) -> UserName {
   name = change.over(db.shop.names.get(user.id) else panic("every account is given a name"))
-  db.shop.names.put(user.id, name)
+  db.shop.set_name(user.id, name)
   name
 }
 
@@ -38,7 +38,7 @@ export mutation join(
   if not anyone_may_join { fail calls.forbidden("You need an invitation to join.") }
   account_mail.check_can_send()
   backend.sign_up_with_code(edit session, email, password, code, database, (draft, user) => {
-    draft.state.shop.names.insert(user.id, name)
+    draft.state.shop.set_name(user.id, name)
   })
 }
 

@@ -95,7 +95,7 @@ test "someone changes the name that others see" with scenarios, test_tabs {
 
 // ## Names
 
-const name_is_taken = "Someone already goes by that name. Add an initial or a surname."
+pub const name_is_taken = "Someone already goes by that name. Add an initial or a surname."
 
 pub fn rename_to(person: TestClient, name: UserName) {
   _ = person.send(Server.account.rename(Edit.of(person.send(Server.account.my_name()), name)))
@@ -116,7 +116,7 @@ test "a reader can respell their own name, but can't take a bookseller's"
     (tab, field) = (bo.open_tab("/account"), "The name that other regulars see")
     tab.type(field, "june  park")
     tab.click("Change name")
-    expect tab.is_visible(name_is_taken) and tab.attribute(field, "aria-invalid") == "true"
+    expect tab.texts(css("fieldset[name=name] .field-error")) == [name_is_taken]
     expect bo.send(Server.account.my_name()) == "Bo Diaz"
 
     tab.type(field, "Bo DIAZ")

@@ -12,6 +12,7 @@ import ./account { UserName }
 import ./account_mail
 import ./roles
 import ./roles { Role }
+import ./shop { Shop }
 import ./state { database, State }
 
 // If the role went to whoever joined first, a stranger could take over a new server. If no admin
@@ -22,8 +23,20 @@ pub fn add_first_admin() {
     "ADMIN_PASSWORD",
     database,
     Role.admin.rank(),
-    (draft, admin) => { draft.state.shop.names.insert(admin.id, "Admin") },
+    (draft, admin) => {
+      draft.state.shop.set_name(admin.id, admin_name(draft.state.shop))
+    },
   )
+}
+
+fn admin_name(shop: Shop) -> UserName {
+  var name: UserName = "Admin", number = 1
+  while shop.is_name_taken(name) {
+    number += 1
+    name = UserName("Admin {number}")
+  }
+
+  name
 }
 
 pub data Person {
@@ -66,7 +79,7 @@ Invitation is backend.Change {
     if @role is not :member { roles.check_at_least(staff.role, :admin) }
     member = password_reset.invite(edit tx, @email, members.as_staff(staff), database)
     members.set_role(edit tx, member.id, @role.rank(), members.as_staff(staff), database)
-    db.shop.names.put(member.id, @name)
+    db.shop.set_name(member.id, @name)
   }
 }
 

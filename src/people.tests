@@ -1,6 +1,6 @@
 import test_tabs { css }
-import server/scenarios { TestClient, anonymous, checkpoint }
-import ./account { mailed_code, signed_in }
+import server/scenarios { TestClient, anonymous, checkpoint, kill, start }
+import ./account { joined, mailed_code, name_is_taken, rename_to, signed_in }
 import ./main { play }
 import ./people
 import ./reset
@@ -60,6 +60,30 @@ test "an admin can disable another, even the first, but not themselves" with sce
     ann.send(Server.people.set_disabled(id_of(ann, "admin"), true))
     expect first.send(Server.people.list()) fails e and e.kind is :signed_out
     expect ann.send(Server.people.set_disabled(ann_id, true)) fails e and e.kind is :forbidden
+  })
+}
+
+test "an admin who's added at a start gets the first name that's free" with scenarios {
+  play(() => {
+    rename_to(joined("ann"), "admin  3")
+    for (login, name) in [("bo", "Admin 2"), ("cy", "Admin 4")] {
+      kill()
+      start(["ADMIN_EMAIL={login}@example.com"])
+      expect signed_in(login).send(Server.account.my_name()) == name
+    }
+  })
+}
+
+test "an invitation holds its name until it's withdrawn, and can be sent again" with scenarios {
+  play(() => {
+    (admin, bo) = (signed_in("admin"), joined("bo"))
+    for name in ["Ann", "Ann", "ANN"] {
+      admin.send(Server.people.invite(UserName(name), "ann@example.com", :member))
+    }
+
+    expect rename_to(bo, "Ann") fails e and e.message == name_is_taken
+    admin.send(Server.people.withdraw(id_of(admin, "ann")))
+    rename_to(bo, "Ann")
   })
 }
 

@@ -1,5 +1,6 @@
 // The saved rows that every reader may see. A form shows the message that follows each `where`.
 import calls
+import error
 import server/store
 import ../share/taste_limits { loved_stars }
 import ./look_alike
@@ -45,8 +46,8 @@ pub data Book {
 // Books that have the same key are the same book, however their titles were typed.
 pub fn Book.name_key(self) -> (Text, Text) { (look_alike.key(@title), look_alike.key(@author)) }
 
-// `State.rules` keeps each new name unique, here, for a series and for a person. A unique index would stop the
-// server from starting on two look-alikes that an earlier release had let in.
+// `State.rules` keeps each new name unique, here, for a series and for a person. A unique index
+// would stop the server from starting on two look-alikes that an earlier release had let in.
 pub data BookIndexes { name: store.Index<(Text, Text)> }
 
 pub BookIndexes is store.Indexes<Text, Book> {
@@ -117,6 +118,42 @@ pub type Shop {
 pub Shop is store.Tables
 
 pub fn Shop.name_of(self, user_id: Str) -> Text { @names.get(user_id) else "" }
+
+pub fn Shop.is_name_taken(self, name: Str) -> Bool {
+  claim result == any id: Text {
+    @names.row(id) is some(theirs) and look_alike.key(theirs) == look_alike.key(name)
+  }
+
+  spec holders = @names.rows_with(it => it.name, look_alike.key(name))
+  prove if holders.size() > 0 { holders.has(holders.keys()[0]) }
+  @names.count_by(it => it.name, look_alike.key(name)) > 0
+}
+
+// Refuses a name that looks like another account's, unless it's just what they're called already.
+pub fn Shop.set_name(edit self, user_id: Str, name: UserName) {
+  claim succeeds == ((old @names).row(user_id) == name or (old self).is_name_free(user_id, name))
+  claim if succeeds { @names.row(user_id) == name }
+
+  if @names.get(user_id) == name { return }
+  @names.remove(user_id)
+  if @is_name_taken(name) {
+    // The change that adds an account can't fail with a CallError.
+    fail error.with_field(
+      error.bad_request("Someone already goes by that name. Add an initial or a surname."),
+      "name",
+    )
+  }
+
+  @names.put(user_id, name)
+}
+
+spec fn Shop.is_name_free(self, user_id: Str, name: Str) -> Bool {
+  every other: Text {
+    if other != user_id and @names.row(other) is some(theirs) {
+      look_alike.key(theirs) != look_alike.key(name)
+    }
+  }
+}
 
 pub fn Shop.book(self, id: Str) -> Book {
   @books.get(id) else fail calls.not_found("That book isn't in the catalog.")

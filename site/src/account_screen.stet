@@ -53,7 +53,10 @@ view NameForm(name: account.UserName) {
       toasts.show("Your name has been changed.", kind: :success)
     }
   >
-    <Field label="The name that other regulars see" value={edit @draft} required/>
+    // A refusal is about "name", and a draft's field has no name of its own.
+    <fieldset name="name">
+      <Field label="The name that other regulars see" value={edit @draft} required/>
+    </fieldset>
     <button>"Change name"</button>
   </form>
 }

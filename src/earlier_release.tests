@@ -1,0 +1,77 @@
+// Starts the server on rows that an earlier release allowed, and that `State.rules` now refuses.
+import server/members
+import server/rules
+import server/saved_state
+import server/scenarios { kill, run_command, start }
+import server/store
+import ./account { joined, name_is_taken, rename_to, signed_in }
+import ./main { play_with }
+import ./ratings { rate }
+import ./reviews
+import ./shop { Book, Shop, UserName }
+import ./state
+
+// A shop with no rules.
+type LaxState { shop: Shop = Shop {} }
+
+LaxState is store.Tables
+
+LaxState is saved_state.Stored {
+  keeps_members = true
+
+  fn rules(_before: LaxState, _after: LaxState, edit _tx: saved_state.Tx) {}
+}
+
+const lax_database = saved_state.Database<LaxState>.new()
+
+// By the login that `signed_in` takes.
+const old_names: List<(Text, UserName)> = [
+  ("first", "Admin"), ("ann", "Ann Lee"), ("lee", "Ann Lee"),
+]
+
+fn save_old_shop() {
+  var opened = lax_database.open(state.store_options)
+  with saved_state.Store = edit opened {
+    password = members.hash_password("a-password", lax_database)
+    lax_database.change(rules.no_caller(), (db, tx) => {
+      db.shop.books.put("emma", Book { title: "Emma", author: "J", genre: :fiction, blurb: "" })
+      for (login, name) in old_names {
+        email: Text = "{login}@example.com"
+        id = members.add_account(edit tx, email, password, lax_database).id
+        members.confirm_address(edit tx, id, email, members.allowed_by_app(), lax_database)
+        db.shop.names.put(id, name)
+      }
+    })
+  }
+}
+
+fn earlier_release(_name: Str) -> u8 {
+  save_old_shop() catch _ { return 1 }
+  0
+}
+
+// The scene begins with the server stopped, and the old shop in the folder "old".
+fn play_after_earlier_release(scene: fn()) {
+  play_with(earlier_release, () => {
+    kill()
+    expect run_command("DATA=old", program: "earlier-release").exit_code == 0
+    scene()
+  })
+}
+
+test "two readers who already share a name keep it, and a third can't have it" with scenarios {
+  play_after_earlier_release(() => {
+    start(["DATA=old"])
+    expect signed_in("admin").send(Server.account.my_name()) == "Admin 2"
+    for ann in [signed_in("ann"), signed_in("lee")] {
+      rate(ann, "emma", 4)
+      rename_to(ann, "Ann Lee")
+      expect rename_to(ann, "ANN LEE") fails e and e.message == name_is_taken
+    }
+
+    cy = joined("cy")
+    expect rename_to(cy, "Ann Lee") fails e and e.message == name_is_taken
+    expect cy.send(Server.reviews.of_book("emma")).posts.map(it => it.reader)
+      == ["Ann Lee", "Ann Lee"]
+  })
+}
