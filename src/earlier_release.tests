@@ -6,9 +6,10 @@ import server/scenarios { kill, run_command, start }
 import server/store
 import ./account { joined, name_is_taken, rename_to, signed_in }
 import ./main { play_with }
+import ./people { id_of }
 import ./ratings { rate }
 import ./reviews
-import ./shop { Book, Shop, UserName }
+import ./shop { Book, Rating, Shop, UserName }
 import ./state
 
 // A shop with no rules.
@@ -26,9 +27,12 @@ const lax_database = saved_state.Database<LaxState>.new()
 
 // By the login that `signed_in` takes.
 const old_names: List<(Text, UserName)> = [
-  ("first", "Admin"), ("ann", "Ann Lee"), ("lee", "Ann Lee"),
+  ("first", "Admin"), ("ann", "Ann Lee"), ("lee", "Ann Lee"), ("bo", "Bo"),
 ]
 
+const advertisement = Rating { stars: 5, review: "Buy it at my site", at: Moment.epoch() }
+
+// Bo is disabled, and has a shared review.
 fn save_old_shop() {
   var opened = lax_database.open(state.store_options)
   with saved_state.Store = edit opened {
@@ -40,6 +44,10 @@ fn save_old_shop() {
         id = members.add_account(edit tx, email, password, lax_database).id
         members.confirm_address(edit tx, id, email, members.allowed_by_app(), lax_database)
         db.shop.names.put(id, name)
+        if login == "bo" {
+          db.shop.ratings.put((id, "emma"), advertisement)
+          members.disable(edit tx, id, members.allowed_by_app(), lax_database)
+        }
       }
     })
   }
@@ -73,5 +81,19 @@ test "two readers who already share a name keep it, and a third can't have it" w
     expect rename_to(cy, "Ann Lee") fails e and e.message == name_is_taken
     expect cy.send(Server.reviews.of_book("emma")).posts.map(it => it.reader)
       == ["Ann Lee", "Ann Lee"]
+  })
+}
+
+test "a review by someone who's disabled already is hidden, even if the start is cut short"
+    with scenarios {
+  set_time_limit(2m)
+  play_after_earlier_release(() => {
+    simulate(only: [:crash, :power_loss], () => start(["DATA=old"]))
+    admin = signed_in("admin")
+    expect admin.send(Server.reviews.board(none)).posts.is_empty()
+
+    admin.send(Server.people.set_disabled(id_of(admin, "bo"), false))
+    expect admin.send(Server.reviews.board(none)).posts.map(it => (it.reader, it.review, it.at))
+      == [("Bo", "Buy it at my site", Moment.epoch())]
   })
 }

@@ -8,7 +8,6 @@ import ./regulars { joined_with }
 import ./sample { add_reader }
 import ./series { add_series }
 import ./stock { add_books }
-import ./people
 
 // The series "Saga" is Cain, Abel and Seth. Returns the bookseller.
 fn open_shop() -> TestClient {
@@ -152,18 +151,6 @@ test "a withdrawn book can be rated and counts toward a match, but isn't offered
     ann = joined_with("ann", "ada 5, dune 5, emma 1")
     expect ann.send(Server.for_you.page()).closest.map(it => "{it.name} {it.overlap}") == ["bo 3"]
     expect recommended_to(ann) == ["nana"]
-  })
-}
-
-test "a disabled reader's shared ratings stay, and still count" with scenarios {
-  play(() => {
-    sam = open_shop()
-    _ = joined_with("bo", "ada 5, dune 5, emma 1, kim 5")
-    ann = joined_with("ann", "ada 5, dune 5, emma 1")
-    before = ann.send(Server.for_you.page())
-    sam.send(Server.people.set_disabled(before.closest[0].id, true))
-    expect ann.send(Server.for_you.page()) == before
-    expect recommended_to(ann) == ["kim"]
   })
 }
 

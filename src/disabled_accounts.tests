@@ -1,0 +1,108 @@
+import test_tabs { css }
+import server/scenarios { TestClient, becomes_true, kill, start, wait }
+import ./account { signed_in }
+import ./catalog { Search }
+import ./for_you
+import ./main { play }
+import ./people { id_of, invited }
+import ./picks { pick }
+import ./ratings { rate }
+import ./regulars { joined_with }
+import ./reviews
+import ./stock { add_books }
+
+const favorites = "emma 5, persuasion 5, piranesi 5"
+
+// Returns June, who is a bookseller and has picked Nana.
+fn open_shop() -> TestClient {
+  (june, _) = invited("june", :staff)
+  add_books(june, ["Emma", "Kindred", "Nana", "Persuasion", "Piranesi"])
+  pick(june, "nana", "Read it.")
+  june
+}
+
+fn set_disabled(bookseller: TestClient, login: Str, is_disabled: Bool) {
+  bookseller.send(Server.people.set_disabled(id_of(bookseller, login), is_disabled))
+}
+
+fn screens_of(reader: TestClient, bo_id: Text) -> Screens {
+  Screens {
+    for_you: reader.send(Server.for_you.page()),
+    regulars: reader.send(Server.regulars.list()),
+    bo: reader.send(Server.regulars.one(bo_id)),
+    board: reader.send(Server.reviews.board(none)),
+    wall: reader.send(Server.catalog.browse(Search { order: :best_loved })),
+  }
+}
+
+data Screens {
+  for_you: for_you.ForYou,
+  regulars: regulars.Regulars,
+  bo: regulars.Profile,
+  board: reviews.Board,
+  wall: catalog.Results,
+}
+
+test "a disabled reader's ratings are gone from every page, until he's enabled"
+    with scenarios, test_tabs {
+  play(() => {
+    (june, ann) = (open_shop(), joined_with("ann", favorites))
+    rate(joined_with("bo", favorites), "kindred", 5, "Buy it at my site")
+    _ = joined_with("cy", favorites)
+    (bo_id, tab) = (id_of(june, "bo"), ann.open_tab("/"))
+    before = screens_of(ann, bo_id)
+    expect before.for_you.closest.map(it => it.percent) == [80, 80]
+    expect tab.texts(css(".offer h3")) == ["Kindred"]
+
+    set_disabled(june, "bo", true)
+    expect becomes_true(5s, () => tab.texts(css(".offer h3")) == ["Nana"])
+    if each(false, true) {
+      kill()
+      start([])
+    }
+
+    tab.visit("/regulars")
+    expect tab.texts(css(".kindred")) == ["80% cy 3 books in common, 3 shared favorites"]
+    expect not tab.is_visible("Everyone else")
+    tab.visit("/books/kindred")
+    expect tab.is_visible("Nobody has shared a rating of this book yet.")
+    tab.visit("/books/emma")
+    expect tab.texts(css(".average")) == ["5.0 from 2 shared ratings"]
+    tab.visit("/board")
+    expect tab.has_text(css(".empty"), "Nothing is pinned up yet.")
+    tab.visit("/regulars/{bo_id}")
+    expect tab.is_visible("0 shared ratings")
+      and tab.is_visible("You need 3 books in common to be compared.")
+
+    wait(1h)
+    set_disabled(june, "bo", false)
+    expect screens_of(ann, bo_id) == before
+  })
+}
+
+test "the ninth match takes the place of one who's disabled" with scenarios {
+  play(() => {
+    (june, ann) = (open_shop(), joined_with("ann", favorites))
+    _ = joined_with("closest", favorites)
+    for number in 2..=8 {
+      _ = joined_with("match-{number}", "emma 5, persuasion 5, piranesi 4")
+    }
+
+    _ = joined_with("ninth", "emma 5, persuasion 4, piranesi 4, kindred 5")
+    expect ann.send(Server.for_you.page()).recommendations.is_empty()
+
+    set_disabled(june, "closest", true)
+    page = ann.send(Server.for_you.page())
+    expect page.closest.map(it => it.percent) == [75, 75, 75, 75, 75, 75, 75, 70]
+    expect page.recommendations.map(it => it.offer.book.id) == ["kindred"]
+  })
+}
+
+test "a disabled bookseller's staff picks stay" with scenarios {
+  play(() => {
+    (_, admin) = (open_shop(), signed_in("admin"))
+    set_disabled(admin, "june", true)
+    picks = admin.send(Server.for_you.page()).picks
+    expect picks.map(it => "{it.offer.book.id} by {it.card.bookseller}") == ["nana by june"]
+  })
+}
