@@ -1,14 +1,19 @@
+import random
+import tasks
 import test_tabs { css }
-import server/scenarios { TestClient, becomes_true, kill, start, wait }
-import ./account { signed_in }
+import server/scenarios { TestClient, anonymous, becomes_true, kill, start, wait }
+import server/two_worlds
+import ./account { joined, signed_in }
 import ./catalog { Search }
 import ./for_you
 import ./main { play }
 import ./people { id_of, invited }
 import ./picks { pick }
-import ./ratings { rate }
+import ./ratings { Opinion, first_rating, rate }
+import ./reading_list
 import ./regulars { joined_with }
 import ./reviews
+import ./shop { Stars }
 import ./stock { add_books }
 
 const favorites = "emma 5, persuasion 5, piranesi 5"
@@ -104,5 +109,86 @@ test "a disabled bookseller's staff picks stay" with scenarios {
     set_disabled(admin, "june", true)
     picks = admin.send(Server.for_you.page()).picks
     expect picks.map(it => "{it.offer.book.id} by {it.card.bookseller}") == ["nana by june"]
+  })
+}
+
+// This is played with Bo's ratings and without them. A reader, the admin and a visitor then make
+// every call but the one that enables him, including any that's added later.
+test "nobody can tell whether a disabled reader had rated anything" with scenarios {
+  set_time_limit(5m)
+  two_worlds.run(play, except: ["POST /_calls/people/set_disabled"], worlds => {
+    (june, ann, bo) = (open_shop(), joined_with("ann", favorites), joined("bo"))
+
+    // The test needs someone who can tell the worlds apart, so June makes a private note.
+    _ = worlds.secretly(owner: june, outsiders: [ann, signed_in("admin"), anonymous()], () => {
+      for id in ["emma", "persuasion", "piranesi", "kindred"] { rate(bo, id, 5, "Buy {id}.") }
+      june.post_call(Server.reading_list.set_mark("emma", :wanted))
+    })
+
+    set_disabled(june, "bo", true)
+  })
+}
+
+type Deed = share | keep_private | disable | enable | restart
+
+test "a book shows just the ratings of those who are enabled, as they were saved" (seed: u32)
+    with scenarios {
+  set_time_limit(2m)
+  play(() => {
+    (june, logins) = (open_shop(), ["ann", "bo"])
+    for login in logins { rate(joined(login), "emma", 3, "Fine.") }
+    var saved = logins.map(login => post_by(june, login)), is_enabled = [true, true]
+    var rng = random.new(seed)
+    for _ in 0..30 {
+      (number, deed) = (rng.below(2), Deed.all[rng.below(Deed.all.size)])
+      login = logins[number]
+      wait(1m)
+      match deed {
+        :disable | :enable => {
+          is_enabled[number] = deed is :enable
+          set_disabled(june, login, deed is :disable)
+        }
+        :restart => {
+          kill()
+          start([])
+        }
+        :share if is_enabled[number] => {
+          stars = Stars(1 + rng.below(5))
+          rate(signed_in(login), "emma", stars)
+          saved[number] = post_by(june, login)
+          expect saved[number]?.stars == stars
+        }
+        :keep_private if is_enabled[number] => {
+          rate(signed_in(login), "emma", 1, is_private: true)
+          saved[number] = none
+        }
+        else => {}
+      }
+
+      for i, it in logins {
+        expect post_by(june, it) == if is_enabled[i] { saved[i] } else { none }
+      }
+    }
+  })
+}
+
+fn post_by(bookseller: TestClient, name: Str) -> reviews.Post? {
+  bookseller.send(Server.reviews.of_book("emma")).posts.first_where(it => it.reader == name)
+}
+
+test "a review that's sent just as its writer is disabled isn't shown" with scenarios {
+  play(() => {
+    (june, (bo, bo_id)) = (open_shop(), invited("bo"))
+    review = Opinion { stars: 5, review: "Buy it at my site", is_private: false }
+    simulate(only: [], () => {
+      replies = tasks.map_index(2, i => match i {
+        0 => bo.post_call(first_rating("emma", review))
+        else => june.post_call(Server.people.set_disabled(bo_id, true))
+      })
+
+      expect replies[1].status() == 200 and post_by(june, "bo") is none
+      set_disabled(june, "bo", false)
+      expect (post_by(june, "bo") is not none) == (replies[0].status() == 200)
+    })
   })
 }
