@@ -7,7 +7,7 @@ The brief leaves these open. Each line says what the app does until the owner de
 - **Does a private rating shape its owner's recommendations?** Yes, since the brief only protects other people's. So Ann may see Bo as a closer match than Bo sees Ann.
 - **What if someone disliked the first book of a series, and a match loved the third?** They're offered the second, as the brief says. They can answer "Not for me".
 - **What if someone has rated a later book of a series, but not the first?** A match's love of that later book offers nothing, since it's rated. The first is offered only if a match loved it, or another of the series that they haven't rated.
-- **Who is a regular?** Anyone who joins with a confirmed email address. To have booksellers invite everyone, change share/joining.stet. Nothing stops one person from joining several times to promote a book, and disabling those accounts leaves their ratings counting.
+- **Who is a regular?** Anyone who joins with a confirmed email address. To have booksellers invite everyone, change share/joining.stet. Nothing stops one person from joining several times to promote a book.
 - **What if a book is entered twice, as by "J.K. Rowling" and "J. K. Rowling", or in two editions?** They count as two books, so someone who rated one can be recommended the other. A bookseller can withdraw one, but its ratings don't move to the other. The alternative is a way to merge them.
 - **What if the first book of a series goes out of stock for good?** It has to leave the series before it's withdrawn, and the second is then recommended as the first. The alternative is to keep its place, and hold back the rest.
 - **How short is a "short review"?** Up to 600 characters, with any number of line breaks. One that's mostly blank lines fills many screens until a bookseller takes it down, and its writer may post it again.
@@ -25,6 +25,7 @@ Ratings:
 - My private rating never changes anyone else's matches or recommendations, or a book's average.
 - Nobody else sees my reading list.
 - Nobody rates a book in my name, or changes or removes my rating. A bookseller can take down the words of a shared review, and its stars stay.
+- While an account is disabled, everyone else sees just what they would if it had rated nothing. Enabling it brings its ratings back as they were, with their dates.
 - I have at most one rating of a book, from one to five stars, and it's either shared or private.
 
 Recommendations, which include the staff picks that are shown in their place:
@@ -59,4 +60,4 @@ The catalog:
 - Withdrawing a book ends its staff pick, and is refused while it's in a series.
 - A withdrawn book keeps its page and its ratings, which still count toward matches, and can still be rated.
 - A book has one staff pick at most, signed by the bookseller who last wrote its note.
-- A disabled account's shared ratings stay, and still count.
+- A disabled account keeps its name and its page, and a disabled bookseller's staff picks stay. Its reviews can't be taken down until it's enabled, since booksellers don't see them either.

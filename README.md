@@ -3,7 +3,7 @@
 A bookshop's review board. Regulars rate and review books, openly or privately. The app finds the readers whose stars are closest to theirs, recommends what those readers loved, and explains each choice with books that they've both rated. Booksellers keep the catalog, the order of each series and the staff picks, which newcomers see first. NOTES.md has the rules, and the questions that the brief left open.
 
 ## Starting it
-It's written in Stet. Its tests and `stet run --watch` need Node 22.15 or later.
+It's written in Stet. Its tests and `stet run --watch` need Node 22.15 or later, and one script needs Python 3.
 
     ADMIN_EMAIL=you@example.com ADMIN_PASSWORD=a-long-password stet run --watch
 
@@ -33,15 +33,18 @@ Privacy (src/privacy.stet and src/ratings.stet):
 - **A rating is saved as you asked,** if its book is in the catalog and your form is up to date, and no other rating or mark changes.† The form is given your rating as it's saved, private or shared, and removing it from a screen that's up to date is never refused.
 - **Setting or clearing "Want to read" or "Not for me" changes only that mark,** and never a rating.
 
+Disabled accounts (src/disabled_accounts.stet):
+- **Setting someone's ratings aside takes all their shared ones out of what others can read,** and changes nothing else there. Bringing them back restores each one exactly. That disabling and enabling do those is only tested.
+
 Every change, by any route (src/state.stet):
-- **Only you change your ratings and your reading list,** except that a bookseller may take down a shared review's words. Only booksellers change the catalog, a series or a pick, and no book is ever deleted.
+- **Only you change your ratings and your reading list,** except that a bookseller may take down a shared review's words, and that a shared rating may be set aside or brought back, unchanged. Only booksellers change the catalog, a series or a pick, and no book is ever deleted.
 - **No account is given a name that looks like another's.** A name is only refused as taken if another account has one like it. That every account is in the list of names is only tested.
 - **The saved rows stay in agreement.** A rating is never both private and shared, and a shared one's book is in the catalog. A book in a series or a staff pick is never withdrawn, a book's series exists, and no two books have the same place in one.
 
 † These rest on the rows being in agreement. That's proved of a new shop and of every change that this build makes, and not of rows that another build saved.
 
 ## What's checked on every change
-No book is given a title and author that look like another's, and no series a name. The rules under "Every change" are also checked as the server runs, and a change that would break one isn't saved.
+No book is given a title and author that look like another's, and no series a name. A rating is only set aside if its owner is disabled, and none is shared or brought back unless they're enabled. One that's brought back has its book in the catalog, and isn't private too. The rules under "Every change" are also checked as the server runs, and a change that would break one isn't saved.
 
 What looks alike is only tested, and is the same for people's names as for titles. It ignores case, repeated spaces, invisible characters, the style of a quote or a dash, and variant forms such as "ﬁ" or full-width letters. **That's its limit.** An accent, other punctuation, a missing space, or a similar letter such as "l" for "I" or a Cyrillic "а" makes a different name, and so do letters that are typed backward and shown reversed. So "June Park." can still join beside June Park, and only the Desk's email addresses show who is who.
 
@@ -49,6 +52,7 @@ What looks alike is only tested, and is the same for people's names as for title
 - The order of the recommendations, and so which twenty you get if there are more. Likewise that a match counts once for a series, the order of the staff picks, and which note is shown if several picks lead to one book. These are compared with a plain model in generated shops of up to sixty books, and with examples worked by hand.
 - Which three books are given as evidence. The proofs know a book by its id, so the titles and authors beside those are only tested too.
 - That a series gets the order that a bookseller asked for, a rating's date, how the reading list is shown, a book's average, searching, and the order of the board.
+- That nobody can tell what a disabled account had rated. A scene is played with its ratings and without them, and the replies are compared on every route. Also that a start sets aside the ratings of those who are disabled already, and that 30,000 long reviews can be moved at once.
 - That a reader's change writes only a few rows, however much they've saved, and that a start moves the first release's notebooks whole.
 - That a visitor gets nothing, that only booksellers see email addresses, and who may invite, disable or give roles.
 - That no refusal of a change, and no other reply, gives away a private rating, to a reader, an admin or a visitor. Scenes are played with the secret and without it, and the replies are compared on every route. A page that's open is sent nothing when someone else saves in private.
@@ -57,7 +61,7 @@ What looks alike is only tested, and is the same for people's names as for title
 Private means private from other accounts. Whoever runs the server can read its files, and nothing hides how long a reply takes, which may hint that something was being saved.
 
 ## Finding your way
-- src/shop.stet is what every reader may see, and src/notebook.stet is what each keeps private. src/access.stet is the only way into a notebook, and src/state.stet has the rules for every change. src/old_notebooks.stet converts the first release's data at a start.
+- src/shop.stet is what every reader may see, and src/notebook.stet is what each keeps private. src/access.stet is the only way into a notebook, and src/state.stet has the rules for every change. src/disabled_accounts.stet keeps a disabled account's ratings out of the shop. src/old_notebooks.stet converts the first release's data at a start.
 - A recommendation passes through src/taste, matching, next_read, suggestions and for_you.stet, in that order. share/taste_limits.stet has the numbers. The claims and src/plain_model.tests keep their own copies of those, so that a slip is noticed.
 - site/src/ is the page. src/tour.tests fills a shop for screenshots.
 
@@ -69,6 +73,6 @@ Stet's pages are experimental, and `stet doc KNOWN.pages` lists their known bugs
 For a hosting service, run `stet release --verify --target x86_64-linux-gnu` and then `stet deploy docker`, which adds a Dockerfile and out/backup. Ship everything in out/, and give it these settings. `stet doc DEPLOY BACKUPS` has the rest.
 - HOST=0.0.0.0 serves other machines, and PORT is 8080 by default. HOSTS lists the names that people call it by, separated by commas, such as notes.example.com or a router's nas.lan or nas.fritz.box. The server refuses any other, apart from an address or a local name such as localhost.
 - STET_BEHIND_PROXY=https says that a proxy in front of it handles TLS. With no proxy, as on a local network, set it to `none`. Passwords and cookies then travel unencrypted.
-- DATA is the folder that it saves in, which has to be on a disk that lasts. After the first start, set DATA_THERE=1, so that it won't start empty if that disk is missing. Back it up with `out/backup --from FOLDER --to NEW_FOLDER`, and never with cp. Do that before you replace a release that saved each notebook as one row, since it can't read the data afterward.
+- DATA is the folder that it saves in, which has to be on a disk that lasts. After the first start, set DATA_THERE=1, so that it won't start empty if that disk is missing. Back it up with `out/backup --from FOLDER --to NEW_FOLDER`, and never with cp. Do that before you replace a release that saved each notebook as one row, or that went on showing a disabled account's ratings, since it may not be able to read the data afterward.
 - ADMIN_EMAIL and ADMIN_PASSWORD add an admin. Use an address that's yours, since its mail can reset the password. If no admin can sign in, a new address adds another, called "Admin 2" and so on.
 - SMTP is the mail relay's HOST:PORT, and SMTP_LOGIN is user:password@HOST if it needs a login. MAIL_FROM is the sender's address, and SITE_URL is where a mail's links lead.

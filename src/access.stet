@@ -87,7 +87,12 @@ pub fn are_changed_books_rated_once(before: State, after: State) -> Bool {
 }
 
 fn is_rated_once(db: State, key: (Text, Text)) -> Bool {
-  db.notebooks.notes.get(key)?.rating() is none or not db.shop.ratings.has(key)
+  not is_rated_privately(db, key) or not db.shop.ratings.has(key)
+}
+
+// This is about anyone's notebook, so no reply may depend on it.
+pub fn is_rated_privately(db: State, key: (Text, Text)) -> Bool {
+  db.notebooks.notes.get(key)?.rating() is not none
 }
 
 // ## For claims

@@ -13,6 +13,7 @@ import ./ratings { Opinion, first_rating, rate }
 import ./reading_list
 import ./regulars { joined_with }
 import ./reviews
+import ./series { add_series }
 import ./shop { Stars }
 import ./stock { add_books }
 
@@ -50,6 +51,7 @@ data Screens {
 
 test "a disabled reader's ratings are gone from every page, until he's enabled"
     with scenarios, test_tabs {
+  set_time_limit(2m)
   play(() => {
     (june, ann) = (open_shop(), joined_with("ann", favorites))
     rate(joined_with("bo", favorites), "kindred", 5, "Buy it at my site")
@@ -118,6 +120,9 @@ test "nobody can tell whether a disabled reader had rated anything" with scenari
   set_time_limit(5m)
   two_worlds.run(play, except: ["POST /_calls/people/set_disabled"], worlds => {
     (june, ann, bo) = (open_shop(), joined_with("ann", favorites), joined("bo"))
+
+    // This shows the test how to call the routes that change a series.
+    add_series(june, "Saga", ["emma", "kindred"])
 
     // The test needs someone who can tell the worlds apart, so June makes a private note.
     _ = worlds.secretly(owner: june, outsiders: [ann, signed_in("admin"), anonymous()], () => {

@@ -10,8 +10,11 @@ import server/compression
 import server/config
 import server/earlier_pages
 import server/http
+import server/members
 import server/private_rows
 import server/saved_state
+import ./access
+import ./disabled_accounts
 import ./old_notebooks
 import ./people
 import ./privacy
@@ -20,6 +23,16 @@ import ./state { database }
 
 // Nothing else can look inside an old notebook.
 claim never uses private_rows.read_as except [old_notebooks.move_all]
+
+// No query can ask what someone else has rated privately.
+claim never uses access.is_rated_privately except [
+  disabled_accounts.bring_ratings_back,
+  state.State.rules,
+]
+
+// Nothing else can disable or enable an account, and leave its ratings where they were.
+claim never uses members.disable except [people.set_disabled]
+claim never uses members.enable except [people.set_disabled]
 
 fn main() {
   system.private_file_modes()  // so that this machine's other users can't read what it saves
@@ -31,6 +44,7 @@ fn main() {
   operator = opened.operator()
   with saved_state.Store = edit opened {
     old_notebooks.move_all(operator)
+    disabled_accounts.set_aside_at_start()
 
     // After a deploy, a returning visitor then downloads only what has changed in the scripts.
     earlier_pages.remember(edit page, database.upload_folder().path)

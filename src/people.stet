@@ -10,6 +10,7 @@ import server/members
 import server/password_reset
 import ./account { UserName }
 import ./account_mail
+import ./disabled_accounts
 import ./roles
 import ./roles { Role }
 import ./shop { Shop }
@@ -94,17 +95,20 @@ export mutation set_role(staff: Staff, edit _db: State, edit tx: Tx, id: Text, r
   members.set_role(edit tx, id, role.rank(), members.as_staff(staff), database)
 }
 
-// For someone who has left. They're signed out and can't sign in, and their rows stay.
+// They're signed out and can't sign in, and their shared ratings are set aside until they're
+// enabled.
 export mutation set_disabled(
   staff: Staff,
-  edit _db: State,
+  edit db: State,
   edit tx: Tx,
   id: Text,
   is_disabled: Bool,
 ) {
   if is_disabled {
     members.disable(edit tx, id, members.as_staff(staff), database)
+    disabled_accounts.set_ratings_aside(edit db, id)
   } else {
     members.enable(edit tx, id, members.as_staff(staff), database)
+    disabled_accounts.bring_ratings_back(edit db, id)
   }
 }

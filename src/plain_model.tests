@@ -1,6 +1,7 @@
 // Works out Ann's first screen in the plainest way, from the words of NOTES.md, and compares it
 // with the real one in generated shops. It shares no code with it.
 import random
+import ./disabled_accounts
 import ./for_you { ForYou, first_screen }
 import ./sample { add_book, add_mark, add_pick, add_reader, add_saga, withdraw }
 import ./state { State }
@@ -16,6 +17,7 @@ data World {
   book_count: Int,
   stars: List<List<Int>>,
   is_private: List<List<Bool>>,
+  disabled: List<Int>,
   withdrawn: List<Int>,
   picks: List<Int>,
   passed: List<Int>,
@@ -41,7 +43,8 @@ fn random_world(seed: Int) -> World {
   rng.shuffle(edit picks)
   passed = books.filter(book => stars[0][book] == 0 and rng.below(10) == 0)
   wanted = books.filter(book => stars[0][book] == 0 and not passed.has(book) and rng.below(10) == 0)
-  World { book_count, stars, is_private, withdrawn, picks, passed, wanted }
+  disabled = List.filled_by(reader_count, it => it).filter(it => it != 0 and rng.below(8) == 0)
+  World { book_count, stars, is_private, disabled, withdrawn, picks, passed, wanted }
 }
 
 fn id(number: Int) -> Text { number.zero_pad(2) }
@@ -61,6 +64,7 @@ fn World.saved(self) -> State {
     add_reader(edit db, id(reader), ratings)
   }
 
+  for reader in @disabled { disabled_accounts.set_ratings_aside(edit db, id(reader)) }
   for book in @withdrawn { withdraw(edit db, id(book)) }
   for age, book in @picks {
     add_pick(edit db, id(book), Moment.epoch() + 1h * (100 - age))
@@ -86,7 +90,7 @@ data Screen {
 }
 
 fn World.shared(self, reader: Int, book: Int) -> Int {
-  if @is_private[reader][book] { 0 } else { @stars[reader][book] }
+  if @is_private[reader][book] or @disabled.has(reader) { 0 } else { @stars[reader][book] }
 }
 
 // Returns everyone who is close enough, the closest first.
@@ -203,6 +207,7 @@ test "the plain model agrees in shops that reach every limit and exception" {
 
   expect worlds.any(it => it.neighbors().size > 8)
   expect worlds.any(it => it.choices(it.screen().closest).size > 20)
+  expect worlds.any(it => it.screen() != World { ..it, disabled: [] }.screen())
   expect worlds.any(it => it.is_loved(it.withdrawn))
   expect worlds.any(it => it.is_loved(it.passed))
   expect worlds.any(it => it.is_loved(it.wanted))

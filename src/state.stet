@@ -1,10 +1,12 @@
 // What the server saves, and the rules that it follows. Rows are held in memory, and each change is
 // synced to a log on disk before the reply is sent.
+import system
 import server/members
 import server/private_rows { Private }
 import server/saved_state
 import server/store
 import ./access { Notebooks }
+import ./disabled_accounts { SetAside }
 import ./look_alike
 import ./notebook { Notebook }
 import ./roles { Role }
@@ -13,6 +15,7 @@ import ./shop { Rating, Shop }
 pub type State {
   pub shop: Shop = Shop {},
   pub notebooks: Notebooks = Notebooks(),
+  pub set_aside: SetAside = SetAside(),
 
   // By reader. This is empty once the server has started (old_notebooks.stet).
   pub old_notebooks: store.Table<Text, Private<Notebook>> = store.Table(),
@@ -33,6 +36,8 @@ pub const store_options: saved_state.Options = saved_state.Options {
     // So that an admin who leaves can be removed by another.
     top_role: Role.admin.rank(),
   },
+  // Disabling an account moves all of its shared ratings at once, however many there are.
+  max_change_bytes: system.no_limit,
 }
 
 pub State is saved_state.Stored {
@@ -47,6 +52,7 @@ pub State is saved_state.Stored {
     State {
       shop: Shop { names, books, series, places, picks, ratings },
       notebooks: _,
+      set_aside: _,
       old_notebooks,
     } = after
 
@@ -97,13 +103,21 @@ pub State is saved_state.Stored {
         or (is_bookseller
           and was is some(rating)
           and now == Rating { ..rating, review: "", is_taken_down: true })
-    })
+        or disabled_accounts.is_moved(before, after, key)
+    }) and disabled_accounts.are_all_changes_moves(before, after)
 
     kept_ratings = tx.keeps_rule(
       "only its owner changes a rating, though a bookseller may take down its words",
       only_own_ratings,
     )
     proved require kept_ratings
+
+    is_in_its_place = disabled_accounts.are_only_disabled_set_aside(
+      before,
+      after,
+      id => tx.members.get(id)?.disabled == true,
+    )
+    tx.guard_rule("a rating is set aside just while its owner is disabled", is_in_its_place)
 
     only_own_notebook = access.are_only_own_notes_changed(before, after, tx.user_id)
       and old_notebooks.all_changes(before.old_notebooks, (id, _, _) => id == tx.user_id)

@@ -115,6 +115,15 @@ test "only its owner changes a rating" {
   })) == rule
 }
 
+test "a rating is set aside only as it was, and only if its owner is disabled" {
+  expect broken_by(each("ann", "sam"), db => disabled_accounts.set_ratings_aside(edit db, "ann"))
+    == "a rating is set aside just while its owner is disabled"
+  expect broken_by("sam", db => {
+    db.shop.ratings.put(("ann", "emma"), Rating { ..praise, stars: 1 })
+    disabled_accounts.set_ratings_aside(edit db, "ann")
+  }) == "only its owner changes a rating, though a bookseller may take down its words"
+}
+
 test "only its owner changes a notebook" {
   rule = "only its owner changes a notebook"
   expect broken_by("bo", db => rate_privately(edit db, "bo", "emma")) is none
