@@ -168,3 +168,45 @@ test "a bookseller's new order changes which book stands in for a sequel" with s
     expect recommended_to(ann) == ["seth"]
   })
 }
+
+// Ann's only match loves the third book, and the second is a staff pick. Returns the bookseller and
+// Ann.
+fn offer_saga() -> (TestClient, TestClient) {
+  sam = open_shop()
+  pick(sam, "abel", "The middle.")
+  _ = joined_with("bo", "ada 5, dune 5, emma 1, seth 5")
+  ann = joined_with("ann", "ada 5, dune 5, emma 1")
+  expect recommended_to(ann) == ["cain"]
+  (sam, ann)
+}
+
+test "a withdrawn first book holds back its series, until it's rated or brought back"
+    with scenarios, test_tabs {
+  play(() => {
+    (sam, ann) = offer_saga()
+    sam.send(Server.stock.set_withdrawn("cain", true))
+    tab = ann.open_tab("/")
+    expect offered(tab).is_empty()
+
+    if each(false, true) {
+      sam.send(Server.stock.set_withdrawn("cain", false))
+      expect recommended_to(ann) == ["cain"]
+    } else {
+      rate(ann, "cain", 3, is_private: true)
+      tab.reload()
+      expect recommended_to(ann) == ["abel"] and tab.texts(css(".eyebrow")) == ["Saga, book 2"]
+    }
+  })
+}
+
+test "a withdrawn sequel leads to an earlier book if it's loved, but its pick ends" with scenarios {
+  play(() => {
+    (sam, ann) = offer_saga()
+    sam.send(Server.stock.set_withdrawn("seth", true))
+    expect recommended_to(ann) == ["cain"]
+
+    expect sam.send(Server.for_you.page()).picks.map(it => it.offer.book.id) == ["cain"]
+    sam.send(Server.stock.set_withdrawn("abel", true))
+    expect sam.send(Server.for_you.page()).picks.is_empty()
+  })
+}

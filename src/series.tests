@@ -1,6 +1,6 @@
 import tasks
 import test_tabs { css }
-import server/scenarios { TestClient, wait }
+import server/scenarios { TestClient, becomes_true, wait }
 import ./account { joined, signed_in }
 import ./main { play }
 import ./stock { add_books }
@@ -64,11 +64,9 @@ test "of two series that claim a book at once, one gets it" with scenarios {
   })
 }
 
-test "a series has no withdrawn book, and a name of its own" with scenarios {
+test "a series takes no withdrawn book, and has a name of its own" with scenarios {
   play(() => {
     sam = with_saga()
-    expect sam.send(Server.stock.set_withdrawn("cain", true)) fails e
-      and e.message == "Take Cain out of its series before you withdraw it."
     sam.send(Server.stock.set_withdrawn("emma", true))
     expect sam.send(Server.series.add_book("saga", "emma")) fails e
       and e.message == "Emma has been withdrawn."
@@ -134,5 +132,27 @@ test "a bookseller shortens, renames and deletes a series" with scenarios, test_
     tab.click("Delete")
     expect tab.has_text(css(".empty"), "No series yet.")
     expect sam.send(Server.catalog.book("seth")).series is none
+  })
+}
+
+test "a withdrawn book keeps its place, and is marked at the desk" with scenarios, test_tabs {
+  play(() => {
+    sam = with_saga()
+    (desk, page) = (sam.open_tab("/desk/series"), sam.open_tab("/books/cain"))
+    page.click("Withdraw")
+    page.click("Withdraw it")
+    expect becomes_true(
+      5s,
+      () => desk.texts(css(".entry")) == ["1. Cain Withdrawn", "2. Abel", "3. Seth"],
+    )
+    expect sam.open_tab("/books/abel").is_visible("Book 2 of 3 in Saga")
+
+    sam.send(Server.series.add_book("saga", "emma"))
+    sam.send(Server.series.move_book("saga", "cain", "seth"))
+    page.click("Bring it back")
+    expect becomes_true(
+      5s,
+      () => desk.texts(css(".entry")) == ["1. Abel", "2. Cain", "3. Seth", "4. Emma"],
+    )
   })
 }
