@@ -38,7 +38,7 @@ fn random_world(seed: Int) -> World {
   })
 
   is_private = List.filled_by(reader_count, _ => books.map(_ => rng.below(6) == 0))
-  withdrawn = books.filter(book => not sagas.any(it => it.has(book)) and rng.below(8) == 0)
+  withdrawn = books.filter(_ => rng.below(8) == 0)
   var picks = books.filter(book => not withdrawn.has(book) and rng.below(3) == 0)
   rng.shuffle(edit picks)
   passed = books.filter(book => stars[0][book] == 0 and rng.below(10) == 0)
@@ -209,6 +209,11 @@ test "the plain model agrees in shops that reach every limit and exception" {
   expect worlds.any(it => it.choices(it.screen().closest).size > 20)
   expect worlds.any(it => it.screen() != World { ..it, disabled: [] }.screen())
   expect worlds.any(it => it.is_loved(it.withdrawn))
+  expect worlds.any(it => it.is_loved(it.held_back()))
+  expect worlds.any(
+    it => it.is_loved(it.withdrawn.filter(book => it.replacement(book) is not none))
+  )
+  expect worlds.any(it => it.picks.any(book => it.held_back().has(book)))
   expect worlds.any(it => it.is_loved(it.passed))
   expect worlds.any(it => it.is_loved(it.wanted))
 
@@ -222,4 +227,13 @@ test "the plain model agrees in shops that reach every limit and exception" {
 fn World.is_loved(self, books: [Int]) -> Bool {
   @screen().closest
     .any(it => books.any(book => @stars[0][book] == 0 and @shared(it.reader, book) >= 4))
+}
+
+// Returns the listed books of each series whose next book for Ann is withdrawn.
+fn World.held_back(self) -> List<Int> {
+  sagas
+    .filter(
+      saga => saga.first_where(it => @stars[0][it] == 0) is some(next) and @withdrawn.has(next)
+    )
+    .flat_map(saga => saga.filter(it => not @withdrawn.has(it)))
 }

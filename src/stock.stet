@@ -52,6 +52,11 @@ export mutation update(_: Staff, edit db: State, id: Text, change: Edit<Details>
 
 // There's no deleting. That would either destroy private ratings, or give them away by refusing.
 export mutation set_withdrawn(_: Staff, edit db: State, id: Text, is_withdrawn: Bool) {
+  // Any book can be withdrawn or brought back, and no series changes.
+  claim succeeds == ((old db).shop.books.row(id) is not none)
+  claim if succeeds { db.shop.books.row(id)?.is_withdrawn == is_withdrawn }
+  claim identical(db.shop.places, (old db).shop.places)
+
   book = db.shop.book(id)
   if is_withdrawn and db.shop.places.has(id) {
     fail calls.invalid("Take {book.title} out of its series before you withdraw it.")
