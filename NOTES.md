@@ -9,7 +9,6 @@ The brief leaves these open. Each line says what the app does until the owner de
 - **What if someone has rated a later book of a series, but not the first?** A match's love of that later book offers nothing, since it's rated. The first is offered only if a match loved it, or another of the series that they haven't rated.
 - **Who is a regular?** Anyone who joins with a confirmed email address. To have booksellers invite everyone, change share/joining.stet. Nothing stops one person from joining several times to promote a book.
 - **What if a book is entered twice, as by "J.K. Rowling" and "J. K. Rowling", or in two editions?** They count as two books, so someone who rated one can be recommended the other. A bookseller can withdraw one, but its ratings don't move to the other. The alternative is a way to merge them.
-- **What if the first book of a series goes out of stock for good?** It has to leave the series before it's withdrawn, and the second is then recommended as the first. The alternative is to keep its place, and hold back the rest.
 - **How short is a "short review"?** Up to 600 characters, with any number of line breaks. One that's mostly blank lines fills many screens until a bookseller takes it down, and its writer may post it again.
 
 ## Rules that always hold
@@ -30,7 +29,7 @@ Ratings:
 
 Recommendations, which include the staff picks that are shown in their place:
 - I'm never recommended a book that I've rated, even privately.
-- I'm never recommended a book in a series until I've rated all those before it. I get the first one that I haven't rated instead.
+- I'm never recommended a book in a series until I've rated all those before it, withdrawn or not. I get the first one that I haven't rated instead.
 - I'm never compared with someone on fewer than three different books.
 - Each recommendation from other readers names the matches who loved it, and books that we both rated.
 - Until I've rated three books, I see staff picks.
@@ -40,7 +39,7 @@ The catalog:
 - A book is never deleted, so no rating loses its book. It can be withdrawn, and brought back.
 - No book is given another's title and author, and no series another's name. That ignores case, repeated spaces, invisible characters, and the style of a quote or a dash.
 - A book has at most one place in one series, and no two books have the same place.
-- A withdrawn book is neither in a series nor a staff pick.
+- A withdrawn book isn't a staff pick, and can't be added to a series.
 
 ## Other rules
 - Someone who is joining is only told that a name is taken once they've given the right code, which still works with another name.
@@ -57,7 +56,8 @@ The catalog:
 - The board has the shared ratings that have words, newest first. Changing a rating gives it a new date.
 - What I type in a rating isn't kept on the device, so a reload before Save loses it.
 - Rating a book takes it off my reading list, or clears its "Not for me".
-- Withdrawing a book ends its staff pick, and is refused while it's in a series.
+- Withdrawing a book ends its staff pick. It keeps its place and its number in a series, and is marked in the Desk's list of series.
+- If the first book of a series that I haven't rated is withdrawn, I'm offered nothing from that series, by a match or a staff pick, until I rate it or it's brought back. A match's love of a withdrawn sequel still leads to an earlier book.
 - A withdrawn book keeps its page and its ratings, which still count toward matches, and can still be rated.
 - A book has one staff pick at most, signed by the bookseller who last wrote its note.
 - A disabled account keeps its name and its page, and a disabled bookseller's staff picks stay. Its reviews can't be taken down until it's enabled, since booksellers don't see them either.

@@ -17,10 +17,10 @@ Open http://127.0.0.1:8081 and sign in with those. At the Desk, add books and se
 These hold of the server's replies and changes, for any call that returns and doesn't panic. They assume that Stet's store and sign-in work as documented.
 
 Recommendations (src/promises.stet):
-- **No book that you've rated is recommended to you,** even if you rated it privately. Nor is one that follows a book you haven't rated in its series, one that's withdrawn, or one that you've turned down. That covers the staff picks on your first screen too, and no book is offered twice.
+- **No book that you've rated is recommended to you,** even if you rated it privately. Nor is one that follows a book you haven't rated in its series, even a withdrawn one. Nor is one that's withdrawn itself, or one that you've turned down. That covers the staff picks on your first screen too, and no book is offered twice.
 - **A later book is replaced, and not just dropped.** If one of your closest matches loved a book that you haven't rated, you're recommended it in their name, or else the first of its series that you haven't rated. It's only missing if that book is withdrawn or turned down, or you already have twenty, which is the most.†
 - **Each recommendation has a true reason.** One of your closest matches has shared four or five stars for that book or a sequel. The evidence is three different books that you both rated, with the stars that are shown.
-- **Until you've rated three different books, you have no matches, and you get staff picks.** So does anyone with no recommendations. Each is a bookseller's real pick with their note, or the book that replaces it. No pick that you haven't rated is missing, unless you've turned down the book that it leads to.†
+- **Until you've rated three different books, you have no matches, and you get staff picks.** So does anyone with no recommendations. Each is a bookseller's real pick with their note, or the book that replaces it. No pick that you haven't rated is missing, unless the book that it leads to is withdrawn or turned down.†
 - **Your first screen and the list of regulars are never refused,** once you're signed in.†
 
 Matches (src/matching_rules.stet and src/regulars.stet):
@@ -33,18 +33,21 @@ Privacy (src/privacy.stet and src/ratings.stet):
 - **A rating is saved as you asked,** if its book is in the catalog and your form is up to date, and no other rating or mark changes.† The form is given your rating as it's saved, private or shared, and removing it from a screen that's up to date is never refused.
 - **Setting or clearing "Want to read" or "Not for me" changes only that mark,** and never a rating.
 
+The catalog (src/stock.stet):
+- **Any book can be withdrawn or brought back,** and every book keeps its place in its series.
+
 Disabled accounts (src/disabled_accounts.stet):
 - **Setting someone's ratings aside takes all their shared ones out of what others can read,** and changes nothing else there. Bringing them back restores each one exactly. That disabling and enabling do those is only tested.
 
 Every change, by any route (src/state.stet):
 - **Only you change your ratings and your reading list,** except that a bookseller may take down a shared review's words, and that a shared rating may be set aside or brought back, unchanged. Only booksellers change the catalog, a series or a pick, and no book is ever deleted.
 - **No account is given a name that looks like another's.** A name is only refused as taken if another account has one like it. That every account is in the list of names is only tested.
-- **The saved rows stay in agreement.** A rating is never both private and shared, and a shared one's book is in the catalog. A book in a series or a staff pick is never withdrawn, a book's series exists, and no two books have the same place in one.
+- **The saved rows stay in agreement.** A rating is never both private and shared, and a shared one's book is in the catalog. A staff pick is never withdrawn, a series' books are in the catalog, a book's series exists, and no two books have the same place in one.
 
 † These rest on the rows being in agreement. That's proved of a new shop and of every change that this build makes, and not of rows that another build saved.
 
 ## What's checked on every change
-No book is given a title and author that look like another's, and no series a name. A rating is only set aside if its owner is disabled, and none is shared or brought back unless they're enabled. One that's brought back has its book in the catalog, and isn't private too. The rules under "Every change" are also checked as the server runs, and a change that would break one isn't saved.
+No book is given a title and author that look like another's, and no series a name. A withdrawn book isn't added to a series. A rating is only set aside if its owner is disabled, and none is shared or brought back unless they're enabled. One that's brought back has its book in the catalog, and isn't private too. The rules under "Every change" are also checked as the server runs, and a change that would break one isn't saved.
 
 What looks alike is only tested, and is the same for people's names as for titles. It ignores case, repeated spaces, invisible characters, the style of a quote or a dash, and variant forms such as "ﬁ" or full-width letters. **That's its limit.** An accent, other punctuation, a missing space, or a similar letter such as "l" for "I" or a Cyrillic "а" makes a different name, and so do letters that are typed backward and shown reversed. So "June Park." can still join beside June Park, and only the Desk's email addresses show who is who.
 

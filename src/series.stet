@@ -8,11 +8,18 @@ import ./shop { Place, Series, SeriesName, Shop }
 import ./slug
 import ./state { State }
 
-pub data SeriesOrder { key id: Text, name: SeriesName, books: List<Jacket> }
+pub data SeriesOrder {
+  key id: Text,
+  name: SeriesName,
+  books: List<Jacket>,
+  withdrawn_ids: List<Text>,
+}
 
 fn order_of(shop: Shop, id: Str) -> SeriesOrder {
-  books = shop.books_in(id).map(book_id => jacket(shop, book_id))
-  SeriesOrder { id, name: shop.series_with(id).name, books }
+  book_ids = shop.books_in(id)
+  books = book_ids.map(book_id => jacket(shop, book_id))
+  withdrawn_ids = book_ids.filter(book_id => not shop.is_listed(book_id))
+  SeriesOrder { id, name: shop.series_with(id).name, books, withdrawn_ids }
 }
 
 export query list(_: Staff, db: State) -> List<SeriesOrder> {

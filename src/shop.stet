@@ -190,7 +190,7 @@ pub spec fn Shop.is_valid(self) -> Bool {
     })
     and every id: Text {
       if @places.row(id) is some(place) {
-        @books.row(id)?.is_withdrawn == false and @series.row(place.series_id) is not none
+        @books.row(id) is not none and @series.row(place.series_id) is not none
       }
     }
 }

@@ -86,6 +86,12 @@ pub State is saved_state.Stored {
     kept_books = tx.keeps_rule("a book is never deleted", no_book_is_deleted)
     proved require kept_books
 
+    joins_only_if_listed = places.all_changes(before.shop.places, (id, was, now) => {
+      now is none or now?.series_id == was?.series_id or books.get(id)?.is_withdrawn != true
+    })
+
+    tx.guard_rule("a withdrawn book isn't added to a series", joins_only_if_listed)
+
     are_names_new = books.all_new_values(
       before.shop.books,
       it => it.name_key(),
@@ -149,24 +155,25 @@ pub State is saved_state.Stored {
 
     checks.guard_rule("a book's series exists", series_exists)
 
-    // Otherwise a reader could be sent to a book that can't be recommended.
-    is_listed_if_used = places.all_changes(
-      before.shop.places,
-      (id, _, _) => is_listed_or_unused(after.shop, id),
-    )
-      and picks.all_changes(before.shop.picks, (id, _, _) => is_listed_or_unused(after.shop, id))
-      and books.all_changes(before.shop.books, (id, _, _) => is_listed_or_unused(after.shop, id))
-    checks.guard_rule("a staff pick or a book in a series is listed", is_listed_if_used)
+    is_listed_if_picked = picks.all_changes(
+      before.shop.picks,
+      (id, _, _) => is_listed_or_unpicked(after.shop, id),
+    ) and books.all_changes(before.shop.books, (id, _, _) => is_listed_or_unpicked(after.shop, id))
+    checks.guard_rule("a staff pick is listed", is_listed_if_picked)
 
     // A rule above stops a book from being deleted.
     book_exists =
       ratings.all_changes(before.shop.ratings, (key, _, row) => row is none or books.has(key.1))
     checks.guard_rule("a shared rating's book is in the catalog", book_exists)
+
+    placed_book_exists =
+      places.all_changes(before.shop.places, (id, _, place) => place is none or books.has(id))
+    checks.guard_rule("a book in a series is in the catalog", placed_book_exists)
   }
 }
 
-fn is_listed_or_unused(shop: Shop, book_id: Str) -> Bool {
-  shop.is_listed(book_id) or not (shop.places.has(book_id) or shop.picks.has(book_id))
+fn is_listed_or_unpicked(shop: Shop, book_id: Str) -> Bool {
+  shop.is_listed(book_id) or not shop.picks.has(book_id)
 }
 
 pub spec fn State.private_rating(self, reader_id: Text, book_id: Text) -> Rating? {

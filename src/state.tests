@@ -85,14 +85,34 @@ test "a book's series exists" {
     == rule
 }
 
-test "a staff pick or a book in a series is listed" {
-  (rule, withdrawn) =
-    ("a staff pick or a book in a series is listed", Book { ..novel("Gone"), is_withdrawn: true })
+const withdrawn = Book { ..novel("Gone"), is_withdrawn: true }
+
+const second_place = Place { series_id: "sands", number: 2 }
+
+test "a staff pick is listed" {
+  rule = "a staff pick is listed"
   expect broken_by("sam", db => db.shop.books.put("emma", withdrawn)) is none
-  expect broken_by("sam", db => db.shop.books.put("dune", withdrawn)) == rule
   expect broken_by("sam", db => db.shop.picks.put("no", sams_pick)) == rule
-  expect broken_by("sam", db => db.shop.places.put("no", Place { series_id: "sands", number: 2 }))
-    == rule
+  expect broken_by("sam", db => {
+    db.shop.picks.put("emma", sams_pick)
+    db.shop.books.put("emma", withdrawn)
+  }) == rule
+}
+
+test "a book in a series is in the catalog" {
+  expect broken_by("sam", db => db.shop.places.put("no", second_place))
+    == "a book in a series is in the catalog"
+}
+
+test "a withdrawn book can stay and move in its series, but isn't added to one" {
+  expect broken_by("sam", db => withdraw_into_second_place(edit db, "dune")) is none
+  expect broken_by("sam", db => withdraw_into_second_place(edit db, "emma"))
+    == "a withdrawn book isn't added to a series"
+}
+
+fn withdraw_into_second_place(edit db: State, book_id: Str) {
+  db.shop.books.put(book_id, withdrawn)
+  db.shop.places.put(book_id, second_place)
 }
 
 test "a shared rating's book is in the catalog" {

@@ -58,10 +58,6 @@ export mutation set_withdrawn(_: Staff, edit db: State, id: Text, is_withdrawn: 
   claim identical(db.shop.places, (old db).shop.places)
 
   book = db.shop.book(id)
-  if is_withdrawn and db.shop.places.has(id) {
-    fail calls.invalid("Take {book.title} out of its series before you withdraw it.")
-  }
-
   if is_withdrawn { db.shop.picks.remove(id) }
   db.shop.books.put(id, Book { ..book, is_withdrawn })
 }

@@ -82,7 +82,10 @@ view BookOrder(order: SeriesOrder) {
     on.move={Server.series.move_book(order.id, value.id, value.before)}
   >
     view row(book) {
-      <span class="entry">"{(@books.find(book) else 0) + 1}. {book.title}"</span>
+      <span class="entry">
+        "{(@books.find(book) else 0) + 1}. {book.title}"
+        if order.withdrawn_ids.has(book.id) { " "<span class="badge">"Withdrawn"</span> }
+      </span>
       <button
         class="ghost icon small"
         aria-label="Take out {book.title}"
