@@ -1,8 +1,9 @@
-import test_tabs { css }
+import test_tabs { BrowserTab, css }
 import server/scenarios { becomes_true, wait }
 import ./account { joined, signed_in }
 import ./main { play }
 import ./ratings { rate }
+import ./regulars { joined_with }
 import ./stock { add_books }
 
 test "a book's figures count just its shared ratings, even for their owner"
@@ -92,5 +93,38 @@ test "a review isn't taken down by a reader, or once it's rewritten or private"
     expect sam.send(taking_down) fails e and e.code == "changed_elsewhere"
     rate(ann, "emma", 2, "Something rude.", is_private: true)
     expect sam.send(taking_down) fails e and e.message == "That review is no longer shared."
+  })
+}
+
+// Returns how many lines each review on the page takes up, in a browser that lays them out.
+fn line_counts(tab: BrowserTab, line_height: F64) -> List<Int?> {
+  tab.bounding_boxes(css(".review")).map(box => (box.height / line_height).round().to_int())
+}
+
+test "a review's blank lines show as one, and its breaks after the tenth as spaces"
+    with scenarios, test_tabs {
+  set_time_limit(2m)
+  play(() => {
+    add_books(signed_in("admin"), ["Ada", "Dune", "Emma", "Kim"])
+    (ann, bo) =
+      (joined_with("ann", "ada 5, dune 5, emma 5"), joined_with("bo", "ada 5, dune 5, emma 5"))
+    rate(bo, "kim", 5, "One line")
+    tab = ann.open_tab("/board")
+    line_height = tab.bounding_box(css(".review")).height
+
+    numbers = List.filled_by(20, i => "{i + 1}").join("\n")
+    (review, line_count, last_line) =
+      each(("a{"\n".repeat(598)}b", 3, "\nb"), (numbers, 11, "\n11 12 13 14 15 16 17 18 19 20"))
+    rate(bo, "kim", 5, review)
+    bo_id = ann.send(Server.regulars.list()).closest[0].id
+    for address in ["/board", "/books/kim", "/regulars/{bo_id}", "/"] {
+      tab.visit(address)
+      expect line_counts(tab, line_height) == [line_count] and tab.screen().contains(last_line)
+    }
+
+    own = bo.open_tab("/books/kim")
+    expect line_counts(own, line_height) == [line_count, line_count]
+    own.click("Change")
+    expect own.value("Your review") == review
   })
 }
