@@ -1,3 +1,4 @@
+import random
 import test_tabs { BrowserTab, css }
 import server/scenarios { becomes_true, wait }
 import ./account { joined, signed_in }
@@ -126,5 +127,52 @@ test "a review's blank lines show as one, and its breaks after the tenth as spac
     expect line_counts(own, line_height) == [line_count, line_count]
     own.click("Change")
     expect own.value("Your review") == review
+  })
+}
+
+const line_breaks = ["\n", "\r\n", "\r", "\u{b}", "\u{c}", "\u{85}", "\u{2028}", "\u{2029}"]
+const blanks = ["", "", " ", " \t ", "\u{a0}", "\u{3000}"]
+
+// Returns a review of up to twelve x's, with line breaks before each and after the last, and how
+// many lines it should take up.
+fn drawn_review(seed: Int) -> (Text, Int) {
+  var rng = random.new(seed)
+  line_break = line_breaks[rng.below(line_breaks.size)]
+  word_count = 1 + rng.below(12)
+  var review = "", line_count = 1
+  for at in 0..=word_count {
+    break_count = [0, 1, 1, 2, 3, 7][rng.below(6)]
+    for _ in 0..break_count { review += "{blanks[rng.below(blanks.size)]}{line_break}" }
+    if at == word_count { break }
+    review += "x"
+    line_count += min(break_count, if at == 0 { 1 } else { 2 })
+  }
+
+  (review, min(line_count, 11))
+}
+
+test "any review keeps its words and its paragraphs, within eleven lines"
+    with scenarios, test_tabs {
+  set_time_limit(2m)
+  play(() => {
+    sam = signed_in("admin")
+    add_books(sam, List.filled_by(54, i => "{i}"))
+    rate(sam, "0", 3, "One line")
+    tab = sam.open_tab("/board")
+    line_height = tab.bounding_box(css(".review")).height
+
+    drawn = List.filled_by(54, seed => drawn_review(seed))
+    for i, (review, _) in reverse drawn {
+      wait(1s)
+      rate(sam, "{i}", 3, review)
+    }
+
+    tab.reload()
+    for page in drawn.chunks(18) {
+      expect line_counts(tab, line_height) == page.map(it => some(it.1))
+      expect tab.texts(css(".review")).map(text => text.count("x"))
+        == page.map(it => it.0.count("x"))
+      if tab.is_visible("Older reviews") { tab.click("Older reviews") }
+    }
   })
 }
