@@ -9,7 +9,6 @@ The brief leaves these open. Each line says what the app does until the owner de
 - **What if someone has rated a later book of a series, but not the first?** A match's love of that later book offers nothing, since it's rated. The first is offered only if a match loved it, or another of the series that they haven't rated.
 - **Who is a regular?** Anyone who joins with a confirmed email address. To have booksellers invite everyone, change share/joining.stet. Nothing stops one person from joining several times to promote a book.
 - **What if a book is entered twice, as by "J.K. Rowling" and "J. K. Rowling", or in two editions?** They count as two books, so someone who rated one can be recommended the other. A bookseller can withdraw one, but its ratings don't move to the other. The alternative is a way to merge them.
-- **How short is a "short review"?** Up to 600 characters, with any number of line breaks. One that's mostly blank lines fills many screens until a bookseller takes it down, and its writer may post it again.
 
 ## Rules that always hold
 Who may do what:
@@ -54,6 +53,7 @@ The catalog:
 - Staff picks are shown newest first. A book that several picks lead to is offered once, with its own note if it has one, and otherwise with the newest.
 - "Not for me" on a book in a series also holds back the later ones.
 - The board has the shared ratings that have words, newest first. Changing a rating gives it a new date.
+- A review has up to 600 characters. Wherever it's shown, several blank lines in a row show as one, and then the line breaks after the tenth show as spaces. A line of only spaces is blank. The saved words don't change, and the writer's form has them as they were typed.
 - What I type in a rating isn't kept on the device, so a reload before Save loses it.
 - Rating a book takes it off my reading list, or clears its "Not for me".
 - Withdrawing a book ends its staff pick. It keeps its place and its number in a series, and is marked in the Desk's list of series.

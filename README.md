@@ -59,7 +59,7 @@ What looks alike is only tested, and is the same for people's names as for title
 - That a reader's change writes only a few rows, however much they've saved, and that a start moves the first release's notebooks whole.
 - That a visitor gets nothing, that only booksellers see email addresses, and who may invite, disable or give roles.
 - That no refusal of a change, and no other reply, gives away a private rating, to a reader, an admin or a visitor. Scenes are played with the secret and without it, and the replies are compared on every route. A page that's open is sent nothing when someone else saves in private.
-- All that the page shows, and what happens with two people at once, an old screen, a lost reply or a crash. The server sends a sequel's review, and it's the page that leaves it out.
+- All that the page shows, including how a review's line breaks are folded, and what happens with two people at once, an old screen, a lost reply or a crash. The server sends a sequel's review, and it's the page that leaves it out.
 
 Private means private from other accounts. Whoever runs the server can read its files, and nothing hides how long a reply takes, which may hint that something was being saved.
 

@@ -16,7 +16,6 @@ h1 { font-size: 2.1rem; letter-spacing: -.01em }
 h2 { font-size: 1.45rem }
 .brand { font: 700 1.35rem var(--font-heading); color: var(--primary-text) }
 .eyebrow { color: var(--primary-text); font-size: .78rem; font-weight: 600; letter-spacing: .08em; text-decoration: none; text-transform: uppercase }
-.review { font: 1.1rem/1.45 var(--font-heading); white-space: pre-line; overflow-wrap: anywhere }
 .cards { display: grid; grid-template-columns: repeat(auto-fill, minmax(min(19rem, 100%), 1fr)); gap: 1.25rem; padding: 0; list-style: none }
 a.quiet { color: inherit; text-decoration: none }
 a.quiet:hover { text-decoration: underline }

@@ -114,13 +114,13 @@ test "a review's blank lines show as one, and its breaks after the tenth as spac
     line_height = tab.bounding_box(css(".review")).height
 
     numbers = List.filled_by(20, i => "{i + 1}").join("\n")
-    (review, line_count, last_line) =
-      each(("a{"\n".repeat(598)}b", 3, "\nb"), (numbers, 11, "\n11 12 13 14 15 16 17 18 19 20"))
+    (review, line_count) = each(("a{"\n".repeat(598)}b", 3), (numbers, 11))
     rate(bo, "kim", 5, review)
     bo_id = ann.send(Server.regulars.list()).closest[0].id
     for address in ["/board", "/books/kim", "/regulars/{bo_id}", "/"] {
       tab.visit(address)
-      expect line_counts(tab, line_height) == [line_count] and tab.screen().contains(last_line)
+      expect line_counts(tab, line_height) == [line_count]
+      expect tab.texts(css(".review"))[0].contains(review.words().list().join(" "))
     }
 
     own = bo.open_tab("/books/kim")

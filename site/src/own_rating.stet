@@ -6,6 +6,7 @@ import ../../src/catalog { Jacket }
 import ../../src/notebook { Mark }
 import ../../src/ratings { Opinion }
 import ./rating_dialog { open_rating }
+import ./review_text { ReviewText }
 import ./stars { PrivateBadge, StarRow }
 import ./want_button { WantButton }
 
@@ -35,7 +36,7 @@ pub view OwnRating(book: Jacket, opinion: Opinion?, mark: Mark?) {
           <button class="small ghost" on.click={await remove()}>"Remove"</button>
         </div>
       </div>
-      if not mine.review.is_blank() { <p class="review">{mine.review}</p> }
+      <ReviewText review={mine.review}/>
     </div>
   } else {
     <div class="row">

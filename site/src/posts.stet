@@ -7,6 +7,7 @@ import widgets/relative_time { RelativeTime }
 import ../../src/account
 import ../../src/reviews { Post }
 import ./cover { CoverLink }
+import ./review_text { ReviewText }
 import ./stars { StarRow }
 
 // A card about a book, for a list that has many books.
@@ -20,7 +21,7 @@ pub view PostCard(post: Post) {
         <StarRow stars={post.stars}/>
       </div>
     </div>
-    if not post.review.is_blank() { <p class="review">{post.review}</p> }
+    <ReviewText review={post.review}/>
     <Byline post={post}/>
   </li>
 }
@@ -29,7 +30,7 @@ pub view PostCard(post: Post) {
 pub view PostRow(post: Post) {
   <li class="post">
     <Byline post={post}><StarRow stars={post.stars}/></Byline>
-    if not post.review.is_blank() { <p class="review">{post.review}</p> }
+    <ReviewText review={post.review}/>
   </li>
 }
 

@@ -2,6 +2,7 @@
 import icons { Icon }
 import ../../src/for_you { Reason }
 import ../../src/regulars { CommonBook }
+import ./review_text { ReviewText }
 import ./stars { StarRow }
 
 // The closest match speaks first, and the others are a click away.
@@ -38,7 +39,7 @@ view ReasonBlock(book_id: Text, reason: Reason) {
     </p>
     // A review of a sequel could give away what happens in this book.
     if not @is_sequel and not reason.review.is_blank() {
-      <p class="review">"“{reason.review.trim()}”"</p>
+      <ReviewText review="“{reason.review.trim()}”"/>
     }
     <ul class="evidence" aria-label="Books that you and {reason.name} have both rated">
       for book in reason.evidence { <Evidence book={book} name={reason.name}/> }
