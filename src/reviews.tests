@@ -1,6 +1,6 @@
 import random
 import test_tabs { BrowserTab, css }
-import server/scenarios { becomes_true, wait }
+import server/scenarios { TestClient, becomes_true, wait }
 import ./account { joined, signed_in }
 import ./main { play }
 import ./ratings { rate }
@@ -46,20 +46,41 @@ test "the board follows reviews as they're written and made private" with scenar
   })
 }
 
+// Returns the writer of twenty reviews, whose oldest is of the book "1".
+fn fill_board() -> TestClient {
+  sam = signed_in("admin")
+  add_books(sam, List.filled_by(20, i => "{i + 1}"))
+  for number in 1..=20 {
+    rate(sam, "{number}", 3, "Review {number}")
+    wait(1s)
+  }
+
+  sam
+}
+
+fn remove_rating(reader: TestClient, book_id: Str) {
+  reader.send(Server.ratings.remove(book_id, Seen.of(reader.send(Server.ratings.mine(book_id)))))
+}
+
 test "older reviews begin where the newest end" with scenarios, test_tabs {
   play(() => {
-    sam = signed_in("admin")
-    add_books(sam, List.filled_by(20, i => "{i + 1}"))
-    for number in 1..=20 {
-      rate(sam, "{number}", 3, "Review {number}")
-      wait(1s)
-    }
-
-    tab = sam.open_tab("/board")
+    tab = fill_board().open_tab("/board")
     expect tab.count(css(".post")) == 18
     tab.click("Older reviews")
     expect tab.texts(css(".review")) == ["Review 2", "Review 1"]
       and not tab.is_visible("Older reviews")
+  })
+}
+
+test "a later page that has emptied says that there are no older reviews"
+    with scenarios, test_tabs {
+  play(() => {
+    (sam, tab) = (fill_board(), joined("ann").open_tab("/board"))
+    tab.click("Older reviews")
+    for id in ["1", "2"] { remove_rating(sam, id) }
+    expect becomes_true(5s, () => tab.texts(css(".empty")) == ["There are no older reviews."])
+    tab.click("Newest reviews")
+    expect tab.count(css(".post")) == 18 and tab.count(css(".empty")) == 0
   })
 }
 
