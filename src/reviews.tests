@@ -84,6 +84,31 @@ test "a later page that has emptied says that there are no older reviews"
   })
 }
 
+test "at any address, the board only says that it's empty when it is" with scenarios, test_tabs {
+  set_time_limit(2m)
+  play(() => {
+    sam = fill_board()
+    cursor = sam.send(Server.reviews.board(none)).next else never
+    (tab, query) =
+      (sam.open_tab("/board"), each("", "?before=", "?before=nonsense", "?before={cursor}"))
+
+    // The oldest go first, and their stars stay. The later page has just the two oldest.
+    for number in 1..=20 {
+      rate(sam, "{number}", 3)
+      tab.visit("/board{query}")
+      expected: List<Text> = if number == 20 {
+        ["Nothing is pinned up yet. Review a book, and yours will be the first."]
+      } else if number >= 2 and query.ends_with(cursor) {
+        ["There are no older reviews."]
+      } else {
+        []
+      }
+
+      expect becomes_true(5s, () => tab.texts(css(".empty")) == expected)
+    }
+  })
+}
+
 test "a bookseller takes down a review's words, and its writer is told" with scenarios, test_tabs {
   play(() => {
     (sam, ann) = (signed_in("admin"), joined("ann"))
