@@ -53,6 +53,7 @@ The catalog:
 - Staff picks are shown newest first. A book that several picks lead to is offered once, with its own note if it has one, and otherwise with the newest.
 - "Not for me" on a book in a series also holds back the later ones.
 - The board has the shared ratings that have words, newest first. Changing a rating gives it a new date.
+- An empty later page of the board says "There are no older reviews.", unless the board has no reviews at all.
 - A review has up to 600 characters. Wherever it's shown, several blank lines in a row show as one, and then the line breaks after the tenth show as spaces. A line of only spaces is blank. The saved words don't change, and the writer's form has them as they were typed.
 - What I type in a rating isn't kept on the device, so a reload before Save loses it.
 - Rating a book takes it off my reading list, or clears its "Not for me".

@@ -21,8 +21,9 @@ pub fn post(shop: Shop, key: (Text, Text), rating: Rating) -> Post {
   }
 }
 
-// `next` is what to pass as `before` for older posts, if there are any.
-pub data Board { posts: List<Post>, next: Text? }
+// `next` is what to pass as `before` for older posts, if there are any. `has_reviews` is about all
+// of the pages.
+pub data Board { posts: List<Post>, next: Text?, has_reviews: Bool }
 
 const page_size = 18
 
@@ -34,7 +35,8 @@ export query board(_: User, db: State, before: Text?) -> Board {
 fn board_page(shop: Shop, cursor: Str) -> Board {
   newest_first = shop.ratings.all_by(it => it.reviewed).reversed()
   page = newest_first.page(cursor, page_size, (key, rating) => post(shop, key, rating))
-  Board { posts: page.items, next: page.next }
+  has_reviews = shop.ratings.all_by(it => it.reviewed).limit(1).count() > 0
+  Board { posts: page.items, next: page.next, has_reviews }
 }
 
 pub data BookReviews { tally: Tally, posts: List<Post> }

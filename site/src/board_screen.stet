@@ -8,8 +8,10 @@ view BoardScreen(before: Text? = none) at "/board" in Shell {
 
   <title>"The review board"</title>
   <hgroup><h1>"The review board"</h1><p>"What the regulars have been reading."</p></hgroup>
-  if @board.posts.is_empty() {
+  if not @board.has_reviews {
     <p class="empty">"Nothing is pinned up yet. Review a book, and yours will be the first."</p>
+  } else if @board.posts.is_empty() {
+    <p class="empty">"There are no older reviews."</p>
   }
   <ul class="cards">
     for post in @board.posts key (post.reader_id, post.book.id) { <PostCard post={post}/> }
