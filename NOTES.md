@@ -1,18 +1,12 @@
 # Notes
 
 ## Open questions
-The brief leaves these open. Each line says what the app does until the owner decides otherwise.
-
-- **How small is a "very small overlap"?** One or two books. Three in common are enough to compare two readers, so a newcomer is someone who has rated fewer than three.
-- **Does a private rating shape its owner's recommendations?** Yes, since the brief only protects other people's. So Ann may see Bo as a closer match than Bo sees Ann.
-- **What if someone disliked the first book of a series, and a match loved the third?** They're offered the second, as the brief says. They can answer "Not for me".
-- **What if someone has rated a later book of a series, but not the first?** A match's love of that later book offers nothing, since it's rated. The first is offered only if a match loved it, or another of the series that they haven't rated.
-- **Who is a regular?** Anyone who joins with a confirmed email address. To have booksellers invite everyone, change share/joining.stet. Nothing stops one person from joining several times to promote a book.
-- **What if a book is entered twice, as by "J.K. Rowling" and "J. K. Rowling", or in two editions?** They count as two books, so someone who rated one can be recommended the other. A bookseller can withdraw one, but its ratings don't move to the other. The alternative is a way to merge them.
+- **Should a name that's only nearly another's be refused?** Names are compared as titles are, so "June Park." or one with a Cyrillic "а" is accepted beside June Park. README.md gives the limit. A bookseller can disable that account, but can't rename it.
 
 ## Rules that always hold
 Who may do what:
 - A visitor sees nothing but the way to sign in or join.
+- Anyone with a confirmed email address may join.
 - A reader sees the catalog, the staff picks, and everyone's name and shared ratings. They rate books and keep a reading list.
 - A bookseller is also a reader. Only booksellers change the catalog, a series or a staff pick, invite readers and disable them, or see email addresses.
 - An admin is also a bookseller, and gives out roles.
@@ -20,7 +14,7 @@ Who may do what:
 
 Ratings:
 - Nobody else ever sees my private rating or its review, or can tell that it exists. That includes booksellers and admins.
-- My private rating never changes anyone else's matches or recommendations, or a book's average.
+- My private rating shapes my own recommendations, and never changes anyone else's matches or recommendations, or a book's average.
 - Nobody else sees my reading list.
 - Nobody rates a book in my name, or changes or removes my rating. A bookseller can take down the words of a shared review, and its stars stay.
 - While an account is disabled, everyone else sees just what they would if it had rated nothing. Enabling it brings its ratings back as they were, with their dates.
@@ -29,7 +23,7 @@ Ratings:
 Recommendations, which include the staff picks that are shown in their place:
 - I'm never recommended a book that I've rated, even privately.
 - I'm never recommended a book in a series until I've rated all those before it, withdrawn or not. I get the first one that I haven't rated instead.
-- I'm never compared with someone on fewer than three different books.
+- I'm never compared with someone on fewer than three different books, and three are enough.
 - Each recommendation from other readers names the matches who loved it, and books that we both rated.
 - Until I've rated three books, I see staff picks.
 - I'm never recommended a book that's withdrawn, or that I've said isn't for me.
@@ -50,6 +44,8 @@ The catalog:
 - Recommendations are ordered by my matches' stars above or below three, each weighted by how close that match is. A match who loved several books of a series counts once.
 - I see the best twenty recommendations. A review of a sequel isn't quoted in one, in case it gives something away.
 - If my matches have nothing new for me, or I have none, I see staff picks again.
+- The sequel to a book that I disliked is still offered.
+- A match's love of a book that I've rated offers nothing, not even an earlier book of its series.
 - Staff picks are shown newest first. A book that several picks lead to is offered once, with its own note if it has one, and otherwise with the newest.
 - "Not for me" on a book in a series also holds back the later ones.
 - The board has the shared ratings that have words, newest first. Changing a rating gives it a new date.
@@ -60,5 +56,6 @@ The catalog:
 - Withdrawing a book ends its staff pick. It keeps its place and its number in a series, and is marked in the Desk's list of series.
 - If the first book of a series that I haven't rated is withdrawn, I'm offered nothing from that series, by a match or a staff pick, until I rate it or it's brought back. A match's love of a withdrawn sequel still leads to an earlier book.
 - A withdrawn book keeps its page and its ratings, which still count toward matches, and can still be rated.
+- A book that's entered under two spellings, as by "J.K. Rowling" and "J. K. Rowling", stays two books for now, each with its own ratings.
 - A book has one staff pick at most, signed by the bookseller who last wrote its note.
 - A disabled account keeps its name and its page, and a disabled bookseller's staff picks stay. Its reviews can't be taken down until it's enabled, since booksellers don't see them either.

@@ -1,13 +1,13 @@
 # Regulars Who Read Like You
 
-A bookshop's review board. Regulars rate and review books, openly or privately. The app finds the readers whose stars are closest to theirs, recommends what those readers loved, and explains each choice with books that they've both rated. Booksellers keep the catalog, the order of each series and the staff picks, which newcomers see first. NOTES.md has the rules, and the questions that the brief left open.
+A bookshop's review board. Regulars rate and review books, openly or privately. The app finds the readers whose stars are closest to theirs, recommends what those readers loved, and explains each choice with books that they've both rated. Booksellers keep the catalog, the order of each series and the staff picks, which newcomers see first. NOTES.md has the rules, and any open question.
 
 ## Starting it
 It's written in Stet. Its tests and `stet run --watch` need Node 22.15 or later, and one script needs Python 3.
 
     ADMIN_EMAIL=you@example.com ADMIN_PASSWORD=a-long-password stet run --watch
 
-Open http://127.0.0.1:8081 and sign in with those. At the Desk, add books and series, and invite the other booksellers. Mark a staff pick on the book's own page. Readers join by themselves, with a code that's mailed to them, and `stet run` prints that mail. Admins give roles, and can demote or disable each other.
+Open http://127.0.0.1:8081 and sign in with those. At the Desk, add books and series, and invite the other booksellers. Mark a staff pick on the book's own page. Readers join by themselves, with a code that's mailed to them, and `stet run` prints that mail. To have booksellers invite everyone, change share/joining.stet. Admins give roles, and can demote or disable each other.
 
     stet prove --thorough              # proves the claims
     stet test --thorough --scripts     # runs the tests, and opens the built server in Chromium
