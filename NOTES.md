@@ -1,7 +1,8 @@
 # Notes
 
 ## Open questions
-- **Should a name that's only nearly another's be refused?** Names are compared as titles are, so "June Park." or one with a Cyrillic "а" is accepted beside June Park. README.md gives the limit. A bookseller can disable that account, but can't rename it.
+- **Should an import flag two new books with one title?** Only a title that was in the catalog before the import is flagged. So a file that has Emma by both "Jane Austen" and "Austen, Jane" adds two books with no warning, unless they share an ISBN.
+- **Should a book be added loose if its row with a series was skipped?** Each row is judged by itself. So if a sequel's hardback is skipped for its number, and its paperback names no series, the paperback adds it outside the series.
 
 ## Rules that always hold
 Who may do what:
@@ -33,9 +34,18 @@ The catalog:
 - No book is given another's title and author, and no series another's name. That ignores case, repeated spaces, invisible characters, and the style of a quote or a dash.
 - A book has at most one place in one series, and no two books have the same place.
 - A withdrawn book isn't a staff pick, and can't be added to a series.
+- No ISBN ever belongs to two books, even if one is withdrawn. Its ten-character and thirteen-digit forms are the same ISBN.
+
+Importing a stock list:
+- Only a bookseller previews or imports one, and a preview saves nothing.
+- An import only adds. It never changes an existing book's title, author, genre, blurb, withdrawal or staff pick, a place that's already held, or anyone's ratings or reading list.
+- A row that's skipped changes nothing, and a row that names a series never adds its book outside it.
+- An import saves exactly what its preview showed, or nothing, even after a crash.
+- Importing the same file again changes nothing.
 
 ## Other rules
 - Someone who is joining is only told that a name is taken once they've given the right code, which still works with another name.
+- A name that's only nearly another's, such as "June Park.", is accepted. README.md gives the limit.
 - People who already shared a name keep it exactly as it is. Respelling it counts as taking the other's.
 - An admin who's added at a start gets the first free name of "Admin", "Admin 2" and so on.
 - To love a book is to give it four or five stars. A shared favorite is a book that we both love.
@@ -59,3 +69,17 @@ The catalog:
 - A book that's entered under two spellings, as by "J.K. Rowling" and "J. K. Rowling", stays two books for now, each with its own ratings.
 - A book has one staff pick at most, signed by the bookseller who last wrote its note.
 - A disabled account keeps its name and its page, and a disabled bookseller's staff picks stay. Its reviews can't be taken down until it's enabled, since booksellers don't see them either.
+- A book has any number of ISBNs, which its page shows as thirteen digits, lowest first. One is typed as ten characters, or thirteen digits beginning 978 or 979, with the right check digit. Hyphens and spaces of any style are ignored, as is the case of an X.
+- The book's form refuses another book's ISBN, and names that book. An ISBN that's typed twice is kept once.
+- A search that's a whole ISBN, and nothing else, finds its book. As in any search, the filters still apply, and a withdrawn book isn't found.
+- A stock list is UTF-8 CSV with commas, of up to 25,000,000 bytes and 20,000 rows after its header. Empty rows don't count toward that, but do count in a row's number.
+- Its header needs title, author and genre, and may have ISBN, blurb, series and number, in any order and case. Other columns, empty rows and spaces around a cell are ignored.
+- A file is refused whole if it's too large, isn't such CSV, lacks a needed column or names one of those seven twice. A row of over 100,000 cells isn't such CSV, since no spreadsheet is that wide.
+- Rows with no number are taken first, and then the rest by number, with ties in the file's order. Each sees what earlier ones did.
+- A row means the book with its ISBN, or else the one whose title and author look alike, or else a new one. A book that exists, even from an earlier row, only gains the ISBN and the place. A row names the series whose name looks alike, or else starts one.
+- If an earlier release let in look-alikes, a row means a listed book before a withdrawn one, then the book or series that's spelled just as it has it, and then the first by id.
+- A row's number is written in digits. It has to be the place that its book has in that series, or the next at the end for a book that's in no series and isn't withdrawn.
+- A row is skipped if it has more or fewer cells than the header, a cell that the forms would refuse, a genre that the form doesn't show, an ISBN of one book with the title and author of only another, only one of series and number, or a number that isn't allowed. One reason is given. "Children’s" may have a curly apostrophe.
+- A line break in an imported blurb counts as one character. In a title, an author or a series it becomes a space.
+- A preview counts the new books, the new series and the existing books that gain something, and lists every skipped row. It flags each new book whose title looks like one in the catalog, withdrawn or not, and names up to five of those books' authors.
+- Confirming saves nothing, and shows a fresh preview, if the import would now add anything different, or would skip or flag different rows.
