@@ -7,7 +7,7 @@ import ./main { play }
 import ./people { invited }
 import ./ratings { rate }
 import ./series { add_series }
-import ./stock { add_books }
+import ./stock { Details, add_books, give_isbns }
 import ./reading_list
 
 // For tests that have a State but no server.
@@ -92,6 +92,16 @@ fn use_the_desk(admin: TestClient, name: Str) {
   admin.send(Server.series.add_book(id, "kim"))
   brief = admin.send(Server.series.list()).first_where(it => it.id == id) else never
   admin.send(Server.series.delete(Seen.of(brief)))
+
+  numbered = Details {
+    title: "Numbered",
+    author: "Writer {Random.below(1 << 40)}",
+    isbns: ["0141439580"],
+  }
+
+  book_id = admin.send(Server.stock.add(numbered))
+  give_isbns(admin, book_id, ["080442957X"])
+  give_isbns(admin, book_id, [])
 
   admin.send(Server.people.invite("Guest", "guest-{name}@example.com", :member))
   guest_id = people.id_of(admin, "guest-{name}")

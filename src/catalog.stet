@@ -3,6 +3,7 @@ import text_search
 import extra/text_order
 import server/backend { User }
 import ./access { Viewer }
+import ./isbn
 import ./notebook { Mark }
 import ./picks { ShelfCard }
 import ./ratings { Opinion }
@@ -59,7 +60,16 @@ fn tile(shop: Shop, me: Viewer, id: Str) -> Tile {
 pub fn matching_ids(shop: Shop, search: Search) -> List<Text> {
   // Each word is folded once and kept once, so that a long search costs no more for each book.
   words = Set.of(text_search.fold(search.words).words().list().map(word => Text(word)))
-  var found = shop.books.all().to_list().filter(((_, book)) => fits(book, search.genre, words))
+  isbn_owner = if isbn.parse(search.words) is some(number) {
+    shop.editions.get(number)?.book_id
+  } else {
+    none
+  }
+
+  var found = shop.books.all().to_list().filter(((id, book)) => {
+    is_listed_under(book, search.genre) and (id == isbn_owner or has_words(book, words))
+  })
+
   if search.only_picks { found.retain(((id, _)) => shop.picks.has(id)) }
   text_order.sort_by(edit found, ((_, book)) => book.title)
   var ranked = found.map(((id, _)) => (rank(shop, id, search.order), copy id))
@@ -76,8 +86,11 @@ fn rank(shop: Shop, id: Str, order: Order) -> Int {
   }
 }
 
-fn fits(book: Book, genre: Genre?, folded_words: Set<Text>) -> Bool {
-  if book.is_withdrawn or (genre is some(wanted) and wanted != book.genre) { return false }
+fn is_listed_under(book: Book, genre: Genre?) -> Bool {
+  not book.is_withdrawn and (genre is none or genre == book.genre)
+}
+
+fn has_words(book: Book, folded_words: Set<Text>) -> Bool {
   if folded_words.is_empty() { return true }
   text = text_search.fold("{book.title} {book.author}")
   folded_words.all(word => text.contains(word))
@@ -103,7 +116,7 @@ fn book_page(shop: Shop, me: Viewer, id: Str) -> BookPage {
   saved = shop.book(id)
   BookPage {
     jacket: jacket(shop, id),
-    details: Details(saved),
+    details: Details(shop, id),
     is_withdrawn: saved.is_withdrawn,
     series: series_shelf(shop, id),
     pick: picks.card_for(shop, id),

@@ -1,11 +1,11 @@
 import tasks
 import test_tabs { css }
-import server/scenarios { anonymous, wait }
+import server/scenarios { TestClient, anonymous, wait }
 import ./account { joined, signed_in }
 import ./main { play }
 import ./ratings { rate }
 import ./sample { add_book }
-import ./stock { Details, add_books }
+import ./stock { Details, add_books, give_isbns }
 
 test "a reader searches by title, author and genre, and opens a book" with scenarios, test_tabs {
   play(() => {
@@ -27,6 +27,27 @@ test "a reader searches by title, author and genre, and opens a book" with scena
     tab.click("Germinal")
     expect tab.is_visible("by Émile Zola") and tab.is_visible("Coal.")
   })
+}
+
+test "a whole ISBN finds its book, in either form, while it's listed" with scenarios {
+  play(() => {
+    (june, ann) = (signed_in("admin"), joined("ann"))
+    add_books(june, ["Emma", "Kim"])
+    give_isbns(june, "emma", ["0-14-143958-0"])
+    words: Text = each("978-0-14-143958-7", "0141439580", "0 14 143958 0")
+    expect titles_found(ann, Search { words }) == ["Emma"]
+    expect titles_found(ann, Search { words, genre: :crime }).is_empty()
+    for other in ["978014143958", "080442957X"] {
+      expect titles_found(ann, Search { words: other }).is_empty()
+    }
+
+    june.send(Server.stock.set_withdrawn("emma", true))
+    expect titles_found(ann, Search { words }).is_empty()
+  })
+}
+
+fn titles_found(reader: TestClient, search: Search) -> List<Text> {
+  reader.send(Server.catalog.browse(search)).books.map(tile => copy tile.jacket.title)
 }
 
 test "a long catalog comes in pages, and a new search starts at the first"

@@ -3,6 +3,7 @@ import calls
 import error
 import server/store
 import ../share/taste_limits { loved_stars }
+import ./isbn { Isbn }
 import ./look_alike
 
 pub type UserName = Text
@@ -52,6 +53,14 @@ pub data BookIndexes { name: store.Index<(Text, Text)> }
 
 pub BookIndexes is store.Indexes<Text, Book> {
   fn add_keys(edit self, _id: Text, book: Book) { @name.add(book.name_key()) }
+}
+
+// What an ISBN stands for. It's the row's key, so it can't belong to two books.
+pub data Edition { book_id: Text }
+pub data EditionIndexes { book: store.Index<Text> }
+
+pub EditionIndexes is store.Indexes<Isbn, Edition> {
+  fn add_keys(edit self, _isbn: Isbn, edition: Edition) { @book.add(edition.book_id) }
 }
 
 pub type SeriesName = Text
@@ -110,6 +119,7 @@ pub type Shop {
   pub series: store.Table<Text, Series, store.InMemory, SeriesIndexes> = store.Table(),  // by id
   pub places: store.Table<Text, Place, store.InMemory, PlaceIndexes> = store.Table(),    // by book
   pub picks: store.Table<Text, Pick> = store.Table(),                                    // by book
+  pub editions: store.Table<Isbn, Edition, store.InMemory, EditionIndexes> = store.Table(),
 
   // By reader and book. These are only the shared ones.
   pub ratings: store.Table<(Text, Text), Rating, store.InMemory, RatingIndexes> = store.Table(),
@@ -160,6 +170,15 @@ pub fn Shop.book(self, id: Str) -> Book {
 }
 
 pub fn Shop.is_listed(self, id: Str) -> Bool { @books.get(id)?.is_withdrawn == false }
+
+// The lowest comes first.
+pub fn Shop.isbns_of(self, book_id: Str) -> List<Isbn> {
+  claim every number: Isbn {
+    result.has(number) == (@editions.row(number)?.book_id == book_id)
+  }
+
+  @editions.all_with_key(it => it.book, book_id).keys()
+}
 
 pub fn Shop.series_with(self, id: Str) -> Series {
   @series.get(id) else fail calls.not_found("That series has been deleted.")

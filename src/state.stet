@@ -50,7 +50,7 @@ pub State is saved_state.Stored {
   fn rules(before: State, after: State, edit tx: saved_state.Tx) {
     // A new table won't compile until it's listed here.
     State {
-      shop: Shop { names, books, series, places, picks, ratings },
+      shop: Shop { names, books, series, places, picks, editions, ratings },
       notebooks: _,
       set_aside: _,
       old_notebooks,
@@ -78,6 +78,7 @@ pub State is saved_state.Stored {
       and series.all_changes(before.shop.series, (_, _, _) => false)
       and places.all_changes(before.shop.places, (_, _, _) => false)
       and picks.all_changes(before.shop.picks, (_, _, _) => false)
+      and editions.all_changes(before.shop.editions, (_, _, _) => false)
     kept_catalog =
       tx.keeps_rule("only a bookseller changes the catalog", is_catalog_unchanged or is_bookseller)
     proved require kept_catalog
@@ -85,6 +86,11 @@ pub State is saved_state.Stored {
     no_book_is_deleted = books.all_changes(before.shop.books, (_, _, book) => book is not none)
     kept_books = tx.keeps_rule("a book is never deleted", no_book_is_deleted)
     proved require kept_books
+
+    no_isbn_is_taken =
+      editions.all_changes(before.shop.editions, (_, was, now) => was is none or now is none)
+    kept_isbns = tx.keeps_rule("no book takes another's ISBN", no_isbn_is_taken)
+    proved require kept_isbns
 
     joins_only_if_listed = places.all_changes(before.shop.places, (id, was, now) => {
       now is none or now?.series_id == was?.series_id or books.get(id)?.is_withdrawn != true
@@ -142,7 +148,7 @@ pub State is saved_state.Stored {
 
   // These run after every change too, and a new release tests them on all the rows that it finds.
   fn invariants(before: State, after: State, edit checks: saved_state.Checks) {
-    Shop { books, series, places, picks, ratings, .. } = after.shop
+    Shop { books, series, places, picks, editions, ratings, .. } = after.shop
 
     series_exists = places.all_new_values(
       before.shop.places,
@@ -169,6 +175,10 @@ pub State is saved_state.Stored {
     placed_book_exists =
       places.all_changes(before.shop.places, (id, _, place) => place is none or books.has(id))
     checks.guard_rule("a book in a series is in the catalog", placed_book_exists)
+
+    isbn_has_book =
+      editions.all_new_values(before.shop.editions, it => it.book_id, id => books.has(id))
+    checks.guard_rule("an ISBN's book is in the catalog", isbn_has_book)
   }
 }
 

@@ -1,7 +1,7 @@
 // These tests break each rule on purpose. The mutations never do, so nothing else would notice if a
 // rule were weakened or removed.
 import ./notebook { Note }
-import ./shop { Book, Pick, Place, Rating, Series }
+import ./shop { Book, Edition, Pick, Place, Rating, Series }
 
 fn novel(title: Str) -> Book {
   Book { title, author: "Someone", genre: :fiction, blurb: "" }
@@ -10,6 +10,8 @@ fn novel(title: Str) -> Book {
 const praise = Rating { stars: 5, review: "Wonderful.", at: Moment.epoch() }
 
 const sams_pick = Pick { bookseller_id: "sam", note: "Read it.", at: Moment.epoch() }
+
+const emmas_isbn = 9780141439587
 
 fn rate_privately(edit db: State, reader_id: Str, book_id: Str) {
   access.set_note(edit db, reader_id, book_id, Note.rated(praise))
@@ -21,6 +23,7 @@ fn sample_state() -> State {
   var sample = State {}
   for id in ["cy", "cy-2"] { sample.shop.names.insert(id, "Cy Lee") }
   for id in ["emma", "dune"] { sample.shop.books.insert(id, novel(id)) }
+  sample.shop.editions.insert(emmas_isbn, Edition { book_id: "emma" })
   sample.shop.series.insert("sands", Series { name: "Sands" })
   sample.shop.places.insert("dune", Place { series_id: "sands", number: 1 })
   sample.shop.ratings.insert(("ann", "emma"), praise)
@@ -68,6 +71,18 @@ test "no book or series takes another's name" {
   expect broken_by("sam", db => db.shop.books.put(id, novel("EMMA"))) == rule
   expect broken_by("sam", db => db.shop.series.put("sands", Series { name: "SANDS" })) is none
   expect broken_by("sam", db => db.shop.series.put("new", Series { name: "SANDS" })) == rule
+}
+
+test "only a bookseller changes an ISBN, which has one book in the catalog" {
+  (free, dune) = (9780804429573, Edition { book_id: "dune" })
+  expect broken_by("sam", db => db.shop.editions.put(free, dune)) is none
+  expect broken_by("sam", db => db.shop.editions.remove(emmas_isbn)) is none
+  expect broken_by("ann", db => db.shop.editions.remove(emmas_isbn))
+    == "only a bookseller changes the catalog"
+  expect broken_by("sam", db => db.shop.editions.put(emmas_isbn, dune))
+    == "no book takes another's ISBN"
+  expect broken_by("sam", db => db.shop.editions.put(free, Edition { book_id: "no" }))
+    == "an ISBN's book is in the catalog"
 }
 
 test "only a bookseller changes a series or a staff pick" {

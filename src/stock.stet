@@ -3,15 +3,24 @@ import calls { Edit }
 import fields
 import unicode
 import server/backend { Staff }
-import ./shop { Author, Blurb, Book, Genre, Shop, Title }
+import ./isbn { Isbn }
+import ./shop { Author, Blurb, Book, Edition, Genre, Shop, Title }
 import ./slug
 import ./state { State }
 
 // What a bookseller types about a book.
-pub data Details { title: Title, author: Author, genre: Genre = :fiction, blurb: Blurb = "" }
+pub data Details {
+  title: Title,
+  author: Author,
+  genre: Genre = :fiction,
+  blurb: Blurb = "",
+  isbns: List<Text> = [],
+}
 
-pub fn Details.new(book: Book) -> Details {
-  Details { title: book.title, author: book.author, genre: book.genre, blurb: book.blurb }
+pub fn Details.new(shop: Shop, id: Str) -> Details {
+  book = shop.book(id)
+  isbns = shop.isbns_of(id).map(number => "{number}")
+  Details { title: book.title, author: book.author, genre: book.genre, blurb: book.blurb, isbns }
 }
 
 pub type Status = listed | picked | withdrawn
@@ -39,15 +48,17 @@ export mutation add(_: Staff, edit db: State, details: Details) -> Text {
   id = slug.unused(book.title, "book", id => db.shop.books.has(id))
   check_is_distinct(db.shop, id, book)
   db.shop.books.insert(id, book)
+  set_isbns(edit db.shop, id, isbns_from(details))
   id
 }
 
 export mutation update(_: Staff, edit db: State, id: Text, change: Edit<Details>) -> Details {
-  saved = db.shop.book(id)
-  book = Book { ..book_from(change.over(Details(saved))), is_withdrawn: saved.is_withdrawn }
+  details = change.over(Details(db.shop, id))
+  book = Book { ..book_from(details), is_withdrawn: db.shop.book(id).is_withdrawn }
   check_is_distinct(db.shop, id, book)
   db.shop.books.put(id, book)
-  Details(book)
+  set_isbns(edit db.shop, id, isbns_from(details))
+  Details(db.shop, id)
 }
 
 // There's no deleting. That would either destroy private ratings, or give them away by refusing.
@@ -68,6 +79,45 @@ fn book_from(details: Details) -> Book {
   author = Author.of(unicode.trim(details.author))
     else fail calls.invalid("Enter an author.", field: "author")
   Book { title, author, genre: details.genre, blurb: details.blurb }
+}
+
+fn isbns_from(details: Details) -> Set<Isbn> {
+  Set.of(details.isbns.map(typed => {
+    isbn.parse(typed)
+      else fail calls.invalid("{typed} isn't an ISBN. Check its digits.", field: "isbns")
+  }))
+}
+
+fn set_isbns(edit shop: Shop, book_id: Str, wanted: Set<Isbn>) {
+  claim identical(shop, Shop { ..old shop, editions: shop.editions })
+  claim succeeds == every number in wanted { not is_anothers(old shop, book_id, number) }
+
+  // The book then has just these, and other books keep theirs.
+  claim if succeeds {
+    every number: Isbn {
+      if is_anothers(old shop, book_id, number) {
+        shop.editions.row(number) == (old shop).editions.row(number)
+      } else if wanted.has(number) {
+        shop.editions.row(number)?.book_id == book_id
+      } else {
+        shop.editions.row(number) is none
+      }
+    }
+  }
+
+  for number in wanted {
+    if shop.editions.get(number) is some(edition) and edition.book_id != book_id {
+      owner = shop.book(edition.book_id)
+      fail calls.invalid("{number} belongs to {owner.title} by {owner.author}.", field: "isbns")
+    }
+  }
+
+  for number in shop.isbns_of(book_id) { shop.editions.remove(number) }
+  for number in wanted { shop.editions.put(number, Edition { book_id }) }
+}
+
+spec fn is_anothers(shop: Shop, book_id: Str, number: Isbn) -> Bool {
+  shop.editions.row(number) is some(edition) and edition.book_id != book_id
 }
 
 // Two entries for one book would split its ratings, and offer it to people who have read it.

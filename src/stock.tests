@@ -1,4 +1,5 @@
-import test_tabs { css }
+import tasks
+import test_tabs { BrowserTab, css }
 import server/scenarios { TestClient, anonymous, becomes_true }
 import ./account { joined, signed_in }
 import ./main { play }
@@ -163,5 +164,89 @@ test "only a bookseller can add, edit or withdraw a book" with scenarios, test_t
     adding = Server.stock.add(Details { title: "Emma", author: "Jane Austen" })
     expect ann.send(adding) fails e and e.kind is :forbidden
     expect anonymous().send(adding) fails e and e.kind is :signed_out
+  })
+}
+
+// ## ISBNs
+
+pub fn give_isbns(bookseller: TestClient, id: Str, isbns: List<Text>) {
+  was = bookseller.send(Server.catalog.book(id)).details
+  _ = bookseller.send(Server.stock.update(id, Edit.of(was, Details { ..was, isbns })))
+}
+
+fn save_with_isbn(tab: BrowserTab, typed: Str) {
+  tab.click("Edit details")
+  tab.type("ISBNs", typed)
+  tab.click("Save")
+}
+
+test "a book's form adds and removes ISBNs, and refuses another book's" with scenarios, test_tabs {
+  play(() => {
+    june = signed_in("admin")
+    add_books(june, ["Emma", "Persuasion"])
+    (emma, persuasion) = (june.open_tab("/books/emma"), june.open_tab("/books/persuasion"))
+    save_with_isbn(emma, "0-14-143958-0")
+    expect emma.texts(css(".isbns")) == ["ISBN 9780141439587"]
+
+    june.send(Server.stock.set_withdrawn("emma", each(false, true)))
+    save_with_isbn(persuasion, "9780141439587")
+    expect persuasion.is_visible("9780141439587 belongs to Emma by A. Writer.")
+
+    emma.click("Edit details")
+    emma.click(css(".chip-remove"))
+    emma.click("Save")
+    expect emma.count(css(".isbns")) == 0
+    persuasion.click("Save")
+    save_with_isbn(persuasion, "080442957x, 0141439580")
+    expect persuasion.texts(css(".isbns")) == ["ISBN 9780141439587, 9780804429573"]
+
+    save_with_isbn(emma, "9780141439588")
+    expect emma.is_visible("9780141439588 isn't an ISBN. Check its digits.")
+  })
+}
+
+test "a new book can have ISBNs, but not another book's" with scenarios, test_tabs {
+  play(() => {
+    june = signed_in("admin")
+    tab = june.open_tab("/desk")
+    for title in ["Emma", "Kim"] {
+      tab.click("Add a book")
+      tab.type("Title", title)
+      tab.type("Author", "A. Writer")
+      tab.type("ISBNs", "0141439580")
+      tab.click("Add")
+    }
+
+    expect tab.is_visible("9780141439587 belongs to Emma by A. Writer.")
+    expect june.send(Server.stock.list()).map(it => it.title) == ["Emma"]
+  })
+}
+
+test "a form that's behind doesn't remove an ISBN that it never showed" with scenarios {
+  play(() => {
+    june = signed_in("admin")
+    add_books(june, ["Emma"])
+    was = june.send(Server.catalog.book("emma")).details
+    give_isbns(june, "emma", ["0141439580"])
+    late = Edit.of(was, Details { ..was, blurb: "Handsome." })
+    expect june.send(Server.stock.update("emma", late)) fails e and e.code == "changed_elsewhere"
+  })
+}
+
+test "of two books that claim an ISBN at once, one gets it" with scenarios {
+  play(() => {
+    (june, titles, forms) = (signed_in("admin"), ["Emma", "Kim"], ["0141439580", "9780141439587"])
+    simulate(only: [], () => {
+      replies = tasks.map_index(2, i => {
+        june.post_call(Server.stock.add(Details {
+          title: titles[i],
+          author: "A",
+          isbns: [forms[i]],
+        }))
+      })
+
+      expect replies.count(reply => reply.status() == 200) == 1
+      expect replies.count(reply => reply.contains("9780141439587 belongs to")) == 1
+    })
   })
 }

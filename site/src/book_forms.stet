@@ -1,5 +1,6 @@
 // The dialogs in which a bookseller describes a book.
 import editing { Draft }
+import widgets/combobox { MultiSelect, Option }
 import widgets/dialog
 import widgets/toasts
 import ../../src/shop { Genre }
@@ -61,5 +62,23 @@ view BookFields(edit book: Draft<Details>) {
       for genre in Genre.all { <option value={genre.name}>{genre_label(genre)}</option> }
     </select>
   </label>
+  <IsbnField isbns={edit @book.isbns}/>
   <div><label>"Blurb" <textarea rows="4" value={edit @book.blurb}></textarea></label></div>
+}
+
+view IsbnField(edit isbns: Draft<List<Text>>) {
+  live chosen = @isbns.map(it => Option { value: it.text(), label: it.text() })
+
+  <div>
+    <label for="isbns">"ISBNs"</label>
+    <MultiSelect
+      id="isbns"
+      placeholder="One for each edition"
+      allows_custom={true}
+      options={[]}
+      chosen={@chosen}
+      form-part={edit @isbns}
+      on.change={@isbns.set(value.map(it => copy it.value))}
+    />
+  </div>
 }

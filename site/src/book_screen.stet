@@ -38,6 +38,9 @@ view BookScreen(id: Text) at "/books/{id}" in Shell {
         </p>
       }
       if not @details.blurb.is_blank() { <p class="blurb">{@details.blurb}</p> }
+      if not @details.isbns.is_empty() {
+        <p class="muted isbns">"ISBN {@details.isbns.join(", ")}"</p>
+      }
       if @book.pick is some(card) { <PickCard card={card}/> }
       <OwnRating book={@book.jacket} opinion={@opinion} mark={@book.mark}/>
       if @book.is_my_review_taken_down {

@@ -37,7 +37,7 @@ view CatalogScreen(
     <input
       type="search"
       aria-label="Search"
-      placeholder="Search by title or author"
+      placeholder="Search by title, author or ISBN"
       value={edit @words}
       on.input={@page = 1}
     />
