@@ -93,6 +93,11 @@ fn use_the_desk(admin: TestClient, name: Str) {
   brief = admin.send(Server.series.list()).first_where(it => it.id == id) else never
   admin.send(Server.series.delete(Seen.of(brief)))
 
+  admin.send(Server.people.invite("Guest", "guest-{name}@example.com", :member))
+  guest_id = people.id_of(admin, "guest-{name}")
+  admin.send(Server.people.withdraw(guest_id))
+  admin.send(Server.people.set_role(people.id_of(admin, "clerk-{name}"), :staff))
+
   numbered = Details {
     title: "Numbered",
     author: "Writer {Random.below(1 << 40)}",
@@ -102,9 +107,4 @@ fn use_the_desk(admin: TestClient, name: Str) {
   book_id = admin.send(Server.stock.add(numbered))
   give_isbns(admin, book_id, ["080442957X"])
   give_isbns(admin, book_id, [])
-
-  admin.send(Server.people.invite("Guest", "guest-{name}@example.com", :member))
-  guest_id = people.id_of(admin, "guest-{name}")
-  admin.send(Server.people.withdraw(guest_id))
-  admin.send(Server.people.set_role(people.id_of(admin, "clerk-{name}"), :staff))
 }

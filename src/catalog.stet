@@ -2,12 +2,13 @@
 import text_search
 import extra/text_order
 import server/backend { User }
+import ../share/genres { Genre }
 import ./access { Viewer }
 import ./isbn
 import ./notebook { Mark }
 import ./picks { ShelfCard }
 import ./ratings { Opinion }
-import ./shop { Book, Genre, Shop }
+import ./shop { Book, Shop }
 import ./state { State }
 import ./stock { Details }
 import ./tally { Tally }

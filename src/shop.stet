@@ -2,6 +2,7 @@
 import calls
 import error
 import server/store
+import ../share/genres { Genre }
 import ../share/taste_limits { loved_stars }
 import ./isbn { Isbn }
 import ./look_alike
@@ -22,19 +23,6 @@ pub type Author = Text
   where not it.is_blank() and it.char_count() <= 100, "Enter an author of up to 100 characters."
 
 pub type Blurb = Text where it.char_count() <= 1_000, "Keep the blurb to 1,000 characters."
-
-pub type Genre =
-  | fiction
-  | crime
-  | fantasy
-  | science_fiction
-  | romance
-  | poetry
-  | memoir
-  | history
-  | nature
-  | nonfiction
-  | children
 
 pub data Book {
   title: Title,

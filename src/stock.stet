@@ -3,8 +3,9 @@ import calls { Edit }
 import fields
 import unicode
 import server/backend { Staff }
+import ../share/genres { Genre }
 import ./isbn { Isbn }
-import ./shop { Author, Blurb, Book, Edition, Genre, Shop, Title }
+import ./shop { Author, Blurb, Book, Edition, Shop, Title }
 import ./slug
 import ./state { State }
 

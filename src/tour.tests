@@ -2,13 +2,14 @@
 import test_tabs { css }
 import text_search
 import server/scenarios { TestClient, anonymous, checkpoint, wait }
+import ../share/genres { Genre }
 import ./account { mailed_code, signed_in }
 import ./main { play }
 import ./picks { pick }
 import ./ratings { rate }
 import ./roles { Role }
 import ./series { add_series }
-import ./shop { Genre, Stars }
+import ./shop { Stars }
 import ./stock { Details }
 import ./reading_list
 import ./people

@@ -3,9 +3,8 @@ import editing { Draft }
 import widgets/combobox { MultiSelect, Option }
 import widgets/dialog
 import widgets/toasts
-import ../../src/shop { Genre }
+import ../../share/genres { Genre, genre_label }
 import ../../src/stock { Details }
-import ./genres { genre_label }
 import ./layout { Field }
 
 pub view NewBookDialog(on.close) {

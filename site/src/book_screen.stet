@@ -1,4 +1,5 @@
 // One book's page.
+import ../../share/genres { genre_label }
 import ../../src/account
 import ../../src/catalog { SeriesShelf }
 import ../../src/ratings
@@ -6,7 +7,6 @@ import ../../src/reviews
 import ./book_reviews { Reviews }
 import ./bookseller_tools { BooksellerTools }
 import ./cover { Cover }
-import ./genres { genre_label }
 import ./layout { Shell }
 import ./own_rating { OwnRating }
 import ./staff_pick { PickCard }

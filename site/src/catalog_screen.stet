@@ -1,9 +1,8 @@
 // The catalog, as a wall of covers. The search is kept in the address.
 import extra/data_table/pagination { Pagination }
+import ../../share/genres { Genre, genre_label }
 import ../../src/catalog { Order, Search, Tile }
-import ../../src/shop { Genre }
 import ./cover { Cover }
-import ./genres { genre_label }
 import ./layout { Shell }
 import ./rating_dialog { open_rating }
 import ./stars { average_text }

@@ -1,10 +1,9 @@
 // Every book, as the booksellers see it.
 import extra/data_table { DataTable, FilterOption, column }
-import ../../src/shop { Genre }
+import ../../share/genres { Genre, genre_label }
 import ../../src/stock
 import ./book_forms { NewBookDialog }
 import ./desk { Desk }
-import ./genres { genre_label }
 
 const statuses = [
   FilterOption { value: "listed", label: "Listed" },

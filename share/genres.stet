@@ -1,4 +1,17 @@
-import ../../src/shop { Genre }
+// The genres, and what each is called on the page and in a stock list.
+
+pub type Genre =
+  | fiction
+  | crime
+  | fantasy
+  | science_fiction
+  | romance
+  | poetry
+  | memoir
+  | history
+  | nature
+  | nonfiction
+  | children
 
 pub table genre_label(genre: Genre) -> Str {
   :fiction         => "Fiction"
