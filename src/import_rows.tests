@@ -1,0 +1,107 @@
+import ./for_you { first_screen }
+import ./sample
+import ./state { State }
+import ./stock_list { list_of }
+
+// Returns why each row was skipped.
+pub fn add_rows(edit shop: Shop, rows: Str) -> List<Text> {
+  add_all(edit shop, list_of(rows)).skipped.map(it => "{it.row_number}: {it.reason}")
+}
+
+pub fn state_with(rows: Str) -> State {
+  var db = State {}
+  expect add_rows(edit db.shop, rows).is_empty()
+  db
+}
+
+fn titles_in(shop: Shop, series_id: Str) -> List<Text> {
+  shop.books_in(series_id).map(id => Text(shop.book(id).title))
+}
+
+pub const cromwell_rows = """
+  The Mirror and the Light,Hilary Mantel,Fiction,9780007480999,Thomas Cromwell,3
+  Wolf Hall,Hilary Mantel,fiction,9780007230181,Thomas Cromwell,1
+  Bring Up the Bodies,Hilary Mantel,Fiction,,thomas cromwell,2
+  WOLF HALL,Hilary Mantel,Fiction,0007230206,Thomas Cromwell,1
+  """
+
+test "rows are taken by number, and two editions become one book" {
+  shop = state_with(cromwell_rows).shop
+  expect titles_in(shop, "thomas-cromwell")
+    == ["Wolf Hall", "Bring Up the Bodies", "The Mirror and the Light"]
+  expect shop.books.size() == 3
+    and shop.series.all().values() == [Series { name: "Thomas Cromwell" }]
+  expect shop.isbns_of("wolf-hall") == [9780007230181, 9780007230204]
+}
+
+pub const austen_rows =
+  "Emma,Jane Austen,Romance,9780141439587,,\nPersuasion,Jane Austen,Romance,,,"
+
+pub const faulty_rows = """
+  Persuasion,Jane Austen,Romance,9780141439587,,
+  Piranesi,Susanna Clarke,Fantasy,9781526622427,,
+  Salt Fat Acid Heat,Samin Nosrat,Cookery,,,
+  Beowulf,,Poetry,,,
+  Dune,Frank Herbert,Science fiction,,Dune,
+  Piranesi,Susanna Clarke,Fantasy,,,
+  """
+
+test "a skipped row adds no book, ISBN or series" {
+  var shop = state_with(austen_rows).shop
+  expect add_rows(edit shop, faulty_rows) == [
+    "2: Its ISBN belongs to Emma by Jane Austen.",
+    "3: “9781526622427” isn't an ISBN. Check its digits.",
+    "4: “Cookery” isn't one of the genres.",
+    "5: It needs an author of up to 100 characters.",
+    "6: It has a series, but no number.",
+  ]
+  expect shop.books.all().keys() == ["emma", "persuasion", "piranesi"]
+  expect shop.editions.size() == 1 and shop.series.size() == 0
+}
+
+test "a book only takes the next place in a series, which is then recommended from its start" {
+  var db = state_with("A Wizard of Earthsea,Le Guin,Fantasy,,Earthsea,1\nTehanu,Le Guin,Fantasy,,,")
+  sample.withdraw(edit db, "tehanu")
+  rows = """
+    The Tombs of Atuan,Le Guin,Fantasy,,Earthsea,2
+    The Farthest Shore,Le Guin,Fantasy,,Earthsea,3
+    The Other Wind,Le Guin,Fantasy,,Earthsea,3
+    Tehanu,Le Guin,Fantasy,,Earthsea,4
+    Tales from Earthsea,Le Guin,Fantasy,,Earthsea,5
+    Dune Messiah,Frank Herbert,Science fiction,,Dune,2
+    """
+  expect add_rows(edit db.shop, rows) == [
+    "4: Earthsea already has a book 3.",
+    "5: It's withdrawn, so it can't join a series.",
+    "6: Earthsea has no book 4.",
+    "7: Dune has no book 1.",
+  ]
+  expect titles_in(db.shop, "earthsea")
+    == ["A Wizard of Earthsea", "The Tombs of Atuan", "The Farthest Shore"]
+  expect db.shop.books.size() == 4 and db.shop.series.size() == 1
+
+  sample.add_reader(edit db, "ann", "a 5, b 5, c 5")
+  sample.add_reader(edit db, "bo", "a 5, b 5, c 5, the-farthest-shore 5")
+  expect first_screen(db, "ann").recommendations.map(it => it.offer.book.title)
+    == ["A Wizard of Earthsea"]
+}
+
+test "a book that has a place keeps it, and gains an ISBN there even if it's withdrawn" {
+  var db = state_with("Emma,A,Romance,,Novels,1")
+  sample.withdraw(edit db, "emma")
+  rows = "Emma,A,Crime,080442957X,{each("Novels,2", "Others,1")}\nEmma,A,Crime,0141439580,Novels,1"
+  expect add_rows(edit db.shop, rows) == ["2: It's already book 1 of Novels."]
+  expect db.shop.isbns_of("emma") == [9780141439587] and not db.shop.is_listed("emma")
+}
+
+test "of look-alikes that an earlier release let in, a row means its ISBN's, or else the likeliest" {
+  var db = State {}
+  (straight, curly) = ("Ender's Game", "Ender’s Game")
+  for title in [straight, curly] { sample.add_book(edit db, title) }
+  rows = "{curly},A. Writer,Crime,0141439580,,\n{straight},A. Writer,Crime,0141439580,,"
+  expect add_rows(edit db.shop, rows).is_empty() and db.shop.isbns_of(curly) == [9780141439587]
+
+  sample.withdraw(edit db, curly)
+  expect add_rows(edit db.shop, "{curly},A. Writer,Crime,080442957X,,").is_empty()
+  expect db.shop.isbns_of(straight) == [9780804429573]
+}
