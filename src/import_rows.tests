@@ -59,18 +59,24 @@ test "a skipped row adds no book, ISBN or series" {
   expect shop.editions.size() == 1 and shop.series.size() == 0
 }
 
-test "a book only takes the next place in a series, which is then recommended from its start" {
+pub fn earthsea_state() -> State {
   var db = state_with("A Wizard of Earthsea,Le Guin,Fantasy,,Earthsea,1\nTehanu,Le Guin,Fantasy,,,")
   sample.withdraw(edit db, "tehanu")
-  rows = """
-    The Tombs of Atuan,Le Guin,Fantasy,,Earthsea,2
-    The Farthest Shore,Le Guin,Fantasy,,Earthsea,3
-    The Other Wind,Le Guin,Fantasy,,Earthsea,3
-    Tehanu,Le Guin,Fantasy,,Earthsea,4
-    Tales from Earthsea,Le Guin,Fantasy,,Earthsea,5
-    Dune Messiah,Frank Herbert,Science fiction,,Dune,2
-    """
-  expect add_rows(edit db.shop, rows) == [
+  db
+}
+
+pub const earthsea_rows = """
+  The Tombs of Atuan,Le Guin,Fantasy,,Earthsea,2
+  The Farthest Shore,Le Guin,Fantasy,,Earthsea,3
+  The Other Wind,Le Guin,Fantasy,,Earthsea,3
+  Tehanu,Le Guin,Fantasy,,Earthsea,4
+  Tales from Earthsea,Le Guin,Fantasy,,Earthsea,5
+  Dune Messiah,Frank Herbert,Science fiction,,Dune,2
+  """
+
+test "a book only takes the next place in a series, which is then recommended from its start" {
+  var db = earthsea_state()
+  expect add_rows(edit db.shop, earthsea_rows) == [
     "4: Earthsea already has a book 3.",
     "5: It's withdrawn, so it can't join a series.",
     "6: Earthsea has no book 4.",

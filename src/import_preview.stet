@@ -1,0 +1,136 @@
+// What an import would do. That's found by making it in a copy of the shop, and comparing the two.
+import codec
+import fields
+import json { Json }
+import sha256
+import ./import_rows { Outcome }
+import ./isbn { Isbn }
+import ./look_alike
+import ./shop { Book, Shop }
+import ./stock_list { Row, Skipped, StockList }
+
+// A new book whose title is in the catalog already, under `other_authors`.
+pub data Flagged { key row_number: Int, title: Text, author: Text, other_authors: Text }
+
+pub Flagged is fields.Fields
+
+pub data Preview {
+  new_books: Size,
+  new_series: Size,
+  gaining_books: Size,
+  skipped: List<Skipped>,
+  flagged: List<Flagged>,
+
+  // Two imports have the same one if they add the same things, and skip and flag the same rows.
+  fingerprint: Text,
+}
+
+pub fn of(shop: Shop, list: StockList) -> Preview {
+  var trial = copy shop
+
+  // allow(lost-edit): a preview saves nothing.
+  outcome = import_rows.add_all(edit trial, list)
+  describe(shop, trial, outcome)
+}
+
+pub fn describe(before: Shop, after: Shop, outcome: Outcome) -> Preview {
+  added = additions(before, after)
+  flagged = possible_duplicates(before, outcome.new_books)
+  Preview {
+    new_books: added.count(it => it is :book(..)),
+    new_series: added.count(it => it is :series(_)),
+    gaining_books: Set.of(added.filter_map(it => it.gaining_book_id())).size,
+    fingerprint: fingerprint_of(added, outcome.skipped, flagged),
+    skipped: outcome.skipped,
+    flagged,
+  }
+}
+
+// A book or a series. A new one goes by its name, since an unrelated change can take its id.
+type Subject = existing(id: Text) | new_book(title: Text, author: Text) | new_series(name: Text)
+
+Subject is Json
+
+type Addition =
+  | book(title: Text, author: Text, genre: Text, blurb: Text)
+  | series(name: Text)
+  | isbn(book: Subject, isbn: Isbn)
+  | place(book: Subject, series: Subject, number: Int)
+
+Addition is Json
+
+fn Addition.gaining_book_id(self) -> Text? {
+  match self {
+    :isbn(:existing(id), _) | :place(:existing(id), _, _) => id
+    else => none
+  }
+}
+
+// These are all that differs, since an import only adds.
+fn additions(before: Shop, after: Shop) -> List<Addition> {
+  var added = List<Addition>(), new_books = Map<Text, Subject>(), new_series = Map<Text, Subject>()
+  for row in after.books.all() {
+    if before.books.has(row.key()) { continue }
+    book = row.value()
+    new_books[row.key()] = :new_book(book.title, book.author)
+    added.push(:book(book.title, book.author, book.genre.name, book.blurb))
+  }
+
+  for (id, series) in after.series.all().to_list() {
+    if before.series.has(id) { continue }
+    new_series[id] = :new_series(series.name)
+    added.push(:series(series.name))
+  }
+
+  for (number, edition) in after.editions.all().to_list() {
+    if not before.editions.has(number) {
+      added.push(:isbn(subject(new_books, edition.book_id), number))
+    }
+  }
+
+  for (id, place) in after.places.all().to_list() {
+    if before.places.has(id) { continue }
+    added.push(:place(subject(new_books, id), subject(new_series, place.series_id), place.number))
+  }
+
+  added
+}
+
+fn subject(new_by_id: Map<Text, Subject>, id: Text) -> Subject {
+  new_by_id.get(id) else :existing(id)
+}
+
+fn fingerprint_of(added: [Addition], skipped: [Skipped], flagged: [Flagged]) -> Text {
+  var lines = added.map(it => json.encode(it))
+  for row in skipped { lines.push("skipped {row.row_number}") }
+  for row in flagged { lines.push("flagged {row.row_number}") }
+  lines.sort()  // The additions came in the order of their ids.
+
+  var hash = sha256.Sha256.new()
+  for line in lines { hash.add("{line}\n") }
+  codec.hex(hash.digest())
+}
+
+fn possible_duplicates(before: Shop, new_books: [Row]) -> List<Flagged> {
+  var authors_by_title = Map<Text, List<Text>>()
+  for row in before.books.all() {
+    book = row.value()
+    authors_by_title.get_or_insert(look_alike.key(book.title), []).push(book.author)
+  }
+
+  new_books.filter_map(row => Flagged {
+    row_number: row.row_number,
+    title: row.book.title,
+    author: row.book.author,
+    other_authors: first_few(try authors_by_title.get(look_alike.key(row.book.title))),
+  })
+}
+
+// If thousands of books are called "Poems", each one's flag can't name all the others.
+const max_authors_named = 5
+
+fn first_few(authors: [Text]) -> Text {
+  named = authors.first_items(max_authors_named).join("; ")
+  others = authors.size - max_authors_named
+  if others > 0 { "{named}; and {others.with_noun("other", "others")}" } else { named }
+}
