@@ -3,6 +3,7 @@ import server/access_test { Customer }
 import server/scenarios { TestClient, anonymous }
 import server/two_worlds
 import ./account { joined, signed_in }
+import ./imports { import_file, upload_of }
 import ./main { play }
 import ./people { invited }
 import ./ratings { rate }
@@ -38,6 +39,7 @@ test "only staff can tell what a member's email address is" with scenarios {
   two_worlds.run(play_with_catalog, worlds => {
     (admin, (bo, _)) = (signed_in("admin"), invited("bo"))
     rate(bo, "emma", 4)
+    import_file(admin, upload_of("Kim,A. Writer,Fiction,,,"))  // This shows the test how to.
     _ = worlds.secretly_either(
       owner: admin,
       outsiders: [bo, anonymous()],
@@ -78,8 +80,8 @@ fn set_up_users(name: Str) -> Customer {
     people: [user],
     staff: [copy admin, copy clerk],  // They may see every user's data.
     staff_only: [
-      "/_calls/people/*", "/_calls/picks/*", "/_calls/reviews/take_down", "/_calls/series/*",
-      "/_calls/stock/*",
+      "/_calls/imports/*", "/_calls/people/*", "/_calls/picks/*", "/_calls/reviews/take_down",
+      "/_calls/series/*", "/_calls/stock/*",
     ],
     refused: [(signed_out, "/_calls/account/my_name"), (clerk, only_for_admins)],
     leavers: [(leaver, admin.new_call(Server.people.set_disabled(leaver_id, true)))],
@@ -107,4 +109,5 @@ fn use_the_desk(admin: TestClient, name: Str) {
   book_id = admin.send(Server.stock.add(numbered))
   give_isbns(admin, book_id, ["080442957X"])
   give_isbns(admin, book_id, [])
+  import_file(admin, upload_of("Kim,A. Writer,Fiction,,,"))
 }

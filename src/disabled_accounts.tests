@@ -6,6 +6,7 @@ import server/two_worlds
 import ./account { joined, signed_in }
 import ./catalog { Search }
 import ./for_you
+import ./imports { import_file, upload_of }
 import ./main { play }
 import ./people { id_of, invited }
 import ./picks { pick }
@@ -121,8 +122,9 @@ test "nobody can tell whether a disabled reader had rated anything" with scenari
   two_worlds.run(play, except: ["POST /_calls/people/set_disabled"], worlds => {
     (june, ann, bo) = (open_shop(), joined_with("ann", favorites), joined("bo"))
 
-    // This shows the test how to call the routes that change a series.
+    // This shows the test how to call the routes that change a series, and how to import.
     add_series(june, "Saga", ["emma", "kindred"])
+    import_file(june, upload_of("Emma,A. Writer,Fiction,,,"))
 
     // The test needs someone who can tell the worlds apart, so June makes a private note.
     _ = worlds.secretly(owner: june, outsiders: [ann, signed_in("admin"), anonymous()], () => {

@@ -7,6 +7,7 @@ import ./access
 import ./account
 import ./catalog { Search }
 import ./for_you
+import ./import_preview
 import ./notebook { Note }
 import ./ratings { Opinion }
 import ./reading_list
@@ -16,6 +17,7 @@ import ./series
 import ./shelf
 import ./state { State }
 import ./stock
+import ./stock_list { StockList }
 
 type Outcome<T> = replied(T) | refused(CallError) | failed(error.Error)
 
@@ -101,13 +103,15 @@ type DeskReplies {
   stock: Outcome<List<stock.StockRow>>,
   series: Outcome<List<series.SeriesOrder>>,
   loose_books: Outcome<List<catalog.Jacket>>,
+  preview: import_preview.Preview,
 }
 
-fn desk_replies(staff: Staff, db: State, words: Text) -> DeskReplies {
+fn desk_replies(staff: Staff, db: State, words: Text, list: StockList) -> DeskReplies {
   DeskReplies {
     stock: outcome(() => stock.list(staff, db)),
     series: outcome(() => series.list(staff, db)),
     loose_books: outcome(() => series.loose_books(staff, db, words)),
+    preview: import_preview.of(db.shop, list),
   }
 }
 
@@ -118,12 +122,13 @@ pub fn notebooks_change_no_desk_reply(
   book_id: Text,
   note: Note?,
   words: Text,
+  list: StockList,
 ) -> ProofOnly<Bool> fails nothing {
   claim result
 
-  before = desk_replies(staff, db, words)
+  before = desk_replies(staff, db, words, list)
   access.set_note(edit db, owner, book_id, note)
-  after = desk_replies(staff, db, words)
+  after = desk_replies(staff, db, words, list)
   proof_only(identical(before, after))
 }
 

@@ -5,6 +5,7 @@ import test_tabs
 import server/scenarios { TestClient, anonymous, wait }
 import server/two_worlds
 import ./account { signed_in }
+import ./imports { import_file, upload_of }
 import ./main { play }
 import ./people { invited }
 import ./ratings { Opinion, first_rating }
@@ -21,7 +22,13 @@ fn fill_shop() -> (TestClient, TestClient, TestClient) {
   add_books(admin, ["Ada", "Dune", "Emma", "Kim", "Nana"])
   add_series(admin, "Saga", ["ada", "kim"])
   for id in ["ada", "dune", "nana"] { ratings.rate(admin, id, 5) }
-  _ = invited("cy")  // This shows the test how to call `set_password`.
+
+  // These show the test how to call `set_password`, and how to import.
+  _ = invited("cy")
+  import_file(
+    admin,
+    upload_of("Emma,A. Writer,Fiction,,,\nKim,A. Writer,Fiction,,,\nNana,A. Writer,Fiction,,,"),
+  )
   (joined_with("ann", "ada 5, dune 5, nana 5"), joined_with("bo", "ada 5, dune 5, emma 5"), admin)
 }
 

@@ -5,6 +5,7 @@ import ./account
 import ./account_mail
 import ./catalog
 import ./for_you
+import ./imports
 import ./people
 import ./picks
 import ./ratings
@@ -29,6 +30,7 @@ pub fn add(edit router: backend.Router) {
   account.add_routes(edit router)
   catalog.add_routes(edit router)
   for_you.add_routes(edit router)
+  imports.add_routes(edit router)
   people.add_routes(edit router)
   picks.add_routes(edit router)
   ratings.add_routes(edit router)
