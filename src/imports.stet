@@ -8,6 +8,9 @@ import ./import_rows { only_adds }
 import ./state { database, State }
 import ./stock_list
 
+// The screen awaits this, and so is refused to anyone but a bookseller.
+export query catalog_size(_: Staff, db: State) -> Size { db.shop.books.size() }
+
 // This saves nothing. It's only a mutation since a query can't take a file.
 export mutation preview(_: Staff, request: Request, file: calls.Upload<max_bytes>) -> Preview {
   safe to repeat

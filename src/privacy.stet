@@ -8,6 +8,7 @@ import ./account
 import ./catalog { Search }
 import ./for_you
 import ./import_preview
+import ./imports
 import ./notebook { Note }
 import ./ratings { Opinion }
 import ./reading_list
@@ -103,6 +104,7 @@ type DeskReplies {
   stock: Outcome<List<stock.StockRow>>,
   series: Outcome<List<series.SeriesOrder>>,
   loose_books: Outcome<List<catalog.Jacket>>,
+  catalog_size: Outcome<Size>,
   preview: import_preview.Preview,
 }
 
@@ -111,6 +113,7 @@ fn desk_replies(staff: Staff, db: State, words: Text, list: StockList) -> DeskRe
     stock: outcome(() => stock.list(staff, db)),
     series: outcome(() => series.list(staff, db)),
     loose_books: outcome(() => series.loose_books(staff, db, words)),
+    catalog_size: outcome(() => imports.catalog_size(staff, db)),
     preview: import_preview.of(db.shop, list),
   }
 }

@@ -4,6 +4,8 @@ import text_search
 import server/scenarios { TestClient, anonymous, checkpoint, wait }
 import ../share/genres { Genre }
 import ./account { mailed_code, signed_in }
+import ./import_rows { faulty_rows }
+import ./imports { choose }
 import ./main { play }
 import ./picks { pick }
 import ./ratings { rate }
@@ -93,6 +95,11 @@ test "every screen fits a phone" with scenarios, test_tabs {
     expect_to_fit_phone(nora, ["/", "/books", "/books/wolf-hall", "/board", "/shelf", "/account"])
     expect_to_fit_phone(nora, ["/regulars", "/regulars/{match_id}", "/shelf?part=wanted"])
     expect_to_fit_phone(june, ["/", "/books/wolf-hall", "/desk", "/desk/series", "/desk/people"])
+
+    tab = june.open_tab("/desk/import")
+    tab.resize(360, 740)
+    choose(tab, "{faulty_rows}\nKindred,Butler,Fiction,,,\n{"x".repeat(150)},A,Crime,,Dune,2")
+    expect tab.is_visible("Confirm the import") and not tab.overflows_horizontally(css("html"))
   })
 }
 

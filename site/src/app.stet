@@ -9,6 +9,7 @@ import ./desk_series_screen
 import ./layout { Layout }
 import ./account_screen
 import ./desk_books_screen
+import ./desk_import_screen
 import ./home_screen
 import ./people_screen
 import ./regular_screen

@@ -14,6 +14,9 @@ pub view Desk(children: view()) in Shell {
       <a href="/desk/series" aria-current={if @section == "series" { "page" }}>
         "Series"
       </a>
+      <a href="/desk/import" aria-current={if @section == "import" { "page" }}>
+        "Import"
+      </a>
       <a href="/desk/people" aria-current={if @section == "people" { "page" }}>
         "People"
       </a>
