@@ -101,15 +101,14 @@ fn subject(new_by_id: Map<Text, Subject>, id: Text) -> Subject {
 }
 
 fn fingerprint_of(added: [Addition], skipped: [Skipped], flagged: [Flagged]) -> Text {
-  var lines = added.map(it => json.encode(it))
-  for row in skipped { lines.push("skipped {row.row_number}") }
-  for row in flagged { lines.push("flagged {row.row_number}") }
-  lines.sort()  // The additions came in the order of their ids.
-
-  var hash = sha256.Sha256.new()
-  for line in lines { hash.add("{line}\n") }
-  codec.hex(hash.digest())
+  // These are sorted since they came in the order of their ids.
+  lines = added.map(it => hash(json.encode(it))).sorted()
+    + skipped.map(row => "skipped {row.row_number}")
+    + flagged.map(row => "flagged {row.row_number}")
+  hash(lines.join("\n"))
 }
+
+fn hash(text: Str) -> Text { codec.hex(sha256.sha256(text)) }
 
 fn possible_duplicates(before: Shop, new_books: [Row]) -> List<Flagged> {
   var authors_by_title = Map<Text, List<Text>>()

@@ -25,12 +25,15 @@ pub fn config() -> http.Config {
   }
 }
 
+// The largest stock list, with long names in a script such as Korean, needs more than the usual.
+const import_options = http.Options { memory: 1 << 30, cpu: 30s }
+
 // A file's add_routes serves its queries and mutations.
 pub fn add(edit router: backend.Router) {
   account.add_routes(edit router)
   catalog.add_routes(edit router)
   for_you.add_routes(edit router)
-  imports.add_routes(edit router)
+  router.with(import_options, group => imports.add_routes(edit group))
   people.add_routes(edit router)
   picks.add_routes(edit router)
   ratings.add_routes(edit router)

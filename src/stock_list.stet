@@ -55,7 +55,13 @@ pub fn read(bytes: [u8]) -> StockList fails calls.CallError {
 fn next_filled_row(edit reader: csv.Reader) -> Bool {
   loop {
     has_row = reader.next() catch problem {
-      fail calls.invalid("This file isn't CSV as a spreadsheet saves it: {problem}.")
+      why = if problem.kind is :too_many_cells {
+        "line {problem.line} has too many cells"
+      } else {
+        "{problem}"
+      }
+
+      fail calls.invalid("This file isn't CSV as a spreadsheet saves it: {why}.")
     }
 
     if not has_row { return false }

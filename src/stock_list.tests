@@ -81,7 +81,8 @@ test "a file is refused whole, saying why" {
   expect list_of("Kim,A,Fiction,,,\n\"Emma,A,Romance,,,") fails e
     and e.message
       == "This file isn't CSV as a spreadsheet saves it: a quote isn't closed, on line 3."
-  expect list_of(",".repeat(100_000)) fails e and e.message.starts_with("This file isn't CSV")
+  expect list_of(",".repeat(100_000)) fails e
+    and e.message.ends_with(": line 2 has too many cells.")
 }
 
 test "a file may have 20,000 rows, counting skipped ones and not empty ones" {

@@ -1,0 +1,119 @@
+#!/usr/bin/env python3
+# Imports stock lists of the largest size through the built server, within the ticket's times.
+import contextlib, http.client, json, os, subprocess, time, uuid
+
+ROW_COUNT, MAX_BYTES = 20_000, 25_000_000
+PORT, EMAIL, PASSWORD = int(os.environ["PORT"]), "june@example.com", "a-long-password"
+
+
+@contextlib.contextmanager
+def server(folder):
+    settings = dict(os.environ, DATA=folder, ADMIN_EMAIL=EMAIL, ADMIN_PASSWORD=PASSWORD)
+    with open("server.log", "a") as log:
+        process = subprocess.Popen([os.environ["PROGRAM"]], env=settings, stderr=log)
+    try:
+        for _ in range(600):
+            with contextlib.suppress(ConnectionRefusedError):
+                http.client.HTTPConnection("127.0.0.1", PORT).connect()
+                break
+            time.sleep(0.1)
+        june = Client()
+        june.call("account/sign_in", seconds=60, email=EMAIL, password=PASSWORD)
+        yield june
+    finally:
+        process.kill()  # What it said was saved has to outlast a crash.
+        process.wait()
+
+
+class Client:
+    cookie = ""
+
+    def post(self, export, content_type, body, seconds, status=200):
+        headers = {
+            "content-type": content_type,
+            "cookie": self.cookie,
+            "origin": f"http://127.0.0.1:{PORT}",
+            "idempotency-key": str(uuid.uuid4()),
+        }
+        start = time.monotonic()
+        connection = http.client.HTTPConnection("127.0.0.1", PORT, timeout=120)
+        connection.request("POST", f"/_calls/{export}", body, headers)
+        reply = connection.getresponse()
+        text = reply.read()
+        took = time.monotonic() - start
+        print(f"{export} took {took:.2f} s")
+        assert reply.status == status and took < seconds, (export, reply.status, took, text[:300])
+        self.cookie = reply.getheader("set-cookie", self.cookie).split(";")[0]
+        return json.loads(text)
+
+    def call(self, export, seconds=2, **arguments):
+        return self.post(export, "application/json", json.dumps(arguments), seconds)
+
+    def send_file(self, export, text, seconds, status=200, **arguments):
+        part = "--edge\r\ncontent-disposition: form-data; name="
+        body = (
+            f'{part}"arguments"\r\n\r\n{json.dumps(dict(arguments, file=1))}\r\n'
+            f'{part}"file"; filename="stock.csv"\r\n\r\n{text}\r\n--edge--\r\n'
+        ).encode()
+        return self.post(export, "multipart/form-data; boundary=edge", body, seconds, status)
+
+    def preview(self, text, seconds=10, status=200):
+        return self.send_file("imports/preview", text, seconds, status)
+
+    def import_file(self, text, seconds=10):
+        seen = self.preview(text, seconds)
+        self.send_file("imports/confirm", text, seconds, fingerprint=seen["fingerprint"])
+        return seen
+
+
+def counts(preview):
+    added = (preview["new_books"], preview["new_series"], preview["gaining_books"])
+    return (*added, len(preview["skipped"]), len(preview["flagged"]))
+
+
+def isbn(number):
+    twelve = f"978{number:09}"
+    return twelve + str(-sum(int(d) * (3 if i % 2 else 1) for i, d in enumerate(twelve)) % 10)
+
+
+def stock_list(row):
+    return "title,author,genre,isbn,blurb,series,number\n" + "\n".join(map(row, range(ROW_COUNT)))
+
+
+def novel(n):
+    place = f"Saga {n // 4},{n % 4 + 1}" if n < 4_000 else ","
+    return f"Novel {n},Writer {n % 997},Fiction,{isbn(n)},{'b' * 1_000},{place}"
+
+
+novels = stock_list(novel)
+
+with server("novels") as june:
+    last = june.preview(novels.replace("Fiction", "Cookery"))["skipped"][-1]
+    assert (last["row_number"], last["reason"]) == (20_001, "“Cookery” isn't one of the genres.")
+    assert "20,000 rows" in june.preview(f"{novels}\n{novel(0)}", status=400)["message"]
+    assert "too large" in june.preview(novels.ljust(MAX_BYTES + 1), status=400)["message"]
+    assert counts(june.import_file(novels.ljust(MAX_BYTES))) == (ROW_COUNT, 1_000, 0, 0, 0)
+
+with server("novels") as june:
+    assert len(june.call("stock/list")) == ROW_COUNT
+    assert [len(series["books"]) for series in june.call("series/list")] == [4] * 1_000
+    assert len(june.call("series/loose_books", words="")) == 20
+    assert june.call("catalog/browse", search={"words": "novel"})["total"] == ROW_COUNT
+    [found] = june.call("catalog/browse", search={"words": isbn(19_999)})["books"]
+    assert found["jacket"]["title"] == "Novel 19999"
+    assert june.call("for_you/page")["recommendations"] == []
+    assert counts(june.preview(novels)) == (0, 0, 0, 0, 0)
+
+# Each of these would take minutes if a row's work grew with the rows before it.
+with server("poems") as june:
+    one_series = stock_list(lambda n: f"Poems,Poet {n},Poetry,,,Poets,{ROW_COUNT - n}")
+    assert counts(june.import_file(one_series)) == (ROW_COUNT, 1, 0, 0, 0)
+    all_flagged = stock_list(lambda n: f"Poems,Bard {n},Poetry,,,,")
+    assert counts(june.import_file(all_flagged)) == (ROW_COUNT, 0, 0, 0, ROW_COUNT)
+    one_book = stock_list(lambda n: f"Poems,Poet 0,Poetry,{isbn(n)},,,")
+    assert counts(june.import_file(one_book)) == (0, 0, 1, 0, 0)
+
+# The keys of these names take more memory than a request may usually have.
+with server("korean") as june:
+    long_names = stock_list(lambda n: f"{'한' * 145}{n},{'한' * 100},Crime,,,{'한' * 95}{n},1")
+    assert counts(june.import_file(long_names, seconds=60)) == (ROW_COUNT, ROW_COUNT, 0, 0, 0)
