@@ -119,6 +119,25 @@ test "a bookseller builds a series, and readers see its order" with scenarios, t
   })
 }
 
+test "many series come in pages, can be searched, and a new one is turned to"
+    with scenarios, test_tabs {
+  play(() => {
+    sam = signed_in("admin")
+    for number in 1..=25 { add_series(sam, "Saga {number}", []) }
+    tab = sam.open_tab("/desk/series")
+    expect tab.count(css("article")) == 24 and tab.is_visible("25 series")
+    tab.click(css("nav button", text: "2"))
+    expect tab.texts(css("article h2")) == ["Saga 25"]
+
+    tab.type("Find a series", "saga 7")
+    wait(1s)
+    expect tab.texts(css("article h2")) == ["Saga 7"]
+    tab.type("New series", "Tales")
+    tab.click("Start a series")
+    expect tab.texts(css("article h2")) == ["Saga 25", "Tales"]
+  })
+}
+
 test "a bookseller shortens, renames and deletes a series" with scenarios, test_tabs {
   play(() => {
     sam = with_saga()

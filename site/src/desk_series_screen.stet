@@ -2,6 +2,8 @@
 import calls
 import editing { Draft }
 import icons { Icon }
+import text_search
+import extra/data_table/pagination { Pagination }
 import extra/sortable { Sortable }
 import widgets/combobox { Option, SearchableSelect }
 import widgets/dialog
@@ -9,15 +11,27 @@ import ../../src/catalog { Jacket }
 import ../../src/series { SeriesOrder }
 import ./desk { Desk }
 
-view DeskSeriesScreen() at "/desk/series" in Desk {
+// An import can start a thousand series, whose cards would take seconds to draw.
+const page_size = 24
+
+view DeskSeriesScreen(edit words: Text = "", edit page: Int = 1) at "/desk/series" in Desk {
   live all = await Server.series.list()
+  live found = @all.filter(series => text_search.contains(series.name, @words.trim()))
+  live page_count = max(1, @found.size.ceil_div(page_size))
+  live shown_page = @page.clamp(1, @page_count)
+
+  fn turn_to(id: Str) {
+    position = @all.find_where(series => series.id == id) else return
+    (@words, @page) = ("", position / page_size + 1)
+  }
 
   <title>"Series"</title>
   <form
     class="row short-form"
     on.submit={
-      _ = await Server.series.start(form)
+      id = await Server.series.start(form)
       form.reset()
+      turn_to(id)
     }
   >
     <div>
@@ -30,9 +44,24 @@ view DeskSeriesScreen() at "/desk/series" in Desk {
       "No series yet. Record one, and nobody will be told to start at book three."
     </p>
   }
+  if @all.size > page_size or not @words.is_empty() {
+    <div class="row" role="search">
+      <input
+        type="search"
+        aria-label="Find a series"
+        placeholder="Find a series"
+        value={edit @words}
+        on.input={@page = 1}
+      />
+      <span class="muted" role="status">"{@found.size.with_commas()} series"</span>
+    </div>
+  }
   <div class="series-cards">
-    for one in @all { <SeriesCard order={one}/> }
+    for one in @found.chunk_up_to(@shown_page - 1, page_size) { <SeriesCard order={one}/> }
   </div>
+  if @page_count > 1 {
+    <Pagination page={@shown_page} page_count={@page_count} on.change={@page = value}/>
+  }
 }
 
 view SeriesCard(order: SeriesOrder) {
@@ -72,6 +101,7 @@ view SeriesCard(order: SeriesOrder) {
 
 view BookOrder(order: SeriesOrder) {
   live books = with_pending_moves(order)
+  live numbers = Map.of_pairs(List.filled_by(@books.size, i => (copy @books[i].id, i + 1)))
 
   if @books.is_empty() { <p class="muted">"Add its first book below."</p> }
   <Sortable
@@ -83,7 +113,7 @@ view BookOrder(order: SeriesOrder) {
   >
     view row(book) {
       <span class="entry">
-        "{(@books.find(book) else 0) + 1}. {book.title}"
+        "{@numbers.get(book.id) else 1}. {book.title}"
         if order.withdrawn_ids.has(book.id) { " "<span class="badge">"Withdrawn"</span> }
       </span>
       <button
