@@ -40,15 +40,20 @@ fn add_row(edit shop: Shop, edit ids: NewIds, row: Row) -> Bool fails Skip {
   claim if fails { identical(shop, old shop) }
 
   // A sequel that was added loose would be offered to people who haven't begun its series.
-  claim every id: Text {
-    if (old shop).books.row(id) is none and shop.books.row(id) is some(book) {
-      book == row.book
-        and (if row.place is some(place) { shop.places.row(id)?.number == place.number })
+  claim if (old shop).is_valid() {
+    every id: Text {
+      if (old shop).books.row(id) is none and shop.books.row(id) is some(book) {
+        book == row.book and shop.places.row(id)?.number == row.place?.number
+      }
     }
   }
 
   known_id = book_meant(shop, row)
-  if row.place is some(place) { check_place(shop, known_id, place) }
+  var known_series: Text? = none
+  if row.place is some(place) {
+    known_series = series_like(shop, Series { name: place.series })
+    check_place(shop, known_id, known_series, place)
+  }
 
   book_id = known_id else ids.books.unused(row.book.title, "book", id => shop.books.has(id))
   if known_id is none { shop.books.insert(book_id, row.book) }
@@ -57,8 +62,7 @@ fn add_row(edit shop: Shop, edit ids: NewIds, row: Row) -> Bool fails Skip {
   }
 
   if row.place is some(place) and not shop.places.has(book_id) {
-    series = Series { name: place.series }
-    series_id = series_like(shop, series) else start_series(edit shop, edit ids, series)
+    series_id = known_series else start_series(edit shop, edit ids, Series { name: place.series })
     shop.places.insert(book_id, Place { series_id, number: place.number })
   }
 
@@ -93,9 +97,8 @@ fn series_like(shop: Shop, series: Series) -> Text? {
   (try alike.min_by(((_, other)) => other != series)).0
 }
 
-// `book_id` is none for a new book.
-fn check_place(shop: Shop, book_id: Text?, wanted: NamedPlace) fails Skip {
-  series_id = series_like(shop, Series { name: wanted.series })
+// The ids are none for a new book and a new series.
+fn check_place(shop: Shop, book_id: Text?, series_id: Text?, wanted: NamedPlace) fails Skip {
   if book_id is some(id) {
     if shop.places.get(id) is some(held) {
       if held.series_id == series_id and held.number == wanted.number { return }

@@ -28,6 +28,11 @@ export mutation confirm(
 ) {
   claim identical(db, State { ..old db, shop: db.shop }) and only_adds((old db).shop, db.shop)
 
+  // What's saved has the preview's fingerprint.
+  claim if succeeds {
+    import_preview.of((old db).shop, stock_list.read(file.bytes)).fingerprint == fingerprint
+  }
+
   before = copy db.shop
   outcome = import_rows.add_all(edit db.shop, stock_list.read(file.bytes))
   if import_preview.describe(before, db.shop, outcome).fingerprint != fingerprint {
