@@ -5,15 +5,27 @@ import server/saved_state
 import server/scenarios { kill, run_command, start }
 import server/store
 import ./account { joined, name_is_taken, rename_to, signed_in }
+import ./catalog
+import ./imports { import_file, upload_of }
 import ./main { play_with }
 import ./people { id_of }
 import ./ratings { rate }
 import ./reviews
-import ./shop { Book, Rating, Shop, UserName }
+import ./shop { Book, Rating, UserName }
 import ./state
+import ./stock { Details }
+
+// The tables that these tests fill, from before there were ISBNs.
+type OldShop {
+  names: store.Table<Text, UserName> = store.Table(),
+  books: store.Table<Text, Book> = store.Table(),
+  ratings: store.Table<(Text, Text), Rating> = store.Table(),
+}
+
+OldShop is store.Tables
 
 // A shop with no rules.
-type LaxState { shop: Shop = Shop {} }
+type LaxState { shop: OldShop = OldShop {} }
 
 LaxState is store.Tables
 
@@ -95,5 +107,16 @@ test "a review by someone who's disabled already is hidden, even if the start is
     admin.send(Server.people.set_disabled(id_of(admin, "bo"), false))
     expect admin.send(Server.reviews.board(none)).posts.map(it => (it.reader, it.review, it.at))
       == [("Bo", "Buy it at my site", Moment.epoch())]
+  })
+}
+
+test "a book from before ISBNs has none, until an import gives it one" with scenarios {
+  play_after_earlier_release(() => {
+    start(["DATA=old"])
+    (admin, emma) = (signed_in("admin"), Details { title: "Emma", author: "J" })
+    expect admin.send(Server.catalog.book("emma")).details == emma
+    import_file(admin, upload_of("EMMA,J,Romance,0141439580,,"))
+    expect admin.send(Server.catalog.book("emma")).details
+      == Details { ..emma, isbns: ["9780141439587"] }
   })
 }
