@@ -1,13 +1,13 @@
 # Regulars Who Read Like You
 
-A bookshop's review board. Regulars rate and review books, openly or privately. The app finds the readers whose stars are closest to theirs, recommends what those readers loved, and explains each choice with books that they've both rated. Booksellers keep the catalog, the order of each series and the staff picks, which newcomers see first. NOTES.md has the rules, and any open question.
+A bookshop's review board. Regulars rate and review books, openly or privately. The app finds the readers whose stars are closest to theirs, recommends what those readers loved, and explains each choice with books that they've both rated. Booksellers keep the catalog, the order of each series and the staff picks, which newcomers see first. They can import the till's stock list, with its ISBNs. NOTES.md has the rules, and any open question.
 
 ## Starting it
-It's written in Stet. Its tests and `stet run --watch` need Node 22.15 or later, and one script needs Python 3.
+It's written in Stet. Its tests and `stet run --watch` need Node 22.15 or later, and two scripts need Python 3.
 
     ADMIN_EMAIL=you@example.com ADMIN_PASSWORD=a-long-password stet run --watch
 
-Open http://127.0.0.1:8081 and sign in with those. At the Desk, add books and series, and invite the other booksellers. Mark a staff pick on the book's own page. Readers join by themselves, with a code that's mailed to them, and `stet run` prints that mail. To have booksellers invite everyone, change share/joining.stet. Admins give roles, and can demote or disable each other.
+Open http://127.0.0.1:8081 and sign in with those. At the Desk, add books and series or import a stock list, and invite the other booksellers. Mark a staff pick on the book's own page. Readers join by themselves, with a code that's mailed to them, and `stet run` prints that mail. To have booksellers invite everyone, change share/joining.stet. Admins give roles, and can demote or disable each other.
 
     stet prove --thorough              # proves the claims
     stet test --thorough --scripts     # runs the tests, and opens the built server in Chromium
@@ -28,13 +28,18 @@ Matches (src/matching_rules.stet and src/regulars.stet):
 - **Your closest matches are the best eight at 65% or more, in order,** among those in the list of names. Each has the true count of books in common, and just the books that you both love as shared favorites.
 
 Privacy (src/privacy.stet and src/ratings.stet):
-- **Someone else's private ratings and reading list make no difference** to your recommendations, your matches, the catalog, a book's page, the board, a regular's page or your shelf, or to a bookseller's lists of books and series. That covers those queries' refusals too.
+- **Someone else's private ratings and reading list make no difference** to your recommendations, your matches, the catalog, a book's page, the board, a regular's page or your shelf, or to a bookseller's lists of books and series. That covers those queries' refusals too. The same goes for an import's preview, though the route that sends it is only tested.
 - **Making a shared rating private takes it out of all that others can read,** just as removing it would. Saving or removing a private rating of a book that you hadn't shared, or marking a book, changes nothing that they can read.
 - **A rating is saved as you asked,** if its book is in the catalog and your form is up to date, and no other rating or mark changes.† The form is given your rating as it's saved, private or shared, and removing it from a screen that's up to date is never refused.
 - **Setting or clearing "Want to read" or "Not for me" changes only that mark,** and never a rating.
 
 The catalog (src/stock.stet):
 - **Any book can be withdrawn or brought back,** and every book keeps its place in its series.
+- **Setting a book's ISBNs gives it just those, and leaves other books theirs.** It's refused just when one is another book's. Reading what was typed is only tested.
+
+Imports (src/imports.stet and src/import_rows.stet):
+- **An import only adds.** Every book, series, place and ISBN that was there is unchanged, and so are all the staff picks, names, ratings and reading lists.
+- **A row that the catalog rules out changes nothing.** A row that adds a book saves it as it was read, at the row's number in a series if it has one.† Reading the file, which rows are skipped, and which book or series a row means are only tested.
 
 Disabled accounts (src/disabled_accounts.stet):
 - **Setting someone's ratings aside takes all their shared ones out of what others can read,** and changes nothing else there. Bringing them back restores each one exactly. That disabling and enabling do those is only tested.
@@ -42,6 +47,7 @@ Disabled accounts (src/disabled_accounts.stet):
 Every change, by any route (src/state.stet):
 - **Only you change your ratings and your reading list,** except that a bookseller may take down a shared review's words, and that a shared rating may be set aside or brought back, unchanged. Only booksellers change the catalog, a series or a pick, and no book is ever deleted.
 - **No account is given a name that looks like another's.** A name is only refused as taken if another account has one like it. That every account is in the list of names is only tested.
+- **No change hands one book's ISBN to another.** It has to be removed first. An ISBN is its row's key, so it can't have two books. That its two forms give the same key is only tested.
 - **The saved rows stay in agreement.** A rating is never both private and shared, and a shared one's book is in the catalog. A staff pick is never withdrawn, a series' books are in the catalog, a book's series exists, and no two books have the same place in one.
 
 † These rest on the rows being in agreement. That's proved of a new shop and of every change that this build makes, and not of rows that another build saved.
@@ -49,12 +55,16 @@ Every change, by any route (src/state.stet):
 ## What's checked on every change
 No book is given a title and author that look like another's, and no series a name. A withdrawn book isn't added to a series. A rating is only set aside if its owner is disabled, and none is shared or brought back unless they're enabled. One that's brought back has its book in the catalog, and isn't private too. The rules under "Every change" are also checked as the server runs, and a change that would break one isn't saved.
 
+An ISBN's book is in the catalog. An import is one change, and is checked against its preview each time: it's only saved if a hash of what it added, skipped and flagged matches the preview's. That the hash covers all of that, and that the preview's counts and flags are right, is only tested.
+
 What looks alike is only tested, and is the same for people's names as for titles. It ignores case, repeated spaces, invisible characters, the style of a quote or a dash, and variant forms such as "ﬁ" or full-width letters. **That's its limit.** An accent, other punctuation, a missing space, or a similar letter such as "l" for "I" or a Cyrillic "а" makes a different name, and so do letters that are typed backward and shown reversed. So "June Park." can still join beside June Park, and only the Desk's email addresses show who is who.
 
 ## What's only tested
 - The order of the recommendations, and so which twenty you get if there are more. Likewise that a match counts once for a series, the order of the staff picks, and which note is shown if several picks lead to one book. These are compared with a plain model in generated shops of up to sixty books, and with examples worked by hand.
 - Which three books are given as evidence. The proofs know a book by its id, so the titles and authors beside those are only tested too.
 - That a series gets the order that a bookseller asked for, a rating's date, how the reading list is shown, a book's average, searching, and the order of the board.
+- What each row of a stock list does, and that importing a file again changes nothing. Generated files are compared with a plain model, and each is imported twice. Also that an import is saved whole or not at all through a crash, and once if it's sent twice.
+- That the server previews and saves the largest file within ten seconds each, and then answers the Desk's lists, a search and a first screen within two. The page's own time at that size was only measured by hand.
 - That nobody can tell what a disabled account had rated. A scene is played with its ratings and without them, and the replies are compared on every route. Also that a start sets aside the ratings of those who are disabled already, and that 30,000 long reviews can be moved at once.
 - That a reader's change writes only a few rows, however much they've saved, and that a start moves the first release's notebooks whole.
 - That a visitor gets nothing, that only booksellers see email addresses, and who may invite, disable or give roles.
@@ -66,9 +76,10 @@ Private means private from other accounts. Whoever runs the server can read its 
 ## Finding your way
 - src/shop.stet is what every reader may see, and src/notebook.stet is what each keeps private. src/access.stet is the only way into a notebook, and src/state.stet has the rules for every change. src/disabled_accounts.stet keeps a disabled account's ratings out of the shop. src/old_notebooks.stet converts the first release's data at a start.
 - A recommendation passes through src/taste, matching, next_read, suggestions and for_you.stet, in that order. share/taste_limits.stet has the numbers. The claims and src/plain_model.tests keep their own copies of those, so that a slip is noticed.
+- An import passes through src/stock_list, import_rows, import_preview and imports.stet, in that order. src/plain_import.tests is its model, and share/import_limits.stet has its limits.
 - site/src/ is the page. src/tour.tests fills a shop for screenshots.
 
-The page uses Stet's look, data tables, sortable lists, dialogs, toasts, tabs, menus, tooltips and combobox. It leaves two that might have fit. The wall of covers takes only the data table's pagination, since it has no columns and the server does the searching. The Desk's sections are links and not tabs, since each is a screen with its own address.
+The page uses Stet's look, data tables, sortable lists, dialogs, toasts, tabs, menus, tooltips, combobox, and the uploads' button and drop zone. It leaves three that might have fit. The uploads' queue is for files that are saved as they arrive, and a stock list is previewed, one at a time. The wall of covers takes only the data table's pagination, since it has no columns and the server does the searching. So do the Desk's series, which are cards with their own forms. The Desk's sections are links and not tabs, since each is a screen with its own address.
 
 ## Putting it online
 Stet's pages are experimental, and `stet doc KNOWN.pages` lists their known bugs.
@@ -76,6 +87,7 @@ Stet's pages are experimental, and `stet doc KNOWN.pages` lists their known bugs
 For a hosting service, run `stet release --verify --target x86_64-linux-gnu` and then `stet deploy docker`, which adds a Dockerfile and out/backup. Ship everything in out/, and give it these settings. `stet doc DEPLOY BACKUPS` has the rest.
 - HOST=0.0.0.0 serves other machines, and PORT is 8080 by default. HOSTS lists the names that people call it by, separated by commas, such as notes.example.com or a router's nas.lan or nas.fritz.box. The server refuses any other, apart from an address or a local name such as localhost.
 - STET_BEHIND_PROXY=https says that a proxy in front of it handles TLS. With no proxy, as on a local network, set it to `none`. Passwords and cookies then travel unencrypted.
-- DATA is the folder that it saves in, which has to be on a disk that lasts. After the first start, set DATA_THERE=1, so that it won't start empty if that disk is missing. Back it up with `out/backup --from FOLDER --to NEW_FOLDER`, and never with cp. Do that before you replace a release that saved each notebook as one row, or that went on showing a disabled account's ratings, since it may not be able to read the data afterward.
+- To import a full stock list, a proxy has to let a request of 26 MB through. The server takes about 200 MB for a typical one, and up to 700 MB for the worst that was tried. Other saves wait while it's saved, which is usually under a second.
+- DATA is the folder that it saves in, which has to be on a disk that lasts. After the first start, set DATA_THERE=1, so that it won't start empty if that disk is missing. Back it up with `out/backup --from FOLDER --to NEW_FOLDER`, and never with cp. Do that before you replace a release that saved each notebook as one row, that went on showing a disabled account's ratings, or that had no ISBNs, since it may not be able to read the data afterward.
 - ADMIN_EMAIL and ADMIN_PASSWORD add an admin. Use an address that's yours, since its mail can reset the password. If no admin can sign in, a new address adds another, called "Admin 2" and so on.
 - SMTP is the mail relay's HOST:PORT, and SMTP_LOGIN is user:password@HOST if it needs a login. MAIL_FROM is the sender's address, and SITE_URL is where a mail's links lead.
