@@ -83,4 +83,4 @@ Importing a stock list:
 - A line break in an imported blurb counts as one character. In a title, an author or a series it becomes a space.
 - A preview counts the new books, the new series and the existing books that gain something, and lists every skipped row. It flags each new book whose title looks like one in the catalog, withdrawn or not, and names up to five of those books' authors.
 - Confirming saves nothing, and shows a fresh preview, if the import would now add anything different, or would skip or flag different rows.
-- The Desk shows 24 series at a time, with a search by name if there are more. Starting a series turns to its page. One of over 200 books only lists them when asked.
+- The Desk shows 24 series at a time, with a search by name if there are more. Starting a series turns to its page.

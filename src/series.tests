@@ -2,7 +2,6 @@ import tasks
 import test_tabs { css }
 import server/scenarios { TestClient, becomes_true, wait }
 import ./account { joined, signed_in }
-import ./imports { import_file, upload_of }
 import ./main { play }
 import ./stock { add_books }
 
@@ -136,20 +135,6 @@ test "many series come in pages, can be searched, and a new one is turned to"
     tab.type("New series", "Tales")
     tab.click("Start a series")
     expect tab.texts(css("article h2")) == ["Saga 25", "Tales"]
-  })
-}
-
-test "a very long series is folded until it's asked for" with scenarios, test_tabs {
-  play(() => {
-    sam = signed_in("admin")
-    import_file(
-      sam,
-      upload_of(List.filled_by(201, i => "Part {i},A,Crime,,Saga,{i + 1}").join("\n")),
-    )
-    tab = sam.open_tab("/desk/series")
-    expect tab.count(css(".entry")) == 0
-    tab.click("Show its 201 books")
-    expect tab.texts(css(".entry")).last() == "201. Part 200"
   })
 }
 

@@ -64,13 +64,9 @@ view DeskSeriesScreen(edit words: Text = "", edit page: Int = 1) at "/desk/serie
   }
 }
 
-// Drawing one series of thousands would keep the whole screen from opening.
-const max_unfolded_books = 200
-
 view SeriesCard(order: SeriesOrder) {
   live decision = calls.deciding_on(order)
   var is_renaming = false
-  var is_unfolded = false
 
   fn delete() {
     detail = "Its books stay in the catalog, and may then be recommended in any order."
@@ -98,13 +94,7 @@ view SeriesCard(order: SeriesOrder) {
         </button>
       </div>
     }
-    if order.books.size <= max_unfolded_books or @is_unfolded {
-      <BookOrder order={order}/>
-    } else {
-      <button on.click={@is_unfolded = true}>
-        "Show its {order.books.size.with_commas()} books"
-      </button>
-    }
+    <BookOrder order={order}/>
     <AddBookForm order={order}/>
   </article>
 }
