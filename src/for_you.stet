@@ -73,7 +73,22 @@ fn recommended(shop: Shop, me: Viewer, matches: [Match]) -> List<Recommendation>
   }
 
   best = suggestions.from_matches(shop, me, matches)
-  best.first_items(max_recommendations).map(it => recommendation(shop, me, it))
+  top = best.first_items(max_recommendations)
+  prove every it in top { suggestions.is_backed(shop, me, it) }
+  shown = top.map(it => recommendation(shop, me, it))
+
+  // These steps shorten a long search.
+  prove every it in shown {
+    every given in it.reasons {
+      any found in matches { found.reader_id == given.reader_id }
+    }
+  }
+
+  prove if shop.has_clear_order() {
+    every found in matches { promises.is_heard(shop, me, found.reader_id, shown) }
+  }
+
+  shown
 }
 
 fn recommendation(shop: Shop, me: Viewer, suggestion: Suggestion) -> Recommendation {
