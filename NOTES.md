@@ -1,8 +1,7 @@
 # Notes
 
 ## Open questions
-- **Should an import flag two new books with one title?** Only a title that was in the catalog before the import is flagged. So a file that has Emma by both "Jane Austen" and "Austen, Jane" adds two books with no warning, unless they share an ISBN.
-- **Should a book be added loose if its row with a series was skipped?** Each row is judged by itself. So if a sequel's hardback is skipped for its number, and its paperback names no series, the paperback adds it outside the series.
+- **Should "More by authors you loved" offer someone else's book, if it begins a series?** It does, since a later book is always replaced by the first that I haven't rated. So if a loved author wrote only the second book of a series, I'm offered the first, and the card says which of theirs it leads to. The other choice is to pass over that series.
 
 ## Rules that always hold
 Who may do what:
@@ -21,11 +20,14 @@ Ratings:
 - While an account is disabled, everyone else sees just what they would if it had rated nothing. Enabling it brings its ratings back as they were, with their dates.
 - I have at most one rating of a book, from one to five stars, and it's either shared or private.
 
-Recommendations, which include the staff picks that are shown in their place:
+Recommendations, which include the staff picks that are shown in their place, and "More by authors you loved":
 - I'm never recommended a book that I've rated, even privately.
 - I'm never recommended a book in a series until I've rated all those before it, withdrawn or not. I get the first one that I haven't rated instead.
 - I'm never compared with someone on fewer than three different books, and three are enough.
 - Each recommendation from other readers names the matches who loved it, and books that we both rated.
+- Each recommendation by author has as its reason a book that I really gave those stars.
+- No book is recommended twice on my screen.
+- Recommending by author never changes my matches' recommendations or the staff picks.
 - Until I've rated three books, I see staff picks.
 - I'm never recommended a book that's withdrawn, or that I've said isn't for me.
 
@@ -57,6 +59,10 @@ Importing a stock list:
 - The sequel to a book that I disliked is still offered.
 - A match's love of a book that I've rated offers nothing, not even an earlier book of its series.
 - Staff picks are shown newest first. A book that several picks lead to is offered once, with its own note if it has one, and otherwise with the newest.
+- Once I've rated three books, "More by authors you loved" comes below the other books, with up to six. It's left out, heading and all, if it would be empty.
+- It goes through the books that I loved, shared or private, withdrawn or not: five stars before four, then the newest rating, and then by title, as the catalog orders titles. Each author comes once, at their first such book, which is the card's reason. Authors are the same if their names look alike.
+- An author's card has the first of their books, in the catalog's "Most loved" order, that may be recommended to me and isn't on the screen already. A sequel is first replaced, as anywhere else. A withdrawn book isn't in that order, so it leads to nothing. An author with nothing to offer doesn't use up one of the six.
+- "Want to read" leaves a book in that section. A staff pick or a match's book that isn't being shown above may be offered there.
 - "Not for me" on a book in a series also holds back the later ones.
 - The board has the shared ratings that have words, newest first. Changing a rating gives it a new date.
 - An empty later page of the board says "There are no older reviews.", unless the board has no reviews at all.
@@ -75,12 +81,12 @@ Importing a stock list:
 - A stock list is UTF-8 CSV with commas, of up to 25,000,000 bytes and 20,000 rows after its header. Empty rows don't count toward that, but do count in a row's number.
 - Its header needs title, author and genre, and may have ISBN, blurb, series and number, in any order and case. Other columns, empty rows and spaces around a cell are ignored.
 - A file is refused whole if it's too large, isn't such CSV, lacks a needed column or names one of those seven twice. A row of over 100,000 cells isn't such CSV, since no spreadsheet is that wide.
-- Rows with no number are taken first, and then the rest by number, with ties in the file's order. Each sees what earlier ones did.
+- Rows with no number are taken first, and then the rest by number, with ties in the file's order. Each sees what earlier ones did, and is judged by itself, so one edition's row may add a book though another's was skipped.
 - A row means the book with its ISBN, or else the one whose title and author look alike, or else a new one. A book that exists, even from an earlier row, only gains the ISBN and the place. A row names the series whose name looks alike, or else starts one.
 - If an earlier release let in look-alikes, a row means a listed book before a withdrawn one, then the book or series that's spelled just as it has it, and then the first by id.
 - A row's number is written in digits. It has to be the place that its book has in that series, or the next at the end for a book that's in no series and isn't withdrawn.
 - A row is skipped if it has more or fewer cells than the header, a cell that the forms would refuse, a genre that the form doesn't show, an ISBN of one book with the title and author of only another, only one of series and number, or a number that isn't allowed. One reason is given. "Children’s" may have a curly apostrophe.
 - A line break in an imported blurb counts as one character. In a title, an author or a series it becomes a space.
-- A preview counts the new books, the new series and the existing books that gain something, and lists every skipped row. It flags each new book whose title looks like one in the catalog, withdrawn or not, and names up to five of those books' authors.
+- A preview counts the new books, the new series and the existing books that gain something, and lists every skipped row. It flags each new book whose title looks like one in the catalog, withdrawn or not, or like another new book's in the file. A flag names up to five of those books' authors, the catalog's first and then the file's in order.
 - Confirming saves nothing, and shows a fresh preview, if the import would now add anything different, or would skip or flag different rows.
 - The Desk shows 24 series at a time, with a search by name if there are more. Starting a series turns to its page.
