@@ -9,7 +9,7 @@ import ./look_alike
 import ./shop { Book, Shop }
 import ./stock_list { Row, Skipped, StockList }
 
-// A new book whose title is in the catalog already, under `other_authors`.
+// A new book whose title is under `other_authors` too, in the catalog or among the new books.
 pub data Flagged { key row_number: Int, title: Text, author: Text, other_authors: Text }
 
 pub Flagged is fields.Fields
@@ -117,19 +117,29 @@ fn possible_duplicates(before: Shop, new_books: [Row]) -> List<Flagged> {
     authors_by_title.get_or_insert(look_alike.key(book.title), []).push(book.author)
   }
 
-  new_books.filter_map(row => Flagged {
-    row_number: row.row_number,
-    title: row.book.title,
-    author: row.book.author,
-    other_authors: first_few(try authors_by_title.get(look_alike.key(row.book.title))),
-  })
+  titles = new_books.map(row => look_alike.key(row.book.title))
+  for at, row in new_books {
+    authors_by_title.get_or_insert(titles[at], []).push(row.book.author)
+  }
+
+  var flagged = List<Flagged>()
+  for at, Row { row_number, book, .. } in new_books {
+    authors = authors_by_title.get(titles[at]) else never
+    if authors.size == 1 { continue }
+    other_authors = first_few_others(authors, book.author)
+    flagged.push(Flagged { row_number, title: book.title, author: book.author, other_authors })
+  }
+
+  flagged
 }
 
 // If thousands of books are called "Poems", each one's flag can't name all the others.
 const max_authors_named = 5
 
-fn first_few(authors: [Text]) -> Text {
-  named = authors.first_items(max_authors_named).join("; ")
-  others = authors.size - max_authors_named
+// `own` is in `authors` just once, since a book is only new if no other has its title and author.
+fn first_few_others(authors: [Text], own: Str) -> Text {
+  few = authors.first_items(max_authors_named + 1).filter(it => it != own)
+  named = few.first_items(max_authors_named).join("; ")
+  others = authors.size - 1 - max_authors_named
   if others > 0 { "{named}; and {others.with_noun("other", "others")}" } else { named }
 }

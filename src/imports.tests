@@ -97,8 +97,10 @@ test "of two imports and a form that add a book at once, just one is saved" with
 
 // ## Through the page
 
-pub fn choose(tab: BrowserTab, rows: Str) {
-  tab.add_file("stock.csv", "text/csv", "{usual_header}\n{rows}")
+pub fn choose(tab: BrowserTab, rows: Str) { choose_file(tab, "{usual_header}\n{rows}") }
+
+fn choose_file(tab: BrowserTab, text: Str) {
+  tab.add_file("stock.csv", "text/csv", text)
   tab.type(css("input[type=file]"), "stock.csv")
   wait(1s)
 }
@@ -163,6 +165,27 @@ test "a possible duplicate is flagged, and books that exist only gain" with scen
     expect page.pick?.note == "Perfect." and ann.send(Server.ratings.mine("emma")) == rating
     expect ann.open_tab("/").count(css(".offer")) == 0
     expect kindred.is_withdrawn and kindred.details.isbns == ["9780807083697"]
+  })
+}
+
+test "two new books with one title are flagged, until they're imported" with scenarios, test_tabs {
+  play(() => {
+    file = """
+      title,author,genre
+      Emma,Jane Austen,Romance
+      EMMA,Jane Austen,Romance
+      Emma,"Austen, Jane",Romance
+      """
+
+    tab = signed_in("admin").open_tab("/desk/import")
+    choose_file(tab, file)
+    expect figures(tab) == "2 0 0 0 2"
+    expect tab.texts(css(".flagged tbody tr"))
+      == ["2 Emma Jane Austen Austen, Jane", "4 Emma Austen, Jane Jane Austen"]
+
+    confirm_in(tab)
+    choose_file(tab, file)
+    expect figures(tab) == "0 0 0 0 0" and tab.count(css(".flagged")) == 0
   })
 }
 

@@ -1,7 +1,8 @@
 // A slow, plain import, written from the ticket's words, to compare with the real one.
+import ./import_preview
 import ./import_rows
 import ./shop { Shop }
-import ./stock_list { list_of }
+import ./stock_list { StockList, list_of }
 
 // There are few of each, so that rows often meet.
 type Title = emma | kim | dune | ada
@@ -79,6 +80,21 @@ fn accept(edit entries: List<Entry>, line: Line) -> Bool {
   true
 }
 
+// Returns each new book that has another's title, and that one's author.
+fn plain_flags(entries: [Entry], old_count: Int) -> List<(Text, Text, Text)> {
+  entries[old_count..].filter_map(new => {
+    other = try entries.first_where(
+      it => it.title.lower_ascii() == new.title.lower_ascii() and it.author != new.author
+    )
+    (copy new.title, copy new.author, copy other.author)
+  })
+}
+
+fn flags_of(shop: Shop, list: StockList) -> List<(Text, Text, Text)> {
+  import_preview.of(shop, list).flagged
+    .map(it => (copy it.title, copy it.author, copy it.other_authors))
+}
+
 fn entries_of(shop: Shop) -> List<Entry> {
   in_order(shop.books.all().to_list().map(((id, book)) => Entry {
     title: book.title,
@@ -100,10 +116,13 @@ test "any files are imported as the plain model says, and a second time change n
   var shop = Shop {}, entries = List<Entry>()
   for (lines, withdrawn) in files {
     list = list_of(lines.map(it => it.csv()).join("\n"))
+    (flags, old_count) = (flags_of(shop, list), entries.size)
     outcome = import_rows.add_all(edit shop, list)
     expect outcome.skipped.map(it => it.row_number) == plain_import(edit entries, lines)
     expect entries_of(shop) == in_order(entries)
+    expect flags.sorted() == plain_flags(entries, old_count).sorted()
 
+    expect flags_of(shop, list).is_empty()
     expect import_rows.add_all(edit shop, list).new_books.is_empty()
     expect entries_of(shop) == in_order(entries)
     expect shop.series.size() == entries.count(it => it.place?.1 == 1)

@@ -107,7 +107,7 @@ with server("novels") as june:
 # Each of these would take minutes if a row's work grew with the rows before it.
 with server("poems") as june:
     one_series = stock_list(lambda n: f"Poems,Poet {n},Poetry,,,Poets,{ROW_COUNT - n}")
-    assert counts(june.import_file(one_series)) == (ROW_COUNT, 1, 0, 0, 0)
+    assert counts(june.import_file(one_series)) == (ROW_COUNT, 1, 0, 0, ROW_COUNT)
     all_flagged = stock_list(lambda n: f"Poems,Bard {n},Poetry,,,,")
     assert counts(june.import_file(all_flagged)) == (ROW_COUNT, 0, 0, 0, ROW_COUNT)
     one_book = stock_list(lambda n: f"Poems,Poet 0,Poetry,{isbn(n)},,,")

@@ -35,8 +35,8 @@ pub view FlaggedRows(rows: List<Flagged>) {
   live columns = [
     column("row_number", "Row"),
     column("title", "Title"),
-    column("author", "Author in the file"),
-    column("other_authors", "Author in the catalog"),
+    column("author", "Author"),
+    column("other_authors", "Other authors"),
   ]
   live table =
     data_table.table(rows, row => "{row.row_number}", @columns, default_sort: "row_number")
@@ -45,7 +45,8 @@ pub view FlaggedRows(rows: List<Flagged>) {
     <hgroup>
       <h2>"Possible duplicates"</h2>
       <p>
-        "The catalog has these titles under another author. They're still imported, as new books."
+        "The catalog or this file has these titles under another author. "
+        "They're still imported, as new books."
       </p>
     </hgroup>
     <DataTable table={@table} label="Possible duplicates"/>
