@@ -41,6 +41,8 @@ Imports (src/imports.stet and src/import_rows.stet):
 - **An import only adds.** Every book, series, place and ISBN that was there is unchanged, and so are all the staff picks, names, ratings and reading lists.
 - **A row that the catalog rules out changes nothing.** A row that adds a book saves it as it was read, at the row's number in a series if it has one.† Reading the file, which rows are skipped, and which book or series a row means are only tested.
 
+Each row is judged by itself, **and that's a limit.** If a sequel's hardback is skipped for its number, and its paperback's row names no series, the paperback adds the book outside the series. It can then be recommended before the earlier books, until a bookseller puts it in its place.
+
 Disabled accounts (src/disabled_accounts.stet):
 - **Setting someone's ratings aside takes all their shared ones out of what others can read,** and changes nothing else there. Bringing them back restores each one exactly. That disabling and enabling do those is only tested.
 

@@ -59,6 +59,13 @@ test "a skipped row adds no book, ISBN or series" {
   expect shop.editions.size() == 1 and shop.series.size() == 0
 }
 
+test "one edition's row adds a book, though another's was skipped" {
+  var shop = Shop {}
+  rows = "Dune Messiah,Herbert,Fiction,0141439580,Dune,2\nDune Messiah,Herbert,Fiction,080442957X,,"
+  expect add_rows(edit shop, rows) == ["2: Dune has no book 1."]
+  expect shop.isbns_of("dune-messiah") == [9780804429573] and not shop.places.has("dune-messiah")
+}
+
 pub fn earthsea_state() -> State {
   var db = state_with("A Wizard of Earthsea,Le Guin,Fantasy,,Earthsea,1\nTehanu,Le Guin,Fantasy,,,")
   sample.withdraw(edit db, "tehanu")
