@@ -57,7 +57,6 @@ fn tile(shop: Shop, me: Viewer, id: Str) -> Tile {
   }
 }
 
-// Books that tie are in the order of their titles.
 pub fn matching_ids(shop: Shop, search: Search) -> List<Text> {
   // Each word is folded once and kept once, so that a long search costs no more for each book.
   words = Set.of(text_search.fold(search.words).words().list().map(word => Text(word)))
@@ -72,10 +71,23 @@ pub fn matching_ids(shop: Shop, search: Search) -> List<Text> {
   })
 
   if search.only_picks { found.retain(((id, _)) => shop.picks.has(id)) }
-  text_order.sort_by(edit found, ((_, book)) => book.title)
-  var ranked = found.map(((id, _)) => (rank(shop, id, search.order), copy id))
-  ranked.sort_by(it => -it.0)
-  ranked.map(it => copy it.1)
+  ids_in_order(shop, found, search.order)
+}
+
+// Returns the ids of an author's listed books. `author_key` is from `Book.author_key`.
+pub fn best_loved_by(shop: Shop, author_key: Text) -> List<Text> {
+  theirs = shop.books.all_by(it => it.name).under(author_key).to_list()
+  ids_in_order(shop, theirs.filter(((_, book)) => not book.is_withdrawn), :best_loved)
+}
+
+// Books that tie are in the order of their titles, and then of their ids.
+fn ids_in_order(shop: Shop, books: [(Text, Book)], order: Order) -> List<Text> {
+  var ranked = books.map(((id, book)) => {
+    (-rank(shop, id, order), text_order.sort_key(book.title), copy id)
+  })
+
+  ranked.sort()
+  ranked.map(it => copy it.2)
 }
 
 // The best loved go by a count, since by the average one five-star rating would top the list.

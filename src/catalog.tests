@@ -2,6 +2,7 @@ import tasks
 import test_tabs { css }
 import server/scenarios { TestClient, anonymous, wait }
 import ./account { joined, signed_in }
+import ./import_rows { state_with }
 import ./main { play }
 import ./ratings { rate }
 import ./sample { add_book }
@@ -102,6 +103,24 @@ test "a newcomer rates several books without leaving the wall" with scenarios, t
 
     expect tab.texts(css(".figures")) == ["★ 5.0 (1) You: 5 ★", "★ 2.0 (1) You: 2 ★"]
   })
+}
+
+test "an author's listed books come in the same order as in the catalog" {
+  var db = state_with("""
+    Volume 10,Jo Lee,Crime,,,
+    Volume 9,JO  LEE,Crime,,,
+    Émile,Jo Lee,Crime,,,
+    Emile,Jo Lee,Crime,,,
+    Zoo,Jo Lee,Crime,,,
+    Gone,Jo Lee,Crime,,,
+    Longer,Jo Leeson,Crime,,,
+    Shorter,Jo,Crime,,,
+    """)
+  sample.add_reader(edit db, "bo", "zoo 4, volume-10 5 private, volume-9 3, gone 5")
+  sample.withdraw(edit db, "gone")
+  hers = best_loved_by(db.shop, db.shop.book("zoo").author_key())
+  expect hers == ["zoo", "emile", "emile-2", "volume-9", "volume-10"]
+  expect matching_ids(db.shop, Search { order: :best_loved }).filter(id => hers.has(id)) == hers
 }
 
 // ## What a search costs

@@ -32,8 +32,11 @@ pub data Book {
   is_withdrawn: Bool = false,
 }
 
-// Books that have the same key are the same book, however their titles were typed.
-pub fn Book.name_key(self) -> (Text, Text) { (look_alike.key(@title), look_alike.key(@author)) }
+// Books that have the same key are the same book, however their titles were typed. The author comes
+// first, so that each one's books are together in the index.
+pub fn Book.name_key(self) -> (Text, Text) { (@author_key(), look_alike.key(@title)) }
+
+pub fn Book.author_key(self) -> Text { look_alike.key(@author) }
 
 // `State.rules` keeps each new name unique, here, for a series and for a person. A unique index
 // would stop the server from starting on two look-alikes that an earlier release had let in.
