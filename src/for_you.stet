@@ -1,8 +1,10 @@
 // A reader's first screen, which has the books that are recommended to them. promises.stet says
 // what's proved of it.
 import server/backend { User }
+import ../share/taste_limits { min_overlap }
 import ./access { Viewer }
 import ./catalog { Jacket, jacket }
+import ./loved_authors { Lead }
 import ./matching { Match }
 import ./next_read { stands_in_for }
 import ./notebook { Mark }
@@ -34,12 +36,17 @@ pub data Reason {
 
 pub data Recommendation { offer: Offer, reasons: List<Reason> }
 
+// The reader gave `loved` these stars, and the offer is by its author. If there's a `sequel`, it's
+// that which is by the author, and the offer is someone else's book that comes before it.
+pub data AuthorOffer { offer: Offer, loved: Jacket, stars: Int, sequel: Jacket? }
+
 // There are only `picks` while there are no `recommendations`.
 pub data ForYou {
   rated_count: Int,
   closest: List<Kindred>,
   recommendations: List<Recommendation>,
   picks: List<PickedOffer>,
+  by_authors: List<AuthorOffer>,
 }
 
 const max_recommendations = 20
@@ -57,11 +64,15 @@ fn page_for(shop: Shop, me: Viewer) -> ForYou {
 
   matches = matching.closest(shop, me)
   recommendations = recommended(shop, me, matches)
+  picked: List<PickedOffer> = if recommendations.is_empty() { staff_picks(shop, me) } else { [] }
+  above = recommendations.map(it => copy it.offer.book.id) + picked.map(it => copy it.offer.book.id)
+  rated_count = matching.own_stars(shop, me).size
   ForYou {
-    rated_count: matching.own_stars(shop, me).size,
+    rated_count,
     closest: regulars.kindreds(shop, me, matches),
-    picks: if recommendations.is_empty() { staff_picks(shop, me) } else { [] },
     recommendations,
+    picks: picked,
+    by_authors: if rated_count < min_overlap { [] } else { by_authors(shop, me, above) },
   }
 }
 
@@ -170,4 +181,19 @@ fn staff_picks(shop: Shop, me: Viewer) -> List<PickedOffer> {
   }
 
   offers
+}
+
+// `above` has the books that are on the screen already.
+fn by_authors(shop: Shop, me: Viewer, above: [Text]) -> List<AuthorOffer> {
+  loved_authors.leads(shop, me, above).map(lead => author_offer(shop, me, lead))
+}
+
+fn author_offer(shop: Shop, me: Viewer, lead: Lead) -> AuthorOffer {
+  is_theirs = shop.book(lead.book_id).author_key() == lead.loved.author_key
+  AuthorOffer {
+    offer: offer(shop, me, lead.book_id),
+    loved: jacket(shop, lead.loved.book_id),
+    stars: lead.loved.stars,
+    sequel: if is_theirs { none } else { jacket(shop, lead.theirs_id) },
+  }
 }

@@ -18,7 +18,7 @@ pub fn in_place_of(shop: Shop, me: Viewer, book_id: Text) -> Text? {
   if shop.is_listed(id) and me.notebook.marks.get(id) != :passed { id } else { none }
 }
 
-fn has_rated(shop: Shop, me: Viewer, book_id: Str) -> Bool {
+pub fn has_rated(shop: Shop, me: Viewer, book_id: Str) -> Bool {
   shop.ratings.has((me.id, book_id)) or me.notebook.ratings.has(book_id)
 }
 

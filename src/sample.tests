@@ -17,12 +17,24 @@ pub fn add_reader(edit db: State, id: Str, ratings: Str) {
     words = entry.words().list()
     [book_id, digit, ..] = words else continue
     add_book(edit db, book_id)
-    rating = Rating { stars: Stars(digit.to_int() else never), review: "", at: Moment.epoch() }
-    if words.has("private") {
-      set_note(edit db, id, book_id, Note.rated(rating))
-    } else {
-      db.shop.ratings.put((id, book_id), rating)
-    }
+    stars = Stars(digit.to_int() else never)
+    add_rating(edit db, id, book_id, stars, Moment.epoch(), is_private: words.has("private"))
+  }
+}
+
+pub fn add_rating(
+  edit db: State,
+  reader_id: Str,
+  book_id: Str,
+  stars: Stars,
+  at: Moment,
+  is_private: Bool = false,
+) {
+  rating = Rating { stars, review: "", at }
+  if is_private {
+    set_note(edit db, reader_id, book_id, Note.rated(rating))
+  } else {
+    db.shop.ratings.put((reader_id, book_id), rating)
   }
 }
 
