@@ -3,7 +3,8 @@
 import random
 import ./disabled_accounts
 import ./for_you { ForYou, first_screen }
-import ./sample { add_book, add_mark, add_pick, add_reader, add_saga, withdraw }
+import ./sample { add_book, add_mark, add_pick, add_rating, add_reader, add_saga, withdraw }
+import ./shop { Stars }
 import ./state { State }
 
 const reader_count = 14
@@ -12,7 +13,8 @@ const reader_count = 14
 const sagas: List<List<Int>> = [[3, 1, 2, 0], [7, 8, 6]]
 
 // Ann is reader 0. Each row of `stars` is a reader's, and has 0 for a book that they haven't rated.
-// `picks` has the newest first. `passed` and `wanted` are Ann's.
+// `picks` has the newest first. `passed` and `wanted` are Ann's. For each book, `authors` has its
+// author's number, and `days` has when it was rated.
 data World {
   book_count: Int,
   stars: List<List<Int>>,
@@ -22,6 +24,8 @@ data World {
   picks: List<Int>,
   passed: List<Int>,
   wanted: List<Int>,
+  authors: List<Int>,
+  days: List<Int>,
 }
 
 // Everyone's stars are near each book's own merit, so that there are plenty of matches. A small
@@ -44,24 +48,27 @@ fn random_world(seed: Int) -> World {
   passed = books.filter(book => stars[0][book] == 0 and rng.below(10) == 0)
   wanted = books.filter(book => stars[0][book] == 0 and not passed.has(book) and rng.below(10) == 0)
   disabled = List.filled_by(reader_count, it => it).filter(it => it != 0 and rng.below(8) == 0)
-  World { book_count, stars, is_private, disabled, withdrawn, picks, passed, wanted }
+  author_count = book_count / [3, 5][rng.below(2)]
+  (authors, days) = (books.map(_ => rng.below(author_count)), books.map(_ => rng.below(4)))
+  World { book_count, stars, is_private, disabled, withdrawn, picks, passed, wanted, authors, days }
 }
 
 fn id(number: Int) -> Text { number.zero_pad(2) }
 
 fn World.saved(self) -> State {
   var db = State {}
-  for book in 0..@book_count { add_book(edit db, id(book)) }
+  for book, author in @authors {
+    add_book(edit db, id(book), author: "{["O'Day", "O’DAY "][book % 2]} {author}")
+  }
+
   for i, saga in sagas { add_saga(edit db, id(i), saga.map(book => id(book))) }
   for reader, row in @stars {
-    var ratings = ""
+    add_reader(edit db, id(reader), "")
     for book, stars in row {
-      if stars > 0 {
-        ratings += "{id(book)} {stars} {if @is_private[reader][book] { "private" } else { "" }},"
-      }
+      if stars == 0 { continue }
+      (at, is_private) = (Moment.epoch() + 24h * @days[book], @is_private[reader][book])
+      add_rating(edit db, id(reader), id(book), Stars(stars), at, is_private)
     }
-
-    add_reader(edit db, id(reader), ratings)
   }
 
   for reader in @disabled { disabled_accounts.set_ratings_aside(edit db, id(reader)) }
@@ -81,12 +88,14 @@ data Neighbor { reader: Int, percent: Int, overlap: Int, favorites: List<Int> }
 data Fan { reader: Int, percent: Int, stars: Int }
 data Choice { book: Int, fans: List<Fan> }
 data Picked { book: Int, picked: Int }
+data ByAuthor { book: Int, loved: Int, stars: Int, sequel: Int? }
 
 data Screen {
   rated_count: Int,
   closest: List<Neighbor>,
   choices: List<Choice>,
   picks: List<Picked>,
+  by_authors: List<ByAuthor> = [],
 }
 
 fn World.shared(self, reader: Int, book: Int) -> Int {
@@ -160,11 +169,44 @@ fn World.offered_picks(self) -> List<Picked> {
   })
 }
 
+// Returns a book for each author that Ann loved and who has one to offer, however many there are.
+fn World.by_authors(self, above: [Int]) -> List<ByAuthor> {
+  books = List.filled_by(@book_count, book => book)
+  if @stars[0].count(stars => stars > 0) < 3 { return [] }
+  all_loved =
+    books.filter(it => @stars[0][it] >= 4).sorted_by(it => (-@stars[0][it], -@days[it], it))
+  most_loved = books.filter(it => not @withdrawn.has(it)).sorted_by(it => (-@fan_count(it), it))
+  var found = List<ByAuthor>()
+  for loved in all_loved {
+    author = @authors[loved]
+    if all_loved.first_where(it => @authors[it] == author) != loved { continue }
+    theirs = most_loved.first_where(it => {
+      @authors[it] == author
+        and @replacement(it) is some(book)
+        and not above.has(book)
+        and not found.any(card => card.book == book)
+    }) else continue
+
+    book = @replacement(theirs) else never
+    sequel: Int? = if @authors[book] == author { none } else { theirs }
+    found.push(ByAuthor { book, loved, stars: @stars[0][loved], sequel })
+  }
+
+  found
+}
+
+fn World.fan_count(self, book: Int) -> Int {
+  List.filled_by(reader_count, reader => @shared(reader, book)).count(stars => stars >= 4)
+}
+
+fn Screen.above(self) -> List<Int> { @choices.map(it => it.book) + @picks.map(it => it.book) }
+
 fn World.screen(self) -> Screen {
   closest = @neighbors().first_items(8)
   choices = @choices(closest).first_items(20)
   picks: List<Picked> = if choices.is_empty() { @offered_picks() } else { [] }
-  Screen { rated_count: @stars[0].count(stars => stars > 0), closest, choices, picks }
+  top = Screen { rated_count: @stars[0].count(stars => stars > 0), closest, choices, picks }
+  Screen { ..top, by_authors: @by_authors(top.above()).first_items(6) }
 }
 
 // ## The comparison
@@ -190,7 +232,14 @@ fn screen_of(reply: ForYou) -> Screen {
 
   picks =
     reply.picks.map(it => Picked { book: number(it.offer.book.id), picked: number(it.picked.id) })
-  Screen { rated_count: reply.rated_count, closest, choices, picks }
+  by_authors = reply.by_authors.map(it => ByAuthor {
+    book: number(it.offer.book.id),
+    loved: number(it.loved.id),
+    stars: it.stars,
+    sequel: it.sequel.map(book => number(book.id)),
+  })
+
+  Screen { rated_count: reply.rated_count, closest, choices, picks, by_authors }
 }
 
 test "the first screen is that of the plain model" (seed: u32) {
@@ -216,11 +265,16 @@ test "the plain model agrees in shops that reach every limit and exception" {
   expect worlds.any(it => it.picks.any(book => it.held_back().has(book)))
   expect worlds.any(it => it.is_loved(it.passed))
   expect worlds.any(it => it.is_loved(it.wanted))
+  expect worlds.any(it => it.by_authors(it.screen().above()).size > 6)
+  expect worlds.any(it => it.screen().by_authors.any(card => it.is_private[0][card.loved]))
+  expect worlds.any(it => it.screen().by_authors.any(card => it.wanted.has(card.book)))
 
   screens = worlds.map(it => it.screen())
   expect screens.any(it => it.rated_count < 3 and not it.picks.is_empty())
   expect screens.any(it => it.rated_count >= 3 and not it.picks.is_empty())
   expect screens.any(it => it.picks.any(pick => pick.book != pick.picked))
+  expect screens.any(it => not it.picks.is_empty() and not it.by_authors.is_empty())
+  expect screens.any(it => it.by_authors.any(card => card.sequel is not none))
 }
 
 // Whether one of Ann's closest matches loved any of these books that she hasn't rated.

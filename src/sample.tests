@@ -5,9 +5,9 @@ import ./shop { Book, Pick, Place, Rating, Series, Stars }
 import ./state { State }
 
 // Each book's title is its id.
-pub fn add_book(edit db: State, id: Str) {
+pub fn add_book(edit db: State, id: Str, author: Str = "A. Writer") {
   if db.shop.books.has(id) { return }
-  db.shop.books.put(id, Book { title: id, author: "A. Writer", genre: :fiction, blurb: "" })
+  db.shop.books.put(id, Book { title: id, author, genre: :fiction, blurb: "" })
 }
 
 // Gives a reader ratings such as "emma 5, kim 2 private", and adds any books that are missing.
