@@ -5,7 +5,7 @@ import server/scenarios { TestClient, anonymous, becomes_true, kill, start, wait
 import server/two_worlds
 import ./account { joined, signed_in }
 import ./catalog { Search }
-import ./for_you
+import ./for_you { offered }
 import ./imports { import_file, upload_of }
 import ./main { play }
 import ./people { id_of, invited }
@@ -60,10 +60,10 @@ test "a disabled reader's ratings are gone from every page, until he's enabled"
     (bo_id, tab) = (id_of(june, "bo"), ann.open_tab("/"))
     before = screens_of(ann, bo_id)
     expect before.for_you.closest.map(it => it.percent) == [80, 80]
-    expect tab.texts(css(".offer h3")) == ["Kindred"]
+    expect offered(tab) == ["Kindred"]
 
     set_disabled(june, "bo", true)
-    expect becomes_true(5s, () => tab.texts(css(".offer h3")) == ["Nana"])
+    expect becomes_true(5s, () => offered(tab) == ["Nana"])
     if each(false, true) {
       kill()
       start([])

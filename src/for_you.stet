@@ -11,7 +11,7 @@ import ./notebook { Mark }
 import ./picks { ShelfCard }
 import ./promises
 import ./regulars { CommonBook, Kindred }
-import ./shop { Shop }
+import ./shop { Shop, Stars }
 import ./state { State }
 import ./suggestions { Suggestion, Vote }
 
@@ -38,7 +38,7 @@ pub data Recommendation { offer: Offer, reasons: List<Reason> }
 
 // The reader gave `loved` these stars, and the offer is by its author. If there's a `sequel`, it's
 // that which is by the author, and the offer is someone else's book that comes before it.
-pub data AuthorOffer { offer: Offer, loved: Jacket, stars: Int, sequel: Jacket? }
+pub data AuthorOffer { offer: Offer, loved: Jacket, stars: Stars, sequel: Jacket? }
 
 // There are only `picks` while there are no `recommendations`.
 pub data ForYou {

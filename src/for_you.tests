@@ -26,7 +26,8 @@ fn recommended_to(reader: TestClient) -> List<Text> {
   reader.send(Server.for_you.page()).recommendations.map(it => copy it.offer.book.id)
 }
 
-fn offered(tab: BrowserTab) -> List<Text> { tab.texts(css(".offer h3")) }
+// The matches' books or the staff picks, and not those by loved authors, which come below.
+pub fn offered(tab: BrowserTab) -> List<Text> { tab.texts(css(".books > .offers h3")) }
 
 test "only the best twenty are recommended" {
   loved_count = each(19, 20, 21, 30)
@@ -186,7 +187,7 @@ test "a withdrawn first book holds back its series, until it's rated or brought 
     (sam, ann) = offer_saga()
     sam.send(Server.stock.set_withdrawn("cain", true))
     tab = ann.open_tab("/")
-    expect offered(tab).is_empty()
+    expect offered(tab).is_empty() and tab.texts(css(".by-authors h3")) == ["Kim"]
 
     if each(false, true) {
       sam.send(Server.stock.set_withdrawn("cain", false))

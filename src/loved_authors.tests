@@ -1,6 +1,14 @@
 import tasks
+import test_tabs { BrowserTab, css }
+import server/scenarios { TestClient, becomes_true, wait }
+import ./account { signed_in }
 import ./for_you { first_screen }
 import ./import_rows { add_rows, state_with }
+import ./imports { import_file, upload_of }
+import ./main { play }
+import ./picks { pick }
+import ./ratings { rate }
+import ./regulars { joined_with }
 import ./sample { add_mark, add_pick, add_rating, add_reader, withdraw }
 import ./state { State }
 
@@ -90,11 +98,12 @@ test "a match's book isn't offered again, but a staff pick that isn't shown may 
   expect section(db) == ["Lady Susan for Persuasion 5"]
 }
 
+const saga_rows = "One,Al,Crime,,Saga,1\nTwo,Bo,Crime,,Saga,2\nThree,Cy,Crime,,Saga,3"
+
 // Ann loved a book by each of Bo and Cy. They wrote the second and third books of Al's series.
 fn shared_saga() -> State {
   var db = shop_with("Bo: Bees, Wasps\nCy: Cats, Yaks")
-  saga = "One,Al,Crime,,Saga,1\nTwo,Bo,Crime,,Saga,2\nThree,Cy,Crime,,Saga,3"
-  expect add_rows(edit db.shop, saga).is_empty()
+  expect add_rows(edit db.shop, saga_rows).is_empty()
   add_reader(edit db, "ann", "bees 5, cats 4")
   db
 }
@@ -130,4 +139,78 @@ test "a long series that has nothing to offer is only read once" {
   add_mark(edit db, "ann", "part-1", :passed)
   expect tasks.isolated(limits: tasks.Limits { cpu: :total(100ms) }, () => section(db))
     == ["Wasps for Bees 5"]
+}
+
+// ## Through the page
+
+// Returns the bookseller and Ann.
+fn open_shop(catalog: Str) -> (TestClient, TestClient) {
+  june = signed_in("admin")
+  import_file(june, upload_of(rows_of(catalog)))
+  (june, joined_with("ann", unloved))
+}
+
+const heading = "More by authors you loved"
+
+fn cards(tab: BrowserTab) -> List<Text> { tab.texts(css(".by-authors :is(h3, .why p)")) }
+
+test "the section follows a private rating, and what others have loved" with scenarios, test_tabs {
+  play(() => {
+    (_, ann) = open_shop("Jane Austen: Emma, Mansfield Park, Persuasion")
+    rate(ann, "persuasion", 5, is_private: true)
+    tab = ann.open_tab("/")
+    expect tab.is_visible(heading) and cards(tab) == ["Emma", "You gave Persuasion five stars."]
+    expect tab.attribute(css(".by-authors .why a"), "href") == "/books/persuasion"
+
+    _ = joined_with("cy", "mansfield-park 5 private")
+    tab.reload()
+    expect cards(tab)[0] == "Emma"
+
+    _ = joined_with("bo", "mansfield-park 4")
+    expect becomes_true(5s, () => {
+      cards(tab) == ["Mansfield Park", "You gave Persuasion five stars."]
+    })
+
+    rate(ann, "persuasion", 3, is_private: true)
+    expect becomes_true(5s, () => not tab.is_visible(heading) and tab.count(css(".offer")) == 0)
+  })
+}
+
+test "a card comes below the staff picks, and has their buttons" with scenarios, test_tabs {
+  play(() => {
+    (june, ann) = open_shop("Jane Austen: Emma, Lady Susan, Persuasion, Sanditon")
+    rate(ann, "persuasion", 5)
+    wait(24h)
+    rate(ann, "lady-susan", 4)
+    pick(june, "emma", "Perfect.")
+    tab = ann.open_tab("/")
+    expect tab.texts(css(".books :is(h2, h3)")) == ["Emma", heading, "Sanditon"]
+    expect cards(tab) == ["Sanditon", "You gave Persuasion five stars."]
+
+    for is_wanted in ["true", "false"] {
+      tab.click("Want to read Sanditon")
+      tab.reload()
+      expect tab.attribute("Want to read Sanditon", "aria-pressed") == is_wanted
+    }
+
+    if each(true, false) {
+      tab.click("Not for me: Sanditon")
+    } else {
+      tab.click("I've read Sanditon")
+      tab.click(css("input[value='2']"))
+      tab.click("Save")
+    }
+
+    expect tab.texts(css(".books :is(h2, h3)")) == ["Emma"]
+  })
+}
+
+test "a card for someone else's book says which sequel it leads to" with scenarios, test_tabs {
+  play(() => {
+    (june, ann) = open_shop("Bo: Bees")
+    import_file(june, upload_of(saga_rows))
+    rate(ann, "bees", 4)
+    expect cards(ann.open_tab("/"))
+      == ["One", "You gave Bees four stars.", "Bo also wrote Two, but this one comes first."]
+  })
 }

@@ -34,6 +34,8 @@ const catalog_text = """
   H is for Hawk|Helen Macdonald|memoir|4 4 . 4 .
   Kindred|Octavia E. Butler|science_fiction|. 5 . . 4
   Persuasion|Jane Austen|romance|3 . 3 . 5
+  Jonathan Strange & Mr Norrell|Susanna Clarke|fantasy|. . . . .
+  Klara and the Sun|Kazuo Ishiguro|fiction|. . . . .
   """
 
 const reader_names = ["Nora Quinn", "Tomás Reyes", "Priya Nair", "Walter Oduya", "Maggie Lindqvist"]

@@ -1,8 +1,9 @@
 // The first screen, which has the reader's recommendations.
 import ../../share/taste_limits { min_overlap }
 import ../../src/account
-import ../../src/for_you { ForYou, PickedOffer }
+import ../../src/for_you { AuthorOffer, ForYou, PickedOffer }
 import ../../src/regulars { Kindred }
+import ../../src/shop { Stars }
 import ./kindred { KindredCard }
 import ./layout { Shell }
 import ./offer_card { OfferCard }
@@ -20,17 +21,20 @@ view HomeScreen() at "/" in Shell {
   </hgroup>
   <div class="home">
     if @page.rated_count < min_overlap { <FirstSteps rated_count={@page.rated_count}/> }
-    if @page.recommendations.is_empty() {
-      <StaffPicks picks={@page.picks}/>
-    } else {
-      <ul class="offers">
-        for it in @page.recommendations key it.offer.book.id {
-          <OfferCard offer={it.offer}>
-            <Reasons book_id={it.offer.book.id} reasons={it.reasons}/>
-          </OfferCard>
-        }
-      </ul>
-    }
+    <div class="books">
+      if @page.recommendations.is_empty() {
+        <StaffPicks picks={@page.picks}/>
+      } else {
+        <ul class="offers">
+          for it in @page.recommendations key it.offer.book.id {
+            <OfferCard offer={it.offer}>
+              <Reasons book_id={it.offer.book.id} reasons={it.reasons}/>
+            </OfferCard>
+          }
+        </ul>
+      }
+      if not @page.by_authors.is_empty() { <ByAuthors offers={@page.by_authors}/> }
+    </div>
     if @page.rated_count >= min_overlap { <ClosestMatches closest={@page.closest}/> }
   </div>
 }
@@ -105,4 +109,36 @@ view StaffPicks(picks: List<PickedOffer>) {
       }
     </ul>
   }
+}
+
+view ByAuthors(offers: List<AuthorOffer>) {
+  <section class="stack by-authors">
+    <h2>"More by authors you loved"</h2>
+    <ul class="offers">
+      for it in offers key it.offer.book.id {
+        <OfferCard offer={it.offer}>
+          <p>
+            "You gave "
+            <a href="/books/{it.loved.id}">{it.loved.title}</a>
+            " {stars_in_words(it.stars)}."
+          </p>
+          if it.sequel is some(sequel) {
+            <p class="detour">
+              "{sequel.author} also wrote "
+              <a href="/books/{sequel.id}">{sequel.title}</a>
+              ", but this one comes first."
+            </p>
+          }
+        </OfferCard>
+      }
+    </ul>
+  </section>
+}
+
+table stars_in_words(stars: Stars) -> Str {
+  1 => "one star"
+  2 => "two stars"
+  3 => "three stars"
+  4 => "four stars"
+  5 => "five stars"
 }
