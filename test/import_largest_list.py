@@ -1,5 +1,6 @@
 #!/usr/bin/env python3
-# Imports stock lists of the largest size through the built server, within the ticket's times.
+# Imports stock lists of the largest size through the built server, and recommends from them, within
+# the tickets' times.
 import contextlib, http.client, json, os, subprocess, time, uuid
 
 ROW_COUNT, MAX_BYTES = 20_000, 25_000_000
@@ -41,7 +42,8 @@ class Client:
         reply = connection.getresponse()
         text = reply.read()
         took = time.monotonic() - start
-        print(f"{export} took {took:.2f} s")
+        if export != "ratings/save":
+            print(f"{export} took {took:.2f} s")
         assert reply.status == status and took < seconds, (export, reply.status, took, text[:300])
         self.cookie = reply.getheader("set-cookie", self.cookie).split(";")[0]
         return json.loads(text)
@@ -64,6 +66,14 @@ class Client:
         seen = self.preview(text, seconds)
         self.send_file("imports/confirm", text, seconds, fingerprint=seen["fingerprint"])
         return seen
+
+    def rate(self, book_id, stars):
+        opinion = {"stars": stars, "review": "", "is_private": False}
+        self.call("ratings/save", seconds=10, book_id=book_id, change={"was": None, "now": opinion})
+
+    def by_authors(self):
+        cards = self.call("for_you/page")["by_authors"]
+        return [(card["offer"]["book"]["title"], card["loved"]["title"]) for card in cards]
 
 
 def counts(preview):
@@ -117,3 +127,23 @@ with server("poems") as june:
 with server("korean") as june:
     long_names = stock_list(lambda n: f"{'한' * 145}{n},{'한' * 100},Crime,,,{'한' * 95}{n},1")
     assert counts(june.import_file(long_names, seconds=60)) == (ROW_COUNT, ROW_COUNT, 0, 0, 0)
+
+# She has read all ten books by each of her hundred latest authors, and one by each of ten others.
+with server("authors") as june:
+    june.import_file("title,author,genre\nAda,A,Crime\nKim,K,Crime\nNana,N,Crime")
+    june.import_file(stock_list(lambda n: f"Novel {n},Writer {n // 10},Fiction,,,,"))
+    for book_id in ["ada", "kim", "nana"]:
+        june.rate(book_id, 3)
+    for n in range(1_000, 1_100, 10):
+        june.rate(f"novel-{n}", 5)
+        time.sleep(0.01)  # so that no two have the same date
+    for n in range(1_000):
+        june.rate(f"novel-{n}", 5)
+    assert june.by_authors() == [(f"Novel {n + 1}", f"Novel {n}") for n in range(1_090, 1_030, -10)]
+
+# Every book leads to the first, so this would take minutes if the series were read for each.
+with server("saga") as june:
+    june.import_file(stock_list(lambda n: f"Part {n},Writer {n % 3},Fiction,,,Saga,{n + 1}"))
+    for n in [3, 4, 5]:
+        june.rate(f"part-{n}", 5)
+    assert [title for title, _ in june.by_authors()] == ["Part 0"]
