@@ -76,12 +76,33 @@ pub fn matching_ids(shop: Shop, search: Search) -> List<Text> {
 
 // Returns the ids of an author's listed books. `author_key` is from `Book.author_key`.
 pub fn best_loved_by(shop: Shop, author_key: Text) -> List<Text> {
+  claim every id: Text {
+    result.has(id)
+      == (shop.books.row(id) is some(book)
+        and not book.is_withdrawn
+        and book.author_key() == author_key)
+  }
+
   theirs = shop.books.all_by(it => it.name).under(author_key).to_list()
+  prove every row in theirs { shop.books.row(row.0) == row.1 }
+  prove every row in theirs { row.1.author_key() == author_key }
+  prove every id: Text {
+    if shop.books.row(id) is some(book) and book.author_key() == author_key {
+      theirs.has((id, book))
+    }
+  }
+
   ids_in_order(shop, theirs.filter(((_, book)) => not book.is_withdrawn), :best_loved)
 }
 
 // Books that tie are in the order of their titles, and then of their ids.
 fn ids_in_order(shop: Shop, books: [(Text, Book)], order: Order) -> List<Text> {
+  claim every id in result {
+    any row in books { row.0 == id }
+  }
+
+  claim every row in books { result.has(row.0) }
+
   var ranked = books.map(((id, book)) => {
     (-rank(shop, id, order), text_order.sort_key(book.title), copy id)
   })

@@ -67,6 +67,8 @@ fn page_for(shop: Shop, me: Viewer) -> ForYou {
   picked: List<PickedOffer> = if recommendations.is_empty() { staff_picks(shop, me) } else { [] }
   above = recommendations.map(it => copy it.offer.book.id) + picked.map(it => copy it.offer.book.id)
   rated_count = matching.own_stars(shop, me).size
+  prove if matching.is_newcomer(shop, me) { matches.is_empty() and recommendations.is_empty() }
+  prove above.all_distinct(id => id)
   ForYou {
     rated_count,
     closest: regulars.kindreds(shop, me, matches),
@@ -185,10 +187,29 @@ fn staff_picks(shop: Shop, me: Viewer) -> List<PickedOffer> {
 
 // `above` has the books that are on the screen already.
 fn by_authors(shop: Shop, me: Viewer, above: [Text]) -> List<AuthorOffer> {
-  loved_authors.leads(shop, me, above).map(lead => author_offer(shop, me, lead))
+  claim succeeds and promises.follow_authors(shop, me, above, result)
+
+  leads = loved_authors.leads(shop, me, above)
+  shown = leads.map(lead => author_offer(shop, me, lead))
+  prove promises.books_in(shown) == leads.map(it => it.book_id)
+  prove every i in 0..shown.size {
+    loved_authors.author_of(shop, shown[i].loved.id) == leads[i].loved.author_key
+  }
+
+  prove every i in 0..shown.size {
+    every j in 0..i { leads[i].loved.author_key != leads[j].loved.author_key }
+  }
+
+  shown
 }
 
 fn author_offer(shop: Shop, me: Viewer, lead: Lead) -> AuthorOffer {
+  proved require loved_authors.is_sound(shop, me, lead)
+  claim succeeds and promises.is_by_loved_author(shop, me, result)
+  claim if succeeds {
+    result.offer.book.id == lead.book_id and result.loved.id == lead.loved.book_id
+  }
+
   is_theirs = shop.book(lead.book_id).author_key() == lead.loved.author_key
   AuthorOffer {
     offer: offer(shop, me, lead.book_id),

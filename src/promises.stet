@@ -1,7 +1,8 @@
 // What's proved of a reader's first screen, in terms of the saved rows. None of this runs, and it
 // has its own copy of each number in NOTES.md.
 import ./access { Viewer }
-import ./for_you { ForYou, PickedOffer, Reason, Recommendation }
+import ./for_you { AuthorOffer, ForYou, PickedOffer, Reason, Recommendation }
+import ./loved_authors { author_of, has_nothing_new, is_loved }
 import ./matching
 import ./next_read { is_fit, stands_in_for }
 import ./regulars
@@ -17,9 +18,18 @@ pub spec fn are_kept(shop: Shop, me: Viewer, reply: ForYou) -> Bool {
       reply.picks.is_empty()
     })
     and (reply.rated_count < 3) == matching.is_newcomer(shop, me)
-    and if matching.is_newcomer(shop, me) {
-      reply.closest.is_empty() and are_the_picks(shop, me, reply.picks)
-    }
+    and (if matching.is_newcomer(shop, me) {
+      reply.closest.is_empty()
+        and are_the_picks(shop, me, reply.picks)
+        and reply.by_authors.is_empty()
+    } else {
+      follow_authors(shop, me, books_above(reply), reply.by_authors)
+    })
+    and (books_above(reply) + books_in(reply.by_authors)).all_distinct(id => id)
+}
+
+spec fn books_above(reply: ForYou) -> [Text] {
+  reply.recommendations.map(it => it.offer.book.id) + reply.picks.map(it => it.offer.book.id)
 }
 
 // ## Recommendations
@@ -104,4 +114,42 @@ pub spec fn is_true_pick(shop: Shop, me: Viewer, it: PickedOffer) -> Bool {
     and shop.picks.row(it.picked.id) is some(pick)
     and it.card.note == pick.note
     and it.card.bookseller == (shop.names.row(pick.bookseller_id) else "")
+}
+
+// ## More by loved authors
+
+// They're new to the screen, each is for a different author, and only a full section may leave out
+// an author who has something to offer.
+pub spec fn follow_authors(shop: Shop, me: Viewer, above: [Text], shown: [AuthorOffer]) -> Bool {
+  shown.size <= 6
+    and shown.all_distinct(it => it.offer.book.id)
+    and (every i in 0..shown.size {
+      every j in 0..i {
+        author_of(shop, shown[i].loved.id) != author_of(shop, shown[j].loved.id)
+      }
+    })
+    and (every it in shown {
+      is_by_loved_author(shop, me, it) and not above.has(it.offer.book.id)
+    })
+    and if shop.has_clear_order() and shown.size < 6 {
+      every loved_id: Text {
+        if is_loved(shop, me, loved_id) and author_of(shop, loved_id) is some(author) {
+          (any it in shown { author_of(shop, it.loved.id) == author })
+            or has_nothing_new(shop, me, author, above + books_in(shown))
+        }
+      }
+    }
+}
+
+pub spec fn books_in(shown: [AuthorOffer]) -> [Text] { shown.map(it => it.offer.book.id) }
+
+// The reader gave the reason these stars. Its author wrote the book, or else the sequel that's
+// named.
+pub spec fn is_by_loved_author(shop: Shop, me: Viewer, it: AuthorOffer) -> Bool {
+  theirs_id = it.sequel?.id else it.offer.book.id
+  it.stars >= 4
+    and matching.my_stars(shop, me, it.loved.id) == it.stars
+    and shop.books.row(it.loved.id)?.title == it.loved.title
+    and author_of(shop, theirs_id) == author_of(shop, it.loved.id)
+    and stands_in_for(shop, me, it.offer.book.id, theirs_id)
 }
