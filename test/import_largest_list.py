@@ -136,7 +136,7 @@ with server("authors") as june:
         june.rate(book_id, 3)
     for n in range(1_000, 1_100, 10):
         june.rate(f"novel-{n}", 5)
-        time.sleep(0.01)  # so that no two have the same date
+        time.sleep(0.05)  # so that no two have the same date
     for n in range(1_000):
         june.rate(f"novel-{n}", 5)
     assert june.by_authors() == [(f"Novel {n + 1}", f"Novel {n}") for n in range(1_090, 1_030, -10)]
