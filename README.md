@@ -1,6 +1,6 @@
 # Regulars Who Read Like You
 
-A bookshop's review board. Regulars rate and review books, openly or privately. The app finds the readers whose stars are closest to theirs, recommends what those readers loved, and explains each choice with books that they've both rated. Booksellers keep the catalog, the order of each series and the staff picks, which newcomers see first. They can import the till's stock list, with its ISBNs. NOTES.md has the rules, and any open question.
+A bookshop's review board. Regulars rate and review books, openly or privately. The app finds the readers whose stars are closest to theirs, recommends what those readers loved, and explains each choice with books that they've both rated. Below those, it offers more by the authors that the reader loved. Booksellers keep the catalog, the order of each series and the staff picks, which newcomers see first. They can import the till's stock list, with its ISBNs. NOTES.md has the rules, and any open question.
 
 ## Starting it
 It's written in Stet. Its tests and `stet run --watch` need Node 22.15 or later, and two scripts need Python 3.
@@ -17,10 +17,12 @@ Open http://127.0.0.1:8081 and sign in with those. At the Desk, add books and se
 These hold of the server's replies and changes, for any call that returns and doesn't panic. They assume that Stet's store and sign-in work as documented.
 
 Recommendations (src/promises.stet):
-- **No book that you've rated is recommended to you,** even if you rated it privately. Nor is one that follows a book you haven't rated in its series, even a withdrawn one. Nor is one that's withdrawn itself, or one that you've turned down. That covers the staff picks on your first screen too, and no book is offered twice.
+- **No book that you've rated is recommended to you,** even if you rated it privately. Nor is one that follows a book you haven't rated in its series, even a withdrawn one. Nor is one that's withdrawn itself, or one that you've turned down. That covers the staff picks and "More by authors you loved" too, and no book is offered twice on your first screen.
 - **A later book is replaced, and not just dropped.** If one of your closest matches loved a book that you haven't rated, you're recommended it in their name, or else the first of its series that you haven't rated. It's only missing if that book is withdrawn or turned down, or you already have twenty, which is the most.†
-- **Each recommendation has a true reason.** One of your closest matches has shared four or five stars for that book or a sequel. The evidence is three different books that you both rated, with the stars that are shown.
-- **Until you've rated three different books, you have no matches, and you get staff picks.** So does anyone with no recommendations. Each is a bookseller's real pick with their note, or the book that replaces it. No pick that you haven't rated is missing, unless the book that it leads to is withdrawn or turned down.†
+- **Each recommendation from your matches has a true reason.** One of your closest matches has shared four or five stars for that book or a sequel. The evidence is three different books that you both rated, with the stars that are shown.
+- **Until you've rated three different books, you have no matches, and you get staff picks.** So does anyone whose matches have nothing for them. Each is a bookseller's real pick with their note, or the book that replaces it. No pick that you haven't rated is missing, unless the book that it leads to is withdrawn or turned down.†
+- **Each card in "More by authors you loved" has a true reason.** You gave that book, under that title, the four or five stars that are shown. Its author's name looks like that of the offered book's, or of a later book's in its series, which the card names.
+- **That section has up to six cards, each for a different author,** and none until you've rated three books. After that, if it has fewer than six, each author that you loved has a card, or has no listed book that leads to anything new for your screen.†
 - **Your first screen and the list of regulars are never refused,** once you're signed in.†
 
 Matches (src/matching_rules.stet and src/regulars.stet):
@@ -63,10 +65,11 @@ What looks alike is only tested, and is the same for people's names as for title
 
 ## What's only tested
 - The order of the recommendations, and so which twenty you get if there are more. Likewise that a match counts once for a series, the order of the staff picks, and which note is shown if several picks lead to one book. These are compared with a plain model in generated shops of up to sixty books, and with examples worked by hand.
-- Which three books are given as evidence. The proofs know a book by its id, so the titles and authors beside those are only tested too.
+- The order of "More by authors you loved", and so which six authors you get, which of an author's books is offered, and which of your ratings is its reason. These are compared with the same model, which also checks that the books above the section are as they were.
+- Which three books are given as evidence. The proofs know a book by its id, so the titles and authors beside those are only tested too, apart from the title in an author's reason.
 - That a series gets the order that a bookseller asked for, a rating's date, how the reading list is shown, a book's average, searching, and the order of the board.
 - What each row of a stock list does, and that importing a file again changes nothing. Generated files are compared with a plain model, and each is imported twice. Also that an import is saved whole or not at all through a crash, and once if it's sent twice.
-- That the server previews and saves the largest file within ten seconds each, and then answers the Desk's lists, a search and a first screen within two. The page's own time at that size was only measured by hand.
+- That the server previews and saves the largest file within ten seconds each, and then answers the Desk's lists, a search and a first screen within two. So it does for a reader with a thousand ratings, or whose authors wrote a series of 20,000 books. The page's own time at that size was only measured by hand.
 - That nobody can tell what a disabled account had rated. A scene is played with its ratings and without them, and the replies are compared on every route. Also that a start sets aside the ratings of those who are disabled already, and that 30,000 long reviews can be moved at once.
 - That a reader's change writes only a few rows, however much they've saved, and that a start moves the first release's notebooks whole.
 - That a visitor gets nothing, that only booksellers see email addresses, and who may invite, disable or give roles.
@@ -77,7 +80,7 @@ Private means private from other accounts. Whoever runs the server can read its 
 
 ## Finding your way
 - src/shop.stet is what every reader may see, and src/notebook.stet is what each keeps private. src/access.stet is the only way into a notebook, and src/state.stet has the rules for every change. src/disabled_accounts.stet keeps a disabled account's ratings out of the shop. src/old_notebooks.stet converts the first release's data at a start.
-- A recommendation passes through src/taste, matching, next_read, suggestions and for_you.stet, in that order. share/taste_limits.stet has the numbers. The claims and src/plain_model.tests keep their own copies of those, so that a slip is noticed.
+- A recommendation passes through src/taste, matching, next_read, suggestions and for_you.stet, in that order. src/loved_authors.stet finds the ones by author. share/taste_limits.stet has the numbers. The claims and src/plain_model.tests keep their own copies of those, so that a slip is noticed.
 - An import passes through src/stock_list, import_rows, import_preview and imports.stet, in that order. src/plain_import.tests is its model, and share/import_limits.stet has its limits.
 - site/src/ is the page. src/tour.tests fills a shop for screenshots.
 
@@ -89,7 +92,7 @@ Stet's pages are experimental, and `stet doc KNOWN.pages` lists their known bugs
 For a hosting service, run `stet release --verify --target x86_64-linux-gnu` and then `stet deploy docker`, which adds a Dockerfile and out/backup. Ship everything in out/, and give it these settings. `stet doc DEPLOY BACKUPS` has the rest.
 - HOST=0.0.0.0 serves other machines, and PORT is 8080 by default. HOSTS lists the names that people call it by, separated by commas, such as notes.example.com or a router's nas.lan or nas.fritz.box. The server refuses any other, apart from an address or a local name such as localhost.
 - STET_BEHIND_PROXY=https says that a proxy in front of it handles TLS. With no proxy, as on a local network, set it to `none`. Passwords and cookies then travel unencrypted.
-- To import a full stock list, a proxy has to let a request of 26 MB through. The server takes about 200 MB for a typical one, and up to 700 MB for the worst that was tried. Other saves wait while it's saved, which is usually under a second.
+- To import a full stock list, a proxy has to let a request of 26 MB through. The server takes about 200 MB for a typical one, and up to 750 MB for the worst that was tried. Other saves wait while it's saved, which is usually under a second.
 - DATA is the folder that it saves in, which has to be on a disk that lasts. After the first start, set DATA_THERE=1, so that it won't start empty if that disk is missing. Back it up with `out/backup --from FOLDER --to NEW_FOLDER`, and never with cp. Do that before you replace a release that saved each notebook as one row, that went on showing a disabled account's ratings, or that had no ISBNs, since it may not be able to read the data afterward.
 - ADMIN_EMAIL and ADMIN_PASSWORD add an admin. Use an address that's yours, since its mail can reset the password. If no admin can sign in, a new address adds another, called "Admin 2" and so on.
 - SMTP is the mail relay's HOST:PORT, and SMTP_LOGIN is user:password@HOST if it needs a login. MAIL_FROM is the sender's address, and SITE_URL is where a mail's links lead.
