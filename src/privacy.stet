@@ -87,7 +87,6 @@ pub fn notebooks_change_no_reply(
   after = replies(user, db, id, cursor, search)
 
   // These steps shorten a long search.
-  prove identical(before.for_you, after.for_you)
   prove identical(before.regulars, after.regulars)
   prove identical(before.profile, after.profile)
   prove identical(before.wall, after.wall)
@@ -95,6 +94,7 @@ pub fn notebooks_change_no_reply(
   prove identical(before.rating, after.rating)
   prove identical(before.shelf, after.shelf)
   prove identical(before.reading_list, after.reading_list)
+  prove identical(before.for_you, after.for_you)
   proof_only(identical(before, after))
 }
 
