@@ -14,20 +14,22 @@ Open http://127.0.0.1:8081 and sign in with those. At the Desk, add books and se
     stet accept                        # records the saved types, after they change
 
 ## What's proved
-These hold of the server's replies and changes, for any call that returns and doesn't panic. They assume that Stet's store and sign-in work as documented.
+These hold of the server's replies and changes, for any call that doesn't panic or run out of time or memory. They assume that Stet's store and sign-in work as documented. Two gaps run through them:
+- A book is one entry in the catalog, and its series is the one that's recorded. If you rate "Emma", you can still be offered "Emma (Penguin Classics)".
+- Whether two names look alike is decided by a comparison that's only tested, and it misses some that do. The next section gives its limits.
 
 Recommendations (src/promises.stet):
 - **No book that you've rated is recommended to you,** even if you rated it privately. Nor is one that follows a book you haven't rated in its series, even a withdrawn one. Nor is one that's withdrawn itself, or one that you've turned down. That covers the staff picks and "More by authors you loved" too, and no book is offered twice on your first screen.
 - **A later book is replaced, and not just dropped.** If one of your closest matches loved a book that you haven't rated, you're recommended it in their name, or else the first of its series that you haven't rated. It's only missing if that book is withdrawn or turned down, or you already have twenty, which is the most.†
 - **Each recommendation from your matches has a true reason.** One of your closest matches has shared four or five stars for that book or a sequel. The evidence is three different books that you both rated, with the stars that are shown.
-- **Until you've rated three different books, you have no matches, and you get staff picks.** So does anyone whose matches have nothing for them. Each is a bookseller's real pick with their note, or the book that replaces it. No pick that you haven't rated is missing, unless the book that it leads to is withdrawn or turned down.†
-- **Each card in "More by authors you loved" has a true reason.** You gave that book, under that title, the four or five stars that are shown. Its author's name looks like that of the offered book's, or of a later book's in its series, which the card names.
-- **That section has up to six cards, each for a different author,** and none until you've rated three books. After that, if it has fewer than six, each author that you loved has a card, or has no listed book that leads to anything new for your screen.†
-- **Your first screen and the list of regulars are never refused,** once you're signed in.†
+- **Until you've rated three different books, you have no matches, and you get staff picks.** You also get them later, whenever no match has anything for you. Each is a bookseller's real pick with their note, or the book that replaces it. No pick that you haven't rated is missing, unless the book that it leads to is withdrawn or turned down.†
+- **Each card in "More by authors you loved" has a true reason.** It names a book that you loved, with the four or five stars that you gave it. That book's author wrote the one that's offered, or else a sequel to it that the card names. Authors count as the same if their names look alike.
+- **That section has up to six cards, and at most one for each author that you loved.** It has none until you've rated three books. After that, an author is only left out if the section is full, or if their books lead to nothing that you may be offered and that isn't on the screen already.†
+- **Your first screen and the list of regulars are never refused,** once you're signed in.† How long they take isn't proved, and the first screen can time out if a match loved thousands of books in one series.
 
 Matches (src/matching_rules.stet and src/regulars.stet):
 - **Nobody is compared with you on fewer than three different books,** on any screen. Each percentage is the one that NOTES.md defines, over all the books that you've rated and they've shared.
-- **Your closest matches are the best eight at 65% or more, in order,** among those in the list of names. Each has the true count of books in common, and just the books that you both love as shared favorites.
+- **Your closest matches are the best eight at 65% or more, in order.** Each has the true count of books in common, and just the books that you both love as shared favorites. Matches are chosen from the shop's list of names, and it's only tested that every account is on that list.
 
 Privacy (src/privacy.stet and src/ratings.stet):
 - **Someone else's private ratings and reading list make no difference** to your recommendations, your matches, the catalog, a book's page, the board, a regular's page or your shelf, or to a bookseller's lists of books and series. That covers those queries' refusals too. The same goes for an import's preview, though the route that sends it is only tested.
@@ -37,11 +39,11 @@ Privacy (src/privacy.stet and src/ratings.stet):
 
 The catalog (src/stock.stet):
 - **Any book can be withdrawn or brought back,** and every book keeps its place in its series.
-- **Setting a book's ISBNs gives it just those, and leaves other books theirs.** It's refused just when one is another book's. Reading what was typed is only tested.
+- **Setting a book's ISBNs gives it just those, and leaves other books theirs.** It's refused just when one is another book's. Reading what was typed in the book's form, and passing it on to be set, are only tested.
 
 Imports (src/imports.stet and src/import_rows.stet):
 - **An import only adds.** Every book, series, place and ISBN that was there is unchanged, and so are all the staff picks, names, ratings and reading lists.
-- **A row that the catalog rules out changes nothing.** A row that adds a book saves it as it was read, at the row's number in a series if it has one.† Reading the file, which rows are skipped, and which book or series a row means are only tested.
+- **A row that's skipped for clashing with the catalog changes nothing.** A row that adds a book saves it as it was read, at the row's number in a series if it has one.† Reading the file, that every row is tried, which rows are skipped, and which book or series a row means are only tested.
 
 Each row is judged by itself, **and that's a limit.** If a sequel's hardback is skipped for its number, and its paperback's row names no series, the paperback adds the book outside the series. It can then be recommended before the earlier books, until a bookseller puts it in its place.
 
@@ -50,18 +52,18 @@ Disabled accounts (src/disabled_accounts.stet):
 
 Every change, by any route (src/state.stet):
 - **Only you change your ratings and your reading list,** except that a bookseller may take down a shared review's words, and that a shared rating may be set aside or brought back, unchanged. Only booksellers change the catalog, a series or a pick, and no book is ever deleted.
-- **No account is given a name that looks like another's.** A name is only refused as taken if another account has one like it. That every account is in the list of names is only tested.
-- **No change hands one book's ISBN to another.** It has to be removed first. An ISBN is its row's key, so it can't have two books. That its two forms give the same key is only tested.
+- **No account is given a name that looks like another's on the list of names,** as far as the comparison can tell. A name is only refused as taken if it looks like one of those.
+- **No change hands one book's ISBN to another.** It has to be removed first, and it can never have two books. That its ten-character and thirteen-digit forms are read as the same ISBN is only tested.
 - **The saved rows stay in agreement.** A rating is never both private and shared, and a shared one's book is in the catalog. A staff pick is never withdrawn, a series' books are in the catalog, a book's series exists, and no two books have the same place in one.
 
-† These rest on the rows being in agreement. That's proved of a new shop and of every change that this build makes, and not of rows that another build saved.
+† These rest on the saved rows being in agreement, as in the rule just above. That's proved of a new shop and of every change that this build makes, and not of rows that another build saved.
 
 ## What's checked on every change
 No book is given a title and author that look like another's, and no series a name. A withdrawn book isn't added to a series. A rating is only set aside if its owner is disabled, and none is shared or brought back unless they're enabled. One that's brought back has its book in the catalog, and isn't private too. The rules under "Every change" are also checked as the server runs, and a change that would break one isn't saved.
 
 An ISBN's book is in the catalog. An import is one change, and is checked against its preview each time: it's only saved if a hash of what it added, skipped and flagged matches the preview's. That the hash covers all of that, and that the preview's counts and flags are right, is only tested.
 
-What looks alike is only tested, and is the same for people's names as for titles. It ignores case, repeated spaces, invisible characters, the style of a quote or a dash, and variant forms such as "ﬁ" or full-width letters. **That's its limit.** An accent, other punctuation, a missing space, or a similar letter such as "l" for "I" or a Cyrillic "а" makes a different name, and so do letters that are typed backward and shown reversed. So "June Park." can still join beside June Park, and only the Desk's email addresses show who is who.
+What looks alike is only tested, and is the same for people's names as for titles. It ignores case, repeated spaces, most invisible characters, whether a quote is curly or straight, the usual styles of dash, and variant forms such as "ﬁ" or full-width letters. **That's its limit.** An accent, other punctuation, a missing space, or a similar letter such as "l" for "I" or a Cyrillic "а" makes a different name, and so do letters that are typed backward and shown reversed. It also misses a few invisible characters, and quotes such as „ and «, which are bugs in REVIEWS.md. So "June Park.", or even a name that's drawn exactly like hers, can still join beside June Park, and only the Desk's email addresses show who is who.
 
 ## What's only tested
 - The order of the recommendations, and so which twenty you get if there are more. Likewise that a match counts once for a series, the order of the staff picks, and which note is shown if several picks lead to one book. These are compared with a plain model in generated shops of up to sixty books, and with examples worked by hand.
