@@ -1,4 +1,5 @@
 import ./for_you { first_screen }
+import ./import_preview { counts }
 import ./sample
 import ./state { State }
 import ./stock_list { list_of }
@@ -117,4 +118,39 @@ test "of look-alikes that an earlier release let in, a row means its ISBN's, or 
   sample.withdraw(edit db, curly)
   expect add_rows(edit db.shop, "{curly},A. Writer,Crime,080442957X,,").is_empty()
   expect db.shop.isbns_of(straight) == [9780804429573]
+}
+
+// ## A mistaken ISBN
+
+test "a row with another book's ISBN doesn't put that book in its series" {
+  var db = state_with("Dune,Frank Herbert,Science fiction,9780441172719,,")
+  rows = """
+    Wolf Hall,Hilary Mantel,Fiction,9780441172719,Cromwell,1
+    Bring Up the Bodies,Hilary Mantel,Fiction,,Cromwell,2
+    """
+
+  expect counts(import_preview.of(db.shop, list_of(rows))) == (0, 0, 0, 2)
+  expect add_rows(edit db.shop, rows)
+    == ["2: Its ISBN belongs to Dune by Frank Herbert.", "3: Cromwell has no book 1."]
+  expect not db.shop.places.has("dune")
+
+  expect add_rows(edit db.shop, rows.replace("9780441172719", "")).is_empty()
+  expect titles_in(db.shop, "cromwell") == ["Wolf Hall", "Bring Up the Bodies"]
+}
+
+test "an earlier row's ISBN only means its book if the title or the author looks alike" {
+  var shop = Shop {}
+  rows = """
+    Emma,Jane Austen,Romance,9780141439587,,
+    Kindred,Octavia E. Butler,Fiction,0141439580,,
+    Emma (Penguin Classics),Jane Austen,Romance,9780141439587,,
+    Emma,"Austen, Jane",Romance,9780141439587,,
+    """
+
+  for new_books in [1, 0] {
+    expect counts(import_preview.of(shop, list_of(rows))) == (new_books, 0, 0, 1)
+    expect add_rows(edit shop, rows) == ["3: Its ISBN belongs to Emma by Jane Austen."]
+    expect shop.books.all().values().map(it => "{it.title} by {it.author}")
+      == ["Emma by Jane Austen"]
+  }
 }
