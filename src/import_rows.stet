@@ -1,5 +1,6 @@
 // What each row of a stock list adds to the shop.
 import ./isbn { Isbn }
+import ./look_alike
 import ./shop { Book, Edition, Place, Series, Shop }
 import ./slug
 import ./stock_list { NamedPlace, Row, Skip, Skipped, StockList }
@@ -48,6 +49,11 @@ fn add_row(edit shop: Shop, edit ids: NewIds, row: Row) -> Bool fails Skip {
     }
   }
 
+  // Whatever its ISBN says, a row never places a book with another title and another author.
+  claim every id: Text {
+    if shop.places.row(id) != (old shop).places.row(id) { not is_another_book(shop, id, row) }
+  }
+
   known_id = book_meant(shop, row)
   var known_series: Text? = none
   if row.place is some(place) {
@@ -77,6 +83,8 @@ fn start_series(edit shop: Shop, edit ids: NewIds, series: Series) -> Text {
 
 // Returns the book's id, or none if it's a new one.
 fn book_meant(shop: Shop, row: Row) -> Text? fails Skip {
+  claim if succeeds and result is some(id) { not is_another_book(shop, id, row) }
+
   // There are only several if an earlier release let them in.
   alike = shop.books.all_with_key(it => it.name, row.book.name_key()).to_list()
   if row.isbn is some(number) and shop.editions.get(number) is some(edition) {
@@ -121,6 +129,12 @@ fn check_place(shop: Shop, book_id: Text?, series_id: Text?, wanted: NamedPlace)
   }
 
   if wanted.number != next { fail Skip { reason: "{wanted.series} has no book {next}." } }
+}
+
+spec fn is_another_book(shop: Shop, book_id: Text, row: Row) -> Bool {
+  shop.books.row(book_id) is some(book)
+    and look_alike.key(book.title) != look_alike.key(row.book.title)
+    and look_alike.key(book.author) != look_alike.key(row.book.author)
 }
 
 // Every book, series, place and ISBN is as it was, and nothing else has changed at all.

@@ -60,6 +60,12 @@ fn accept(edit entries: List<Entry>, line: Line) -> Bool {
     it => it.title.lower_ascii() == line.title.name and it.author == line.author()
   )
   if by_isbn is not none and by_name is not none and by_isbn != by_name { return false }
+  if by_isbn is some(at)
+      and entries[at].title.lower_ascii() != line.title.name
+      and entries[at].author != line.author() {
+    return false
+  }
+
   found = if by_isbn is none { by_name } else { by_isbn }
   var entry = if found is some(at) {
     entries[at]
