@@ -42,6 +42,7 @@ Importing a stock list:
 - Only a bookseller previews or imports one, and a preview saves nothing.
 - An import only adds. It never changes an existing book's title, author, genre, blurb, withdrawal or staff pick, a place that's already held, or anyone's ratings or reading list.
 - A row that's skipped changes nothing, and a row that names a series never adds its book outside it.
+- A row never gives a place in a series to a book with both another title and another author.
 - An import saves exactly what its preview showed, or nothing, even after a crash.
 - Importing the same file again changes nothing.
 
@@ -85,7 +86,7 @@ Importing a stock list:
 - A row means the book with its ISBN, or else the one whose title and author look alike, or else a new one. A book that exists, even from an earlier row, only gains the ISBN and the place. A row names the series whose name looks alike, or else starts one.
 - If an earlier release let in look-alikes, a row means a listed book before a withdrawn one, then the book or series that's spelled just as it has it, and then the first by id.
 - A row's number is written in digits. It has to be the place that its book has in that series, or the next at the end for a book that's in no series and isn't withdrawn.
-- A row is skipped if it has more or fewer cells than the header, a cell that the forms would refuse, a genre that the form doesn't show, an ISBN of one book with the title and author of only another, only one of series and number, or a number that isn't allowed. One reason is given. "Children’s" may have a curly apostrophe.
+- A row is skipped if it has more or fewer cells than the header, a cell that the forms would refuse, a genre that the form doesn't show, an ISBN of one book with the title and author of only another, an ISBN whose book has neither its title nor its author, only one of series and number, or a number that isn't allowed. One reason is given, and one about another book's ISBN names that book, even if an earlier row added it. "Children’s" may have a curly apostrophe.
 - A line break in an imported blurb counts as one character. In a title, an author or a series it becomes a space.
 - A preview counts the new books, the new series and the existing books that gain something, and lists every skipped row. It flags each new book whose title looks like one in the catalog, withdrawn or not, or like another new book's in the file. A flag names up to five of those books' authors, the catalog's first and then the file's in order.
 - Confirming saves nothing, and shows a fresh preview, if the import would now add anything different, or would skip or flag different rows.

@@ -43,9 +43,12 @@ The catalog (src/stock.stet):
 
 Imports (src/imports.stet and src/import_rows.stet):
 - **An import only adds.** Every book, series, place and ISBN that was there is unchanged, and so are all the staff picks, names, ratings and reading lists.
-- **A row that's skipped for clashing with the catalog changes nothing.** A row that adds a book saves it as it was read, at the row's number in a series if it has one.† Reading the file, that every row is tried, which rows are skipped, and which book or series a row means are only tested.
+- **A row never gives a place in a series to a book with both another title and another author,** whatever its ISBN.
+- **A row that's skipped for clashing with the catalog changes nothing.** A row that adds a book saves it as it was read, at the row's number in a series if it has one.† Reading the file, that every row is tried, which rows are skipped, and the rest of which book or series a row means are only tested.
 
 Each row is judged by itself, **and that's a limit.** If a sequel's hardback is skipped for its number, and its paperback's row names no series, the paperback adds the book outside the series. It can then be recommended before the earlier books, until a bookseller puts it in its place.
+
+A mistaken ISBN is only noticed if its book has another title and another author, or the row's own book is in the catalog already. **That's a limit too.** If Persuasion's row has Emma's ISBN, and both are by Jane Austen, the row means Emma. Persuasion isn't added, Emma gets any place that the row gives, and nothing is skipped or flagged. The same goes for two authors' books with one title.
 
 Disabled accounts (src/disabled_accounts.stet):
 - **Setting someone's ratings aside takes all their shared ones out of what others can read,** and changes nothing else there. Bringing them back restores each one exactly. That disabling and enabling do those is only tested.

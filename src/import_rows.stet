@@ -85,11 +85,16 @@ fn start_series(edit shop: Shop, edit ids: NewIds, series: Series) -> Text {
 fn book_meant(shop: Shop, row: Row) -> Text? fails Skip {
   claim if succeeds and result is some(id) { not is_another_book(shop, id, row) }
 
+  (author, title) = row.book.name_key()
+
   // There are only several if an earlier release let them in.
-  alike = shop.books.all_with_key(it => it.name, row.book.name_key()).to_list()
+  alike = shop.books.all_with_key(it => it.name, (author, title)).to_list()
   if row.isbn is some(number) and shop.editions.get(number) is some(edition) {
-    if alike.is_empty() or alike.any(((id, _)) => id == edition.book_id) { return edition.book_id }
     owner = shop.books.get(edition.book_id) else panic("an ISBN's book is in the catalog")
+    (owners_author, owners_title) = owner.name_key()
+    (is_same_author, is_same_title) = (owners_author == author, owners_title == title)
+    if is_same_author and is_same_title { return edition.book_id }
+    if (is_same_author or is_same_title) and alike.is_empty() { return edition.book_id }
     fail Skip { reason: "Its ISBN belongs to {owner.title} by {owner.author}." }
   }
 

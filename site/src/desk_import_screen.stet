@@ -144,6 +144,7 @@ view ColumnGuide() {
     </dl>
     <p class="muted">
       "A row means the book with its ISBN, or else the one with its title and author, or else a new one. "
+      "It's skipped if that ISBN's book has another title and another author. "
       "A book that's already here only gains the ISBN and its place in a series."
     </p>
   </section>
