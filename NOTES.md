@@ -1,7 +1,7 @@
 # Notes
 
 ## Open questions
-- **Should "More by authors you loved" offer someone else's book, if it begins a series?** It does, since a later book is always replaced by the first that I haven't rated. So if a loved author wrote only the second book of a series, I'm offered the first, and the card says which of theirs it leads to. The other choice is to pass over that series.
+There are none.
 
 ## Rules that always hold
 Who may do what:
@@ -62,7 +62,7 @@ Importing a stock list:
 - Staff picks are shown newest first. A book that several picks lead to is offered once, with its own note if it has one, and otherwise with the newest.
 - Once I've rated three books, "More by authors you loved" comes below the other books, with up to six. It's left out, heading and all, if it would be empty.
 - It goes through the books that I loved, shared or private, withdrawn or not: five stars before four, then the newest rating, and then by title, as the catalog orders titles. Each author comes once, at their first such book, which is the card's reason. Authors are the same if their names look alike.
-- An author's card has the first of their books, in the catalog's "Most loved" order, that may be recommended to me and isn't on the screen already. A sequel is first replaced, as anywhere else. A withdrawn book isn't in that order, so it leads to nothing. An author with nothing to offer doesn't use up one of the six.
+- An author's card has the first of their books, in the catalog's "Most loved" order, that may be recommended to me and isn't on the screen already. A sequel is first replaced, as anywhere else, even by a book that someone else wrote. The card then says which of the author's books it leads to. A withdrawn book isn't in that order, so it leads to nothing. An author with nothing to offer doesn't use up one of the six.
 - "Want to read" leaves a book in that section. A staff pick or a match's book that isn't being shown above may be offered there.
 - "Not for me" on a book in a series also holds back the later ones.
 - The board has the shared ratings that have words, newest first. Changing a rating gives it a new date.
@@ -85,7 +85,7 @@ Importing a stock list:
 - Rows with no number are taken first, and then the rest by number, with ties in the file's order. Each sees what earlier ones did, and is judged by itself, so one edition's row may add a book though another's was skipped.
 - A row means the book with its ISBN, or else the one whose title and author look alike, or else a new one. A book that exists, even from an earlier row, only gains the ISBN and the place. A row names the series whose name looks alike, or else starts one.
 - If an earlier release let in look-alikes, a row means a listed book before a withdrawn one, then the book or series that's spelled just as it has it, and then the first by id.
-- A row's number is written in digits. It has to be the place that its book has in that series, or the next at the end for a book that's in no series and isn't withdrawn.
+- A row's number is written in digits, and may have a plus sign, as in "+1". It has to be the place that its book has in that series, or the next at the end for a book that's in no series and isn't withdrawn.
 - A row is skipped if it has more or fewer cells than the header, a cell that the forms would refuse, a genre that the form doesn't show, an ISBN of one book with the title and author of only another, an ISBN whose book has neither its title nor its author, only one of series and number, or a number that isn't allowed. One reason is given, and one about another book's ISBN names that book, even if an earlier row added it. "Children’s" may have a curly apostrophe.
 - A line break in an imported blurb counts as one character. In a title, an author or a series it becomes a space.
 - A preview counts the new books, the new series and the existing books that gain something, and lists every skipped row. It flags each new book whose title looks like one in the catalog, withdrawn or not, or like another new book's in the file. A flag names up to five of those books' authors, the catalog's first and then the file's in order.

@@ -35,6 +35,8 @@ test "empty rows, other columns and spaces are ignored, and rows keep their numb
 
 expect read("\u{feff}\"title\",author,genre\nEmma,\"Jane\nAusten\",Romance").rows[0].book == emma
 
+expect list_of("Emma,A,Romance,,Novels,+1").rows[0].place?.number == 1
+
 test "a genre is named as the form shows it" {
   for genre in Genre.all {
     expect list_of("Emma,A,{genre_label(genre).upper_ascii()},,,").rows[0].book.genre == genre
