@@ -97,6 +97,8 @@ test "someone changes the name that others see" with scenarios, test_tabs {
 
 pub const name_is_taken = "Someone already goes by that name. Add an initial or a surname."
 
+const name_is_empty = "Enter a name of up to 100 characters."
+
 pub fn rename_to(person: TestClient, name: UserName) {
   _ = person.send(Server.account.rename(Edit.of(person.send(Server.account.my_name()), name)))
 }
@@ -225,5 +227,37 @@ test "of several people who ask for a name at once, one gets it" with scenarios 
       expect answers.count(is_given => is_given) == 1
       expect admin.send(Server.people.list()).count(it => it.name == "Jo March") == 1
     })
+  })
+}
+
+// ## What can't be seen
+
+test "a bookseller's name isn't had by adding what can't be seen" with scenarios {
+  set_time_limit(2m)
+  play(() => {
+    bo = applicant(Way.all[each(0..4)], "bo", hire_june())
+    for unseen in ["\u{fffc}", "\u{fff9}", "\u{2800}", "\u{0}", "\u{7f}"] {
+      expect not bo.is_given("June Park{unseen}")
+    }
+
+    expect not bo.is_given("June\u{2800}Park") and bo.is_given("June Park.")
+  })
+}
+
+test "a name with nothing visible in it is refused, as an empty one is" with scenarios {
+  play(() => {
+    (june, bo, since) = (signed_in("admin"), joined("bo"), checkpoint())
+    for name in ["\u{200e}", "\u{2800}", "\u{3164}", "\u{0} \u{fffc}"] {
+      expect rename_to(bo, UserName(name)) fails e and e.message == name_is_empty
+      expect june.send(Server.people.invite(name, "cy@example.com", :member)) fails e
+        and e.message == name_is_empty
+      if anyone_may_join {
+        joining = Server.account.join(name, "cy@example.com", "a-password", none)
+        expect anonymous().send(joining) fails e and e.message == name_is_empty
+      }
+    }
+
+    wait(1m)
+    expect since.outgoing_calls("MAIL").is_empty()
   })
 }

@@ -4,6 +4,8 @@ import server/scenarios { TestClient, anonymous, becomes_true }
 import ./account { joined, signed_in }
 import ./main { play }
 import ./catalog
+import ./import_preview { counts }
+import ./imports { upload_of }
 import ./sample
 import ./series
 
@@ -50,6 +52,41 @@ test "a book can't be added twice with a curly apostrophe or an extra space" wit
     add_books(sam, ["Ender's Game"])
     expect add_books(sam, [each("Ender’s Game", "Ender's  Game")]) fails e
       and e.message.ends_with("is already in the catalog.")
+  })
+}
+
+test "a book can't be added twice with a character that can't be seen" with scenarios {
+  play(() => {
+    june = signed_in("admin")
+    _ = june.send(Server.stock.add(Details { title: "Emma", author: "Jane Austen" }))
+    expect june.send(Server.stock.add(Details {
+      title: "Em\u{0}ma",
+      author: "Jane Austen",
+    })) fails e and e.message.ends_with("is already in the catalog.")
+
+    row = upload_of("Em\u{0}ma,Jane Austen,Romance,,,")
+    expect counts(june.send(Server.imports.preview(row))) == (0, 0, 0, 0)
+  })
+}
+
+test "a title, an author or a series with nothing visible in it is refused" with scenarios {
+  play(() => {
+    (june, emma) = (signed_in("admin"), Details { title: "Emma", author: "A" })
+    (id, series_id) = (june.send(Server.stock.add(emma)), june.send(Server.series.start("Saga")))
+    blank: Text = each("\u{200e}", "\u{2800}", "\u{3164}")
+    for (details, message) in [
+      (Details { ..emma, title: blank }, "Enter a title of up to 150 characters."),
+      (Details { ..emma, author: blank }, "Enter an author of up to 100 characters."),
+    ] {
+      expect june.send(Server.stock.add(details)) fails e and e.message == message
+      expect june.send(Server.stock.update(id, Edit.of(emma, details))) fails e
+        and e.message == message
+    }
+
+    refusal = "Enter a name of up to 100 characters."
+    expect june.send(Server.series.start(blank)) fails e and e.message == refusal
+    renaming = Server.series.rename(series_id, Edit<shop.SeriesName>.of("Saga", blank))
+    expect june.send(renaming) fails e and e.message == refusal
   })
 }
 

@@ -64,6 +64,13 @@ test "a row with a bad cell is skipped, with its reason" {
   expect reasons(list) == ["2: {reason}"] and list.rows.map(it => it.row_number) == [3]
 }
 
+test "a title, an author or a series with nothing visible in it is read as an empty one" {
+  blank = each("\u{200e}", "\u{2800}", "\u{3164}")
+  row = each("_,A,Crime,,,", "Emma,_,Crime,,,", "Emma,A,Crime,,_,1", "Emma,A,Crime,,_,")
+  (list, empty) = (list_of(row.replace("_", blank)), list_of(row.replace("_", "")))
+  expect list.rows == empty.rows and reasons(list) == reasons(empty)
+}
+
 test "a cell may be just as long as the forms allow, in characters" {
   over = each(0..=4)
   cells =
