@@ -110,6 +110,13 @@ pub State is saved_state.Stored {
       )
     tx.guard_rule("no book or series takes another's name", are_names_new)
 
+    // A type can't say this, since an earlier release saved some that aren't.
+    are_names_visible = names.all_new_values(before.shop.names, it => copy it, is_visible)
+      and books.all_new_values(before.shop.books, it => it.title, is_visible)
+      and books.all_new_values(before.shop.books, it => it.author, is_visible)
+      and series.all_new_values(before.shop.series, it => it.name, is_visible)
+    tx.guard_rule("a name, a title or an author has something visible in it", are_names_visible)
+
     only_own_ratings = ratings.all_changes(before.shop.ratings, (key, was, now) => {
       key.0 == tx.user_id
         or (is_bookseller
@@ -181,6 +188,8 @@ pub State is saved_state.Stored {
     checks.guard_rule("an ISBN's book is in the catalog", isbn_has_book)
   }
 }
+
+fn is_visible(name: Str) -> Bool { not look_alike.key(name).is_empty() }
 
 fn is_listed_or_unpicked(shop: Shop, book_id: Str) -> Bool {
   shop.is_listed(book_id) or not shop.picks.has(book_id)

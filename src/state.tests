@@ -73,6 +73,16 @@ test "no book or series takes another's name" {
   expect broken_by("sam", db => db.shop.series.put("new", Series { name: "SANDS" })) == rule
 }
 
+test "a name, a title or an author has something visible in it" {
+  rule = "a name, a title or an author has something visible in it"
+  (blank, id) = (each("\u{200e}", "\u{2800}\u{0}"), each("dune", "new"))
+  expect broken_by("ann", db => db.shop.names.put("ann", blank)) == rule
+  expect broken_by("sam", db => db.shop.books.put(id, novel(blank))) == rule
+  expect broken_by("sam", db => db.shop.books.put(id, Book { ..novel("Kim"), author: blank }))
+    == rule
+  expect broken_by("sam", db => db.shop.series.put("sands", Series { name: blank })) == rule
+}
+
 test "only a bookseller changes an ISBN, which has one book in the catalog" {
   (free, dune) = (9780804429573, Edition { book_id: "dune" })
   expect broken_by("sam", db => db.shop.editions.put(free, dune)) is none

@@ -92,8 +92,8 @@ test "a title, an author or a series with nothing visible in it is refused" with
 
 // Each row has ways to type what a reader takes for the same thing. No two rows look alike.
 pub const spellings: List<List<Text>> = [
-  ["", "\u{ad}", "\u{200b}", "\u{200e}", "\u{2060}"],
-  [" ", "  ", "\t", "\u{a0}", " \u{200b} ", "\u{3000}"],
+  ["", "\u{ad}", "\u{200b}", "\u{200e}", "\u{2060}", "\u{0}", "\u{fffc}"],
+  [" ", "  ", "\t", "\u{a0}", " \u{200b} ", "\u{3000}", "\u{2800}"],
   ["'", "’", "‘", "ʼ"],
   ["\"", "“", "”"],
   ["-", "‐", "‑", "–", "—"],
