@@ -11,6 +11,7 @@ Who may do what:
 - A bookseller is also a reader. Only booksellers change the catalog, a series or a staff pick, invite readers and disable them, or see email addresses.
 - An admin is also a bookseller, and gives out roles.
 - No account can take a name that looks like another's, even an invited or a disabled one's. Names are compared as titles are.
+- No account, book or series is given a name, a title or an author with nothing visible in it.
 
 Ratings:
 - Nobody else ever sees my private rating or its review, or can tell that it exists. That includes booksellers and admins.
@@ -33,7 +34,7 @@ Recommendations, which include the staff picks that are shown in their place, an
 
 The catalog:
 - A book is never deleted, so no rating loses its book. It can be withdrawn, and brought back.
-- No book is given another's title and author, and no series another's name. That ignores case, repeated spaces, invisible characters, and the style of a quote or a dash.
+- No book is given another's title and author, and no series another's name. That ignores case, repeated spaces, control characters and others that draw nothing, and the style of a quote or a dash. A blank counts as a space.
 - A book has at most one place in one series, and no two books have the same place.
 - A withdrawn book isn't a staff pick, and can't be added to a series.
 - No ISBN ever belongs to two books, even if one is withdrawn. Its ten-character and thirteen-digit forms are the same ISBN.
@@ -50,6 +51,7 @@ Importing a stock list:
 - Someone who is joining is only told that a name is taken once they've given the right code, which still works with another name.
 - A name that's only nearly another's, such as "June Park.", is accepted. README.md gives the limit.
 - People who already shared a name keep it exactly as it is. Respelling it counts as taking the other's.
+- A name, a title or an author with nothing visible in it is refused as an empty one is, and in a stock list it counts as an empty cell. One that an earlier release saved stays until it's changed, and doesn't stop other edits.
 - An admin who's added at a start gets the first free name of "Admin", "Admin 2" and so on.
 - To love a book is to give it four or five stars. A shared favorite is a book that we both love.
 - Each book that two readers have rated scores 100 for the same stars, 75 for one apart, 25 for two apart, and otherwise 0. Their match is the average, rounded down, with two extra books of 50 counted in, so that a long record outweighs a short one.

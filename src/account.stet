@@ -36,6 +36,7 @@ export mutation join(
   safe to repeat
 
   if not anyone_may_join { fail calls.forbidden("You need an invitation to join.") }
+  shop.check_name_is_visible(name)  // so that no code is mailed for it
   account_mail.check_can_send()
   backend.sign_up_with_code(edit session, email, password, code, database, (draft, user) => {
     draft.state.shop.set_name(user.id, name)

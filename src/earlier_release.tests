@@ -1,8 +1,9 @@
 // Starts the server on rows that an earlier release allowed, and that `State.rules` now refuses.
+import calls { Edit }
 import server/members
 import server/rules
 import server/saved_state
-import server/scenarios { kill, run_command, start }
+import server/scenarios { TestClient, kill, run_command, start }
 import server/store
 import ./account { joined, name_is_taken, rename_to, signed_in }
 import ./catalog
@@ -40,6 +41,7 @@ const lax_database = saved_state.Database<LaxState>.new()
 // By the login that `signed_in` takes.
 const old_names: List<(Text, UserName)> = [
   ("first", "Admin"), ("ann", "Ann Lee"), ("lee", "Ann Lee"), ("bo", "Bo"),
+  ("june", "June Park"), ("double", "June Park\u{fffc}"), ("nobody", "\u{200e}"),
 ]
 
 const advertisement = Rating { stars: 5, review: "Buy it at my site", at: Moment.epoch() }
@@ -51,6 +53,13 @@ fn save_old_shop() {
     password = members.hash_password("a-password", lax_database)
     lax_database.change(rules.no_caller(), (db, tx) => {
       db.shop.books.put("emma", Book { title: "Emma", author: "J", genre: :fiction, blurb: "" })
+      db.shop.books.put("untitled", Book {
+        title: "\u{200e}",
+        author: "\u{0}",
+        genre: :fiction,
+        blurb: "",
+      })
+
       for (login, name) in old_names {
         email: Text = "{login}@example.com"
         id = members.add_account(edit tx, email, password, lax_database).id
@@ -94,6 +103,30 @@ test "two readers who already share a name keep it, and a third can't have it" w
     expect cy.send(Server.reviews.of_book("emma")).posts.map(it => it.reader)
       == ["Ann Lee", "Ann Lee"]
   })
+}
+
+test "names that now look alike or show nothing are kept, until they're changed" with scenarios {
+  play_after_earlier_release(() => {
+    start(["DATA=old"])
+    for (login, name) in old_names[4..] {
+      reader = signed_in(login)
+      expect reader.send(Server.account.my_name()) == name
+      rate(reader, "untitled", 4)
+      rename_to(reader, name)
+    }
+
+    for login in ["double", "nobody"] { rename_to(signed_in(login), login) }
+    admin = signed_in("admin")
+    expect admin.send(Server.reviews.of_book("untitled")).posts.map(it => it.reader).sorted()
+      == ["June Park", "double", "nobody"]
+    expect with_new_blurb(admin, "untitled")
+      == Details { title: "\u{200e}", author: "\u{0}", blurb: "New." }
+  })
+}
+
+fn with_new_blurb(bookseller: TestClient, id: Str) -> Details {
+  was = bookseller.send(Server.catalog.book(id)).details
+  bookseller.send(Server.stock.update(id, Edit.of(was, Details { ..was, blurb: "New." })))
 }
 
 test "a review by someone who's disabled already is hidden, even if the start is cut short"

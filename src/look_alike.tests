@@ -33,9 +33,14 @@ test "a blank counts as a space" {
   expect blanks().filter(c => key("{c}June{c}{c}Park{c}") != key("June Park")) == []
 }
 
-test "every other character makes a different name" {
+test "neither of those is visible" {
+  expect not has_visible((blanks() + unseen()).map(c => "{c}").join(""))
+}
+
+test "every other character is visible, and counts in a name" {
   set_time_limit(2m)
   ignored = Set.of(blanks() + unseen())
   others = ["Letter", "Mark", "Number", "Punctuation", "Symbol", "Format"].flat_map(having)
-  expect others.filter(c => not ignored.has(c) and key("{c}").is_empty()) == []
+  expect others.filter(c => not ignored.has(c) and (key("{c}").is_empty() or not is_visible(c)))
+    == []
 }

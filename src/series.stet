@@ -4,6 +4,7 @@ import unicode
 import extra/text_order
 import server/backend { Staff }
 import ./catalog { Jacket, jacket }
+import ./look_alike
 import ./shop { Place, Series, SeriesName, Shop }
 import ./slug
 import ./state { State }
@@ -49,6 +50,10 @@ export mutation rename(_: Staff, edit db: State, id: Text, name: Edit<SeriesName
 
 fn named(shop: Shop, id: Str, typed: Str) -> Series {
   name = SeriesName.of(unicode.trim(typed)) else fail calls.invalid("Enter a name.")
+  if shop.series.get(id)?.name != name and not look_alike.has_visible(name) {
+    fail calls.invalid("Enter a name of up to 100 characters.")
+  }
+
   key = Series { name }.name_key()
   if shop.series.get(id)?.name_key() != key and shop.series.count_by(it => it.name, key) > 0 {
     fail calls.invalid("There's already a series called {name}.")

@@ -130,22 +130,32 @@ pub fn Shop.is_name_taken(self, name: Str) -> Bool {
   @names.count_by(it => it.name, look_alike.key(name)) > 0
 }
 
-// Refuses a name that looks like another account's, unless it's just what they're called already.
+// Refuses a name that shows nothing or looks like another account's, unless it's just what they're
+// called already.
 pub fn Shop.set_name(edit self, user_id: Str, name: UserName) {
-  claim succeeds == ((old @names).row(user_id) == name or (old self).is_name_free(user_id, name))
+  claim succeeds
+    == ((old @names).row(user_id) == name
+      or (look_alike.has_visible(name) and (old self).is_name_free(user_id, name)))
   claim if succeeds { @names.row(user_id) == name }
 
   if @names.get(user_id) == name { return }
+  check_name_is_visible(name)
   @names.remove(user_id)
   if @is_name_taken(name) {
-    // The change that adds an account can't fail with a CallError.
-    fail error.with_field(
-      error.bad_request("Someone already goes by that name. Add an initial or a surname."),
-      "name",
-    )
+    fail name_refusal("Someone already goes by that name. Add an initial or a surname.")
   }
 
   @names.put(user_id, name)
+}
+
+// UserName's `where` can't say this, since an earlier release saved names that show nothing.
+pub fn check_name_is_visible(name: Str) {
+  if not look_alike.has_visible(name) { fail name_refusal("Enter a name of up to 100 characters.") }
+}
+
+// The change that adds an account can't fail with a CallError.
+fn name_refusal(message: error.Sentence) -> error.Error {
+  error.with_field(error.bad_request(message), "name")
 }
 
 spec fn Shop.is_name_free(self, user_id: Str, name: Str) -> Bool {

@@ -7,7 +7,7 @@ import server/saved_state
 import server/store
 import ./access { Notebooks }
 import ./disabled_accounts { SetAside }
-import ./look_alike
+import ./look_alike { has_visible }
 import ./notebook { Notebook }
 import ./roles { Role }
 import ./shop { Rating, Shop }
@@ -111,10 +111,10 @@ pub State is saved_state.Stored {
     tx.guard_rule("no book or series takes another's name", are_names_new)
 
     // A type can't say this, since an earlier release saved some that aren't.
-    are_names_visible = names.all_new_values(before.shop.names, it => copy it, is_visible)
-      and books.all_new_values(before.shop.books, it => it.title, is_visible)
-      and books.all_new_values(before.shop.books, it => it.author, is_visible)
-      and series.all_new_values(before.shop.series, it => it.name, is_visible)
+    are_names_visible = names.all_new_values(before.shop.names, it => copy it, has_visible)
+      and books.all_new_values(before.shop.books, it => it.title, has_visible)
+      and books.all_new_values(before.shop.books, it => it.author, has_visible)
+      and series.all_new_values(before.shop.series, it => it.name, has_visible)
     tx.guard_rule("a name, a title or an author has something visible in it", are_names_visible)
 
     only_own_ratings = ratings.all_changes(before.shop.ratings, (key, was, now) => {
@@ -188,8 +188,6 @@ pub State is saved_state.Stored {
     checks.guard_rule("an ISBN's book is in the catalog", isbn_has_book)
   }
 }
-
-fn is_visible(name: Str) -> Bool { not look_alike.key(name).is_empty() }
 
 fn is_listed_or_unpicked(shop: Shop, book_id: Str) -> Bool {
   shop.is_listed(book_id) or not shop.picks.has(book_id)

@@ -5,6 +5,7 @@ import unicode
 import server/backend { Staff }
 import ../share/genres { Genre }
 import ./isbn { Isbn }
+import ./look_alike
 import ./shop { Author, Blurb, Book, Edition, Shop, Title }
 import ./slug
 import ./state { State }
@@ -47,6 +48,7 @@ export query list(_: Staff, db: State) -> List<StockRow> {
 export mutation add(_: Staff, edit db: State, details: Details) -> Text {
   book = book_from(details)
   id = slug.unused(book.title, "book", id => db.shop.books.has(id))
+  check_is_visible(db.shop, id, book)
   check_is_distinct(db.shop, id, book)
   db.shop.books.insert(id, book)
   set_isbns(edit db.shop, id, isbns_from(details))
@@ -56,6 +58,7 @@ export mutation add(_: Staff, edit db: State, details: Details) -> Text {
 export mutation update(_: Staff, edit db: State, id: Text, change: Edit<Details>) -> Details {
   details = change.over(Details(db.shop, id))
   book = Book { ..book_from(details), is_withdrawn: db.shop.book(id).is_withdrawn }
+  check_is_visible(db.shop, id, book)
   check_is_distinct(db.shop, id, book)
   db.shop.books.put(id, book)
   set_isbns(edit db.shop, id, isbns_from(details))
@@ -119,6 +122,18 @@ fn set_isbns(edit shop: Shop, book_id: Str, wanted: Set<Isbn>) {
 
 spec fn is_anothers(shop: Shop, book_id: Str, number: Isbn) -> Bool {
   shop.editions.row(number) is some(edition) and edition.book_id != book_id
+}
+
+// A book that an earlier release let in can keep the title and author that it has.
+fn check_is_visible(shop: Shop, id: Str, book: Book) {
+  saved = shop.books.get(id)
+  if saved?.title != book.title and not look_alike.has_visible(book.title) {
+    fail calls.invalid("Enter a title of up to 150 characters.", field: "title")
+  }
+
+  if saved?.author != book.author and not look_alike.has_visible(book.author) {
+    fail calls.invalid("Enter an author of up to 100 characters.", field: "author")
+  }
 }
 
 // Two entries for one book would split its ratings, and offer it to people who have read it.

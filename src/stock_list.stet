@@ -6,6 +6,7 @@ import unicode
 import ../share/genres { Genre, genre_label }
 import ../share/import_limits { max_rows }
 import ./isbn { Isbn }
+import ./look_alike
 import ./shop { Author, Blurb, Book, SeriesName, Title }
 
 pub data NamedPlace { series: SeriesName, number: Int }
@@ -110,9 +111,10 @@ fn Header.cell(self, cells: [Text], column: Column) -> Text {
   unicode.trim(cell).replace("\r\n", "\n").replace("\r", "\n")
 }
 
-// For a cell whose field in the form has only one line.
+// For a cell whose field in the form has only one line. It's empty if nothing in it is visible.
 fn Header.line(self, cells: [Text], column: Column) -> Text {
-  @cell(cells, column).replace("\n", " ")
+  cell = @cell(cells, column)
+  if look_alike.has_visible(cell) { cell.replace("\n", " ") } else { "" }
 }
 
 fn row_from(header: Header, cells: [Text], row_number: Int) -> Row fails Skip {
