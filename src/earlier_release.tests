@@ -12,7 +12,7 @@ import ./main { play_with }
 import ./people { id_of }
 import ./ratings { rate }
 import ./reviews
-import ./shop { Book, Rating, UserName }
+import ./shop { Book, Rating, Title, UserName }
 import ./state
 import ./stock { Details }
 
@@ -44,6 +44,8 @@ const old_names: List<(Text, UserName)> = [
   ("june", "June Park"), ("double", "June Park\u{fffc}"), ("nobody", "\u{200e}"),
 ]
 
+const geniuses: List<(Text, Title)> = [("genius", `The "Genius"`), ("genius-2", "The „Genius“")]
+
 const advertisement = Rating { stars: 5, review: "Buy it at my site", at: Moment.epoch() }
 
 // Bo is disabled, and has a shared review.
@@ -60,11 +62,21 @@ fn save_old_shop() {
         blurb: "",
       })
 
+      for (id, title) in geniuses {
+        db.shop.books.put(id, Book { title, author: "Dreiser", genre: :fiction, blurb: "" })
+      }
+
       for (login, name) in old_names {
         email: Text = "{login}@example.com"
         id = members.add_account(edit tx, email, password, lax_database).id
         members.confirm_address(edit tx, id, email, members.allowed_by_app(), lax_database)
         db.shop.names.put(id, name)
+        if login == "lee" {
+          for (book_id, _) in geniuses {
+            db.shop.ratings.put((id, book_id), Rating { ..advertisement, review: "" })
+          }
+        }
+
         if login == "bo" {
           db.shop.ratings.put((id, "emma"), advertisement)
           members.disable(edit tx, id, members.allowed_by_app(), lax_database)
@@ -121,6 +133,24 @@ test "names that now look alike or show nothing are kept, until they're changed"
       == ["June Park", "double", "nobody"]
     expect with_new_blurb(admin, "untitled")
       == Details { title: "\u{200e}", author: "\u{0}", blurb: "New." }
+  })
+}
+
+test "books that now look alike are kept, and can be edited and withdrawn, but not joined"
+    with scenarios {
+  play_after_earlier_release(() => {
+    start(["DATA=old"])
+    admin = signed_in("admin")
+    for (id, title) in geniuses {
+      expect with_new_blurb(admin, id) == Details { title, author: "Dreiser", blurb: "New." }
+      admin.send(Server.stock.set_withdrawn(id, true))
+      expect admin.send(Server.reviews.of_book(id)).posts.map(it => it.stars) == [5]
+    }
+
+    expect admin.send(Server.stock.add(Details {
+      title: "The «Genius»",
+      author: "Dreiser",
+    })) fails e and e.message.ends_with("is already in the catalog.")
   })
 }
 

@@ -154,3 +154,28 @@ test "an earlier row's ISBN only means its book if the title or the author looks
       == ["Emma by Jane Austen"]
   }
 }
+
+// ## Quotes and dashes
+
+test "rows that differ in their quotes add one book, which isn't offered to one who loved it" {
+  file = [
+    "title,author,genre",
+    `"The ""Genius""",Theodore Dreiser,Fiction`,
+    "The „Genius“,Theodore Dreiser,Fiction",
+    "The «Genius»,Theodore Dreiser,Fiction",
+    "The ‘Genius’,Theodore Dreiser,Fiction",
+  ].join("\n")
+
+  var db = State {}
+  expect add_all(edit db.shop, stock_list.read(file)).skipped.is_empty()
+  expect db.shop.books.all().values().map(it => it.title) == [`The "Genius"`]
+  sample.add_reader(edit db, "ann", "a 3, b 3, c 3, the-genius 5")
+  expect first_screen(db, "ann").by_authors.is_empty()
+}
+
+test "a minus sign is a dash, but a space isn't" {
+  shop = state_with("Catch-22,Joseph Heller,Fiction,,,").shop
+  (between, new_books) = each(("\u{2212}", 0), ("\u{fe58}", 0), (" ", 1))
+  list = list_of("Catch{between}22,Joseph Heller,Fiction,,,")
+  expect counts(import_preview.of(shop, list)) == (new_books, 0, 0, 0)
+}

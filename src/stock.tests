@@ -8,6 +8,7 @@ import ./import_preview { counts }
 import ./imports { upload_of }
 import ./sample
 import ./series
+import ./stock_list { list_of }
 
 // Adds novels by one author, whose ids are then their titles in lower case.
 pub fn add_books(bookseller: TestClient, titles: List<Text>) {
@@ -256,6 +257,43 @@ test "a new book can have ISBNs, but not another book's" with scenarios, test_ta
 
     expect tab.is_visible("9780141439587 belongs to Emma by A. Writer.")
     expect june.send(Server.stock.list()).map(it => it.title) == ["Emma"]
+  })
+}
+
+test "an ISBN's dashes and what can't be seen are ignored in the form, a row and a search"
+    with scenarios, test_tabs {
+  play(() => {
+    (june, usual) = (signed_in("admin"), "978-0-14-143958-7")
+    typed: Text = each(
+      usual.replace("-", "\u{ff0d}"),
+      usual.replace("-", "\u{fe63}"),
+      usual.replace("-", "\u{2212}"),
+      usual.replace("-", "\u{ad}"),
+      usual.replace("-", "\u{200b}"),
+      "\u{200e}{usual}",
+    )
+    mistyped = "{typed.strip_suffix("7") else never}8"
+    expect list_of("Emma,A,Crime,{typed},,").rows.map(it => it.isbn) == [some(9780141439587)]
+    expect list_of("Emma,A,Crime,{mistyped},,").rows.is_empty()
+
+    add_books(june, ["Emma", "Kim"])
+    tab = june.open_tab("/books/emma")
+    save_with_isbn(tab, typed)
+    expect tab.texts(css(".isbns")) == ["ISBN 9780141439587"]
+    expect give_isbns(june, "kim", [mistyped]) fails e and e.message.contains("isn't an ISBN")
+    for (words, total) in [(typed, 1), (mistyped, 0)] {
+      expect june.send(Server.catalog.browse(catalog.Search { words })).total == total
+    }
+  })
+}
+
+test "an ISBN with nothing visible in it is no ISBN" with scenarios {
+  play(() => {
+    june = signed_in("admin")
+    expect list_of("Emma,A,Crime,\u{200e},,") == list_of("Emma,A,Crime,,,")
+    add_books(june, ["Emma"])
+    give_isbns(june, "emma", ["0141439580", "\u{200e}"])
+    expect june.send(Server.catalog.book("emma")).details.isbns == ["9780141439587"]
   })
 }
 
