@@ -1,6 +1,15 @@
+import ./look_alike { blanks, dashes, unseen }
+
 test "both forms are the same ISBN, whatever the hyphens and spaces" {
   typed = each("0-14-143958-0", "0141439580", "978-0-14-143958-7", " 978 0\u{a0}14‑143958–7 ")
   expect parse(typed) == 9780141439587
+}
+
+test "every dash and everything invisible is ignored, wherever it is" {
+  for c in dashes() + blanks() + unseen() {
+    expect parse("{c}978{c}0{c}14{c}143958{c}7{c}") == 9780141439587
+    expect parse("{c}978{c}0{c}14{c}143958{c}8{c}") is none
+  }
 }
 
 expect parse(each("080442957x", "080442957X")) == 9780804429573

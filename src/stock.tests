@@ -95,9 +95,8 @@ test "a title, an author or a series with nothing visible in it is refused" with
 pub const spellings: List<List<Text>> = [
   ["", "\u{ad}", "\u{200b}", "\u{200e}", "\u{2060}", "\u{0}", "\u{fffc}"],
   [" ", "  ", "\t", "\u{a0}", " \u{200b} ", "\u{3000}", "\u{2800}"],
-  ["'", "’", "‘", "ʼ"],
-  ["\"", "“", "”"],
-  ["-", "‐", "‑", "–", "—"],
+  ["'", "’", "‘", "ʼ", "\"", "“", "”", "„", "«"],
+  ["-", "‐", "‑", "–", "—", "−", "﹘"],
   ["...", "…"],
   ["fi", "FI", "ﬁ"],
   ["é", "É", "e\u{301}", "e\u{200d}\u{301}"],
