@@ -34,7 +34,7 @@ Recommendations, which include the staff picks that are shown in their place, an
 
 The catalog:
 - A book is never deleted, so no rating loses its book. It can be withdrawn, and brought back.
-- No book is given another's title and author, and no series another's name. That ignores case, repeated spaces, control characters and others that draw nothing, and the style of a quote or a dash. A blank counts as a space.
+- No book is given another's title and author, and no series another's name. That ignores case, repeated spaces, control characters and others that draw nothing, and the style of a quote or a dash. A blank counts as a space, single and double quotes are the same, and a minus sign is a dash.
 - A book has at most one place in one series, and no two books have the same place.
 - A withdrawn book isn't a staff pick, and can't be added to a series.
 - No ISBN ever belongs to two books, even if one is withdrawn. Its ten-character and thirteen-digit forms are the same ISBN.
@@ -78,7 +78,7 @@ Importing a stock list:
 - A book that's entered under two spellings, as by "J.K. Rowling" and "J. K. Rowling", stays two books for now, each with its own ratings.
 - A book has one staff pick at most, signed by the bookseller who last wrote its note.
 - A disabled account keeps its name and its page, and a disabled bookseller's staff picks stay. Its reviews can't be taken down until it's enabled, since booksellers don't see them either.
-- A book has any number of ISBNs, which its page shows as thirteen digits, lowest first. One is typed as ten characters, or thirteen digits beginning 978 or 979, with the right check digit. Hyphens and spaces of any style are ignored, as is the case of an X.
+- A book has any number of ISBNs, which its page shows as thirteen digits, lowest first. One is typed as ten characters, or thirteen digits beginning 978 or 979, with the right check digit. Dashes, hyphens and minus signs of any style are ignored, as are spaces, anything else invisible, and the case of an X. One with nothing visible in it is no ISBN at all.
 - The book's form refuses another book's ISBN, and names that book. An ISBN that's typed twice is kept once.
 - A search that's a whole ISBN, and nothing else, finds its book. As in any search, the filters still apply, and a withdrawn book isn't found.
 - A stock list is UTF-8 CSV with commas, of up to 25,000,000 bytes and 20,000 rows after its header. Empty rows don't count toward that, but do count in a row's number.

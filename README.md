@@ -66,7 +66,7 @@ No book is given a title and author that look like another's, and no series a na
 
 An ISBN's book is in the catalog. An import is one change, and is checked against its preview each time: it's only saved if a hash of what it added, skipped and flagged matches the preview's. That the hash covers all of that, and that the preview's counts and flags are right, is only tested.
 
-What looks alike is only tested, and is the same for people's names as for titles. It ignores case, repeated spaces, control characters and others that draw nothing, whether a quote is curly or straight, the usual styles of dash, and variant forms such as "ﬁ" or full-width letters. A blank, such as Braille's or a Hangul filler, counts as a space. **That's its limit.** An accent, other punctuation, a missing space, or a similar letter such as "l" for "I" or a Cyrillic "а" makes a different name, and so do letters that are typed backward and shown reversed. So does a character that only some fonts leave empty, such as an unassigned or a private one, and a name of only that counts as visible. It also misses quotes such as „ and «, which is a bug in REVIEWS.md. So "June Park.", or even a name that's drawn exactly like hers, can still join beside June Park, and only the Desk's email addresses show who is who.
+What looks alike is only tested, and is the same for people's names as for titles. It ignores case, repeated spaces, control characters and others that draw nothing, the style of a quotation mark or an apostrophe, single or double, the style of a dash, a hyphen or a minus sign, and variant forms such as "ﬁ" or full-width letters. A blank, such as Braille's or a Hangul filler, counts as a space. **That's its limit.** An accent, other punctuation, a prime or a backtick for a quote, two hyphens for a dash, a missing space, or a similar letter such as "l" for "I" or a Cyrillic "а" makes a different name, and so do letters that are typed backward and shown reversed. So does a character that only some fonts leave empty, such as an unassigned or a private one, and a name of only that counts as visible. So "June Park.", or even a name that's drawn exactly like hers, can still join beside June Park, and only the Desk's email addresses show who is who.
 
 ## What's only tested
 - The order of the recommendations, and so which twenty you get if there are more. Likewise that a match counts once for a series, the order of the staff picks, and which note is shown if several picks lead to one book. These are compared with a plain model in generated shops of up to sixty books, and with examples worked by hand.

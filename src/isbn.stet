@@ -1,13 +1,15 @@
 // ISBNs, as people type them.
+import ./look_alike
 
 // The thirteen-digit form, so that an ISBN has one value however it was typed.
 pub type Isbn = Int where 9_780_000_000_000 <= it <= 9_799_999_999_999
 
-// Reads either form, and ignores hyphens and spaces. Returns none if the check digit is wrong.
+// Reads either form, and ignores dashes and all that's invisible. Returns none if the check digit
+// is wrong.
 pub fn parse(typed: Str) -> Isbn? {
   var digits = List<Int>()
   for c in typed.chars {
-    if c.is_space() or c is '-' | '\u{2010}'..='\u{2015}' { continue }
+    if look_alike.is_dash(c) or not look_alike.is_visible(c) { continue }
     if digits.size == 13 { return none }
     digits.push(if c is 'x' | 'X' { x } else { try c.to_digit(10) })
   }

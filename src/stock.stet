@@ -86,7 +86,7 @@ fn book_from(details: Details) -> Book {
 }
 
 fn isbns_from(details: Details) -> Set<Isbn> {
-  Set.of(details.isbns.map(typed => {
+  Set.of(details.isbns.filter(typed => look_alike.has_visible(typed)).map(typed => {
     isbn.parse(typed)
       else fail calls.invalid("{typed} isn't an ISBN. Check its digits.", field: "isbns")
   }))

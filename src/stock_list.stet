@@ -150,7 +150,7 @@ fn genre_from(cell: Str) -> Genre {
 }
 
 fn isbn_from(cell: Str) -> Isbn? {
-  if cell.is_empty() { return none }
+  if not look_alike.has_visible(cell) { return none }
   isbn.parse(cell) else fail Skip { reason: "“{shortened(cell)}” isn't an ISBN. Check its digits." }
 }
 
