@@ -87,6 +87,11 @@ pub State is saved_state.Stored {
     kept_books = tx.keeps_rule("a book is never deleted", no_book_is_deleted)
     proved require kept_books
 
+    // A shop that had more before there was a limit keeps them.
+    has_room = books.size() <= max(100_000, before.shop.books.size())
+    kept_room = tx.keeps_rule("the catalog doesn't grow past 100,000 books", has_room)
+    proved require kept_room
+
     no_isbn_is_taken =
       editions.all_changes(before.shop.editions, (_, was, now) => was is none or now is none)
     kept_isbns = tx.keeps_rule("no book takes another's ISBN", no_isbn_is_taken)
