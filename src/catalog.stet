@@ -66,11 +66,16 @@ pub fn matching_ids(shop: Shop, search: Search) -> List<Text> {
     none
   }
 
-  var found = shop.books.all().to_list().filter(((id, book)) => {
-    is_listed_under(book, search.genre) and (id == isbn_owner or has_words(book, words))
-  })
+  // Only ids are kept, since a full catalog's blurbs are more than a request may hold.
+  var found = List<Text>()
+  for row in shop.books.all() {
+    (id, book) = (row.key(), row.value())
+    if is_listed_under(book, search.genre) and (id == isbn_owner or has_words(book, words)) {
+      found.push(id)
+    }
+  }
 
-  if search.only_picks { found.retain(((id, _)) => shop.picks.has(id)) }
+  if search.only_picks { found.retain(id => shop.picks.has(id)) }
   ids_in_order(shop, found, search.order)
 }
 
@@ -83,27 +88,24 @@ pub fn best_loved_by(shop: Shop, author_key: Text) -> List<Text> {
         and book.author_key() == author_key)
   }
 
-  theirs = shop.books.all_by(it => it.name).under(author_key).to_list()
-  prove every row in theirs { shop.books.row(row.0) == row.1 }
-  prove every row in theirs { row.1.author_key() == author_key }
-  prove every id: Text {
-    if shop.books.row(id) is some(book) and book.author_key() == author_key {
-      theirs.has((id, book))
-    }
+  theirs = shop.books.all_by(it => it.name).under(author_key).keys()
+  prove every id in theirs {
+    shop.books.row(id) is some(book) and book.author_key() == author_key
   }
 
-  ids_in_order(shop, theirs.filter(((_, book)) => not book.is_withdrawn), :best_loved)
+  prove every id: Text {
+    if shop.books.row(id) is some(book) and book.author_key() == author_key { theirs.has(id) }
+  }
+
+  ids_in_order(shop, theirs.filter(id => shop.is_listed(id)), :best_loved)
 }
 
 // Books that tie are in the order of their titles, and then of their ids.
-fn ids_in_order(shop: Shop, books: [(Text, Book)], order: Order) -> List<Text> {
-  claim every id in result {
-    any row in books { row.0 == id }
-  }
+fn ids_in_order(shop: Shop, ids: [Text], order: Order) -> List<Text> {
+  claim every id: Text { result.has(id) == ids.has(id) }
 
-  claim every row in books { result.has(row.0) }
-
-  var ranked = books.map(((id, book)) => {
+  var ranked = ids.map(id => {
+    book = shop.books.get(id) else panic("each id is a book's")
     (-rank(shop, id, order), text_order.sort_key(book.title), copy id)
   })
 

@@ -28,6 +28,9 @@ pub fn config() -> http.Config {
 // The largest stock list, with long names in a script such as Korean, needs more than the usual.
 const import_options = http.Options { memory: 1 << 30, cpu: 30s }
 
+// The Desk's lists have every book, and a full catalog's titles and authors can be 150 MB of JSON.
+const desk_options = http.Options { memory: 1 << 30 }
+
 // A file's add_routes serves its queries and mutations.
 pub fn add(edit router: backend.Router) {
   account.add_routes(edit router)
@@ -41,9 +44,9 @@ pub fn add(edit router: backend.Router) {
   regulars.add_routes(edit router)
   reset.add_routes(edit router)
   reviews.add_routes(edit router)
-  series.add_routes(edit router)
+  router.with(desk_options, group => series.add_routes(edit group))
   shelf.add_routes(edit router)
-  stock.add_routes(edit router)
+  router.with(desk_options, group => stock.add_routes(edit group))
   backend.add_sign_out(edit router, database)
   router.background(() => account_mail.send_codes(database))
   router.background(() => account_mail.send_links(database))

@@ -31,7 +31,8 @@ pub data StockRow { key id: Text, title: Text, author: Text, genre: Genre, statu
 pub StockRow is fields.Fields
 
 export query list(_: Staff, db: State) -> List<StockRow> {
-  db.shop.books.all().to_list().map(((id, book)) => {
+  db.shop.books.all().map(row => {
+    (id, book) = (row.key(), row.value())
     status: Status = if book.is_withdrawn {
       :withdrawn
     } else if db.shop.picks.has(id) {
