@@ -33,6 +33,7 @@ Recommendations, which include the staff picks that are shown in their place, an
 - I'm never recommended a book that's withdrawn, or that I've said isn't for me.
 
 The catalog:
+- The catalog never grows past 100,000 books, counting withdrawn ones. A shop that already has more keeps them all.
 - A book is never deleted, so no rating loses its book. It can be withdrawn, and brought back.
 - No book is given another's title and author, and no series another's name. That ignores case, repeated spaces, control characters and others that draw nothing, and the style of a quote or a dash. A blank counts as a space, single and double quotes are the same, and a minus sign is a dash.
 - A book has at most one place in one series, and no two books have the same place.
@@ -44,6 +45,7 @@ Importing a stock list:
 - An import only adds. It never changes an existing book's title, author, genre, blurb, withdrawal or staff pick, a place that's already held, or anyone's ratings or reading list.
 - A row that's skipped changes nothing, and a row that names a series never adds its book outside it.
 - A row never gives a place in a series to a book with both another title and another author.
+- No import that's accepted stops Books from opening.
 - An import saves exactly what its preview showed, or nothing, even after a crash.
 - Importing the same file again changes nothing.
 
@@ -91,5 +93,6 @@ Importing a stock list:
 - A row is skipped if it has more or fewer cells than the header, a cell that the forms would refuse, a genre that the form doesn't show, an ISBN of one book with the title and author of only another, an ISBN whose book has neither its title nor its author, only one of series and number, or a number that isn't allowed. One reason is given, and one about another book's ISBN names that book, even if an earlier row added it. "Children’s" may have a curly apostrophe.
 - A line break in an imported blurb counts as one character. In a title, an author or a series it becomes a space.
 - A preview counts the new books, the new series and the existing books that gain something, and lists every skipped row. It flags each new book whose title looks like one in the catalog, withdrawn or not, or like another new book's in the file. A flag names up to five of those books' authors, the catalog's first and then the file's in order.
+- An import that would take the catalog past its limit is refused whole, both at its preview and when it's confirmed. One that adds no book is allowed at any size. The refusal gives the limit, the catalog's size and the number of new books, and so does the form's.
 - Confirming saves nothing, and shows a fresh preview, if the import would now add anything different, or would skip or flag different rows.
 - The Desk shows 24 series at a time, with a search by name if there are more. Starting a series turns to its page.

@@ -1,7 +1,7 @@
 // What each row of a stock list adds to the shop.
 import ./isbn { Isbn }
 import ./look_alike
-import ./shop { Book, Edition, Place, Series, Shop }
+import ./shop { Book, Edition, Place, Series, Shop, check_has_room }
 import ./slug
 import ./stock_list { NamedPlace, Row, Skip, Skipped, StockList }
 
@@ -10,10 +10,13 @@ pub data Outcome { new_books: List<Row>, skipped: List<Skipped> }
 
 type NewIds { books: slug.Batch = slug.Batch(), series: slug.Batch = slug.Batch() }
 
+// Fails, once it has added them, if the catalog has no room for the new books.
 pub fn add_all(edit shop: Shop, list: StockList) -> Outcome {
   claim only_adds(old shop, shop)
   claim if (old shop).is_valid() { shop.is_valid() }
+  claim succeeds == (shop.books.size() <= max(100_000, (old shop).books.size()))
 
+  book_count = shop.books.size()
   var ids = NewIds {}, new_books = List<Row>(), skipped = copy list.skipped
   for row in list.rows.sorted_by(it => it.place?.number else 0) {
     is_new = add_row(edit shop, edit ids, row) catch skip {
@@ -29,6 +32,7 @@ pub fn add_all(edit shop: Shop, list: StockList) -> Outcome {
     if is_new { new_books.push(row) }
   }
 
+  check_has_room(book_count, shop.books.size() - book_count)
   new_books.sort_by(it => it.row_number)
   skipped.sort_by(it => it.row_number)
   Outcome { new_books, skipped }

@@ -105,7 +105,7 @@ type DeskReplies {
   series: Outcome<List<series.SeriesOrder>>,
   loose_books: Outcome<List<catalog.Jacket>>,
   catalog_size: Outcome<Size>,
-  preview: import_preview.Preview,
+  preview: Outcome<import_preview.Preview>,
 }
 
 fn desk_replies(staff: Staff, db: State, words: Text, list: StockList) -> DeskReplies {
@@ -114,7 +114,7 @@ fn desk_replies(staff: Staff, db: State, words: Text, list: StockList) -> DeskRe
     series: outcome(() => series.list(staff, db)),
     loose_books: outcome(() => series.loose_books(staff, db, words)),
     catalog_size: outcome(() => imports.catalog_size(staff, db)),
-    preview: import_preview.of(db.shop, list),
+    preview: outcome(() => import_preview.of(db.shop, list)),
   }
 }
 

@@ -1,5 +1,6 @@
 // These tests break each rule on purpose. The mutations never do, so nothing else would notice if a
 // rule were weakened or removed.
+import ./import_rows { add_rows }
 import ./notebook { Note }
 import ./shop { Book, Edition, Pick, Place, Rating, Series }
 
@@ -33,8 +34,11 @@ fn sample_state() -> State {
 
 // Returns the name of the rule that this edit breaks, if any. Sam is the only bookseller.
 fn broken_by(user_id: Str, make_edit: fn(edit State)) -> Text? {
+  broken_from(sample_state(), user_id, make_edit)
+}
+
+fn broken_from(before: State, user_id: Str, make_edit: fn(edit State)) -> Text? {
   role: Role = if user_id == "sam" { :staff } else { :member }
-  before = sample_state()
   var after = copy before, tx = saved_state.fake_tx(user_id, Moment.epoch(), role.rank())
   make_edit(edit after)
   saved_state.run_rules(before, after, edit tx)
@@ -63,6 +67,24 @@ test "only a bookseller changes the catalog" {
 
 test "a book is never deleted" {
   expect broken_by("sam", db => db.shop.books.remove("emma")) == "a book is never deleted"
+}
+
+test "the catalog doesn't grow past 100,000 books, though a larger one keeps them all" {
+  set_time_limit(2m)
+  var db = State {}
+  for number in 1..100_000 { db.shop.books.insert("{number}", novel("{number}")) }
+  rule = "the catalog doesn't grow past 100,000 books"
+  for (id, broken) in [("last", none), ("over", some(rule)), ("far over", some(rule))] {
+    expect broken_from(db, "sam", after => after.shop.books.insert(id, novel(id))) == broken
+    db.shop.books.insert(id, novel(id))
+  }
+
+  expect broken_from(db, "sam", after => after.shop.books.put("last", withdrawn)) is none
+
+  // An import that adds no book is still allowed.
+  expect add_rows(edit db.shop, "Last,Someone,Crime,0141439580,Saga,1").is_empty()
+  expect add_rows(edit db.shop, "Emma,Someone,Crime,,,") fails e
+    and e.message.ends_with("It has 100,002, and this would add 1.")
 }
 
 test "no book or series takes another's name" {

@@ -6,7 +6,7 @@ import server/backend { Staff }
 import ../share/genres { Genre }
 import ./isbn { Isbn }
 import ./look_alike
-import ./shop { Author, Blurb, Book, Edition, Shop, Title }
+import ./shop { Author, Blurb, Book, Edition, Shop, Title, check_has_room }
 import ./slug
 import ./state { State }
 
@@ -51,6 +51,7 @@ export mutation add(_: Staff, edit db: State, details: Details) -> Text {
   id = slug.unused(book.title, "book", id => db.shop.books.has(id))
   check_is_visible(db.shop, id, book)
   check_is_distinct(db.shop, id, book)
+  check_has_room(db.shop.books.size(), 1)
   db.shop.books.insert(id, book)
   set_isbns(edit db.shop, id, isbns_from(details))
   id

@@ -3,7 +3,7 @@ import calls
 import page { Files }
 import uploads { DropZone, FileButton }
 import ../../share/genres { Genre, genre_label }
-import ../../share/import_limits { max_bytes, max_megabytes, max_rows }
+import ../../share/import_limits { max_books, max_bytes, max_megabytes, max_rows }
 import ../../src/import_preview { Preview }
 import ../../src/imports
 import ./desk { Desk }
@@ -124,6 +124,7 @@ view ColumnGuide() {
     <p>
       "Save it from a spreadsheet as “CSV UTF-8”, with a row for each edition. "
       "It can have up to {max_rows.with_commas()} rows after its header, and {max_megabytes} MB. "
+      "The catalog can hold {max_books.with_commas()} books in all, counting withdrawn ones. "
       "The header names these columns, in any order and case. Any others are ignored."
     </p>
     <dl class="column-guide">
