@@ -40,6 +40,9 @@ The catalog:
 - A withdrawn book isn't a staff pick, and can't be added to a series.
 - No ISBN ever belongs to two books, even if one is withdrawn. Its ten-character and thirteen-digit forms are the same ISBN.
 
+Every screen:
+- No name, title or review changes the order of the words around it, whenever it was saved.
+
 Importing a stock list:
 - Only a bookseller previews or imports one, and a preview saves nothing.
 - An import only adds. It never changes an existing book's title, author, genre, blurb, withdrawal or staff pick, a place that's already held, or anyone's ratings or reading list.
@@ -72,6 +75,7 @@ Importing a stock list:
 - The board has the shared ratings that have words, newest first. Changing a rating gives it a new date.
 - An empty later page of the board says "There are no older reviews.", unless the board has no reviews at all.
 - A review has up to 600 characters. Wherever it's shown, several blank lines in a row show as one, and then the line breaks after the tenth show as spaces. A line of only spaces is blank. The saved words don't change, and the writer's form has them as they were typed.
+- Hebrew or Arabic reads right to left within its own name, title or line of a review, which takes its direction from its first letter. Invisible characters that would turn text around, such as U+202E, are left out when it's shown. They stay in what's saved, and in its form.
 - What I type in a rating isn't kept on the device, so a reload before Save loses it.
 - Rating a book takes it off my reading list, or clears its "Not for me".
 - Withdrawing a book ends its staff pick. It keeps its place and its number in a series, and is marked in the Desk's list of series.

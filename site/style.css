@@ -24,6 +24,9 @@ main > hgroup { margin-bottom: 1.5rem }
 .account-link { display: flex; text-decoration: none }
 .short-form { max-width: 30rem }
 
+/* This note ends in someone else's text (catalogs/en.json), which mustn't reorder its buttons. */
+.field-error:has(> button) > :first-child { display: block }
+
 .subnav { display: flex; gap: .25rem }
 .subnav a { padding: .4rem .9rem; border-radius: 1rem; color: var(--muted-foreground); font-weight: 500; text-decoration: none }
 .subnav a:hover { background: var(--secondary) }

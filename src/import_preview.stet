@@ -3,6 +3,7 @@ import codec
 import fields
 import json { Json }
 import sha256
+import ../share/direction { isolated }
 import ./import_rows { Outcome }
 import ./isbn { Isbn }
 import ./look_alike
@@ -139,7 +140,7 @@ const max_authors_named = 5
 // `own` is in `authors` just once, since a book is only new if no other has its title and author.
 fn first_few_others(authors: [Text], own: Str) -> Text {
   few = authors.first_items(max_authors_named + 1).filter(it => it != own)
-  named = few.first_items(max_authors_named).join("; ")
+  named = few.first_items(max_authors_named).map(it => isolated(it)).join("; ")
   others = authors.size - 1 - max_authors_named
   if others > 0 { "{named}; and {others.with_noun("other", "others")}" } else { named }
 }

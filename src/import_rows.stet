@@ -1,4 +1,5 @@
 // What each row of a stock list adds to the shop.
+import ../share/direction { isolated }
 import ./isbn { Isbn }
 import ./look_alike
 import ./shop { Book, Edition, Place, Series, Shop, check_has_room }
@@ -99,7 +100,7 @@ fn book_meant(shop: Shop, row: Row) -> Text? fails Skip {
     (is_same_author, is_same_title) = (owners_author == author, owners_title == title)
     if is_same_author and is_same_title { return edition.book_id }
     if (is_same_author or is_same_title) and alike.is_empty() { return edition.book_id }
-    fail Skip { reason: "Its ISBN belongs to {owner.title} by {owner.author}." }
+    fail Skip { reason: "Its ISBN belongs to {owner.title_and_author()}." }
   }
 
   best = try alike.min_by(((_, book)) => {
@@ -120,7 +121,7 @@ fn check_place(shop: Shop, book_id: Text?, series_id: Text?, wanted: NamedPlace)
     if shop.places.get(id) is some(held) {
       if held.series_id == series_id and held.number == wanted.number { return }
       series = shop.series.get(held.series_id) else panic("a book's series exists")
-      fail Skip { reason: "It's already book {held.number} of {series.name}." }
+      fail Skip { reason: "It's already book {held.number} of {isolated(series.name)}." }
     }
 
     if not shop.is_listed(id) {
@@ -131,13 +132,15 @@ fn check_place(shop: Shop, book_id: Text?, series_id: Text?, wanted: NamedPlace)
   var next = 1
   if series_id is some(id) {
     if shop.places.find(it => it.number, (id, wanted.number)) is not none {
-      fail Skip { reason: "{wanted.series} already has a book {wanted.number}." }
+      fail Skip { reason: "{isolated(wanted.series)} already has a book {wanted.number}." }
     }
 
     next += shop.places.count_by(it => it.series, id)
   }
 
-  if wanted.number != next { fail Skip { reason: "{wanted.series} has no book {next}." } }
+  if wanted.number != next {
+    fail Skip { reason: "{isolated(wanted.series)} has no book {next}." }
+  }
 }
 
 spec fn is_another_book(shop: Shop, book_id: Text, row: Row) -> Bool {

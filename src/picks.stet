@@ -1,6 +1,7 @@
 // How booksellers mark their staff picks.
 import calls { Edit, Seen }
 import server/backend { Now, Staff }
+import ../share/direction { isolated }
 import ./shop { Pick, PickNote, Shop }
 import ./state { State }
 
@@ -21,7 +22,10 @@ export mutation save(
   change: Edit<PickNote?>,
 ) -> PickNote? {
   book = db.shop.book(book_id)
-  if book.is_withdrawn { fail calls.invalid("{book.title} has been withdrawn.") }
+  if book.is_withdrawn {
+    fail calls.invalid("{isolated(book.title)} has been withdrawn.")
+  }
+
   saved = db.shop.picks.get(book_id)?.note
   note = change.over(saved) else fail calls.invalid("Say why you picked it.")
   if saved != note {

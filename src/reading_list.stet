@@ -2,6 +2,7 @@
 import calls
 import extra/text_order
 import server/backend { User }
+import ../share/direction { isolated }
 import ./access { Viewer }
 import ./catalog { Jacket, jacket }
 import ./notebook { Mark, Note }
@@ -36,7 +37,7 @@ export mutation set_mark(user: User, edit db: State, book_id: Text, mark: Mark?)
 
   book = db.shop.book(book_id)
   if mark is not none and ratings.saved_opinion(db, user, book_id) is not none {
-    fail calls.invalid("You've already rated {book.title}.")
+    fail calls.invalid("You've already rated {isolated(book.title)}.")
   }
 
   if access.own_note(db, user, book_id) is some(:rated(_)) { return }

@@ -3,6 +3,7 @@ import calls { Edit, Seen }
 import unicode
 import extra/text_order
 import server/backend { Staff }
+import ../share/direction { isolated }
 import ./catalog { Jacket, jacket }
 import ./look_alike
 import ./shop { Place, Series, SeriesName, Shop }
@@ -56,7 +57,7 @@ fn named(shop: Shop, id: Str, typed: Str) -> Series {
 
   key = Series { name }.name_key()
   if shop.series.get(id)?.name_key() != key and shop.series.count_by(it => it.name, key) > 0 {
-    fail calls.invalid("There's already a series called {name}.")
+    fail calls.invalid("There's already a series called {isolated(name)}.")
   }
 
   Series { name }
@@ -74,9 +75,14 @@ export mutation delete(_: Staff, edit db: State, seen: Seen<SeriesOrder>) {
 export mutation add_book(_: Staff, edit db: State, id: Text, book_id: Text) {
   _ = db.shop.series_with(id)
   book = db.shop.book(book_id)
-  if book.is_withdrawn { fail calls.invalid("{book.title} has been withdrawn.") }
+  if book.is_withdrawn {
+    fail calls.invalid("{isolated(book.title)} has been withdrawn.")
+  }
+
   if db.shop.places.get(book_id) is some(place) {
-    fail calls.invalid("{book.title} is already in {db.shop.series_with(place.series_id).name}.")
+    fail calls.invalid(
+      "{isolated(book.title)} is already in {isolated(db.shop.series_with(place.series_id).name)}."
+    )
   }
 
   set_order(edit db.shop, id, db.shop.books_in(id) + [book_id])

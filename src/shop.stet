@@ -2,6 +2,7 @@
 import calls
 import error
 import server/store
+import ../share/direction { isolated }
 import ../share/genres { Genre }
 import ../share/import_limits { max_books }
 import ../share/taste_limits { loved_stars }
@@ -38,6 +39,9 @@ pub data Book {
 pub fn Book.name_key(self) -> (Text, Text) { (@author_key(), look_alike.key(@title)) }
 
 pub fn Book.author_key(self) -> Text { look_alike.key(@author) }
+
+// How a message names it.
+pub fn Book.title_and_author(self) -> Text { "{isolated(@title)} by {isolated(@author)}" }
 
 // `State.rules` keeps each new name unique, here, for a series and for a person. A unique index
 // would stop the server from starting on two look-alikes that an earlier release had let in.

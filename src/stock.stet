@@ -3,6 +3,7 @@ import calls { Edit }
 import fields
 import unicode
 import server/backend { Staff }
+import ../share/direction { isolated }
 import ../share/genres { Genre }
 import ./isbn { Isbn }
 import ./look_alike
@@ -90,7 +91,7 @@ fn book_from(details: Details) -> Book {
 fn isbns_from(details: Details) -> Set<Isbn> {
   Set.of(details.isbns.filter(typed => look_alike.has_visible(typed)).map(typed => {
     isbn.parse(typed)
-      else fail calls.invalid("{typed} isn't an ISBN. Check its digits.", field: "isbns")
+      else fail calls.invalid("{isolated(typed)} isn't an ISBN. Check its digits.", field: "isbns")
   }))
 }
 
@@ -114,7 +115,7 @@ fn set_isbns(edit shop: Shop, book_id: Str, wanted: Set<Isbn>) {
   for number in wanted {
     if shop.editions.get(number) is some(edition) and edition.book_id != book_id {
       owner = shop.book(edition.book_id)
-      fail calls.invalid("{number} belongs to {owner.title} by {owner.author}.", field: "isbns")
+      fail calls.invalid("{number} belongs to {owner.title_and_author()}.", field: "isbns")
     }
   }
 
@@ -142,6 +143,6 @@ fn check_is_visible(shop: Shop, id: Str, book: Book) {
 fn check_is_distinct(shop: Shop, id: Str, book: Book) {
   key = book.name_key()
   if shop.books.get(id)?.name_key() != key and shop.books.count_by(it => it.name, key) > 0 {
-    fail calls.invalid("{book.title} by {book.author} is already in the catalog.", field: "title")
+    fail calls.invalid("{book.title_and_author()} is already in the catalog.", field: "title")
   }
 }

@@ -3,6 +3,7 @@ import calls
 import csv
 import fields
 import unicode
+import ../share/direction { isolated }
 import ../share/genres { Genre, genre_label }
 import ../share/import_limits { max_rows }
 import ./isbn { Isbn }
@@ -42,7 +43,7 @@ pub fn read(bytes: [u8]) -> StockList fails calls.CallError {
     }
 
     row = row_from(header, reader.row, reader.row_number) catch skip {
-      title = shortened(header.cell(reader.row, :title))
+      title = shortened(header.line(reader.row, :title))
       list.skipped.push(Skipped { row_number: reader.row_number, title, reason: skip.reason })
       continue
     }
@@ -146,12 +147,12 @@ fn genre_from(cell: Str) -> Genre {
   if cell.is_empty() { fail Skip { reason: "It needs a genre." } }
   label = cell.replace("’", "'")  // A spreadsheet may curl an apostrophe as it's typed.
   Genre.all.first_where(genre => genre_label(genre).equals_no_case_ascii(label))
-    else fail Skip { reason: "“{shortened(cell)}” isn't one of the genres." }
+    else fail Skip { reason: "{quoted(cell)} isn't one of the genres." }
 }
 
 fn isbn_from(cell: Str) -> Isbn? {
   if not look_alike.has_visible(cell) { return none }
-  isbn.parse(cell) else fail Skip { reason: "“{shortened(cell)}” isn't an ISBN. Check its digits." }
+  isbn.parse(cell) else fail Skip { reason: "{quoted(cell)} isn't an ISBN. Check its digits." }
 }
 
 fn place_from(name: Str, digits: Str) -> NamedPlace? {
@@ -162,9 +163,11 @@ fn place_from(name: Str, digits: Str) -> NamedPlace? {
     else fail Skip { reason: "Its series' name has more than 100 characters." }
   match digits.to_int() {
     some(number) if number >= 1 => NamedPlace { series, number }
-    else => fail Skip { reason: "“{shortened(digits)}” isn't a place in a series, such as 1 or 2." }
+    else => fail Skip { reason: "{quoted(digits)} isn't a place in a series, such as 1 or 2." }
   }
 }
+
+fn quoted(cell: Str) -> Text { "“{isolated(shortened(cell))}”" }
 
 // A cell that's refused may be of any length.
 fn shortened(cell: Str) -> Text {

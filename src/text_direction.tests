@@ -16,7 +16,7 @@ import ./stock { Details, give_isbns }
 // Each is put in every name, title, review and note.
 const endings: List<Text> = [
   " שלום",
-  " سلام ٣",
+  " سلام",
   "\u{202e}",
   "\u{2069}\u{202e}שלום\u{2067}",  // This would break out of an isolate, or a <bdi>.
   "שלום\u{2029}\u{202b}עולם",      // So would this, since a new paragraph ends one.

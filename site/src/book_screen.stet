@@ -1,4 +1,5 @@
 // One book's page.
+import ../../share/direction { isolated }
 import ../../share/genres { genre_label }
 import ../../src/account
 import ../../src/catalog { SeriesShelf }
@@ -18,7 +19,7 @@ view BookScreen(id: Text) at "/books/{id}" in Shell {
   live is_bookseller = await Server.account.is_staff()
   live details = @book.details
 
-  <title>{@book.jacket.title}</title>
+  <title>{isolated(@book.jacket.title)}</title>
   <div class="book">
     <div class="stack">
       <div class="jacket"><Cover book={@book.jacket}/></div>
@@ -29,15 +30,15 @@ view BookScreen(id: Text) at "/books/{id}" in Shell {
         <a class="eyebrow" href="/books?genre={@details.genre.name}">
           {genre_label(@details.genre)}
         </a>
-        <h1>{@book.jacket.title}</h1>
-        <p class="author">"by {@book.jacket.author}"</p>
+        <h1>{isolated(@book.jacket.title)}</h1>
+        <p class="author">"by {isolated(@book.jacket.author)}"</p>
       </hgroup>
       if @book.is_withdrawn {
         <p class="alert warning">
           "This book has been withdrawn, so it's no longer listed or recommended."
         </p>
       }
-      if not @details.blurb.is_blank() { <p class="blurb">{@details.blurb}</p> }
+      if not @details.blurb.is_blank() { <p class="blurb">{isolated(@details.blurb)}</p> }
       if not @details.isbns.is_empty() {
         <p class="muted isbns">"ISBN {@details.isbns.join(", ")}"</p>
       }
@@ -56,13 +57,13 @@ view BookScreen(id: Text) at "/books/{id}" in Shell {
 
 view SeriesBooks(series: SeriesShelf) {
   <section class="stack">
-    <h2>"Book {series.number} of {series.books.size} in {series.name}"</h2>
+    <h2>"Book {series.number} of {series.books.size} in {isolated(series.name)}"</h2>
     <ol class="series">
       for i, book in series.books {
         <li>
           <a href="/books/{book.id}" aria-current={if i + 1 == series.number { "page" }}>
             <Cover book={book}/>
-            <span>"{i + 1}. {book.title}"</span>
+            <span>"{i + 1}. {isolated(book.title)}"</span>
           </a>
         </li>
       }

@@ -1,6 +1,7 @@
 // What a bookseller can do to a book from its page.
 import icons { Icon }
 import widgets/dialog
+import ../../share/direction { isolated }
 import ../../src/catalog { BookPage }
 import ../../src/stock
 import ./book_forms { EditBookDialog }
@@ -13,7 +14,11 @@ pub view BooksellerTools(book: BookPage) {
 
   fn withdraw() {
     detail = "It will no longer be listed, recommended or a staff pick. Its ratings stay, and you can bring it back."
-    if await dialog.confirm("Withdraw {book.jacket.title}?", detail, accept: "Withdraw it") {
+    if await dialog.confirm(
+      "Withdraw {isolated(book.jacket.title)}?",
+      detail,
+      accept: "Withdraw it",
+    ) {
       await Server.stock.set_withdrawn(@id, true)
     }
   }

@@ -1,5 +1,6 @@
 // The catalog, as a wall of covers. The search is kept in the address.
 import extra/data_table/pagination { Pagination }
+import ../../share/direction { isolated }
 import ../../share/genres { Genre, genre_label }
 import ../../src/catalog { Order, Search, Tile }
 import ./cover { Cover }
@@ -70,8 +71,8 @@ view BookTile(tile: Tile) {
   book = tile.jacket
 
   <li>
-    <a href="/books/{book.id}"><Cover book={book}/><h3>{book.title}</h3></a>
-    <p class="muted">{book.author}</p>
+    <a href="/books/{book.id}"><Cover book={book}/><h3>{isolated(book.title)}</h3></a>
+    <p class="muted">{isolated(book.author)}</p>
     <div class="row figures">
       if tile.tally.total > 0 {
         <span>

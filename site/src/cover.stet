@@ -1,5 +1,6 @@
 // The shop has no pictures of its books, so each gets a drawn cover. Its color comes from the title
 // and its pattern from the author, whose books then look like a set.
+import ../../share/direction { isolated }
 import ../../src/catalog { Jacket }
 
 // The cover fills its parent's width. It repeats the text beside it, so screen readers skip it.
@@ -9,7 +10,7 @@ pub view Cover(book: Jacket) {
     class.wordy={book.title.char_count() > 30}
     aria-hidden="true"
   >
-    <div class="plate" data-title={book.title} data-author={book.author}></div>
+    <div class="plate" data-title={isolated(book.title)} data-author={isolated(book.author)}></div>
   </div>
 }
 

@@ -1,5 +1,6 @@
 // Every book, as the booksellers see it.
 import extra/data_table { DataTable, FilterOption, column }
+import ../../share/direction { isolated }
 import ../../share/genres { Genre, genre_label }
 import ../../src/stock
 import ./book_forms { NewBookDialog }
@@ -27,13 +28,13 @@ view DeskBooksScreen() at "/desk" in Desk {
   <DataTable table={@table} label="Books" empty="No books yet. Add the first one.">
     view cell(book, field) {
       match field {
-        "title" => <a href="/books/{book.id}">{book.title}</a>
+        "title" => <a href="/books/{book.id}">{isolated(book.title)}</a>
         "status" => match book.status {
           :listed => {}
           :picked => <span class="badge warning">"Staff pick"</span>
           :withdrawn => <span class="badge">"Withdrawn"</span>
         }
-        else => "{@table.cell_text(book, field)}"
+        else => "{isolated(@table.cell_text(book, field))}"
       }
     }
     view buttons() {

@@ -2,6 +2,7 @@
 import calls
 import page { Files }
 import uploads { DropZone, FileButton }
+import ../../share/direction { isolated }
 import ../../share/genres { Genre, genre_label }
 import ../../share/import_limits { max_books, max_bytes, max_megabytes, max_rows }
 import ../../src/import_preview { Preview }
@@ -68,7 +69,7 @@ view DeskImportScreen() at "/desk/import" in Desk {
   </DropZone>
   match @stage {
     :choosing => {}
-    :reading(name) => <p role="status">"Reading {name}…"</p>
+    :reading(name) => <p role="status">"Reading {isolated(name)}…"</p>
     :refused(reason) => <p class="alert danger" role="alert">{reason}</p>
     :previewed(shown) => <Report
       shown={shown}
@@ -90,11 +91,11 @@ fn preview_of(chosen: File, is_renewed: Bool) -> Previewed {
 }
 
 view Report(shown: Previewed, is_saving: Bool, on.confirm) {
-  preview = shown.preview
+  (preview, name) = (shown.preview, isolated(shown.name))
 
   <section class="stack">
     <h2>
-      {if shown.is_saved { "Imported {shown.name}" } else { "Preview of {shown.name}" }}
+      {if shown.is_saved { "Imported {name}" } else { "Preview of {name}" }}
     </h2>
     if shown.is_renewed and not shown.is_saved {
       <p class="alert warning" role="alert">

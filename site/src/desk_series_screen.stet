@@ -7,6 +7,7 @@ import extra/data_table/pagination { Pagination }
 import extra/sortable { Sortable }
 import widgets/combobox { Option, SearchableSelect }
 import widgets/dialog
+import ../../share/direction { isolated }
 import ../../src/catalog { Jacket }
 import ../../src/series { SeriesOrder }
 import ./desk { Desk }
@@ -71,7 +72,7 @@ view SeriesCard(order: SeriesOrder) {
   fn delete() {
     detail = "Its books stay in the catalog, and may then be recommended in any order."
     if await dialog.confirm(
-      "Delete {order.name}?",
+      "Delete {isolated(order.name)}?",
       detail,
       accept: "Delete",
       is_destructive: true,
@@ -85,7 +86,7 @@ view SeriesCard(order: SeriesOrder) {
       <RenameForm order={order} on.close={@is_renaming = false}/>
     } else {
       <div class="row heading">
-        <h2>{order.name}</h2>
+        <h2>{isolated(order.name)}</h2>
         <button class="ghost icon" aria-label="Rename {order.name}" on.click={@is_renaming = true}>
           <Icon name={icons.pencil}/>
         </button>
@@ -107,13 +108,13 @@ view BookOrder(order: SeriesOrder) {
   <Sortable
     items={@books}
     id={book => book.id}
-    name={book => book.title}
-    label="Order of {order.name}"
+    name={book => isolated(book.title)}
+    label="Order of {isolated(order.name)}"
     on.move={Server.series.move_book(order.id, value.id, value.before)}
   >
     view row(book) {
       <span class="entry">
-        "{@numbers.get(book.id) else 1}. {book.title}"
+        "{@numbers.get(book.id) else 1}. {isolated(book.title)}"
         if order.withdrawn_ids.has(book.id) { " "<span class="badge">"Withdrawn"</span> }
       </span>
       <button
@@ -144,7 +145,7 @@ view AddBookForm(order: SeriesOrder) {
   live found = Server.series.loose_books(@words)
   live options = @found.map(books => books.map(it => Option {
     value: it.id,
-    label: "{it.title}, by {it.author}",
+    label: "{isolated(it.title)}, by {isolated(it.author)}",
   }))
 
   // allow(unchecked-edit): This only adds a book, and its field starts blank.

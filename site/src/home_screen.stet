@@ -1,4 +1,5 @@
 // The first screen, which has the reader's recommendations.
+import ../../share/direction { isolated }
 import ../../share/taste_limits { min_overlap }
 import ../../src/account
 import ../../src/for_you { AuthorOffer, ForYou, PickedOffer }
@@ -16,7 +17,7 @@ view HomeScreen() at "/" in Shell {
 
   <title>"For you"</title>
   <hgroup>
-    <h1>"For you, {@name}"</h1>
+    <h1>"For you, {isolated(@name)}"</h1>
     <p>{introduction(@page)}</p>
   </hgroup>
   <div class="home">
@@ -100,7 +101,7 @@ view StaffPicks(picks: List<PickedOffer>) {
           if pick.picked.id != pick.offer.book.id {
             <p class="detour">
               "The pick is "
-              <a href="/books/{pick.picked.id}">{pick.picked.title}</a>
+              <a href="/books/{pick.picked.id}">{isolated(pick.picked.title)}</a>
               ", but this one comes first."
             </p>
           }
@@ -119,13 +120,13 @@ view ByAuthors(offers: List<AuthorOffer>) {
         <OfferCard offer={it.offer}>
           <p>
             "You gave "
-            <a href="/books/{it.loved.id}">{it.loved.title}</a>
+            <a href="/books/{it.loved.id}">{isolated(it.loved.title)}</a>
             " {stars_in_words(it.stars)}."
           </p>
           if it.sequel is some(sequel) {
             <p class="detour">
-              "{sequel.author} also wrote "
-              <a href="/books/{sequel.id}">{sequel.title}</a>
+              "{isolated(sequel.author)} also wrote "
+              <a href="/books/{sequel.id}">{isolated(sequel.title)}</a>
               ", but this one comes first."
             </p>
           }

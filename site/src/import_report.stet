@@ -1,5 +1,6 @@
 // The parts of an import's preview.
 import extra/data_table { DataTable, column }
+import ../../share/direction { isolated }
 import ../../src/import_preview { Flagged, Preview }
 import ../../src/stock_list { Skipped }
 
@@ -27,7 +28,11 @@ pub view SkippedRows(rows: List<Skipped>) {
       <h2>"Skipped rows"</h2>
       <p>"These change nothing. You can correct them, and import the file again."</p>
     </hgroup>
-    <DataTable table={@table} label="Skipped rows"/>
+    <DataTable table={@table} label="Skipped rows">
+      view cell(row, field) {
+        if field == "title" { "{isolated(row.title)}" } else { "{@table.cell_text(row, field)}" }
+      }
+    </DataTable>
   </section>
 }
 
@@ -49,6 +54,14 @@ pub view FlaggedRows(rows: List<Flagged>) {
         "They're still imported, as new books."
       </p>
     </hgroup>
-    <DataTable table={@table} label="Possible duplicates"/>
+    <DataTable table={@table} label="Possible duplicates">
+      view cell(row, field) {
+        match field {
+          "title" => "{isolated(row.title)}"
+          "author" => "{isolated(row.author)}"
+          else => "{@table.cell_text(row, field)}"
+        }
+      }
+    </DataTable>
   </section>
 }

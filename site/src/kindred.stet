@@ -1,4 +1,5 @@
 // One of the reader's closest matches, and the favorites that they share.
+import ../../share/direction { isolated }
 import ../../src/regulars { Kindred }
 import ./cover { Cover }
 
@@ -11,7 +12,7 @@ pub view KindredCard(kindred: Kindred) {
     <div class="who">
       <MatchRing percent={kindred.percent}/>
       <div>
-        <h3><a class="quiet" href="/regulars/{kindred.id}">{kindred.name}</a></h3>
+        <h3><a class="quiet" href="/regulars/{kindred.id}">{isolated(kindred.name)}</a></h3>
         <p class="muted">
           "{kindred.overlap} books in common, "
           {@favorites.size.with_noun("shared favorite", "shared favorites")}
@@ -24,7 +25,7 @@ pub view KindredCard(kindred: Kindred) {
       <ul class="favorites" aria-label="Favorites that you share with {kindred.name}">
         for book in @favorites.first_items(max_covers) {
           <li>
-            <a href="/books/{book.id}" data-tip={book.title} aria-label={book.title}>
+            <a href="/books/{book.id}" data-tip={isolated(book.title)} aria-label={book.title}>
               <Cover book={book}/>
             </a>
           </li>

@@ -1,4 +1,5 @@
 // The reading list, or the books that were turned down.
+import ../../share/direction { isolated }
 import ../../src/catalog { Jacket }
 import ../../src/reading_list
 import ./cover { CoverLink }
@@ -12,8 +13,8 @@ pub view MarkedBooks(books: List<Jacket>, empty: Str, clear_label: Str) {
       <li class="card marked">
         <CoverLink book={book}/>
         <div>
-          <h3><a class="quiet" href="/books/{book.id}">{book.title}</a></h3>
-          <p class="muted">{book.author}</p>
+          <h3><a class="quiet" href="/books/{book.id}">{isolated(book.title)}</a></h3>
+          <p class="muted">{isolated(book.author)}</p>
           <div class="row">
             <button class="small" aria-label="Rate {book.title}" on.click={open_rating(book)}>
               "Rate it"

@@ -1,6 +1,7 @@
 // A recommended book. Its children say why it's recommended.
 import icons { Icon }
 import widgets/toasts
+import ../../share/direction { isolated }
 import ../../src/catalog { Jacket }
 import ../../src/for_you { Offer }
 import ../../src/reading_list
@@ -15,10 +16,10 @@ pub view OfferCard(offer: Offer, children: view()) {
     <div class="jacket"><CoverLink book={@book}/></div>
     <hgroup>
       if offer.series is some(series) {
-        <p class="eyebrow">"{series.name}, book {series.number}"</p>
+        <p class="eyebrow">"{isolated(series.name)}, book {series.number}"</p>
       }
-      <h3><a class="quiet" href="/books/{@book.id}">{@book.title}</a></h3>
-      <p>"by {@book.author}"</p>
+      <h3><a class="quiet" href="/books/{@book.id}">{isolated(@book.title)}</a></h3>
+      <p>"by {isolated(@book.author)}"</p>
     </hgroup>
     <div class="stack why">children()</div>
     <div class="row answers">
@@ -38,7 +39,7 @@ action turn_down(offer: Offer) {
   overlap if running
 
   await Server.reading_list.set_mark(offer.book.id, :passed)
-  if await toasts.show_with_button("We won't suggest {offer.book.title} again.", "Undo") {
+  if await toasts.show_with_button("We won't suggest {isolated(offer.book.title)} again.", "Undo") {
     await Server.reading_list.set_mark(offer.book.id, offer.mark)
   }
 }

@@ -3,6 +3,7 @@
 import icons { Icon }
 import extra/data_table { DataTable, FilterOption, column }
 import widgets/menus { Menu, MenuItem }
+import ../../share/direction { isolated }
 import ../../src/account
 import ../../src/people { Person }
 import ../../src/roles { Role }
@@ -33,7 +34,7 @@ view PeopleScreen() at "/desk/people" in Desk {
       match field {
         "name" => <NameCell person={person}/>
         "actions" => if person.may_change { <PersonMenu person={person} is_admin={@is_admin}/> }
-        else => "{@table.cell_text(person, field)}"
+        else => "{isolated(@table.cell_text(person, field))}"
       }
     }
   </DataTable>
@@ -43,7 +44,7 @@ view PeopleScreen() at "/desk/people" in Desk {
 
 view NameCell(person: Person) {
   <span class="row">
-    {person.name}
+    {isolated(person.name)}
     if person.is_invited { <span class="badge">"Invited"</span> }
     if person.is_disabled { <span class="badge danger">"Disabled"</span> }
   </span>

@@ -4,6 +4,7 @@ import calls
 import icons { Icon }
 import widgets/dialog
 import widgets/relative_time { RelativeTime }
+import ../../share/direction { isolated }
 import ../../src/account
 import ../../src/reviews { Post }
 import ./cover { CoverLink }
@@ -16,8 +17,8 @@ pub view PostCard(post: Post) {
     <div class="subject">
       <CoverLink book={post.book}/>
       <div>
-        <h3><a class="quiet" href="/books/{post.book.id}">{post.book.title}</a></h3>
-        <p class="muted">{post.book.author}</p>
+        <h3><a class="quiet" href="/books/{post.book.id}">{isolated(post.book.title)}</a></h3>
+        <p class="muted">{isolated(post.book.author)}</p>
         <StarRow stars={post.stars}/>
       </div>
     </div>
@@ -39,7 +40,7 @@ view Byline(post: Post, children: view()) {
 
   <div class="row byline">
     <Avatar name={post.reader} aria-hidden="true"/>
-    <a class="reader quiet" href="/regulars/{post.reader_id}">{post.reader}</a>
+    <a class="reader quiet" href="/regulars/{post.reader_id}">{isolated(post.reader)}</a>
     children()
     <RelativeTime class="muted end" at={post.at} is_past={true}/>
     if @is_bookseller == true and not post.review.is_blank() { <TakeDownButton post={post}/> }
@@ -51,7 +52,7 @@ view TakeDownButton(post: Post) {
 
   fn take_down() {
     (question, detail) =
-      ("Take down {post.reader}'s review?", "Its words go for good, and its stars stay.")
+      ("Take down {isolated(post.reader)}'s review?", "Its words go for good, and its stars stay.")
     if await dialog.confirm(question, detail, accept: "Take it down", is_destructive: true) {
       await Server.reviews.take_down(@decision.seen)
     }

@@ -3,6 +3,7 @@
 import editing { Draft }
 import widgets/dialog
 import widgets/toasts
+import ../../share/direction { isolated }
 import ../../src/catalog { Jacket }
 import ../../src/ratings { Opinion }
 import ./stars { StarPicker }
@@ -36,11 +37,11 @@ view RatingForm(book: Jacket, saved: Opinion?) {
     data-never-store=""
     on.submit={
       await Server.ratings.save(book.id, form)
-      toasts.show("Your rating of {book.title} is saved.", kind: :success)
+      toasts.show("Your rating of {isolated(book.title)} is saved.", kind: :success)
       @open_book = none
     }
   >
-    <hgroup><h2>{book.title}</h2><p>"by {book.author}"</p></hgroup>
+    <hgroup><h2>{isolated(book.title)}</h2><p>"by {isolated(book.author)}"</p></hgroup>
     <StarPicker stars={edit @draft.stars}/>
     <div>
       <label>

@@ -1,5 +1,6 @@
 // Another reader's page: how their stars compare with yours, and what they've shared.
 import extra/data_table { column }
+import ../../share/direction { isolated }
 import ../../share/taste_limits { min_overlap }
 import ../../src/regulars { CommonBook }
 import ./kindred { MatchRing }
@@ -13,11 +14,11 @@ view RegularScreen(id: Text) at "/regulars/{id}" in Shell {
   live profile = await Server.regulars.one(id)
   var shown = batch_size
 
-  <title>{@profile.name}</title>
+  <title>{isolated(@profile.name)}</title>
   <div class="row heading">
     if @profile.comparison is some(comparison) { <MatchRing percent={comparison.percent}/> }
     <hgroup>
-      <h1>{@profile.name}</h1>
+      <h1>{isolated(@profile.name)}</h1>
       <p>
         if @profile.is_me {
           "This is what other regulars see of you."
@@ -44,7 +45,7 @@ view RegularScreen(id: Text) at "/regulars/{id}" in Shell {
 }
 
 view SideBySide(name: Text, books: List<CommonBook>) {
-  live columns = [column("title", "Book"), column("mine", "You"), column("theirs", name)]
+  live columns = [column("title", "Book"), column("mine", "You"), column("theirs", isolated(name))]
   live table = data_table.table(books, book => book.id, @columns, is_paged: false)
 
   <data_table.Table table={@table} label="Books that you've both rated" style.max-height="32rem">
@@ -56,7 +57,7 @@ view SideBySide(name: Text, books: List<CommonBook>) {
         </span>
         "theirs" => <StarRow stars={book.theirs}/>
         else => <span class="cell">
-          <a href="/books/{book.id}">{book.title}</a>
+          <a href="/books/{book.id}">{isolated(book.title)}</a>
           if book.is_favorite { <span class="badge primary">"Shared favorite"</span> }
         </span>
       }

@@ -1,5 +1,6 @@
 // The reader's closest matches, and then everyone else.
 import avatar { Avatar }
+import ../../share/direction { isolated }
 import ../../share/taste_limits { max_matches, min_match_percent, min_overlap }
 import ../../src/regulars { Regular }
 import ./kindred { KindredCard }
@@ -35,7 +36,7 @@ view RegularRow(regular: Regular) {
   <li>
     <Avatar name={regular.name} aria-hidden="true"/>
     <div>
-      <a class="quiet" href="/regulars/{regular.id}">{regular.name}</a>
+      <a class="quiet" href="/regulars/{regular.id}">{isolated(regular.name)}</a>
       <small>{regular.rating_count.with_noun("shared rating", "shared ratings")}</small>
     </div>
     <span class="muted likeness">

@@ -1,10 +1,17 @@
 // A review's words, wherever they're shown in full.
 import unicode
+import ../../share/direction { isolated }
 
 const max_line_breaks = 10
 
-pub view ReviewText(review: Str) {
-  if not review.is_blank() { <p class="review">{shortened(review)}</p> }
+pub view ReviewText(review: Str, is_quoted: Bool = false) {
+  words = isolated(shortened(review))
+
+  if not review.is_blank() {
+    <p class="review">
+      if is_quoted { "“{words}”" } else { "{words}" }
+    </p>
+  }
 }
 
 // Several blank lines in a row become one, and then the breaks after the tenth become spaces.

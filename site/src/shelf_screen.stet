@@ -1,7 +1,9 @@
 // The reader's own shelf: what they've rated, what they want to read, and what they've turned down.
+import unicode
 import extra/data_table { DataTable, FilterOption, column }
 import widgets/relative_time { RelativeTime }
 import widgets/tabs
+import ../../share/direction { isolated }
 import ../../src/catalog { Jacket }
 import ../../src/reading_list
 import ../../src/shelf { RatedRow }
@@ -75,10 +77,11 @@ view RatedTable(rated: List<RatedRow>) {
     view cell(row, field) {
       match field {
         "title" => <div>
-          <a href="/books/{row.id}">{row.title}</a><div class="muted">{row.author}</div>
+          <a href="/books/{row.id}">{isolated(row.title)}</a>
+          <div class="muted">{isolated(row.author)}</div>
         </div>
         "stars" => <StarRow stars={row.stars}/>
-        "review" => <div class="excerpt">{row.review}</div>
+        "review" => <div class="excerpt">{isolated(unicode.words(row.review).join(" "))}</div>
         "is_private" => if row.is_private {
           <PrivateBadge/>
         } else {

@@ -2,13 +2,14 @@
 import calls
 import editing { Draft }
 import widgets/dialog
+import ../../share/direction { isolated }
 import ../../src/catalog { Jacket }
 import ../../src/picks { ShelfCard }
 
 pub view PickCard(card: ShelfCard) {
   <figure class="pick">
-    <blockquote>{card.note}</blockquote>
-    <figcaption>"Staff pick, by {card.bookseller}"</figcaption>
+    <blockquote>{isolated(card.note)}</blockquote>
+    <figcaption>"Staff pick, by {isolated(card.bookseller)}"</figcaption>
   </figure>
 }
 
@@ -30,7 +31,9 @@ pub view PickDialog(book: Jacket, card: ShelfCard?, on.close) {
         on.close()
       }
     >
-      <hgroup><h2>{book.title}</h2><p>"Newcomers will see your note, with your name."</p></hgroup>
+      <hgroup>
+        <h2>{isolated(book.title)}</h2><p>"Newcomers will see your note, with your name."</p>
+      </hgroup>
       <div>
         <label>
           "Why should they read it?" <textarea rows="4" value={edit @draft} required></textarea>
