@@ -3,7 +3,7 @@
 A bookshop's review board. Regulars rate and review books, openly or privately. The app finds the readers whose stars are closest to theirs, recommends what those readers loved, and explains each choice with books that they've both rated. Below those, it offers more by the authors that the reader loved. Booksellers keep the catalog, the order of each series and the staff picks, which newcomers see first. They can import the till's stock list, with its ISBNs. NOTES.md has the rules, and any open question.
 
 ## Starting it
-It's written in Stet. Its tests and `stet run --watch` need Node 22.15 or later, and two scripts need Python 3.
+It's written in Stet. Its tests and `stet run --watch` need Node 22.15 or later, and the scripts in test/ and slow/ need Python 3.
 
     ADMIN_EMAIL=you@example.com ADMIN_PASSWORD=a-long-password stet run --watch
 
@@ -56,6 +56,7 @@ Disabled accounts (src/disabled_accounts.stet):
 Every change, by any route (src/state.stet):
 - **Only you change your ratings and your reading list,** except that a bookseller may take down a shared review's words, and that a shared rating may be set aside or brought back, unchanged. Only booksellers change the catalog, a series or a pick, and no book is ever deleted.
 - **No account is given a name that looks like another's on the list of names,** as far as the comparison can tell. A name is only refused as taken if it looks like one of those.
+- **No change takes the catalog past 100,000 books,** counting withdrawn ones, or adds to one that has more already. An import is only refused for room if it would do that.
 - **No change hands one book's ISBN to another.** It has to be removed first, and it can never have two books. That its ten-character and thirteen-digit forms are read as the same ISBN is only tested.
 - **The saved rows stay in agreement.** A rating is never both private and shared, and a shared one's book is in the catalog. A staff pick is never withdrawn, a series' books are in the catalog, a book's series exists, and no two books have the same place in one.
 
@@ -66,7 +67,7 @@ No book is given a title and author that look like another's, and no series a na
 
 An ISBN's book is in the catalog. An import is one change, and is checked against its preview each time: it's only saved if a hash of what it added, skipped and flagged matches the preview's. That the hash covers all of that, and that the preview's counts and flags are right, is only tested.
 
-What looks alike is only tested, and is the same for people's names as for titles. It ignores case, repeated spaces, control characters and others that draw nothing, the style of a quotation mark or an apostrophe, single or double, the style of a dash, a hyphen or a minus sign, and variant forms such as "ﬁ" or full-width letters. A blank, such as Braille's or a Hangul filler, counts as a space. **That's its limit.** An accent, other punctuation, a prime or a backtick for a quote, two hyphens for a dash, a missing space, or a similar letter such as "l" for "I" or a Cyrillic "а" makes a different name, and so do letters that are typed backward and shown reversed. So does a character that only some fonts leave empty, such as an unassigned or a private one, and a name of only that counts as visible. So "June Park.", or even a name that's drawn exactly like hers, can still join beside June Park, and only the Desk's email addresses show who is who.
+What looks alike is only tested, and is the same for people's names as for titles. It ignores case, repeated spaces, control characters and others that draw nothing, the style of a quotation mark or an apostrophe, single or double, the style of a dash, a hyphen or a minus sign, and variant forms such as "ﬁ" or full-width letters. A blank, such as Braille's or a Hangul filler, counts as a space. **That's its limit.** An accent, other punctuation, a prime or a backtick for a quote, two hyphens for a dash, a missing space, or a similar letter such as "l" for "I" or a Cyrillic "а" makes a different name. So does a character that only some fonts leave empty, such as an unassigned or a private one, and a name of only that counts as visible. So "June Park.", or even a name that's drawn exactly like hers, can still join beside June Park, and only the Desk's email addresses show who is who.
 
 ## What's only tested
 - The order of the recommendations, and so which twenty you get if there are more. Likewise that a match counts once for a series, the order of the staff picks, and which note is shown if several picks lead to one book. These are compared with a plain model in generated shops of up to sixty books, and with examples worked by hand.
@@ -75,6 +76,8 @@ What looks alike is only tested, and is the same for people's names as for title
 - That a series gets the order that a bookseller asked for, a rating's date, how the reading list is shown, a book's average, searching, and the order of the board.
 - What each row of a stock list does, and that importing a file again changes nothing. Generated files are compared with a plain model, and each is imported twice. Also that an import is saved whole or not at all through a crash, and once if it's sent twice.
 - That the server previews and saves the largest file within ten seconds each, and then answers the Desk's lists, a search and a first screen within two. So it does for a reader with a thousand ratings, or whose authors wrote a series of 20,000 books. The page's own time at that size was only measured by hand.
+- That with 100,000 books and long blurbs, the server answers Books in each order, a search, the Desk's lists, the choice of a series' next book and a first screen within two seconds, also after a restart. slow/fill_with_largest_books.py opens those with the longest titles, authors and series too, and allows the Desk's lists ten. The Desk's table gets every book, and took 0.6 seconds to show in Chromium, by hand.
+- That no name, title or review reorders the words around it. Each screen, dialog, toast and refusal that quotes one is read in a shop that's full of Hebrew, Arabic and direction controls. That checks the text against Unicode's rules, and the order in which it's really drawn was mostly checked by hand.
 - That nobody can tell what a disabled account had rated. A scene is played with its ratings and without them, and the replies are compared on every route. Also that a start sets aside the ratings of those who are disabled already, and that 30,000 long reviews can be moved at once.
 - That a reader's change writes only a few rows, however much they've saved, and that a start moves the first release's notebooks whole.
 - That a visitor gets nothing, that only booksellers see email addresses, and who may invite, disable or give roles.
@@ -87,6 +90,7 @@ Private means private from other accounts. Whoever runs the server can read its 
 - src/shop.stet is what every reader may see, and src/notebook.stet is what each keeps private. src/access.stet is the only way into a notebook, and src/state.stet has the rules for every change. src/disabled_accounts.stet keeps a disabled account's ratings out of the shop. src/old_notebooks.stet converts the first release's data at a start.
 - A recommendation passes through src/taste, matching, next_read, suggestions and for_you.stet, in that order. src/loved_authors.stet finds the ones by author. share/taste_limits.stet has the numbers. The claims and src/plain_model.tests keep their own copies of those, so that a slip is noticed.
 - An import passes through src/stock_list, import_rows, import_preview and imports.stet, in that order. src/plain_import.tests is its model, and share/import_limits.stet has its limits.
+- src/look_alike.stet says which names look alike, and what's invisible. share/direction.stet keeps typed text from reordering its neighbors, and site/catalogs/en.json rewords one of Stet's own notes for the same reason.
 - site/src/ is the page. src/tour.tests fills a shop for screenshots.
 
 The page uses Stet's look, data tables, sortable lists, dialogs, toasts, tabs, menus, tooltips, combobox, and the uploads' button and drop zone. It leaves three that might have fit. The uploads' queue is for files that are saved as they arrive, and a stock list is previewed, one at a time. The wall of covers takes only the data table's pagination, since it has no columns and the server does the searching. So do the Desk's series, which are cards with their own forms. The Desk's sections are links and not tabs, since each is a screen with its own address.
@@ -98,6 +102,7 @@ For a hosting service, run `stet release --verify --target x86_64-linux-gnu` and
 - HOST=0.0.0.0 serves other machines, and PORT is 8080 by default. HOSTS lists the names that people call it by, separated by commas, such as notes.example.com or a router's nas.lan or nas.fritz.box. The server refuses any other, apart from an address or a local name such as localhost.
 - STET_BEHIND_PROXY=https says that a proxy in front of it handles TLS. With no proxy, as on a local network, set it to `none`. Passwords and cookies then travel unencrypted.
 - To import a full stock list, a proxy has to let a request of 26 MB through. The server takes about 200 MB for a typical one, and up to 750 MB for the worst that was tried. Other saves wait while it's saved, which is usually under a second.
+- A full catalog is held in memory. That's about 350 MB with long blurbs, and 1.5 GB or more for the worst that was tried. Opening the Desk on that may take up to 1 GB more.
 - DATA is the folder that it saves in, which has to be on a disk that lasts. After the first start, set DATA_THERE=1, so that it won't start empty if that disk is missing. Back it up with `out/backup --from FOLDER --to NEW_FOLDER`, and never with cp. Do that before you replace a release that saved each notebook as one row, that went on showing a disabled account's ratings, or that had no ISBNs, since it may not be able to read the data afterward.
 - ADMIN_EMAIL and ADMIN_PASSWORD add an admin. Use an address that's yours, since its mail can reset the password. If no admin can sign in, a new address adds another, called "Admin 2" and so on.
 - SMTP is the mail relay's HOST:PORT, and SMTP_LOGIN is user:password@HOST if it needs a login. MAIL_FROM is the sender's address, and SITE_URL is where a mail's links lead.
