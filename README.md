@@ -102,7 +102,7 @@ For a hosting service, run `stet release --verify --target x86_64-linux-gnu` and
 - HOST=0.0.0.0 serves other machines, and PORT is 8080 by default. HOSTS lists the names that people call it by, separated by commas, such as notes.example.com or a router's nas.lan or nas.fritz.box. The server refuses any other, apart from an address or a local name such as localhost.
 - STET_BEHIND_PROXY=https says that a proxy in front of it handles TLS. With no proxy, as on a local network, set it to `none`. Passwords and cookies then travel unencrypted.
 - To import a full stock list, a proxy has to let a request of 26 MB through. The server takes about 200 MB for a typical one, and up to 750 MB for the worst that was tried. Other saves wait while it's saved, which is usually under a second.
-- A full catalog is held in memory. That's about 350 MB with long blurbs, and 1.5 GB or more for the worst that was tried. Opening the Desk on that may take up to 1 GB more.
+- A full catalog is held in memory. That's about 350 MB with long blurbs, and over 1.4 GB for the worst that was tried. Opening the Desk on that may take up to 1 GB more.
 - DATA is the folder that it saves in, which has to be on a disk that lasts. After the first start, set DATA_THERE=1, so that it won't start empty if that disk is missing. Back it up with `out/backup --from FOLDER --to NEW_FOLDER`, and never with cp. Do that before you replace a release that saved each notebook as one row, that went on showing a disabled account's ratings, or that had no ISBNs, since it may not be able to read the data afterward.
 - ADMIN_EMAIL and ADMIN_PASSWORD add an admin. Use an address that's yours, since its mail can reset the password. If no admin can sign in, a new address adds another, called "Admin 2" and so on.
 - SMTP is the mail relay's HOST:PORT, and SMTP_LOGIN is user:password@HOST if it needs a login. MAIL_FROM is the sender's address, and SITE_URL is where a mail's links lead.
