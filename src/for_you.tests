@@ -144,6 +144,17 @@ test "staff picks come back when the matches have nothing, or are gone" with sce
   })
 }
 
+test "one match's love displaces the staff picks, though another disliked the book" with scenarios {
+  play(() => {
+    pick(open_shop(), "emma", "Read it.")
+    _ = joined_with("bo", "ada 3, kim 3, nana 3, dune 4")
+    _ = joined_with("cy", "ada 3, kim 3, nana 3, dune 1")
+    reply = joined_with("ann", "ada 3, kim 3, nana 3").send(Server.for_you.page())
+    expect reply.recommendations.map(it => it.offer.book.id) == ["dune"] and reply.picks.is_empty()
+    expect reply.recommendations[0].reasons.map(it => it.name) == ["bo"]
+  })
+}
+
 test "a withdrawn book can be rated and counts toward a match, but isn't offered" with scenarios {
   play(() => {
     sam = open_shop()

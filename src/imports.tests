@@ -1,8 +1,10 @@
+import calls { Edit }
 import tasks
 import test_tabs { BrowserTab, css }
 import server/scenarios { TestClient, anonymous, becomes_true, wait }
 import ./account { joined, signed_in }
 import ./catalog
+import ./import_preview { counts }
 import ./import_rows { austen_rows, cromwell_rows, faulty_rows }
 import ./main { play }
 import ./people { invited }
@@ -92,6 +94,50 @@ test "of two imports and a form that add a book at once, just one is saved" with
     expect replies.map(it => it.status()).sorted() == [200, 400, 400]
     expect catalog_of(june)
       == if replies[0].status() == 200 { ["Wolf Hall"] } else { cromwell_catalog }
+  })
+}
+
+// ## Mistakes that an import doesn't notice
+
+test "a column with another name is ignored, with no warning" with scenarios {
+  play(() => {
+    june = signed_in("admin")
+    file = upload("""
+      Title,Author,Genre,ISBN-13,Series Name,Series Number
+      Wolf Hall,Hilary Mantel,Fiction,9780007230181,Cromwell,1
+      """)
+    seen = june.send(Server.imports.preview(file))
+    expect counts(seen) == (1, 0, 0, 0) and seen.flagged.is_empty()
+    import_file(june, file)
+    expect catalog_of(june) == ["Wolf Hall"]
+  })
+}
+
+test "a row with no ISBN brings back a title that has been corrected" with scenarios {
+  play(() => {
+    (june, file) = (signed_in("admin"), upload_of("Persuasian,Jane Austen,Romance,,,"))
+    import_file(june, file)
+    was = june.send(Server.catalog.book("persuasian")).details
+    correction = Edit.of(was, Details { ..was, title: "Persuasion" })
+    _ = june.send(Server.stock.update("persuasian", correction))
+
+    seen = june.send(Server.imports.preview(file))
+    expect counts(seen) == (1, 0, 0, 0) and seen.flagged.is_empty()
+    import_file(june, file)
+    expect catalog_of(june) == ["Persuasion", "Persuasian"]
+  })
+}
+
+test "a row with the ISBN of its author's other book means that book" with scenarios {
+  play(() => {
+    june = signed_in("admin")
+    import_file(june, upload_of("Emma,Jane Austen,Romance,9780141439587,,"))
+    file = upload_of("Persuasion,Jane Austen,Romance,9780141439587,Novels,1")
+    seen = june.send(Server.imports.preview(file))
+    expect counts(seen) == (0, 1, 1, 0) and seen.flagged.is_empty()
+    import_file(june, file)
+    expect catalog_of(june) == ["Emma #1 9780141439587"]
+    expect june.send(Server.catalog.book("emma")).series?.name == "Novels"
   })
 }
 

@@ -126,6 +126,20 @@ test "a bookseller takes down a review's words, and its writer is told" with sce
   })
 }
 
+test "words that were taken down go back up if their writer saves them again" with scenarios {
+  play(() => {
+    (june, bo) = (signed_in("admin"), joined("bo"))
+    add_books(june, ["Emma"])
+    rate(bo, "emma", 2, "Rude.")
+    june.send(Server.reviews.take_down(Seen.of(june.send(Server.reviews.board(none)).posts[0])))
+    expect bo.send(Server.catalog.book("emma")).is_my_review_taken_down
+
+    rate(bo, "emma", 2, "Rude.")
+    expect june.send(Server.reviews.board(none)).posts.map(it => it.review) == ["Rude."]
+    expect not bo.send(Server.catalog.book("emma")).is_my_review_taken_down
+  })
+}
+
 test "a review isn't taken down by a reader, or once it's rewritten or private"
     with scenarios, test_tabs {
   play(() => {

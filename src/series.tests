@@ -35,6 +35,18 @@ test "a series keeps the order that it's given" with scenarios {
   })
 }
 
+test "the next book is chosen from the first twenty that are listed and in no series"
+    with scenarios {
+  play(() => {
+    (june, titles) = (signed_in("admin"), List.filled_by(25, i => "Volume {i + 1}"))
+    add_books(june, titles)
+    add_series(june, "Saga", ["volume-1"])
+    june.send(Server.stock.set_withdrawn("volume-2", true))
+    expect june.send(Server.series.loose_books("")).map(it => it.title) == titles[2..22]
+    expect june.send(Server.series.loose_books("volume 25")).map(it => it.title) == ["Volume 25"]
+  })
+}
+
 test "a screen that's behind can't move a book that has left, or delete unseen books"
     with scenarios {
   play(() => {

@@ -91,6 +91,27 @@ test "a title, an author or a series with nothing visible in it is refused" with
   })
 }
 
+test "a book is refused for its name before its ISBNs, and may respell its own" with scenarios {
+  play(() => {
+    june = signed_in("admin")
+    emma = Details { title: "Emma", author: "Jane Austen", isbns: ["9780141439587"] }
+    id = june.send(Server.stock.add(emma))
+    for (title, typed, refusal) in [
+      ("\u{200e}", "123", "Enter a title of up to 150 characters."),
+      ("EMMA", "123", "EMMA by Jane Austen is already in the catalog."),
+      ("Kim", "123", "123 isn't an ISBN. Check its digits."),
+      ("Kim", "0141439580", "9780141439587 belongs to Emma by Jane Austen."),
+    ] {
+      adding = Server.stock.add(Details { ..emma, title, isbns: [typed] })
+      expect june.send(adding) fails e and e.message == refusal
+    }
+
+    expect june.send(Server.stock.list()).map(it => it.title) == ["Emma"]
+    respelling = Edit.of(emma, Details { ..emma, title: " EMMA " })
+    expect june.send(Server.stock.update(id, respelling)) == Details { ..emma, title: "EMMA" }
+  })
+}
+
 // Each row has ways to type what a reader takes for the same thing. No two rows look alike.
 pub const spellings: List<List<Text>> = [
   ["", "\u{ad}", "\u{200b}", "\u{200e}", "\u{2060}", "\u{0}", "\u{fffc}"],
