@@ -3,6 +3,7 @@ import calls { Edit }
 import server/backend { Password, Session, User }
 import ../share/joining { anyone_may_join }
 import ./account_mail
+import ./names
 import ./roles { Role }
 import ./shop
 import ./state { database, State }
@@ -15,7 +16,7 @@ export query my_name(user: User, db: State) -> UserName {
 
 export mutation rename(user: User, edit db: State, change: Edit<UserName>) -> UserName {
   name = change.over(db.shop.names.get(user.id) else panic("every account is given a name"))
-  db.shop.set_name(user.id, name)
+  names.set_user_name(edit db.shop, user.id, name)
   name
 }
 
@@ -36,10 +37,10 @@ export mutation join(
   safe to repeat
 
   if not anyone_may_join { fail calls.forbidden("You need an invitation to join.") }
-  shop.check_name_is_visible(name)  // so that no code is mailed for it
+  names.check_user_name_is_visible(name)  // so that no code is mailed for it
   account_mail.check_can_send()
   backend.sign_up_with_code(edit session, email, password, code, database, (draft, user) => {
-    draft.state.shop.set_name(user.id, name)
+    names.set_user_name(edit draft.state.shop, user.id, name)
   })
 }
 

@@ -11,7 +11,7 @@ import server/password_reset
 import ./account { UserName }
 import ./account_mail
 import ./disabled_accounts
-import ./roles
+import ./names
 import ./roles { Role }
 import ./shop { Shop }
 import ./state { database, State }
@@ -25,14 +25,14 @@ pub fn add_first_admin() {
     database,
     Role.admin.rank(),
     (draft, admin) => {
-      draft.state.shop.set_name(admin.id, admin_name(draft.state.shop))
+      names.set_user_name(edit draft.state.shop, admin.id, admin_name(draft.state.shop))
     },
   )
 }
 
 fn admin_name(shop: Shop) -> UserName {
   var name: UserName = "Admin", number = 1
-  while shop.is_name_taken(name) {
+  while names.is_user_name_taken(shop, name) {
     number += 1
     name = UserName("Admin {number}")
   }
@@ -80,7 +80,7 @@ Invitation is backend.Change {
     if @role is not :member { roles.check_at_least(staff.role, :admin) }
     member = password_reset.invite(edit tx, @email, members.as_staff(staff), database)
     members.set_role(edit tx, member.id, @role.rank(), members.as_staff(staff), database)
-    db.shop.set_name(member.id, @name)
+    names.set_user_name(edit db.shop, member.id, @name)
   }
 }
 

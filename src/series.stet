@@ -1,11 +1,10 @@
 // How booksellers record each series and its order.
 import calls { Edit, Seen }
-import unicode
 import extra/text_order
 import server/backend { Staff }
 import ../share/direction { isolated }
 import ./catalog { Jacket, jacket }
-import ./look_alike
+import ./names
 import ./shop { Place, Series, SeriesName, Shop }
 import ./slug
 import ./state { State }
@@ -39,28 +38,15 @@ export query loose_books(_: Staff, db: State, words: Text) -> List<Jacket> {
 // Returns the new series' id.
 export mutation start(_: Staff, edit db: State, name: SeriesName) -> Text {
   id = slug.unused(name, "series", id => db.shop.series.has(id))
-  db.shop.series.insert(id, named(db.shop, id, name))
+  db.shop.series.insert(id, names.checked_series(db.shop, Series { name }, saved: none))
   id
 }
 
 export mutation rename(_: Staff, edit db: State, id: Text, name: Edit<SeriesName>) -> SeriesName {
-  series = named(db.shop, id, name.over(db.shop.series_with(id).name))
+  saved = db.shop.series_with(id)
+  series = names.checked_series(db.shop, Series { name: name.over(saved.name) }, saved)
   db.shop.series.put(id, series)
   series.name
-}
-
-fn named(shop: Shop, id: Str, typed: Str) -> Series {
-  name = SeriesName.of(unicode.trim(typed)) else fail calls.invalid("Enter a name.")
-  if shop.series.get(id)?.name != name and not look_alike.has_visible(name) {
-    fail calls.invalid("Enter a name of up to 100 characters.")
-  }
-
-  key = Series { name }.name_key()
-  if shop.series.get(id)?.name_key() != key and shop.series.count_by(it => it.name, key) > 0 {
-    fail calls.invalid("There's already a series called {isolated(name)}.")
-  }
-
-  Series { name }
 }
 
 // Its books stay in the catalog.

@@ -1,6 +1,5 @@
 // The saved rows that every reader may see. A form shows the message that follows each `where`.
 import calls
-import error
 import server/store
 import ../share/direction { isolated }
 import ../share/genres { Genre }
@@ -124,52 +123,6 @@ pub type Shop {
 pub Shop is store.Tables
 
 pub fn Shop.name_of(self, user_id: Str) -> Text { @names.get(user_id) else "" }
-
-pub fn Shop.is_name_taken(self, name: Str) -> Bool {
-  claim result == any id: Text {
-    @names.row(id) is some(theirs) and look_alike.key(theirs) == look_alike.key(name)
-  }
-
-  spec holders = @names.rows_with(it => it.name, look_alike.key(name))
-  prove if holders.size() > 0 { holders.has(holders.keys()[0]) }
-  @names.count_by(it => it.name, look_alike.key(name)) > 0
-}
-
-// Refuses a name that shows nothing or looks like another account's, unless it's just what they're
-// called already.
-pub fn Shop.set_name(edit self, user_id: Str, name: UserName) {
-  claim succeeds
-    == ((old @names).row(user_id) == name
-      or (look_alike.has_visible(name) and (old self).is_name_free(user_id, name)))
-  claim if succeeds { @names.row(user_id) == name }
-
-  if @names.get(user_id) == name { return }
-  check_name_is_visible(name)
-  @names.remove(user_id)
-  if @is_name_taken(name) {
-    fail name_refusal("Someone already goes by that name. Add an initial or a surname.")
-  }
-
-  @names.put(user_id, name)
-}
-
-// UserName's `where` can't say this, since an earlier release saved names that show nothing.
-pub fn check_name_is_visible(name: Str) {
-  if not look_alike.has_visible(name) { fail name_refusal("Enter a name of up to 100 characters.") }
-}
-
-// The change that adds an account can't fail with a CallError.
-fn name_refusal(message: error.Sentence) -> error.Error {
-  error.with_field(error.bad_request(message), "name")
-}
-
-spec fn Shop.is_name_free(self, user_id: Str, name: Str) -> Bool {
-  every other: Text {
-    if other != user_id and @names.row(other) is some(theirs) {
-      look_alike.key(theirs) != look_alike.key(name)
-    }
-  }
-}
 
 pub fn Shop.book(self, id: Str) -> Book {
   @books.get(id) else fail calls.not_found("That book isn't in the catalog.")

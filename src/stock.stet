@@ -1,12 +1,12 @@
 // The booksellers' side of the catalog.
 import calls { Edit }
 import fields
-import unicode
 import server/backend { Staff }
 import ../share/direction { isolated }
 import ../share/genres { Genre }
 import ./isbn { Isbn }
 import ./look_alike
+import ./names
 import ./shop { Author, Blurb, Book, Edition, Shop, Title, check_has_room }
 import ./slug
 import ./state { State }
@@ -48,11 +48,9 @@ export query list(_: Staff, db: State) -> List<StockRow> {
 
 // Returns the new book's id.
 export mutation add(_: Staff, edit db: State, details: Details) -> Text {
-  book = book_from(details)
-  id = slug.unused(book.title, "book", id => db.shop.books.has(id))
-  check_is_visible(db.shop, id, book)
-  check_is_distinct(db.shop, id, book)
+  book = names.checked_book(db.shop, book_from(details), saved: none)
   check_has_room(db.shop.books.size(), 1)
+  id = slug.unused(book.title, "book", id => db.shop.books.has(id))
   db.shop.books.insert(id, book)
   set_isbns(edit db.shop, id, isbns_from(details))
   id
@@ -60,10 +58,9 @@ export mutation add(_: Staff, edit db: State, details: Details) -> Text {
 
 export mutation update(_: Staff, edit db: State, id: Text, change: Edit<Details>) -> Details {
   details = change.over(Details(db.shop, id))
-  book = Book { ..book_from(details), is_withdrawn: db.shop.book(id).is_withdrawn }
-  check_is_visible(db.shop, id, book)
-  check_is_distinct(db.shop, id, book)
-  db.shop.books.put(id, book)
+  saved = db.shop.book(id)
+  typed = Book { ..book_from(details), is_withdrawn: saved.is_withdrawn }
+  db.shop.books.put(id, names.checked_book(db.shop, typed, saved))
   set_isbns(edit db.shop, id, isbns_from(details))
   Details(db.shop, id)
 }
@@ -81,11 +78,7 @@ export mutation set_withdrawn(_: Staff, edit db: State, id: Text, is_withdrawn: 
 }
 
 fn book_from(details: Details) -> Book {
-  title =
-    Title.of(unicode.trim(details.title)) else fail calls.invalid("Enter a title.", field: "title")
-  author = Author.of(unicode.trim(details.author))
-    else fail calls.invalid("Enter an author.", field: "author")
-  Book { title, author, genre: details.genre, blurb: details.blurb }
+  Book { title: details.title, author: details.author, genre: details.genre, blurb: details.blurb }
 }
 
 fn isbns_from(details: Details) -> Set<Isbn> {
@@ -125,24 +118,4 @@ fn set_isbns(edit shop: Shop, book_id: Str, wanted: Set<Isbn>) {
 
 spec fn is_anothers(shop: Shop, book_id: Str, number: Isbn) -> Bool {
   shop.editions.row(number) is some(edition) and edition.book_id != book_id
-}
-
-// A book that an earlier release let in can keep the title and author that it has.
-fn check_is_visible(shop: Shop, id: Str, book: Book) {
-  saved = shop.books.get(id)
-  if saved?.title != book.title and not look_alike.has_visible(book.title) {
-    fail calls.invalid("Enter a title of up to 150 characters.", field: "title")
-  }
-
-  if saved?.author != book.author and not look_alike.has_visible(book.author) {
-    fail calls.invalid("Enter an author of up to 100 characters.", field: "author")
-  }
-}
-
-// Two entries for one book would split its ratings, and offer it to people who have read it.
-fn check_is_distinct(shop: Shop, id: Str, book: Book) {
-  key = book.name_key()
-  if shop.books.get(id)?.name_key() != key and shop.books.count_by(it => it.name, key) > 0 {
-    fail calls.invalid("{book.title_and_author()} is already in the catalog.", field: "title")
-  }
 }

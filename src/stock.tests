@@ -163,9 +163,10 @@ fn is_accepted(sam: TestClient, naming: Naming, name: Text) -> Bool {
 test "look-alikes that an earlier release let in can still be edited" {
   var db = State {}
   for title in ["Ender's Game", "Ender’s Game"] { sample.add_book(edit db, title) }
-  book = Book { ..db.shop.book("Ender’s Game"), blurb: "Battle school." }
-  check_is_distinct(db.shop, "Ender’s Game", book)
-  expect check_is_distinct(db.shop, "a-third", book) fails _
+  saved = db.shop.book("Ender’s Game")
+  book = Book { ..saved, blurb: "Battle school." }
+  expect names.checked_book(db.shop, book, saved) == book
+  expect names.checked_book(db.shop, book, saved: none) fails _
 }
 
 test "an edit doesn't overwrite another bookseller's, or copy another book"
