@@ -5,10 +5,8 @@ import ../share/joining { anyone_may_join }
 import ./account_mail
 import ./names
 import ./roles { Role }
-import ./shop
+import ./shop { UserName }
 import ./state { database, State }
-
-pub type UserName = shop.UserName
 
 export query my_name(user: User, db: State) -> UserName {
   db.shop.names.get(user.id) else panic("every account is given a name")

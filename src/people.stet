@@ -8,12 +8,11 @@ import fields
 import server/backend { After, Staff, Tx }
 import server/members
 import server/password_reset
-import ./account { UserName }
 import ./account_mail
 import ./disabled_accounts
 import ./names
 import ./roles { Role }
-import ./shop { Shop }
+import ./shop { Shop, UserName }
 import ./state { database, State }
 
 // If the role went to whoever joined first, a stranger could take over a new server. If no admin

@@ -2,6 +2,7 @@
 import editing { Draft }
 import widgets/toasts
 import ../../src/account
+import ../../src/shop { UserName }
 import ./layout { Field, Shell }
 
 view AccountScreen() at "/account" in Shell {
@@ -41,7 +42,7 @@ view AccountScreen() at "/account" in Shell {
   </form>
 }
 
-view NameForm(name: account.UserName) {
+view NameForm(name: UserName) {
   var draft = Draft.of(name)
 
   <form
