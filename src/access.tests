@@ -2,14 +2,14 @@ import calls { Seen }
 import server/access_test { Customer }
 import server/scenarios { TestClient, anonymous }
 import server/two_worlds
-import ./account { joined, signed_in }
+import ./helpers/clients { id_of, invited, joined, signed_in }
 import ./imports { import_file, upload_of }
 import ./main { play }
-import ./people { invited }
+import ./people
 import ./ratings { rate }
+import ./reading_list
 import ./series { add_series }
 import ./stock { Details, add_books, give_isbns }
-import ./reading_list
 
 // For tests that have a State but no server.
 pub fn viewer_with_id(db: State, id: Str) -> Viewer {
@@ -96,9 +96,9 @@ fn use_the_desk(admin: TestClient, name: Str) {
   admin.send(Server.series.delete(Seen.of(brief)))
 
   admin.send(Server.people.invite("Guest", "guest-{name}@example.com", :member))
-  guest_id = people.id_of(admin, "guest-{name}")
+  guest_id = id_of(admin, "guest-{name}")
   admin.send(Server.people.withdraw(guest_id))
-  admin.send(Server.people.set_role(people.id_of(admin, "clerk-{name}"), :staff))
+  admin.send(Server.people.set_role(id_of(admin, "clerk-{name}"), :staff))
 
   numbered = Details {
     title: "Numbered",

@@ -1,11 +1,11 @@
 import tasks
 import test_tabs { css }
 import server/scenarios { TestClient, anonymous, wait }
-import ./account { joined, signed_in }
+import ./helpers/clients { joined, signed_in }
+import ./helpers/sample { add_book }
 import ./import_rows { state_with }
 import ./main { play }
 import ./ratings { rate }
-import ./sample { add_book }
 import ./stock { Details, add_books, give_isbns }
 
 test "a reader searches by title, author and genre, and opens a book" with scenarios, test_tabs {

@@ -3,12 +3,12 @@ import tasks
 import test_tabs { css }
 import server/scenarios { TestClient, anonymous, becomes_true, kill, start, wait }
 import server/two_worlds
-import ./account { joined, signed_in }
 import ./catalog { Search }
 import ./for_you { offered }
+import ./helpers/clients { id_of, invited, joined, signed_in }
 import ./imports { import_file, upload_of }
 import ./main { play }
-import ./people { id_of, invited }
+import ./people
 import ./picks { pick }
 import ./ratings { Opinion, first_rating, rate }
 import ./reading_list

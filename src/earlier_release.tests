@@ -5,11 +5,12 @@ import server/rules
 import server/saved_state
 import server/scenarios { TestClient, kill, run_command, start }
 import server/store
-import ./account { joined, name_is_taken, rename_to, signed_in }
+import ./account
 import ./catalog
+import ./helpers/clients { id_of, joined, name_is_taken, rename_to, signed_in }
 import ./imports { import_file, upload_of }
 import ./main { play_with }
-import ./people { id_of }
+import ./people
 import ./ratings { rate }
 import ./reviews
 import ./shop { Book, Rating, Title, UserName }

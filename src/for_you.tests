@@ -1,11 +1,11 @@
 import test_tabs { BrowserTab, css }
 import server/scenarios { TestClient, becomes_true }
-import ./account { joined, rename_to, signed_in }
+import ./helpers/clients { joined, rename_to, signed_in }
+import ./helpers/sample { add_reader }
 import ./main { play }
 import ./picks { pick }
 import ./ratings { rate }
 import ./regulars { joined_with }
-import ./sample { add_reader }
 import ./series { add_series }
 import ./stock { add_books }
 

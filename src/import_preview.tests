@@ -1,5 +1,5 @@
 import ./import_rows { cromwell_rows, earthsea_rows, earthsea_state, state_with }
-import ./sample
+import ./helpers/sample
 import ./stock_list { list_of }
 
 // New books, new series, books that gain something, and skipped rows.

@@ -1,6 +1,6 @@
 import ./for_you { first_screen }
 import ./import_preview { counts }
-import ./sample
+import ./helpers/sample
 import ./state { State }
 import ./stock_list { list_of }
 

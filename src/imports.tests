@@ -2,12 +2,11 @@ import calls { Edit }
 import tasks
 import test_tabs { BrowserTab, css }
 import server/scenarios { TestClient, anonymous, becomes_true, wait }
-import ./account { joined, signed_in }
 import ./catalog
+import ./helpers/clients { invited, joined, signed_in }
 import ./import_preview { counts }
 import ./import_rows { austen_rows, cromwell_rows, faulty_rows }
 import ./main { play }
-import ./people { invited }
 import ./picks { pick }
 import ./ratings { rate }
 import ./series

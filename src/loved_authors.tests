@@ -1,15 +1,15 @@
 import tasks
 import test_tabs { BrowserTab, css }
 import server/scenarios { TestClient, becomes_true, wait }
-import ./account { signed_in }
 import ./for_you { first_screen }
+import ./helpers/clients { signed_in }
+import ./helpers/sample { add_mark, add_pick, add_rating, add_reader, withdraw }
 import ./import_rows { add_rows, state_with }
 import ./imports { import_file, upload_of }
 import ./main { play }
 import ./picks { pick }
 import ./ratings { rate }
 import ./regulars { joined_with }
-import ./sample { add_mark, add_pick, add_rating, add_reader, withdraw }
 import ./state { State }
 
 // Ann has given three stars to three books, whose authors have no others.

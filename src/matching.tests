@@ -1,5 +1,5 @@
 import ./access { viewer_with_id }
-import ./sample { add_reader }
+import ./helpers/sample { add_reader }
 import ./state { State }
 
 fn matches_of(db: State, id: Str) -> List<Text> {

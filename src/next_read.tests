@@ -1,5 +1,5 @@
 import ./access { viewer_with_id }
-import ./sample { add_book, add_mark, add_reader, add_saga, withdraw }
+import ./helpers/sample { add_book, add_mark, add_reader, add_saga, withdraw }
 import ./state { State }
 
 // The series runs z, y, x, w, against the order of its ids.

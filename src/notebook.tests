@@ -1,6 +1,6 @@
 import calls { Seen }
 import server/scenarios { TestClient, count_writes_containing, stored_rows }
-import ./account { joined, signed_in }
+import ./helpers/clients { joined, signed_in }
 import ./main { play }
 import ./ratings { rate }
 import ./reading_list

@@ -1,6 +1,6 @@
 import server/private_rows { Private }
 import server/scenarios { kill, run_command, start, stored_rows }
-import ./account { joined, signed_in }
+import ./helpers/clients { joined, signed_in }
 import ./main { play_with }
 import ./notebook { Mark, Notebook }
 import ./ratings { Opinion }

@@ -1,10 +1,9 @@
 import test_tabs { css }
 import server/scenarios { TestClient }
-import ./account { joined, signed_in }
-import ./main { play }
-import ./people { invited }
-import ./stock { add_books }
 import ./catalog
+import ./helpers/clients { invited, joined, signed_in }
+import ./main { play }
+import ./stock { add_books }
 
 pub fn pick(bookseller: TestClient, book_id: Str, note: PickNote) {
   _ = bookseller.send(Server.picks.save(book_id, Edit<PickNote?>.of(none, note)))

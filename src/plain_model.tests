@@ -3,7 +3,7 @@
 import random
 import ./disabled_accounts
 import ./for_you { ForYou, first_screen }
-import ./sample { add_book, add_mark, add_pick, add_rating, add_reader, add_saga, withdraw }
+import ./helpers/sample { add_book, add_mark, add_pick, add_rating, add_reader, add_saga, withdraw }
 import ./shop { Stars }
 import ./state { State }
 

@@ -4,10 +4,9 @@ import calls { Seen }
 import test_tabs
 import server/scenarios { TestClient, anonymous, wait }
 import server/two_worlds
-import ./account { signed_in }
+import ./helpers/clients { invited, signed_in }
 import ./imports { import_file, upload_of }
 import ./main { play }
-import ./people { invited }
 import ./ratings { Opinion, first_rating }
 import ./regulars { joined_with }
 import ./series { add_series }

@@ -2,10 +2,10 @@ import calls { ExportCall }
 import tasks
 import test_tabs { css }
 import server/scenarios { TestClient, anonymous, kill, start, wait }
-import ./account { joined, signed_in }
+import ./helpers/clients { joined, signed_in }
 import ./main { play }
-import ./stock { add_books }
 import ./shelf
+import ./stock { add_books }
 
 // Rates a book, or changes the rating that the reader has.
 pub fn rate(

@@ -1,6 +1,6 @@
 import test_tabs { css }
 import server/scenarios { wait }
-import ./account { joined, signed_in }
+import ./helpers/clients { joined, signed_in }
 import ./main { play }
 import ./ratings { rate }
 import ./stock { add_books }

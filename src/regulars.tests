@@ -1,6 +1,6 @@
 import test_tabs { css }
 import server/scenarios { TestClient }
-import ./account { joined, signed_in }
+import ./helpers/clients { joined, signed_in }
 import ./main { play }
 import ./ratings { rate }
 import ./shop { Stars }

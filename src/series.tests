@@ -1,7 +1,7 @@
 import tasks
 import test_tabs { css }
 import server/scenarios { TestClient, becomes_true, wait }
-import ./account { joined, signed_in }
+import ./helpers/clients { joined, signed_in }
 import ./main { play }
 import ./stock { add_books }
 

@@ -1,12 +1,12 @@
 import tasks
 import test_tabs { BrowserTab, css }
 import server/scenarios { TestClient, anonymous, becomes_true }
-import ./account { joined, signed_in }
-import ./main { play }
 import ./catalog
+import ./helpers/clients { joined, signed_in }
+import ./helpers/sample
 import ./import_preview { counts }
 import ./imports { upload_of }
-import ./sample
+import ./main { play }
 import ./series
 import ./stock_list { list_of }
 

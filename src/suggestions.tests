@@ -1,5 +1,5 @@
 import ./access { viewer_with_id }
-import ./sample { add_reader, add_saga }
+import ./helpers/sample { add_reader, add_saga }
 import ./state { State }
 
 // Ann is an 80% match with anyone who has `close`, and a 65% match with anyone who has `near`.

@@ -2,7 +2,7 @@
 import calls { Edit }
 import test_tabs { BrowserTab, css }
 import server/scenarios { TestClient, wait }
-import ./account { rename_to, signed_in }
+import ./helpers/clients { rename_to, signed_in }
 import ./imports { choose }
 import ./main { play }
 import ./picks { pick }

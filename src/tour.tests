@@ -3,20 +3,20 @@ import test_tabs { css }
 import text_search
 import server/scenarios { TestClient, anonymous, checkpoint, wait }
 import ../share/genres { Genre }
-import ./account { mailed_code, signed_in }
+import ./helpers/clients { mailed_code, signed_in }
 import ./import_rows { faulty_rows }
 import ./imports { choose }
 import ./main { play }
+import ./people
 import ./picks { pick }
 import ./ratings { rate }
+import ./reading_list
+import ./regulars
+import ./reset
 import ./roles { Role }
 import ./series { add_series }
 import ./shop { Stars }
 import ./stock { Details }
-import ./reading_list
-import ./people
-import ./reset
-import ./regulars
 
 // Each line has a title, an author and a genre, and then the stars that each regular gave.
 const catalog_text = """

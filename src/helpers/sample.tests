@@ -1,8 +1,8 @@
 // Builds small shops for tests that need no server.
-import ./access { set_note }
-import ./notebook { Mark, Note }
-import ./shop { Book, Pick, Place, Rating, Series, Stars }
-import ./state { State }
+import ../access { set_note }
+import ../notebook { Mark, Note }
+import ../shop { Book, Pick, Place, Rating, Series, Stars }
+import ../state { State }
 
 // Each book's title is its id.
 pub fn add_book(edit db: State, id: Str, author: Str = "A. Writer") {
