@@ -3,7 +3,8 @@ import server/access_test { Customer }
 import server/scenarios { TestClient, anonymous }
 import server/two_worlds
 import ./helpers/clients { id_of, invited, joined, signed_in }
-import ./imports { import_file, upload_of }
+import ./helpers/stock_lists { upload_of }
+import ./imports { import_file }
 import ./main { play }
 import ./people
 import ./ratings { rate }

@@ -6,9 +6,10 @@ import server/scenarios {
 import ./helpers/clients {
   invited, joined, mailed_code, name_is_taken, post_join, rename_to, sign_in_by_form, signed_in,
 }
+import ./helpers/characters { spellings }
+import ./helpers/clients { invited, joined, mailed_code, name_is_taken, post_join, rename_to, sign_in_by_form, signed_in }
 import ./main { play }
 import ./people
-import ./stock { spellings }
 
 test "signing in takes the right password, which its owner can change" with scenarios, test_tabs {
   play(() => {

@@ -2,8 +2,7 @@ import tasks
 import test_tabs { css }
 import server/scenarios { TestClient, anonymous, wait }
 import ./helpers/clients { joined, signed_in }
-import ./helpers/sample { add_book }
-import ./import_rows { state_with }
+import ./helpers/sample { add_book, state_with }
 import ./main { play }
 import ./ratings { rate }
 import ./stock { Details, add_books, give_isbns }

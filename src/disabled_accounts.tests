@@ -6,7 +6,8 @@ import server/two_worlds
 import ./catalog { Search }
 import ./for_you { offered }
 import ./helpers/clients { id_of, invited, joined, signed_in }
-import ./imports { import_file, upload_of }
+import ./helpers/stock_lists { upload_of }
+import ./imports { import_file }
 import ./main { play }
 import ./people
 import ./picks { pick }

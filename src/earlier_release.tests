@@ -8,7 +8,8 @@ import server/store
 import ./account
 import ./catalog
 import ./helpers/clients { id_of, joined, name_is_taken, rename_to, signed_in }
-import ./imports { import_file, upload_of }
+import ./helpers/stock_lists { upload_of }
+import ./imports { import_file }
 import ./main { play_with }
 import ./people
 import ./ratings { rate }

@@ -1,11 +1,5 @@
-import ./import_rows { cromwell_rows, earthsea_rows, earthsea_state, state_with }
-import ./helpers/sample
-import ./stock_list { list_of }
-
-// New books, new series, books that gain something, and skipped rows.
-pub fn counts(preview: Preview) -> (Int, Int, Int, Int) {
-  (preview.new_books, preview.new_series, preview.gaining_books, preview.skipped.size)
-}
+import ./helpers/sample { earthsea_state, state_with }
+import ./helpers/stock_lists { counts, cromwell_rows, earthsea_rows, list_of }
 
 fn preview_in(catalog_rows: Str, rows: Str) -> Preview {
   of(state_with(catalog_rows).shop, list_of(rows))

@@ -1,30 +1,14 @@
 import ./for_you { first_screen }
-import ./import_preview { counts }
-import ./helpers/sample
+import ./helpers/sample { add_rows, earthsea_state, state_with }
+import ./helpers/stock_lists {
+  austen_rows, counts, cromwell_rows, earthsea_rows, faulty_rows, list_of,
+}
+import ./import_preview
 import ./state { State }
-import ./stock_list { list_of }
-
-// Returns why each row was skipped.
-pub fn add_rows(edit shop: Shop, rows: Str) -> List<Text> {
-  add_all(edit shop, list_of(rows)).skipped.map(it => "{it.row_number}: {it.reason}")
-}
-
-pub fn state_with(rows: Str) -> State {
-  var db = State {}
-  expect add_rows(edit db.shop, rows).is_empty()
-  db
-}
 
 fn titles_in(shop: Shop, series_id: Str) -> List<Text> {
   shop.books_in(series_id).map(id => Text(shop.book(id).title))
 }
-
-pub const cromwell_rows = """
-  The Mirror and the Light,Hilary Mantel,Fiction,9780007480999,Thomas Cromwell,3
-  Wolf Hall,Hilary Mantel,fiction,9780007230181,Thomas Cromwell,1
-  Bring Up the Bodies,Hilary Mantel,Fiction,,thomas cromwell,2
-  WOLF HALL,Hilary Mantel,Fiction,0007230206,Thomas Cromwell,1
-  """
 
 test "rows are taken by number, and two editions become one book" {
   shop = state_with(cromwell_rows).shop
@@ -34,18 +18,6 @@ test "rows are taken by number, and two editions become one book" {
     and shop.series.all().values() == [Series { name: "Thomas Cromwell" }]
   expect shop.isbns_of("wolf-hall") == [9780007230181, 9780007230204]
 }
-
-pub const austen_rows =
-  "Emma,Jane Austen,Romance,9780141439587,,\nPersuasion,Jane Austen,Romance,,,"
-
-pub const faulty_rows = """
-  Persuasion,Jane Austen,Romance,9780141439587,,
-  Piranesi,Susanna Clarke,Fantasy,9781526622427,,
-  Salt Fat Acid Heat,Samin Nosrat,Cookery,,,
-  Beowulf,,Poetry,,,
-  Dune,Frank Herbert,Science fiction,,Dune,
-  Piranesi,Susanna Clarke,Fantasy,,,
-  """
 
 test "a skipped row adds no book, ISBN or series" {
   var shop = state_with(austen_rows).shop
@@ -66,21 +38,6 @@ test "one edition's row adds a book, though another's was skipped" {
   expect add_rows(edit shop, rows) == ["2: Dune has no book 1."]
   expect shop.isbns_of("dune-messiah") == [9780804429573] and not shop.places.has("dune-messiah")
 }
-
-pub fn earthsea_state() -> State {
-  var db = state_with("A Wizard of Earthsea,Le Guin,Fantasy,,Earthsea,1\nTehanu,Le Guin,Fantasy,,,")
-  sample.withdraw(edit db, "tehanu")
-  db
-}
-
-pub const earthsea_rows = """
-  The Tombs of Atuan,Le Guin,Fantasy,,Earthsea,2
-  The Farthest Shore,Le Guin,Fantasy,,Earthsea,3
-  The Other Wind,Le Guin,Fantasy,,Earthsea,3
-  Tehanu,Le Guin,Fantasy,,Earthsea,4
-  Tales from Earthsea,Le Guin,Fantasy,,Earthsea,5
-  Dune Messiah,Frank Herbert,Science fiction,,Dune,2
-  """
 
 test "a book only takes the next place in a series, which is then recommended from its start" {
   var db = earthsea_state()

@@ -4,20 +4,14 @@ import test_tabs { BrowserTab, css }
 import server/scenarios { TestClient, anonymous, becomes_true, wait }
 import ./catalog
 import ./helpers/clients { invited, joined, signed_in }
-import ./import_preview { counts }
-import ./import_rows { austen_rows, cromwell_rows, faulty_rows }
+import ./helpers/stock_lists {
+  austen_rows, counts, cromwell_rows, faulty_rows, upload, upload_of, usual_header,
+}
 import ./main { play }
 import ./picks { pick }
 import ./ratings { rate }
 import ./series
 import ./stock { Details, add_books, give_isbns }
-import ./stock_list { usual_header }
-
-fn upload(bytes: [u8]) -> calls.Upload<max_bytes> {
-  calls.Upload { client_file_name: "stock.csv", client_content_type: "text/csv", bytes }
-}
-
-pub fn upload_of(rows: Str) -> calls.Upload<max_bytes> { upload("{usual_header}\n{rows}") }
 
 pub fn import_file(bookseller: TestClient, file: calls.Upload<max_bytes>) {
   seen = bookseller.send(Server.imports.preview(file))

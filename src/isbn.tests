@@ -1,4 +1,4 @@
-import ./look_alike { blanks, dashes, unseen }
+import ./helpers/characters { blanks, dashes, unseen }
 
 test "both forms are the same ISBN, whatever the hyphens and spaces" {
   typed = each("0-14-143958-0", "0141439580", "978-0-14-143958-7", " 978 0\u{a0}14‑143958–7 ")

@@ -3,9 +3,11 @@ import test_tabs { BrowserTab, css }
 import server/scenarios { TestClient, becomes_true, wait }
 import ./for_you { first_screen }
 import ./helpers/clients { signed_in }
-import ./helpers/sample { add_mark, add_pick, add_rating, add_reader, withdraw }
-import ./import_rows { add_rows, state_with }
-import ./imports { import_file, upload_of }
+import ./helpers/sample {
+  add_mark, add_pick, add_rating, add_reader, add_rows, state_with, withdraw,
+}
+import ./helpers/stock_lists { upload_of }
+import ./imports { import_file }
 import ./main { play }
 import ./picks { pick }
 import ./ratings { rate }

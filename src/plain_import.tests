@@ -1,8 +1,9 @@
 // A slow, plain import, written from the ticket's words, to compare with the real one.
+import ./helpers/stock_lists { list_of }
 import ./import_preview
 import ./import_rows
 import ./shop { Shop }
-import ./stock_list { StockList, list_of }
+import ./stock_list { StockList }
 
 // There are few of each, so that rows often meet.
 type Title = emma | kim | dune | ada

@@ -5,7 +5,8 @@ import test_tabs
 import server/scenarios { TestClient, anonymous, wait }
 import server/two_worlds
 import ./helpers/clients { invited, signed_in }
-import ./imports { import_file, upload_of }
+import ./helpers/stock_lists { upload_of }
+import ./imports { import_file }
 import ./main { play }
 import ./ratings { Opinion, first_rating }
 import ./regulars { joined_with }

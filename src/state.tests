@@ -1,6 +1,6 @@
 // These tests break each rule on purpose. The mutations never do, so nothing else would notice if a
 // rule were weakened or removed.
-import ./import_rows { add_rows }
+import ./helpers/sample { add_rows }
 import ./notebook { Note }
 import ./shop { Book, Edition, Pick, Place, Rating, Series }
 

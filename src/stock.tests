@@ -2,13 +2,13 @@ import tasks
 import test_tabs { BrowserTab, css }
 import server/scenarios { TestClient, anonymous, becomes_true }
 import ./catalog
+import ./helpers/characters { spellings }
 import ./helpers/clients { joined, signed_in }
 import ./helpers/sample
-import ./import_preview { counts }
-import ./imports { upload_of }
+import ./helpers/stock_lists { counts, list_of, upload_of }
+import ./imports
 import ./main { play }
 import ./series
-import ./stock_list { list_of }
 
 // Adds novels by one author, whose ids are then their titles in lower case.
 pub fn add_books(bookseller: TestClient, titles: List<Text>) {
@@ -111,20 +111,6 @@ test "a book is refused for its name before its ISBNs, and may respell its own" 
     expect june.send(Server.stock.update(id, respelling)) == Details { ..emma, title: "EMMA" }
   })
 }
-
-// Each row has ways to type what a reader takes for the same thing. No two rows look alike.
-pub const spellings: List<List<Text>> = [
-  ["", "\u{ad}", "\u{200b}", "\u{200e}", "\u{2060}", "\u{0}", "\u{fffc}"],
-  [" ", "  ", "\t", "\u{a0}", " \u{200b} ", "\u{3000}", "\u{2800}"],
-  ["'", "’", "‘", "ʼ", "\"", "“", "”", "„", "«"],
-  ["-", "‐", "‑", "–", "—", "−", "﹘"],
-  ["...", "…"],
-  ["fi", "FI", "ﬁ"],
-  ["é", "É", "e\u{301}", "e\u{200d}\u{301}"],
-  ["e"],
-  ["+"],
-  ["++"],
-]
 
 type Naming = new_title | new_author | edited_title | new_series | renamed_series
 

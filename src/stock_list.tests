@@ -1,7 +1,4 @@
-pub const usual_header = "title,author,genre,isbn,series,number"
-
-// Reads these rows under the usual header, so that the first is row 2.
-pub fn list_of(rows: Str) -> StockList { read("{usual_header}\n{rows}") }
+import ./helpers/stock_lists { list_of }
 
 fn reasons(list: StockList) -> List<Text> { list.skipped.map(it => "{it.row_number}: {it.reason}") }
 

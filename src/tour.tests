@@ -4,7 +4,7 @@ import text_search
 import server/scenarios { TestClient, anonymous, checkpoint, wait }
 import ../share/genres { Genre }
 import ./helpers/clients { mailed_code, signed_in }
-import ./import_rows { faulty_rows }
+import ./helpers/stock_lists { faulty_rows }
 import ./imports { choose }
 import ./main { play }
 import ./people

@@ -1,8 +1,10 @@
 // Builds small shops for tests that need no server.
 import ../access { set_note }
+import ../import_rows
 import ../notebook { Mark, Note }
-import ../shop { Book, Pick, Place, Rating, Series, Stars }
+import ../shop { Book, Pick, Place, Rating, Series, Shop, Stars }
 import ../state { State }
+import ./stock_lists { list_of }
 
 // Each book's title is its id.
 pub fn add_book(edit db: State, id: Str, author: Str = "A. Writer") {
@@ -57,4 +59,24 @@ pub fn withdraw(edit db: State, book_id: Str) {
 
 pub fn add_mark(edit db: State, reader_id: Str, book_id: Str, mark: Mark) {
   set_note(edit db, reader_id, book_id, Note.marked(mark))
+}
+
+// ## From a stock list
+
+// Returns why each row was skipped.
+pub fn add_rows(edit shop: Shop, rows: Str) -> List<Text> {
+  import_rows.add_all(edit shop, list_of(rows)).skipped.map(it => "{it.row_number}: {it.reason}")
+}
+
+pub fn state_with(rows: Str) -> State {
+  var db = State {}
+  expect add_rows(edit db.shop, rows).is_empty()
+  db
+}
+
+// Earthsea has its first book, and Tehanu is withdrawn.
+pub fn earthsea_state() -> State {
+  var db = state_with("A Wizard of Earthsea,Le Guin,Fantasy,,Earthsea,1\nTehanu,Le Guin,Fantasy,,,")
+  withdraw(edit db, "tehanu")
+  db
 }
