@@ -2,17 +2,16 @@ import calls { Seen }
 import server/access_test { Customer }
 import server/scenarios { TestClient, anonymous }
 import server/two_worlds
+import ./helpers/actions { add_books, add_series, give_isbns, import_file, rate }
 import ./helpers/clients { id_of, invited, joined, signed_in }
 import ./helpers/stock_lists { upload_of }
-import ./imports { import_file }
 import ./main { play }
 import ./people
-import ./ratings { rate }
 import ./reading_list
-import ./series { add_series }
-import ./stock { Details, add_books, give_isbns }
+import ./series
+import ./stock { Details }
 
-// For tests that have a State but no server.
+// For tests that have a State but no server. It isn't in helpers/, since it needs private names.
 pub fn viewer_with_id(db: State, id: Str) -> Viewer {
   Viewer { id, notebook: notebook_from(rows_of(db, id)) }
 }

@@ -1,13 +1,13 @@
 import tasks
-import test_tabs { BrowserTab, css, open_tab }
-import server/scenarios {
-  Checkpoint, Reply, TestClient, anonymous, as_user, becomes_true, checkpoint, last_as_reply, wait,
-}
+import test_tabs { css, open_tab }
+import server/scenarios { TestClient, anonymous, checkpoint, wait }
 import ./helpers/clients {
   invited, joined, mailed_code, name_is_taken, post_join, rename_to, sign_in_by_form, signed_in,
 }
 import ./helpers/characters { spellings }
-import ./helpers/clients { invited, joined, mailed_code, name_is_taken, post_join, rename_to, sign_in_by_form, signed_in }
+import ./helpers/clients {
+  invited, joined, mailed_code, name_is_taken, post_join, rename_to, sign_in_by_form, signed_in,
+}
 import ./main { play }
 import ./people
 

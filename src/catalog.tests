@@ -1,11 +1,11 @@
 import tasks
 import test_tabs { css }
 import server/scenarios { TestClient, anonymous, wait }
+import ./helpers/actions { add_books, give_isbns, rate }
 import ./helpers/clients { joined, signed_in }
 import ./helpers/sample { add_book, state_with }
 import ./main { play }
-import ./ratings { rate }
-import ./stock { Details, add_books, give_isbns }
+import ./stock { Details }
 
 test "a reader searches by title, author and genre, and opens a book" with scenarios, test_tabs {
   play(() => {

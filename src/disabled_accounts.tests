@@ -4,20 +4,19 @@ import test_tabs { css }
 import server/scenarios { TestClient, anonymous, becomes_true, kill, start, wait }
 import server/two_worlds
 import ./catalog { Search }
-import ./for_you { offered }
+import ./for_you
+import ./helpers/actions {
+  add_books, add_series, first_rating, import_file, joined_with, offered, pick, rate,
+}
 import ./helpers/clients { id_of, invited, joined, signed_in }
 import ./helpers/stock_lists { upload_of }
-import ./imports { import_file }
 import ./main { play }
 import ./people
-import ./picks { pick }
-import ./ratings { Opinion, first_rating, rate }
+import ./ratings { Opinion }
 import ./reading_list
-import ./regulars { joined_with }
+import ./regulars
 import ./reviews
-import ./series { add_series }
 import ./shop { Stars }
-import ./stock { add_books }
 
 const favorites = "emma 5, persuasion 5, piranesi 5"
 

@@ -1,18 +1,16 @@
 // Starts the server on rows that an earlier release allowed, and that `State.rules` now refuses.
-import calls { Edit }
 import server/members
 import server/rules
 import server/saved_state
-import server/scenarios { TestClient, kill, run_command, start }
+import server/scenarios { kill, run_command, start }
 import server/store
 import ./account
 import ./catalog
+import ./helpers/actions { edit_book, import_file, rate }
 import ./helpers/clients { id_of, joined, name_is_taken, rename_to, signed_in }
 import ./helpers/stock_lists { upload_of }
-import ./imports { import_file }
 import ./main { play_with }
 import ./people
-import ./ratings { rate }
 import ./reviews
 import ./shop { Book, Rating, Title, UserName }
 import ./state
@@ -133,7 +131,7 @@ test "names that now look alike or show nothing are kept, until they're changed"
     admin = signed_in("admin")
     expect admin.send(Server.reviews.of_book("untitled")).posts.map(it => it.reader).sorted()
       == ["June Park", "double", "nobody"]
-    expect with_new_blurb(admin, "untitled")
+    expect edit_book(admin, "untitled", was => Details { ..was, blurb: "New." })
       == Details { title: "\u{200e}", author: "\u{0}", blurb: "New." }
   })
 }
@@ -144,7 +142,8 @@ test "books that now look alike are kept, and can be edited and withdrawn, but n
     start(["DATA=old"])
     admin = signed_in("admin")
     for (id, title) in geniuses {
-      expect with_new_blurb(admin, id) == Details { title, author: "Dreiser", blurb: "New." }
+      expect edit_book(admin, id, was => Details { ..was, blurb: "New." })
+        == Details { title, author: "Dreiser", blurb: "New." }
       admin.send(Server.stock.set_withdrawn(id, true))
       expect admin.send(Server.reviews.of_book(id)).posts.map(it => it.stars) == [5]
     }
@@ -154,11 +153,6 @@ test "books that now look alike are kept, and can be edited and withdrawn, but n
       author: "Dreiser",
     })) fails e and e.message.ends_with("is already in the catalog.")
   })
-}
-
-fn with_new_blurb(bookseller: TestClient, id: Str) -> Details {
-  was = bookseller.send(Server.catalog.book(id)).details
-  bookseller.send(Server.stock.update(id, Edit.of(was, Details { ..was, blurb: "New." })))
 }
 
 test "a review by someone who's disabled already is hidden, even if the start is cut short"

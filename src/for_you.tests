@@ -1,13 +1,11 @@
 import test_tabs { BrowserTab, css }
 import server/scenarios { TestClient, becomes_true }
+import ./helpers/actions { add_books, add_series, joined_with, offered, pick, rate }
 import ./helpers/clients { joined, rename_to, signed_in }
 import ./helpers/sample { add_reader }
 import ./main { play }
-import ./picks { pick }
-import ./ratings { rate }
-import ./regulars { joined_with }
-import ./series { add_series }
-import ./stock { add_books }
+import ./series
+import ./stock
 
 // The series "Saga" is Cain, Abel and Seth. Returns the bookseller.
 fn open_shop() -> TestClient {
@@ -17,7 +15,7 @@ fn open_shop() -> TestClient {
   sam
 }
 
-// For tests that have a State but no server.
+// For tests that have a State but no server. It isn't in helpers/, since `page_for` is private.
 pub fn first_screen(db: State, reader_id: Str) -> ForYou {
   page_for(db.shop, access.viewer_with_id(db, reader_id))
 }
@@ -25,9 +23,6 @@ pub fn first_screen(db: State, reader_id: Str) -> ForYou {
 fn recommended_to(reader: TestClient) -> List<Text> {
   reader.send(Server.for_you.page()).recommendations.map(it => copy it.offer.book.id)
 }
-
-// The matches' books or the staff picks, and not those by loved authors, which come below.
-pub fn offered(tab: BrowserTab) -> List<Text> { tab.texts(css(".books > .offers h3")) }
 
 test "only the best twenty are recommended" {
   loved_count = each(19, 20, 21, 30)

@@ -5,6 +5,9 @@ import ./helpers/stock_lists {
 }
 import ./import_preview
 import ./state { State }
+import ./helpers/stock_lists {
+  austen_rows, counts, cromwell_rows, earthsea_rows, faulty_rows, list_of,
+}
 
 fn titles_in(shop: Shop, series_id: Str) -> List<Text> {
   shop.books_in(series_id).map(id => Text(shop.book(id).title))

@@ -1,22 +1,18 @@
-import calls { Edit }
+import calls
 import tasks
 import test_tabs { BrowserTab, css }
 import server/scenarios { TestClient, anonymous, becomes_true, wait }
 import ./catalog
+import ./helpers/actions {
+  add_books, choose, choose_file, edit_book, give_isbns, import_file, pick, rate,
+}
 import ./helpers/clients { invited, joined, signed_in }
-import ./helpers/stock_lists {
-  austen_rows, counts, cromwell_rows, faulty_rows, upload, upload_of, usual_header,
-}
+import ./helpers/stock_lists { austen_rows, counts, cromwell_rows, faulty_rows, upload, upload_of }
 import ./main { play }
-import ./picks { pick }
-import ./ratings { rate }
+import ./ratings
 import ./series
-import ./stock { Details, add_books, give_isbns }
-
-pub fn import_file(bookseller: TestClient, file: calls.Upload<max_bytes>) {
-  seen = bookseller.send(Server.imports.preview(file))
-  bookseller.send(Server.imports.confirm(file, seen.fingerprint))
-}
+import ./stock { Details }
+import ./helpers/stock_lists { austen_rows, counts, cromwell_rows, faulty_rows, upload, upload_of }
 
 // Each book, with its number in its series and its ISBNs.
 fn catalog_of(bookseller: TestClient) -> List<Text> {
@@ -110,9 +106,7 @@ test "a row with no ISBN brings back a title that has been corrected" with scena
   play(() => {
     (june, file) = (signed_in("admin"), upload_of("Persuasian,Jane Austen,Romance,,,"))
     import_file(june, file)
-    was = june.send(Server.catalog.book("persuasian")).details
-    correction = Edit.of(was, Details { ..was, title: "Persuasion" })
-    _ = june.send(Server.stock.update("persuasian", correction))
+    _ = edit_book(june, "persuasian", was => Details { ..was, title: "Persuasion" })
 
     seen = june.send(Server.imports.preview(file))
     expect counts(seen) == (1, 0, 0, 0) and seen.flagged.is_empty()
@@ -135,14 +129,6 @@ test "a row with the ISBN of its author's other book means that book" with scena
 }
 
 // ## Through the page
-
-pub fn choose(tab: BrowserTab, rows: Str) { choose_file(tab, "{usual_header}\n{rows}") }
-
-fn choose_file(tab: BrowserTab, text: Str) {
-  tab.add_file("stock.csv", "text/csv", text)
-  tab.type(css("input[type=file]"), "stock.csv")
-  wait(1s)
-}
 
 // New books, new series, books that gain something, skipped rows and possible duplicates.
 fn figures(tab: BrowserTab) -> Text { tab.texts(css(".stats dd")).join(" ") }

@@ -2,17 +2,17 @@ import tasks
 import test_tabs { BrowserTab, css }
 import server/scenarios { TestClient, becomes_true, wait }
 import ./for_you { first_screen }
+import ./helpers/actions { import_file, joined_with, pick, rate }
 import ./helpers/clients { signed_in }
 import ./helpers/sample {
   add_mark, add_pick, add_rating, add_reader, add_rows, state_with, withdraw,
 }
 import ./helpers/stock_lists { upload_of }
-import ./imports { import_file }
 import ./main { play }
-import ./picks { pick }
-import ./ratings { rate }
-import ./regulars { joined_with }
 import ./state { State }
+import ./helpers/sample {
+  add_mark, add_pick, add_rating, add_reader, add_rows, state_with, withdraw,
+}
 
 // Ann has given three stars to three books, whose authors have no others.
 const unloved_rows = "Ada,Nabokov,Fiction,,,\nKim,Kipling,Fiction,,,\nNana,Zola,Fiction,,,"

@@ -1,10 +1,10 @@
 import calls { Seen }
 import server/scenarios { TestClient, count_writes_containing, stored_rows }
+import ./helpers/actions { add_books, rate }
 import ./helpers/clients { joined, signed_in }
 import ./main { play }
-import ./ratings { rate }
+import ./ratings
 import ./reading_list
-import ./stock { add_books }
 
 test "marking or rating one book doesn't save a private review of another again" with scenarios {
   play(() => {

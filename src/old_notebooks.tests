@@ -1,5 +1,6 @@
 import server/private_rows { Private }
 import server/scenarios { kill, run_command, start, stored_rows }
+import ./helpers/actions { add_books }
 import ./helpers/clients { joined, signed_in }
 import ./main { play_with }
 import ./notebook { Mark, Notebook }
@@ -7,7 +8,6 @@ import ./ratings { Opinion }
 import ./reading_list
 import ./shelf
 import ./shop { Rating }
-import ./stock { add_books }
 
 // Gives everyone a notebook as the first release saved it. The review is their name.
 fn save_old_notebooks() {

@@ -1,13 +1,10 @@
 import test_tabs { css }
-import server/scenarios { TestClient }
+import server/scenarios
 import ./catalog
+import ./helpers/actions { add_books, pick }
 import ./helpers/clients { invited, joined, signed_in }
 import ./main { play }
-import ./stock { add_books }
-
-pub fn pick(bookseller: TestClient, book_id: Str, note: PickNote) {
-  _ = bookseller.send(Server.picks.save(book_id, Edit<PickNote?>.of(none, note)))
-}
+import ./stock
 
 test "a bookseller picks a book, and another rewrites the note and removes it"
     with scenarios, test_tabs {

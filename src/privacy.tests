@@ -4,14 +4,11 @@ import calls { Seen }
 import test_tabs
 import server/scenarios { TestClient, anonymous, wait }
 import server/two_worlds
+import ./helpers/actions { add_books, add_series, first_rating, import_file, joined_with, rate }
 import ./helpers/clients { invited, signed_in }
 import ./helpers/stock_lists { upload_of }
-import ./imports { import_file }
 import ./main { play }
-import ./ratings { Opinion, first_rating }
-import ./regulars { joined_with }
-import ./series { add_series }
-import ./stock { add_books }
+import ./ratings { Opinion }
 
 const praise = Opinion { stars: 5, review: "A guilty pleasure.", is_private: true }
 
@@ -21,7 +18,7 @@ fn fill_shop() -> (TestClient, TestClient, TestClient) {
   admin = signed_in("admin")
   add_books(admin, ["Ada", "Dune", "Emma", "Kim", "Nana"])
   add_series(admin, "Saga", ["ada", "kim"])
-  for id in ["ada", "dune", "nana"] { ratings.rate(admin, id, 5) }
+  for id in ["ada", "dune", "nana"] { rate(admin, id, 5) }
 
   // These show the test how to call `set_password`, and how to import.
   _ = invited("cy")
@@ -89,7 +86,7 @@ test "a page that's open is sent nothing when Ann saves in private" with scenari
     wait(5s)
     expect tab.received_text() == before
 
-    ratings.rate(ann, "emma", 5)
+    rate(ann, "emma", 5)
     wait(5s)
     expect tab.received_text() != before
   })

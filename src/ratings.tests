@@ -2,26 +2,10 @@ import calls { ExportCall }
 import tasks
 import test_tabs { css }
 import server/scenarios { TestClient, anonymous, kill, start, wait }
+import ./helpers/actions { add_books, first_rating, rate }
 import ./helpers/clients { joined, signed_in }
 import ./main { play }
 import ./shelf
-import ./stock { add_books }
-
-// Rates a book, or changes the rating that the reader has.
-pub fn rate(
-  reader: TestClient,
-  book_id: Str,
-  stars: Stars,
-  review: Str = "",
-  is_private: Bool = false,
-) {
-  was = reader.send(Server.ratings.mine(book_id))
-  _ = reader.send(Server.ratings.save(book_id, Edit.of(was, Opinion { stars, review, is_private })))
-}
-
-pub fn first_rating(book_id: Str, opinion: Opinion) -> ExportCall<Opinion?> {
-  Server.ratings.save(book_id, Edit<Opinion?>.of(none, opinion))
-}
 
 fn ann_and_emma() -> TestClient {
   add_books(signed_in("admin"), ["Emma"])

@@ -1,21 +1,8 @@
 import test_tabs { css }
 import server/scenarios { TestClient }
+import ./helpers/actions { add_books, joined_with }
 import ./helpers/clients { joined, signed_in }
 import ./main { play }
-import ./ratings { rate }
-import ./shop { Stars }
-import ./stock { add_books }
-
-// Has someone join and give ratings such as "emma 5, kim 2 private".
-pub fn joined_with(name: Str, ratings: Str) -> TestClient {
-  reader = joined(name)
-  for entry in ratings.split(',') {
-    words = entry.words().list()
-    rate(reader, words[0], Stars(words[1].to_int() else never), is_private: words.has("private"))
-  }
-
-  reader
-}
 
 // Returns Ann and Bo.
 fn fill_shop() -> (TestClient, TestClient) {

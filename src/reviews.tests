@@ -1,11 +1,11 @@
 import random
 import test_tabs { BrowserTab, css }
 import server/scenarios { TestClient, becomes_true, wait }
+import ./helpers/actions { add_books, joined_with, rate }
 import ./helpers/clients { joined, signed_in }
 import ./main { play }
-import ./ratings { rate }
-import ./regulars { joined_with }
-import ./stock { add_books }
+import ./ratings
+import ./regulars
 
 test "a book's figures count just its shared ratings, even for their owner"
     with scenarios, test_tabs {

@@ -1,14 +1,10 @@
 import tasks
 import test_tabs { css }
 import server/scenarios { TestClient, becomes_true, wait }
+import ./helpers/actions { add_books, add_series }
 import ./helpers/clients { joined, signed_in }
 import ./main { play }
-import ./stock { add_books }
-
-pub fn add_series(bookseller: TestClient, name: Str, book_ids: List<Text>) {
-  id = bookseller.send(Server.series.start(name))
-  for book_id in book_ids { bookseller.send(Server.series.add_book(id, book_id)) }
-}
+import ./stock
 
 // Returns a bookseller whose shop has the series "saga", of Cain, Abel and Seth, and also Emma.
 fn with_saga() -> TestClient {

@@ -1,9 +1,8 @@
 import test_tabs { css }
 import server/scenarios { wait }
+import ./helpers/actions { add_books, rate }
 import ./helpers/clients { joined, signed_in }
 import ./main { play }
-import ./ratings { rate }
-import ./stock { add_books }
 
 test "a shelf has its owner's shared and private ratings, newest first" with scenarios, test_tabs {
   play(() => {

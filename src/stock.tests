@@ -2,6 +2,7 @@ import tasks
 import test_tabs { BrowserTab, css }
 import server/scenarios { TestClient, anonymous, becomes_true }
 import ./catalog
+import ./helpers/actions { add_books, give_isbns }
 import ./helpers/characters { spellings }
 import ./helpers/clients { joined, signed_in }
 import ./helpers/sample
@@ -9,13 +10,6 @@ import ./helpers/stock_lists { counts, list_of, upload_of }
 import ./imports
 import ./main { play }
 import ./series
-
-// Adds novels by one author, whose ids are then their titles in lower case.
-pub fn add_books(bookseller: TestClient, titles: List<Text>) {
-  for title in titles {
-    _ = bookseller.send(Server.stock.add(Details { title, author: "A. Writer" }))
-  }
-}
 
 test "a bookseller adds a book, and it's listed in order" with scenarios, test_tabs {
   play(() => {
@@ -213,11 +207,6 @@ test "only a bookseller can add, edit or withdraw a book" with scenarios, test_t
 }
 
 // ## ISBNs
-
-pub fn give_isbns(bookseller: TestClient, id: Str, isbns: List<Text>) {
-  was = bookseller.send(Server.catalog.book(id)).details
-  _ = bookseller.send(Server.stock.update(id, Edit.of(was, Details { ..was, isbns })))
-}
 
 fn save_with_isbn(tab: BrowserTab, typed: Str) {
   tab.click("Edit details")

@@ -2,16 +2,15 @@
 import calls { Edit }
 import test_tabs { BrowserTab, css }
 import server/scenarios { TestClient, wait }
+import ./helpers/actions { add_series, choose, give_isbns, joined_with, pick, rate }
 import ./helpers/clients { rename_to, signed_in }
-import ./imports { choose }
 import ./main { play }
-import ./picks { pick }
-import ./ratings { rate }
+import ./picks
 import ./reading_list
-import ./regulars { joined_with }
-import ./series { add_series }
+import ./regulars
+import ./series
 import ./shop { UserName }
-import ./stock { Details, give_isbns }
+import ./stock { Details }
 
 // Each is put in every name, title, review and note.
 const endings: List<Text> = [

@@ -1,21 +1,16 @@
 // A shop with realistic contents, for a walk through every screen and for taking screenshots.
 import test_tabs { css }
 import text_search
-import server/scenarios { TestClient, anonymous, checkpoint, wait }
+import server/scenarios { TestClient, wait }
 import ../share/genres { Genre }
-import ./helpers/clients { mailed_code, signed_in }
+import ./helpers/actions { add_series, choose, pick, rate }
+import ./helpers/clients { invited, rename_to }
 import ./helpers/stock_lists { faulty_rows }
-import ./imports { choose }
 import ./main { play }
-import ./people
-import ./picks { pick }
-import ./ratings { rate }
 import ./reading_list
 import ./regulars
-import ./reset
 import ./roles { Role }
-import ./series { add_series }
-import ./shop { Stars }
+import ./shop { Stars, UserName }
 import ./stock { Details }
 
 // Each line has a title, an author and a genre, and then the stars that each regular gave.
@@ -66,10 +61,9 @@ pub fn open_for_business() -> (TestClient, TestClient) {
 }
 
 fn welcome(name: Str, role: Role) -> TestClient {
-  (login, since) = (text_search.fold(name.cut(' ').0), checkpoint())
-  signed_in("admin").send(Server.people.invite(name, "{login}@example.com", role))
-  anonymous().send(Server.reset.set_password(mailed_code(login, since), "a-password"))
-  signed_in(login)
+  (person, _) = invited(text_search.fold(name.cut(' ').0), role)
+  rename_to(person, UserName(name))
+  person
 }
 
 fn stock_and_rate(bookseller: TestClient, readers: [TestClient], number: Int, line: Str) {

@@ -1,5 +1,5 @@
-// The characters that look alike, or can't be seen. These come from Unicode's own lists and not from
-// look_alike.stet, so that a slip there is noticed.
+// The characters that look alike, or can't be seen. These come from Unicode's own lists and not
+// from look_alike.stet, so that a slip there is noticed.
 import unicode
 
 pub fn having(property: Str) -> List<Char> {

@@ -12,15 +12,20 @@ pub fn add_book(edit db: State, id: Str, author: Str = "A. Writer") {
   db.shop.books.put(id, Book { title: id, author, genre: :fiction, blurb: "" })
 }
 
-// Gives a reader ratings such as "emma 5, kim 2 private", and adds any books that are missing.
-pub fn add_reader(edit db: State, id: Str, ratings: Str) {
-  db.shop.names.put(id, id)
-  for entry in ratings.split(',') {
+// Reads ratings such as "emma 5, kim 2 private", into each one's book, stars and privacy.
+pub fn ratings_in(listed: Str) -> List<(Text, Stars, Bool)> {
+  listed.split(',').list().filter(entry => not entry.is_blank()).map(entry => {
     words = entry.words().list()
-    [book_id, digit, ..] = words else continue
+    (Text(words[0]), Stars(words[1].to_int() else never), words.has("private"))
+  })
+}
+
+// Gives a reader such ratings, and adds any books that are missing.
+pub fn add_reader(edit db: State, id: Str, listed: Str) {
+  db.shop.names.put(id, id)
+  for (book_id, stars, is_private) in ratings_in(listed) {
     add_book(edit db, book_id)
-    stars = Stars(digit.to_int() else never)
-    add_rating(edit db, id, book_id, stars, Moment.epoch(), is_private: words.has("private"))
+    add_rating(edit db, id, book_id, stars, Moment.epoch(), is_private)
   }
 }
 
