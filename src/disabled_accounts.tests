@@ -5,9 +5,7 @@ import server/scenarios { TestClient, anonymous, becomes_true, kill, start, wait
 import server/two_worlds
 import ./catalog { Search }
 import ./for_you
-import ./helpers/actions {
-  add_books, add_series, first_rating, import_file, joined_with, offered, pick, rate,
-}
+import ./helpers/actions { add_books, add_series, first_rating, import_file, joined_with, offered, pick, rate }
 import ./helpers/clients { id_of, invited, joined, signed_in }
 import ./helpers/stock_lists { upload_of }
 import ./main { play }
@@ -17,6 +15,9 @@ import ./reading_list
 import ./regulars
 import ./reviews
 import ./shop { Stars }
+import ./helpers/actions {
+  add_books, add_series, first_rating, import_file, joined_with, offered, pick, rate,
+}
 
 const favorites = "emma 5, persuasion 5, piranesi 5"
 

@@ -1,7 +1,7 @@
-import test_tabs { BrowserTab, css }
+import test_tabs { css }
 import server/scenarios { TestClient, becomes_true }
 import ./helpers/actions { add_books, add_series, joined_with, offered, pick, rate }
-import ./helpers/clients { joined, rename_to, signed_in }
+import ./helpers/clients { joined, signed_in }
 import ./helpers/sample { add_reader }
 import ./main { play }
 import ./series
@@ -215,35 +215,5 @@ test "a withdrawn sequel leads to an earlier book if it's loved, but its pick en
     expect sam.send(Server.for_you.page()).picks.map(it => it.offer.book.id) == ["cain"]
     sam.send(Server.stock.set_withdrawn("abel", true))
     expect sam.send(Server.for_you.page()).picks.is_empty()
-  })
-}
-
-// ## A name's direction
-
-// Returns Ann's first screen, on which Bo recommends Dune, and Bo.
-fn recommended_by_bo() -> (BrowserTab, TestClient) {
-  _ = open_shop()
-  bo = joined_with("Bo", "kim 3, nana 3, ada 4, dune 5")
-  (joined_with("ann", "kim 3, nana 3, ada 5").open_tab("/"), bo)
-}
-
-test "a name that reverses text doesn't turn a recommendation backward" with scenarios, test_tabs {
-  play(() => {
-    (tab, bo) = recommended_by_bo()
-    stars = tab.bounding_box(css(".verdict .stars"))
-    rename_to(bo, "Bo\u{202e}")
-    tab.reload()
-    expect tab.bounding_box(css(".verdict .stars")) == stars
-    expect tab.texts(css(".verdict")) == ["Bo, your 75% match, loved it ★★★★★"]
-    expect tab.has_text(css(".evidence"), "(you 5★, Bo 4★)")
-  })
-}
-
-test "a Hebrew name is kept apart from the stars that follow it" with scenarios, test_tabs {
-  play(() => {
-    (tab, bo) = recommended_by_bo()
-    rename_to(bo, "שרה לוי")
-    tab.reload()
-    expect tab.has_text(css(".evidence"), "(you 5★, \u{2068}שרה לוי\u{2069} 4★)")
   })
 }

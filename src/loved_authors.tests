@@ -4,12 +4,13 @@ import server/scenarios { TestClient, becomes_true, wait }
 import ./for_you { first_screen }
 import ./helpers/actions { import_file, joined_with, pick, rate }
 import ./helpers/clients { signed_in }
-import ./helpers/sample {
-  add_mark, add_pick, add_rating, add_reader, add_rows, state_with, withdraw,
-}
+import ./helpers/sample { add_mark, add_pick, add_rating, add_reader, add_rows, state_with, withdraw }
 import ./helpers/stock_lists { upload_of }
 import ./main { play }
 import ./state { State }
+import ./helpers/sample {
+  add_mark, add_pick, add_rating, add_reader, add_rows, state_with, withdraw,
+}
 import ./helpers/sample {
   add_mark, add_pick, add_rating, add_reader, add_rows, state_with, withdraw,
 }

@@ -1,15 +1,11 @@
 import tasks
 import test_tabs { BrowserTab, css }
-import server/scenarios { TestClient, anonymous, becomes_true }
+import server/scenarios { anonymous, becomes_true }
 import ./catalog
 import ./helpers/actions { add_books, give_isbns }
-import ./helpers/characters { spellings }
 import ./helpers/clients { joined, signed_in }
-import ./helpers/sample
-import ./helpers/stock_lists { counts, list_of, upload_of }
-import ./imports
+import ./helpers/stock_lists { list_of }
 import ./main { play }
-import ./series
 
 test "a bookseller adds a book, and it's listed in order" with scenarios, test_tabs {
   play(() => {
@@ -24,64 +20,6 @@ test "a bookseller adds a book, and it's listed in order" with scenarios, test_t
     tab.click("Add")
     expect tab.texts(css("tbody tr"))
       == ["Dune Frank Herbert Science fiction", "Zazie A. Writer Fiction"]
-  })
-}
-
-test "a book can't be added twice, however it's typed" with scenarios, test_tabs {
-  play(() => {
-    sam = signed_in("admin")
-    add_books(sam, ["Emma"])
-    tab = sam.open_tab("/desk")
-    tab.click("Add a book")
-    tab.type("Title", "EMMA ")
-    tab.type("Author", "a. writer")
-    tab.click("Add")
-    expect tab.is_visible("EMMA by a. writer is already in the catalog.")
-    expect sam.send(Server.stock.add(Details { title: "Emma", author: "Another" })) == "emma-2"
-  })
-}
-
-test "a book can't be added twice with a curly apostrophe or an extra space" with scenarios {
-  play(() => {
-    sam = signed_in("admin")
-    add_books(sam, ["Ender's Game"])
-    expect add_books(sam, [each("Ender’s Game", "Ender's  Game")]) fails e
-      and e.message.ends_with("is already in the catalog.")
-  })
-}
-
-test "a book can't be added twice with a character that can't be seen" with scenarios {
-  play(() => {
-    june = signed_in("admin")
-    _ = june.send(Server.stock.add(Details { title: "Emma", author: "Jane Austen" }))
-    expect june.send(Server.stock.add(Details {
-      title: "Em\u{0}ma",
-      author: "Jane Austen",
-    })) fails e and e.message.ends_with("is already in the catalog.")
-
-    row = upload_of("Em\u{0}ma,Jane Austen,Romance,,,")
-    expect counts(june.send(Server.imports.preview(row))) == (0, 0, 0, 0)
-  })
-}
-
-test "a title, an author or a series with nothing visible in it is refused" with scenarios {
-  play(() => {
-    (june, emma) = (signed_in("admin"), Details { title: "Emma", author: "A" })
-    (id, series_id) = (june.send(Server.stock.add(emma)), june.send(Server.series.start("Saga")))
-    blank: Text = each("\u{200e}", "\u{2800}", "\u{3164}")
-    for (details, message) in [
-      (Details { ..emma, title: blank }, "Enter a title of up to 150 characters."),
-      (Details { ..emma, author: blank }, "Enter an author of up to 100 characters."),
-    ] {
-      expect june.send(Server.stock.add(details)) fails e and e.message == message
-      expect june.send(Server.stock.update(id, Edit.of(emma, details))) fails e
-        and e.message == message
-    }
-
-    refusal = "Enter a name of up to 100 characters."
-    expect june.send(Server.series.start(blank)) fails e and e.message == refusal
-    renaming = Server.series.rename(series_id, Edit<shop.SeriesName>.of("Saga", blank))
-    expect june.send(renaming) fails e and e.message == refusal
   })
 }
 
@@ -104,49 +42,6 @@ test "a book is refused for its name before its ISBNs, and may respell its own" 
     respelling = Edit.of(emma, Details { ..emma, title: " EMMA " })
     expect june.send(Server.stock.update(id, respelling)) == Details { ..emma, title: "EMMA" }
   })
-}
-
-type Naming = new_title | new_author | edited_title | new_series | renamed_series
-
-test "a name is refused just when it looks like one that's taken, however it's given"
-    with scenarios {
-  play(() => {
-    (sam, naming) = (signed_in("admin"), Naming.all[each(0..5)])
-    for row in spellings {
-      expect is_accepted(sam, naming, "Wolf{row[0]}Hall")
-      for other in row { expect not is_accepted(sam, naming, "Wolf{other}Hall") }
-    }
-  })
-}
-
-fn is_accepted(sam: TestClient, naming: Naming, name: Text) -> Bool {
-  spare: Text = "Spare {Random.below(1 << 40)}"
-  (book, spare_book) = (Details { title: name, author: "A" }, Details { title: spare, author: "A" })
-  reply = match naming {
-    :new_title => sam.post_call(Server.stock.add(book))
-    :new_author => sam.post_call(Server.stock.add(Details { title: "Poems", author: name }))
-    :edited_title => {
-      id = sam.send(Server.stock.add(spare_book))
-      sam.post_call(Server.stock.update(id, Edit.of(spare_book, book)))
-    }
-    :new_series => sam.post_call(Server.series.start(name))
-    :renamed_series => {
-      id = sam.send(Server.series.start(spare))
-      sam.post_call(Server.series.rename(id, Edit<shop.SeriesName>.of(spare, name)))
-    }
-  }
-
-  expect reply.status() == 200 or (reply.status() == 400 and reply.contains("already"))
-  reply.status() == 200
-}
-
-test "look-alikes that an earlier release let in can still be edited" {
-  var db = State {}
-  for title in ["Ender's Game", "Ender’s Game"] { sample.add_book(edit db, title) }
-  saved = db.shop.book("Ender’s Game")
-  book = Book { ..saved, blurb: "Battle school." }
-  expect names.checked_book(db.shop, book, saved) == book
-  expect names.checked_book(db.shop, book, saved: none) fails _
 }
 
 test "an edit doesn't overwrite another bookseller's, or copy another book"

@@ -2,7 +2,7 @@
 import calls { Edit }
 import test_tabs { BrowserTab, css }
 import server/scenarios { TestClient, wait }
-import ./helpers/actions { add_series, choose, give_isbns, joined_with, pick, rate }
+import ./helpers/actions { add_books, add_series, choose, give_isbns, joined_with, pick, rate }
 import ./helpers/clients { rename_to, signed_in }
 import ./main { play }
 import ./picks
@@ -195,5 +195,35 @@ test "nothing that's typed reorders a form's note of someone else's change"
     )
     [note, keep, use] = tab.bounding_boxes(css(".field-error > *")) else never
     expect note.y + note.height <= keep.y and keep.x < use.x
+  })
+}
+
+// ## A name in a recommendation
+
+// Returns Ann's first screen, on which Bo recommends Dune, and Bo.
+fn recommended_by_bo() -> (BrowserTab, TestClient) {
+  add_books(signed_in("admin"), ["Ada", "Dune", "Kim", "Nana"])
+  bo = joined_with("Bo", "kim 3, nana 3, ada 4, dune 5")
+  (joined_with("ann", "kim 3, nana 3, ada 5").open_tab("/"), bo)
+}
+
+test "a name that reverses text doesn't turn a recommendation backward" with scenarios, test_tabs {
+  play(() => {
+    (tab, bo) = recommended_by_bo()
+    stars = tab.bounding_box(css(".verdict .stars"))
+    rename_to(bo, "Bo\u{202e}")
+    tab.reload()
+    expect tab.bounding_box(css(".verdict .stars")) == stars
+    expect tab.texts(css(".verdict")) == ["Bo, your 75% match, loved it ★★★★★"]
+    expect tab.has_text(css(".evidence"), "(you 5★, Bo 4★)")
+  })
+}
+
+test "a Hebrew name is kept apart from the stars that follow it" with scenarios, test_tabs {
+  play(() => {
+    (tab, bo) = recommended_by_bo()
+    rename_to(bo, "שרה לוי")
+    tab.reload()
+    expect tab.has_text(css(".evidence"), "(you 5★, \u{2068}שרה לוי\u{2069} 4★)")
   })
 }
