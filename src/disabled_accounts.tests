@@ -5,7 +5,9 @@ import server/scenarios { TestClient, anonymous, becomes_true, kill, start, wait
 import server/two_worlds
 import ./catalog { Search }
 import ./for_you
-import ./helpers/actions { add_books, add_series, first_rating, import_file, joined_with, offered, pick, rate }
+import ./helpers/actions {
+  add_books, add_series, first_rating, import_file, joined_with, offered, pick, rate,
+}
 import ./helpers/clients { id_of, invited, joined, signed_in }
 import ./helpers/stock_lists { upload_of }
 import ./main { play }
@@ -21,8 +23,8 @@ import ./helpers/actions {
 
 const favorites = "emma 5, persuasion 5, piranesi 5"
 
-// Returns June, who is a bookseller and has picked Nana.
-fn open_shop() -> TestClient {
+// Returns June, who is a bookseller.
+fn stock_and_pick_nana() -> TestClient {
   (june, _) = invited("june", :staff)
   add_books(june, ["Emma", "Kindred", "Nana", "Persuasion", "Piranesi"])
   pick(june, "nana", "Read it.")
@@ -55,7 +57,7 @@ test "a disabled reader's ratings are gone from every page, until he's enabled"
     with scenarios, test_tabs {
   set_time_limit(2m)
   play(() => {
-    (june, ann) = (open_shop(), joined_with("ann", favorites))
+    (june, ann) = (stock_and_pick_nana(), joined_with("ann", favorites))
     rate(joined_with("bo", favorites), "kindred", 5, "Buy it at my site")
     _ = joined_with("cy", favorites)
     (bo_id, tab) = (id_of(june, "bo"), ann.open_tab("/"))
@@ -91,7 +93,7 @@ test "a disabled reader's ratings are gone from every page, until he's enabled"
 
 test "the ninth match takes the place of one who's disabled" with scenarios {
   play(() => {
-    (june, ann) = (open_shop(), joined_with("ann", favorites))
+    (june, ann) = (stock_and_pick_nana(), joined_with("ann", favorites))
     _ = joined_with("closest", favorites)
     for number in 2..=8 {
       _ = joined_with("match-{number}", "emma 5, persuasion 5, piranesi 4")
@@ -109,7 +111,7 @@ test "the ninth match takes the place of one who's disabled" with scenarios {
 
 test "a disabled bookseller's staff picks stay" with scenarios {
   play(() => {
-    (_, admin) = (open_shop(), signed_in("admin"))
+    (_, admin) = (stock_and_pick_nana(), signed_in("admin"))
     set_disabled(admin, "june", true)
     picks = admin.send(Server.for_you.page()).picks
     expect picks.map(it => "{it.offer.book.id} by {it.card.bookseller}") == ["nana by june"]
@@ -121,7 +123,7 @@ test "a disabled bookseller's staff picks stay" with scenarios {
 test "nobody can tell whether a disabled reader had rated anything" with scenarios {
   set_time_limit(5m)
   two_worlds.run(play, except: ["POST /_calls/people/set_disabled"], worlds => {
-    (june, ann, bo) = (open_shop(), joined_with("ann", favorites), joined("bo"))
+    (june, ann, bo) = (stock_and_pick_nana(), joined_with("ann", favorites), joined("bo"))
 
     // This shows the test how to call the routes that change a series, and how to import.
     add_series(june, "Saga", ["emma", "kindred"])
@@ -143,7 +145,7 @@ test "a book shows just the ratings of those who are enabled, as they were saved
     with scenarios {
   set_time_limit(2m)
   play(() => {
-    (june, logins) = (open_shop(), ["ann", "bo"])
+    (june, logins) = (stock_and_pick_nana(), ["ann", "bo"])
     for login in logins { rate(joined(login), "emma", 3, "Fine.") }
     var saved = logins.map(login => post_by(june, login)), is_enabled = [true, true]
     var rng = random.new(seed)
@@ -186,7 +188,7 @@ fn post_by(bookseller: TestClient, name: Str) -> reviews.Post? {
 
 test "a review that's sent just as its writer is disabled isn't shown" with scenarios {
   play(() => {
-    (june, (bo, bo_id)) = (open_shop(), invited("bo"))
+    (june, (bo, bo_id)) = (stock_and_pick_nana(), invited("bo"))
     review = Opinion { stars: 5, review: "Buy it at my site", is_private: false }
     simulate(only: [], () => {
       replies = tasks.map_index(2, i => match i {

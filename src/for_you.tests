@@ -8,7 +8,7 @@ import ./series
 import ./stock
 
 // The series "Saga" is Cain, Abel and Seth. Returns the bookseller.
-fn open_shop() -> TestClient {
+fn stock_books_and_saga() -> TestClient {
   sam = signed_in("admin")
   add_books(sam, ["Abel", "Ada", "Cain", "Dune", "Emma", "Kim", "Nana", "Seth"])
   add_series(sam, "Saga", ["cain", "abel", "seth"])
@@ -36,7 +36,7 @@ test "only the best twenty are recommended" {
 
 test "a newcomer sees the newest staff picks, less those that they rate" with scenarios, test_tabs {
   play(() => {
-    (sam, ann) = (open_shop(), joined("ann"))
+    (sam, ann) = (stock_books_and_saga(), joined("ann"))
     expect ann.open_tab("/").has_text(css(".empty"), "The booksellers have no picks for you")
     for id in ["emma", "ada", "kim"] { pick(sam, id, "Read {id}.") }
     tab = ann.open_tab("/")
@@ -53,7 +53,7 @@ test "a newcomer sees the newest staff picks, less those that they rate" with sc
 
 test "a staff pick that's a sequel gives way to the first unrated book" with scenarios, test_tabs {
   play(() => {
-    (sam, ann) = (open_shop(), joined("ann"))
+    (sam, ann) = (stock_books_and_saga(), joined("ann"))
     pick(sam, "abel", "The middle.")
     pick(sam, "seth", "The end.")
     tab = ann.open_tab("/")
@@ -69,7 +69,7 @@ test "a staff pick that's a sequel gives way to the first unrated book" with sce
 
 test "a book that's turned down goes, and Undo brings it back as it was" with scenarios, test_tabs {
   play(() => {
-    (sam, ann) = (open_shop(), joined("ann"))
+    (sam, ann) = (stock_books_and_saga(), joined("ann"))
     for id in ["emma", "kim"] { pick(sam, id, "Read {id}.") }
     tab = ann.open_tab("/")
     tab.click("Want to read Kim")
@@ -84,7 +84,7 @@ test "a book that's turned down goes, and Undo brings it back as it was" with sc
 test "the third rating turns staff picks into recommendations, with their reasons"
     with scenarios, test_tabs {
   play(() => {
-    pick(open_shop(), "nana", "Read it.")
+    pick(stock_books_and_saga(), "nana", "Read it.")
     bo = joined_with("bo", "ada 5, dune 5, emma 1, seth 5")
     rate(bo, "kim", 4, "A fine road.")
     ann = joined_with("ann", "ada 5, dune 4 private")
@@ -111,7 +111,7 @@ test "the third rating turns staff picks into recommendations, with their reason
 
 test "a sequel's review isn't quoted, and other fans are listed" with scenarios, test_tabs {
   play(() => {
-    _ = open_shop()
+    _ = stock_books_and_saga()
     rate(joined_with("bo", "ada 5, dune 5, emma 1"), "abel", 5, "Cain did it.")
     _ = joined_with("cy", "ada 4, dune 5, emma 1, cain 4")
     tab = joined_with("ann", "ada 5, dune 5, emma 1").open_tab("/")
@@ -123,7 +123,7 @@ test "a sequel's review isn't quoted, and other fans are listed" with scenarios,
 
 test "staff picks come back when the matches have nothing, or are gone" with scenarios, test_tabs {
   play(() => {
-    pick(open_shop(), "nana", "Read it.")
+    pick(stock_books_and_saga(), "nana", "Read it.")
     bo = joined_with("bo", "ada 5, dune 5, emma 1, kim 5")
     tab = joined_with("ann", "ada 5, dune 5, emma 1").open_tab("/")
     expect offered(tab) == ["Kim"]
@@ -141,7 +141,7 @@ test "staff picks come back when the matches have nothing, or are gone" with sce
 
 test "one match's love displaces the staff picks, though another disliked the book" with scenarios {
   play(() => {
-    pick(open_shop(), "emma", "Read it.")
+    pick(stock_books_and_saga(), "emma", "Read it.")
     _ = joined_with("bo", "ada 3, kim 3, nana 3, dune 4")
     _ = joined_with("cy", "ada 3, kim 3, nana 3, dune 1")
     reply = joined_with("ann", "ada 3, kim 3, nana 3").send(Server.for_you.page())
@@ -152,7 +152,7 @@ test "one match's love displaces the staff picks, though another disliked the bo
 
 test "a withdrawn book can be rated and counts toward a match, but isn't offered" with scenarios {
   play(() => {
-    sam = open_shop()
+    sam = stock_books_and_saga()
     _ = joined_with("bo", "ada 5, dune 5, emma 1, kim 5, nana 5")
     for id in ["emma", "kim"] { sam.send(Server.stock.set_withdrawn(id, true)) }
     ann = joined_with("ann", "ada 5, dune 5, emma 1")
@@ -163,7 +163,7 @@ test "a withdrawn book can be rated and counts toward a match, but isn't offered
 
 test "a bookseller's new order changes which book stands in for a sequel" with scenarios {
   play(() => {
-    sam = open_shop()
+    sam = stock_books_and_saga()
     _ = joined_with("bo", "ada 5, dune 5, emma 1, seth 5")
     ann = joined_with("ann", "ada 5, dune 5, emma 1")
     expect recommended_to(ann) == ["cain"]
@@ -179,7 +179,7 @@ test "a bookseller's new order changes which book stands in for a sequel" with s
 // Ann's only match loves the third book, and the second is a staff pick. Returns the bookseller and
 // Ann.
 fn offer_saga() -> (TestClient, TestClient) {
-  sam = open_shop()
+  sam = stock_books_and_saga()
   pick(sam, "abel", "The middle.")
   _ = joined_with("bo", "ada 5, dune 5, emma 1, seth 5")
   ann = joined_with("ann", "ada 5, dune 5, emma 1")

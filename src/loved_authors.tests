@@ -4,7 +4,9 @@ import server/scenarios { TestClient, becomes_true, wait }
 import ./for_you { first_screen }
 import ./helpers/actions { import_file, joined_with, pick, rate }
 import ./helpers/clients { signed_in }
-import ./helpers/sample { add_mark, add_pick, add_rating, add_reader, add_rows, state_with, withdraw }
+import ./helpers/sample {
+  add_mark, add_pick, add_rating, add_reader, add_rows, state_with, withdraw,
+}
 import ./helpers/stock_lists { upload_of }
 import ./main { play }
 import ./state { State }
@@ -147,7 +149,7 @@ test "a long series that has nothing to offer is only read once" {
 // ## Through the page
 
 // Returns the bookseller and Ann.
-fn open_shop(catalog: Str) -> (TestClient, TestClient) {
+fn import_for_ann(catalog: Str) -> (TestClient, TestClient) {
   june = signed_in("admin")
   import_file(june, upload_of(rows_of(catalog)))
   (june, joined_with("ann", unloved))
@@ -159,7 +161,7 @@ fn cards(tab: BrowserTab) -> List<Text> { tab.texts(css(".by-authors :is(h3, .wh
 
 test "the section follows a private rating, and what others have loved" with scenarios, test_tabs {
   play(() => {
-    (_, ann) = open_shop("Jane Austen: Emma, Mansfield Park, Persuasion")
+    (_, ann) = import_for_ann("Jane Austen: Emma, Mansfield Park, Persuasion")
     rate(ann, "persuasion", 5, is_private: true)
     tab = ann.open_tab("/")
     expect tab.is_visible(heading) and cards(tab) == ["Emma", "You gave Persuasion five stars."]
@@ -181,7 +183,7 @@ test "the section follows a private rating, and what others have loved" with sce
 
 test "a card comes below the staff picks, and has their buttons" with scenarios, test_tabs {
   play(() => {
-    (june, ann) = open_shop("Jane Austen: Emma, Lady Susan, Persuasion, Sanditon")
+    (june, ann) = import_for_ann("Jane Austen: Emma, Lady Susan, Persuasion, Sanditon")
     rate(ann, "persuasion", 5)
     wait(24h)
     rate(ann, "lady-susan", 4)
@@ -210,7 +212,7 @@ test "a card comes below the staff picks, and has their buttons" with scenarios,
 
 test "a card for someone else's book says which sequel it leads to" with scenarios, test_tabs {
   play(() => {
-    (june, ann) = open_shop("Bo: Bees")
+    (june, ann) = import_for_ann("Bo: Bees")
     import_file(june, upload_of(saga_rows))
     rate(ann, "bees", 4)
     expect cards(ann.open_tab("/"))

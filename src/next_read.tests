@@ -13,35 +13,35 @@ fn shop_where_ann_has(ratings: Str) -> State {
   db
 }
 
-fn offered(db: State, book_id: Text) -> Text? {
+fn offer_for(db: State, book_id: Text) -> Text? {
   in_place_of(db.shop, viewer_with_id(db, "ann"), book_id)
 }
 
 test "a rated book is never offered" {
-  expect offered(shop_where_ann_has(""), "emma") == "emma"
-  expect offered(shop_where_ann_has(each("emma 1", "emma 5 private")), "emma") is none
+  expect offer_for(shop_where_ann_has(""), "emma") == "emma"
+  expect offer_for(shop_where_ann_has(each("emma 1", "emma 5 private")), "emma") is none
 }
 
 test "a later book gives way to the first that's unrated" {
-  expect offered(shop_where_ann_has(""), "x") == "z"
-  expect offered(shop_where_ann_has(each("z 5", "z 1 private")), "x") == "y"
-  expect offered(shop_where_ann_has("z 5, y 3"), "x") == "x"
+  expect offer_for(shop_where_ann_has(""), "x") == "z"
+  expect offer_for(shop_where_ann_has(each("z 5", "z 1 private")), "x") == "y"
+  expect offer_for(shop_where_ann_has("z 5, y 3"), "x") == "x"
 }
 
 test "someone who read a series out of order is sent to the first gap" {
-  expect offered(shop_where_ann_has("y 5"), "w") == "z"
-  expect offered(shop_where_ann_has("z 5, x 5"), "w") == "y"
-  expect offered(shop_where_ann_has("x 5"), "x") is none
+  expect offer_for(shop_where_ann_has("y 5"), "w") == "z"
+  expect offer_for(shop_where_ann_has("z 5, x 5"), "w") == "y"
+  expect offer_for(shop_where_ann_has("x 5"), "x") is none
 }
 
 test "turning down a book holds back the rest of its series" {
   var db = shop_where_ann_has("")
   add_mark(edit db, "ann", "z", :passed)
-  expect offered(db, each("z", "x")) is none and offered(db, "b") == "a"
+  expect offer_for(db, each("z", "x")) is none and offer_for(db, "b") == "a"
 }
 
 test "a withdrawn book isn't offered" {
   var db = shop_where_ann_has("")
   withdraw(edit db, "emma")
-  expect offered(db, "emma") is none
+  expect offer_for(db, "emma") is none
 }

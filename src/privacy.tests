@@ -14,7 +14,7 @@ const praise = Opinion { stars: 5, review: "A guilty pleasure.", is_private: tru
 
 // If Ann's rating of Emma counted, she'd become Bo's match. If her rating of Kim did, it would be
 // recommended to the admin, whose match she is already. Returns Ann, Bo and the admin.
-fn fill_shop() -> (TestClient, TestClient, TestClient) {
+fn nearly_match_ann_and_bo() -> (TestClient, TestClient, TestClient) {
   admin = signed_in("admin")
   add_books(admin, ["Ada", "Dune", "Emma", "Kim", "Nana"])
   add_series(admin, "Saga", ["ada", "kim"])
@@ -33,7 +33,7 @@ test "nobody can tell that Ann has rated a book privately" with scenarios {
   set_time_limit(5m)
   book_id = each("emma", "kim")
   two_worlds.run(play, worlds => {
-    (ann, bo, admin) = fill_shop()
+    (ann, bo, admin) = nearly_match_ann_and_bo()
     post =
       admin.send(Server.regulars.one(admin.send(Server.regulars.list()).closest[0].id)).posts[0]
     _ = worlds.secretly(
@@ -51,7 +51,7 @@ test "nobody can tell that Ann has rated a book privately" with scenarios {
 test "nobody can tell what's on Ann's reading list" with scenarios {
   set_time_limit(5m)
   two_worlds.run(play, worlds => {
-    (ann, bo, admin) = fill_shop()
+    (ann, bo, admin) = nearly_match_ann_and_bo()
     _ = worlds.secretly(
       owner: ann,
       outsiders: [bo, admin, anonymous()],
@@ -63,7 +63,7 @@ test "nobody can tell what's on Ann's reading list" with scenarios {
 test "a rating that's made private looks just like one that's removed" with scenarios {
   set_time_limit(5m)
   two_worlds.run(play, worlds => {
-    (ann, bo, admin) = fill_shop()
+    (ann, bo, admin) = nearly_match_ann_and_bo()
     shared = ann.send(Server.ratings.mine("nana"))
     _ = worlds.secretly_either(
       owner: ann,
@@ -77,7 +77,7 @@ test "a rating that's made private looks just like one that's removed" with scen
 // The scenes above don't follow a page's live changes.
 test "a page that's open is sent nothing when Ann saves in private" with scenarios, test_tabs {
   play(() => {
-    (ann, bo, _) = fill_shop()
+    (ann, bo, _) = nearly_match_ann_and_bo()
     tab = bo.open_tab(each("/", "/books/emma"))
     wait(5s)
     before = tab.received_text()

@@ -5,7 +5,7 @@ import ./helpers/clients { joined, signed_in }
 import ./main { play }
 
 // Returns Ann and Bo.
-fn fill_shop() -> (TestClient, TestClient) {
+fn gather_five_readers() -> (TestClient, TestClient) {
   add_books(signed_in("admin"), ["Ada", "Dune", "Emma", "Kim", "Nana"])
   _ = joined_with("cy", "ada 1, dune 1, emma 5")
   _ = joined_with("di", "ada 5, dune 4, emma 1 private")
@@ -18,7 +18,7 @@ fn fill_shop() -> (TestClient, TestClient) {
 
 test "a reader sees their matches, shared favorites, and everyone else" with scenarios, test_tabs {
   play(() => {
-    tab = fill_shop().0.open_tab("/regulars")
+    tab = gather_five_readers().0.open_tab("/regulars")
     expect tab.texts(css(".kindred")) == ["75% bo 4 books in common, 2 shared favorites"]
     expect tab.attribute(css(".arc"), "stroke-dasharray") == "75 100"
     expect tab.count(css(".favorites a")) == 2 and tab.is_visible("Ada") and tab.is_visible("Dune")
@@ -30,7 +30,7 @@ test "a reader sees their matches, shared favorites, and everyone else" with sce
 test "two readers are shown side by side, each with only their own secrets"
     with scenarios, test_tabs {
   play(() => {
-    (ann, bo) = fill_shop()
+    (ann, bo) = gather_five_readers()
     tab = ann.open_tab("/regulars")
     tab.click("bo")
     expect tab.is_visible("You've both rated 4 books.") and tab.is_visible("5 shared ratings")
@@ -48,7 +48,7 @@ test "two readers are shown side by side, each with only their own secrets"
 
 test "a newcomer is compared with nobody, and nobody with themselves" with scenarios, test_tabs {
   play(() => {
-    (ann, _) = fill_shop()
+    (ann, _) = gather_five_readers()
     tab = joined("flo").open_tab("/regulars")
     expect tab.has_text(css(".empty"), "No close matches yet.")
     tab.click("ann")

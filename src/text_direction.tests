@@ -48,7 +48,7 @@ fn expect_in_order(tab: BrowserTab, words: Str) {
 
 // Returns June, who is a bookseller, and Ann. Ann has every kind of card, and June has the picks.
 // People keep Latin initials, which an avatar draws in a box of their own.
-fn open_shop(ending: Str) -> (TestClient, TestClient) {
+fn end_every_text_with(ending: Str) -> (TestClient, TestClient) {
   june = signed_in("admin")
   rename_to(june, UserName("June {ending} X"))
   for line in "Ada A,Kim K,Nana N,Dune D,Emma E,Gone G,Cain C,Abel C,One O,Two A".split(',') {
@@ -79,7 +79,7 @@ fn open_shop(ending: Str) -> (TestClient, TestClient) {
 test "nothing that's typed reorders a reader's screens" with scenarios, test_tabs {
   set_time_limit(2m)
   play(() => {
-    (_, ann) = open_shop(endings[each(0..5)])
+    (_, ann) = end_every_text_with(endings[each(0..5)])
     match_id = ann.send(Server.regulars.list()).closest[0].id
     tab = ann.open_tab("/")
     tab.click(css(".offer:first-child summary"))
@@ -116,7 +116,7 @@ test "nothing that's typed reorders a bookseller's screens" with scenarios, test
   set_time_limit(2m)
   play(() => {
     ending = endings[each(0..5)]
-    (june, _) = open_shop(ending)
+    (june, _) = end_every_text_with(ending)
     tab = june.open_tab("/")
     expect_in_order(tab, "The pick is")
     for (address, button, words) in [
@@ -160,7 +160,7 @@ test "nothing that's typed reorders a bookseller's screens" with scenarios, test
 test "nothing that's typed reorders a refusal" with scenarios {
   play(() => {
     ending = endings[each(0..5)]
-    (june, ann) = open_shop(ending)
+    (june, ann) = end_every_text_with(ending)
     new = Details { title: "New", author: "New" }
     for reply in [
       june.post_call(Server.stock.add(Details { title: "Ada{ending}", author: "A{ending}" })),
