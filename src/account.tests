@@ -1,9 +1,7 @@
 import test_tabs { open_tab }
 import server/scenarios { anonymous, checkpoint }
 import ./helpers/clients { joined, mailed_code, post_join, sign_in_by_form, signed_in }
-import ./helpers/clients { joined, mailed_code, post_join, sign_in_by_form, signed_in }
 import ./main { play }
-import ./helpers/clients { joined, mailed_code, post_join, sign_in_by_form, signed_in }
 
 test "signing in takes the right password, which its owner can change" with scenarios, test_tabs {
   play(() => {

@@ -17,9 +17,6 @@ import ./reading_list
 import ./regulars
 import ./reviews
 import ./shop { Stars }
-import ./helpers/actions {
-  add_books, add_series, first_rating, import_file, joined_with, offered, pick, rate,
-}
 
 const favorites = "emma 5, persuasion 5, piranesi 5"
 

@@ -1,14 +1,10 @@
 import ./for_you { first_screen }
 import ./helpers/sample { add_rows, earthsea_state, state_with }
-import ./helpers/stock_lists { austen_rows, counts, cromwell_rows, earthsea_rows, faulty_rows, list_of }
+import ./helpers/stock_lists {
+  austen_rows, counts, cromwell_rows, earthsea_rows, faulty_rows, list_of,
+}
 import ./import_preview
 import ./state { State }
-import ./helpers/stock_lists {
-  austen_rows, counts, cromwell_rows, earthsea_rows, faulty_rows, list_of,
-}
-import ./helpers/stock_lists {
-  austen_rows, counts, cromwell_rows, earthsea_rows, faulty_rows, list_of,
-}
 
 fn titles_in(shop: Shop, series_id: Str) -> List<Text> {
   shop.books_in(series_id).map(id => Text(shop.book(id).title))

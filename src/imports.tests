@@ -3,16 +3,15 @@ import tasks
 import test_tabs { BrowserTab, css }
 import server/scenarios { TestClient, anonymous, becomes_true, wait }
 import ./catalog
-import ./helpers/actions { add_books, choose, choose_file, edit_book, give_isbns, import_file, pick, rate }
+import ./helpers/actions {
+  add_books, choose, choose_file, edit_book, give_isbns, import_file, pick, rate,
+}
 import ./helpers/clients { invited, joined, signed_in }
 import ./helpers/stock_lists { austen_rows, counts, cromwell_rows, faulty_rows, upload, upload_of }
 import ./main { play }
 import ./ratings
 import ./series
 import ./stock { Details }
-import ./helpers/actions {
-  add_books, choose, choose_file, edit_book, give_isbns, import_file, pick, rate,
-}
 
 // Each book, with its number in its series and its ISBNs.
 fn catalog_of(bookseller: TestClient) -> List<Text> {

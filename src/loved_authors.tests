@@ -10,12 +10,6 @@ import ./helpers/sample {
 import ./helpers/stock_lists { upload_of }
 import ./main { play }
 import ./state { State }
-import ./helpers/sample {
-  add_mark, add_pick, add_rating, add_reader, add_rows, state_with, withdraw,
-}
-import ./helpers/sample {
-  add_mark, add_pick, add_rating, add_reader, add_rows, state_with, withdraw,
-}
 
 // Ann has given three stars to three books, whose authors have no others.
 const unloved_rows = "Ada,Nabokov,Fiction,,,\nKim,Kipling,Fiction,,,\nNana,Zola,Fiction,,,"

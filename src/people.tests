@@ -1,16 +1,12 @@
 import test_tabs { css }
 import server/scenarios { anonymous, checkpoint, kill, start }
 import ./account
-import ./helpers/clients { id_of, invited, joined, mailed_code, name_is_taken, rename_to, signed_in }
+import ./helpers/clients {
+  id_of, invited, joined, mailed_code, name_is_taken, rename_to, signed_in,
+}
 import ./main { play }
 import ./people
 import ./reset
-import ./helpers/clients {
-  id_of, invited, joined, mailed_code, name_is_taken, rename_to, signed_in,
-}
-import ./helpers/clients {
-  id_of, invited, joined, mailed_code, name_is_taken, rename_to, signed_in,
-}
 
 test "an admin invites someone as staff, demotes them, and disables them"
     with scenarios, test_tabs {
