@@ -1,5 +1,6 @@
-// A reader's first screen, which has the books that are recommended to them. promises.stet says
-// what's proved of it.
+// A reader's first screen, which has the books that are recommended to them. Each section's books
+// are chosen elsewhere, by suggestions, staff_picks or loved_authors.stet, and this makes their
+// cards. promises.stet says what's proved of it.
 import server/backend { User }
 import ../share/taste_limits { min_overlap }
 import ./access { Viewer }
@@ -12,6 +13,7 @@ import ./picks { ShelfCard }
 import ./promises
 import ./regulars { CommonBook, Kindred }
 import ./shop { Shop, Stars }
+import ./staff_picks { Choice }
 import ./state { State }
 import ./suggestions { Suggestion, Vote }
 
@@ -64,7 +66,12 @@ fn page_for(shop: Shop, me: Viewer) -> ForYou {
 
   matches = matching.closest(shop, me)
   recommendations = recommended(shop, me, matches)
-  picked: List<PickedOffer> = if recommendations.is_empty() { staff_picks(shop, me) } else { [] }
+  picked: List<PickedOffer> = if recommendations.is_empty() {
+    picked_by_staff(shop, me)
+  } else {
+    []
+  }
+
   above = recommendations.map(it => copy it.offer.book.id) + picked.map(it => copy it.offer.book.id)
   rated_count = matching.own_stars(shop, me).size
   prove if matching.is_newcomer(shop, me) { matches.is_empty() and recommendations.is_empty() }
@@ -77,6 +84,19 @@ fn page_for(shop: Shop, me: Viewer) -> ForYou {
     by_authors: if rated_count < min_overlap { [] } else { by_authors(shop, me, above) },
   }
 }
+
+fn offer(shop: Shop, me: Viewer, book_id: Text) -> Offer {
+  claim succeeds == (shop.books.row(book_id) is not none)
+  claim if succeeds { result.book.id == book_id }
+
+  series = shop.places.get(book_id).map(place => {
+    SeriesPlace { name: shop.series.get(place.series_id)?.name else "", number: place.number }
+  })
+
+  Offer { book: jacket(shop, book_id), series, mark: me.notebook.marks.get(book_id) }
+}
+
+// ## The matches' books
 
 fn recommended(shop: Shop, me: Viewer, matches: [Match]) -> List<Recommendation> {
   proved require every found in matches { matching.is_sound(shop, me, found) }
@@ -137,53 +157,30 @@ fn reason(shop: Shop, me: Viewer, vote: Vote) -> Reason {
   }
 }
 
-fn offer(shop: Shop, me: Viewer, book_id: Text) -> Offer {
-  claim succeeds == (shop.books.row(book_id) is not none)
-  claim if succeeds { result.book.id == book_id }
+// ## Staff picks
 
-  series = shop.places.get(book_id).map(place => {
-    SeriesPlace { name: shop.series.get(place.series_id)?.name else "", number: place.number }
-  })
-
-  Offer { book: jacket(shop, book_id), series, mark: me.notebook.marks.get(book_id) }
-}
-
-// The newest come first. If several picks lead to the same book, it's offered once, with its own
-// note if it has one.
-fn staff_picks(shop: Shop, me: Viewer) -> List<PickedOffer> {
+fn picked_by_staff(shop: Shop, me: Viewer) -> List<PickedOffer> {
   claim if shop.is_valid() { succeeds }
   claim if succeeds { promises.are_the_picks(shop, me, result) }
 
-  var offers = List<PickedOffer>()
-  newest_first = shop.picks.all().to_list().sorted_by(((_, pick)) => -pick.at.ms())
-  prove every id: Text {
-    if shop.picks.row(id) is not none {
-      any row in newest_first { row.0 == id }
-    }
-  }
-
-  for at, (picked_id, _) in newest_first {
-    invariant if shop.has_clear_order() {
-      every done in newest_first[..at] {
-        every id: Text {
-          if stands_in_for(shop, me, id, done.0) {
-            promises.has_offer(offers, id) or (id != done.0 and shop.picks.row(id) is not none)
-          }
-        }
-      }
-    }
-
-    id = next_read.in_place_of(shop, me, picked_id) else continue
-    if (id != picked_id and shop.picks.has(id)) or offers.any(it => it.offer.book.id == id) {
-      continue
-    }
-
-    card = picks.card_for(shop, picked_id) else never
-    offers.push(PickedOffer { offer: offer(shop, me, id), picked: jacket(shop, picked_id), card })
-  }
-
-  offers
+  staff_picks.choices(shop, me).map(choice => picked_offer(shop, me, choice))
 }
+
+fn picked_offer(shop: Shop, me: Viewer, choice: Choice) -> PickedOffer {
+  proved require staff_picks.comes_from_pick(shop, me, choice)
+  claim if shop.is_valid() { succeeds }
+  claim if succeeds {
+    promises.is_true_pick(shop, me, result) and result.offer.book.id == choice.book_id
+  }
+
+  PickedOffer {
+    offer: offer(shop, me, choice.book_id),
+    picked: jacket(shop, choice.picked_id),
+    card: picks.card_for(shop, choice.picked_id) else never,
+  }
+}
+
+// ## More by loved authors
 
 // `above` has the books that are on the screen already.
 fn by_authors(shop: Shop, me: Viewer, above: [Text]) -> List<AuthorOffer> {
