@@ -2,7 +2,7 @@
 // are chosen elsewhere, by suggestions, staff_picks or loved_authors.stet, and this makes their
 // cards. promises.stet says what's proved of it.
 import server/backend { User }
-import ../share/taste_limits { min_overlap }
+import ../share/taste_limits { max_recommendations, min_overlap }
 import ./access { Viewer }
 import ./catalog { Jacket, jacket }
 import ./loved_authors { Lead }
@@ -50,8 +50,6 @@ pub data ForYou {
   picks: List<PickedOffer>,
   by_authors: List<AuthorOffer>,
 }
-
-const max_recommendations = 20
 
 export query page(user: User, db: State) -> ForYou {
   claim if db.shop.is_valid() { succeeds }

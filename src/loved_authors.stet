@@ -1,6 +1,6 @@
 // Finds another book by each of the authors that a reader loved.
 import extra/text_order
-import ../share/taste_limits { loved_stars }
+import ../share/taste_limits { loved_stars, max_by_authors }
 import ./access { Viewer }
 import ./catalog
 import ./look_alike
@@ -14,8 +14,6 @@ pub data Loved { book_id: Text, author_key: Text, stars: Stars }
 // `book_id` is what to recommend. That's `theirs_id`, which is by the author of `loved`, or else an
 // earlier book of its series, which may be by someone else.
 pub data Lead { book_id: Text, theirs_id: Text, loved: Loved }
-
-const max_leads = 6
 
 // `shown` has the books that are on the reader's screen already.
 pub fn leads(shop: Shop, me: Viewer, shown: [Text]) -> List<Lead> {
@@ -57,7 +55,7 @@ pub fn leads(shop: Shop, me: Viewer, shown: [Text]) -> List<Lead> {
       }
     }
 
-    if found.size == max_leads { break }
+    if found.size == max_by_authors { break }
     if authors.has(loved.author_key) { continue }
     authors.add(loved.author_key)
     if take_lead(shop, me, loved, edit taken) is some(lead) { found.push(lead) }

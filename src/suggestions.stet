@@ -1,5 +1,5 @@
 // Turns what a reader's closest matches loved into books to recommend, the best first.
-import ../share/taste_limits { loved_stars }
+import ../share/taste_limits { evidence_size, loved_stars }
 import ./access { Viewer }
 import ./matching { Match, is_true_pair }
 import ./next_read { stands_in_for }
@@ -20,7 +20,6 @@ pub data Vote {
 // The closest match's vote comes first.
 pub data Suggestion { book_id: Text, votes: List<Vote> }
 
-const evidence_size = 3
 const neutral_stars = 3
 
 // `matches` are the reader's closest, in order.
