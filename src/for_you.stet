@@ -97,7 +97,7 @@ fn offer(shop: Shop, me: Viewer, book_id: Text) -> Offer {
 // ## The matches' books
 
 fn recommended(shop: Shop, me: Viewer, matches: [Match]) -> List<Recommendation> {
-  proved require every found in matches { matching.is_sound(shop, me, found) }
+  proved require every found in matches { matching.is_true_match(shop, me, found) }
   claim if shop.is_valid() { succeeds }
   claim if succeeds {
     promises.follow_matches(shop, me, matches.map(found => found.reader_id), result)
@@ -199,7 +199,7 @@ fn by_authors(shop: Shop, me: Viewer, above: [Text]) -> List<AuthorOffer> {
 }
 
 fn author_offer(shop: Shop, me: Viewer, lead: Lead) -> AuthorOffer {
-  proved require loved_authors.is_sound(shop, me, lead)
+  proved require loved_authors.comes_from_loved_author(shop, me, lead)
   claim succeeds and promises.is_by_loved_author(shop, me, result)
   claim if succeeds {
     result.offer.book.id == lead.book_id and result.loved.id == lead.loved.book_id

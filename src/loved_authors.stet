@@ -18,7 +18,10 @@ pub data Lead { book_id: Text, theirs_id: Text, loved: Loved }
 // `shown` has the books that are on the reader's screen already.
 pub fn leads(shop: Shop, me: Viewer, shown: [Text]) -> List<Lead> {
   claim result.size <= 6
-  claim every lead in result { is_sound(shop, me, lead) and not shown.has(lead.book_id) }
+  claim every lead in result {
+    comes_from_loved_author(shop, me, lead) and not shown.has(lead.book_id)
+  }
+
   claim result.all_distinct(it => it.book_id) and result.all_distinct(it => it.loved.author_key)
   claim if shop.has_clear_order() and result.size < 6 {
     every loved_id: Text {
@@ -32,9 +35,9 @@ pub fn leads(shop: Shop, me: Viewer, shown: [Text]) -> List<Lead> {
   var found = List<Lead>(), authors = Set<Text>(), taken = Taken { books: Set.of(shown) }
   all_loved = best_first(shop, me)
   for at, loved in all_loved {
-    invariant found.size <= 6 and taken.is_right(shop, me)
+    invariant found.size <= 6 and taken.skips_no_fit_book(shop, me)
     invariant every lead in found {
-      is_sound(shop, me, lead)
+      comes_from_loved_author(shop, me, lead)
         and not shown.has(lead.book_id)
         and authors.has(lead.loved.author_key)
     }
@@ -65,7 +68,7 @@ pub fn leads(shop: Shop, me: Viewer, shown: [Text]) -> List<Lead> {
 }
 
 fn best_first(shop: Shop, me: Viewer) -> List<Loved> {
-  claim every loved in result { is_true(shop, me, loved) }
+  claim every loved in result { is_as_rated(shop, me, loved) }
   claim every id: Text {
     if is_loved(shop, me, id) {
       any loved in result { loved.book_id == id }
@@ -89,14 +92,16 @@ fn best_first(shop: Shop, me: Viewer) -> List<Loved> {
 type Taken { books: Set<Text>, series: Set<Text> = Set() }
 
 fn take_lead(shop: Shop, me: Viewer, loved: Loved, edit taken: Taken) -> Lead? {
-  proved require is_true(shop, me, loved) and taken.is_right(shop, me)
-  claim taken.is_right(shop, me)
+  proved require is_as_rated(shop, me, loved) and taken.skips_no_fit_book(shop, me)
+  claim taken.skips_no_fit_book(shop, me)
   claim every id: Text {
     taken.books.has(id) == ((old taken).books.has(id) or result?.book_id == id)
   }
 
   claim if result is some(lead) {
-    is_sound(shop, me, lead) and lead.loved == loved and not (old taken).books.has(lead.book_id)
+    comes_from_loved_author(shop, me, lead)
+      and lead.loved == loved
+      and not (old taken).books.has(lead.book_id)
   }
 
   claim if shop.has_clear_order() and result is none {
@@ -107,7 +112,7 @@ fn take_lead(shop: Shop, me: Viewer, loved: Loved, edit taken: Taken) -> Lead? {
 
   theirs = catalog.best_loved_by(shop, loved.author_key)
   for at, theirs_id in theirs {
-    invariant taken.is_right(shop, me) and identical(taken.books, (old taken).books)
+    invariant taken.skips_no_fit_book(shop, me) and identical(taken.books, (old taken).books)
     invariant if shop.has_clear_order() {
       every done in theirs[..at] {
         every id: Text {
@@ -151,14 +156,16 @@ pub spec fn is_loved(shop: Shop, me: Viewer, book_id: Text) -> Bool {
   matching.my_stars(shop, me, book_id) is some(stars) and stars >= 4
 }
 
-spec fn is_true(shop: Shop, me: Viewer, loved: Loved) -> Bool {
+// The reader really gave the book these four or five stars, and this is its author.
+spec fn is_as_rated(shop: Shop, me: Viewer, loved: Loved) -> Bool {
   loved.stars >= 4
     and matching.my_stars(shop, me, loved.book_id) == loved.stars
     and author_of(shop, loved.book_id) == loved.author_key
 }
 
-pub spec fn is_sound(shop: Shop, me: Viewer, lead: Lead) -> Bool {
-  is_true(shop, me, lead.loved)
+// The book may be recommended, and the loved book's author wrote it or a sequel.
+pub spec fn comes_from_loved_author(shop: Shop, me: Viewer, lead: Lead) -> Bool {
+  is_as_rated(shop, me, lead.loved)
     and author_of(shop, lead.theirs_id) == lead.loved.author_key
     and stands_in_for(shop, me, lead.book_id, lead.theirs_id)
 }
@@ -179,7 +186,7 @@ pub spec fn has_nothing_new(shop: Shop, me: Viewer, author: Text, shown: [Text])
 }
 
 // No book that may be recommended is lost by passing over these series.
-spec fn Taken.is_right(self, shop: Shop, me: Viewer) -> Bool {
+spec fn Taken.skips_no_fit_book(self, shop: Shop, me: Viewer) -> Bool {
   if shop.has_clear_order() {
     every id: Text {
       if shop.places.row(id) is some(place)

@@ -70,7 +70,9 @@ fn in_common(shop: Shop, me: Viewer, mine: [(Text, Stars)], reader_id: Str) -> L
 pub fn compare(shop: Shop, me: Viewer, mine: [(Text, Stars)], reader_id: Str) -> Match? {
   proved require lists_own_stars(shop, me, mine)
   claim (result is not none) == is_comparable(shop, me, reader_id)
-  claim if result is some(found) { found.reader_id == reader_id and is_sound(shop, me, found) }
+  claim if result is some(found) {
+    found.reader_id == reader_id and is_true_match(shop, me, found)
+  }
 
   if reader_id == me.id { return none }
   pairs = in_common(shop, me, mine, reader_id)
@@ -85,7 +87,7 @@ pub fn compare(shop: Shop, me: Viewer, mine: [(Text, Stars)], reader_id: Str) ->
 // Returns everyone who can be compared with the viewer, the most alike first.
 pub fn everyone(shop: Shop, me: Viewer) -> List<Match> {
   claim every found in result {
-    is_sound(shop, me, found) and shop.names.row(found.reader_id) is not none
+    is_true_match(shop, me, found) and shop.names.row(found.reader_id) is not none
   }
 
   claim result.all_distinct(found => found.reader_id)
@@ -122,7 +124,7 @@ pub fn everyone(shop: Shop, me: Viewer) -> List<Match> {
 }
 
 pub fn closest(shop: Shop, me: Viewer) -> List<Match> {
-  claim every found in result { is_sound(shop, me, found) }
+  claim every found in result { is_true_match(shop, me, found) }
   claim are_closest(shop, me, result.map(found => found.reader_id))
   claim if is_newcomer(shop, me) { result.is_empty() }
 

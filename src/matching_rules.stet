@@ -58,7 +58,7 @@ pub spec fn is_overlap(shop: Shop, me: Viewer, reader_id: Str, pairs: [Pair]) ->
 }
 
 // A match is someone else, and rests on at least three different books that both have rated.
-pub spec fn is_sound(shop: Shop, me: Viewer, found: Match) -> Bool {
+pub spec fn is_true_match(shop: Shop, me: Viewer, found: Match) -> Bool {
   opaque
 
   found.reader_id != me.id

@@ -15,7 +15,7 @@ import ./taste
 pub data Kindred { key id: Text, name: Text, percent: Int, overlap: Int, favorites: List<Jacket> }
 
 pub fn kindreds(shop: Shop, me: Viewer, matches: [Match]) -> List<Kindred> {
-  proved require every found in matches { matching.is_sound(shop, me, found) }
+  proved require every found in matches { matching.is_true_match(shop, me, found) }
   claim if shop.is_valid() { succeeds }
   claim if succeeds {
     result.map(it => it.id) == matches.map(found => found.reader_id)
@@ -29,7 +29,7 @@ pub fn kindreds(shop: Shop, me: Viewer, matches: [Match]) -> List<Kindred> {
 }
 
 fn kindred(shop: Shop, me: Viewer, found: Match) -> Kindred {
-  proved require matching.is_sound(shop, me, found)
+  proved require matching.is_true_match(shop, me, found)
   claim if shop.is_valid() { succeeds }
   claim if succeeds {
     result.id == found.reader_id and is_true_kindred(shop, me, result)

@@ -24,7 +24,7 @@ const neutral_stars = 3
 
 // `matches` are the reader's closest, in order.
 pub fn from_matches(shop: Shop, me: Viewer, matches: [Match]) -> List<Suggestion> {
-  proved require every found in matches { matching.is_sound(shop, me, found) }
+  proved require every found in matches { matching.is_true_match(shop, me, found) }
   claim every it in result { is_backed(shop, me, it) }
   claim every it in result {
     every vote in it.votes {
@@ -64,7 +64,7 @@ pub fn from_matches(shop: Shop, me: Viewer, matches: [Match]) -> List<Suggestion
 // A match who loved several books of a series has one vote. It's for the very book if they loved
 // that, and otherwise for the one that they rated highest.
 fn votes_of(shop: Shop, me: Viewer, found: Match) -> List<Vote> {
-  proved require matching.is_sound(shop, me, found)
+  proved require matching.is_true_match(shop, me, found)
   claim every vote in result {
     is_honest(shop, me, vote) and vote.reader_id == found.reader_id
   }
@@ -105,7 +105,7 @@ fn one_for_each_book(votes: [Vote]) -> List<Vote> {
 }
 
 fn vote_for(shop: Shop, me: Viewer, found: Match, loved_id: Text) -> Vote? {
-  proved require matching.is_sound(shop, me, found)
+  proved require matching.is_true_match(shop, me, found)
   claim if result is some(vote) {
     is_honest(shop, me, vote) and vote.reader_id == found.reader_id
   }
