@@ -2,8 +2,9 @@
 import ../share/direction { isolated }
 import ./isbn { Isbn }
 import ./look_alike
-import ./shop { Book, Edition, Place, Series, Shop, check_has_room }
+import ./shop { Book, Edition, Place, Series, Shop }
 import ./slug
+import ./stock
 import ./stock_list { NamedPlace, Row, Skip, Skipped, StockList }
 
 // `new_books` has the rows that each added a book. Both lists are in the file's order.
@@ -33,7 +34,7 @@ pub fn add_all(edit shop: Shop, list: StockList) -> Outcome {
     if is_new { new_books.push(row) }
   }
 
-  check_has_room(book_count, shop.books.size() - book_count)
+  stock.check_has_room(book_count, shop.books.size() - book_count)
   new_books.sort_by(it => it.row_number)
   skipped.sort_by(it => it.row_number)
   Outcome { new_books, skipped }

@@ -1,9 +1,9 @@
-// The saved rows that every reader may see. A form shows the message that follows each `where`.
+// The saved rows that every reader may see, and how to look them up. A form shows the message that
+// follows each `where`, and names.stet has the other checks on a name.
 import calls
 import server/store
 import ../share/direction { isolated }
 import ../share/genres { Genre }
-import ../share/import_limits { max_books }
 import ../share/taste_limits { loved_stars }
 import ./isbn { Isbn }
 import ./look_alike
@@ -127,26 +127,6 @@ pub fn Shop.name_of(self, user_id: Str) -> Text { @names.get(user_id) else "" }
 pub fn Shop.book(self, id: Str) -> Book {
   @books.get(id) else fail calls.not_found("That book isn't in the catalog.")
 }
-
-// A catalog that an earlier release let grow past the limit is only refused new books.
-pub fn check_has_room(book_count: Size, new_count: Size) {
-  claim succeeds == (new_count == 0 or book_count + new_count <= 100_000)
-
-  if new_count > 0 and book_count + new_count > max_books {
-    limit = "The catalog can hold up to {max_books.with_commas()} books, counting withdrawn ones."
-    fail calls.invalid(
-      "{limit} It has {book_count.with_commas()}, and this would add {new_count.with_commas()}."
-    )
-  }
-}
-
-expect check_has_room(each(0, 80_000), 20_000) succeeds
-expect check_has_room(each(100_000, 120_000), 0) succeeds
-expect check_has_room(each(100_000, 120_000), 1) fails _
-
-expect check_has_room(80_001, 20_000) fails e
-  and e.message
-    == "The catalog can hold up to 100,000 books, counting withdrawn ones. It has 80,001, and this would add 20,000."
 
 pub fn Shop.is_listed(self, id: Str) -> Bool { @books.get(id)?.is_withdrawn == false }
 

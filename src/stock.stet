@@ -2,12 +2,13 @@
 import calls { Edit }
 import fields
 import server/backend { Staff }
+import ../share/catalog_limits { max_books }
 import ../share/direction { isolated }
 import ../share/genres { Genre }
 import ./isbn { Isbn }
 import ./look_alike
 import ./names
-import ./shop { Author, Blurb, Book, Edition, Shop, Title, check_has_room }
+import ./shop { Author, Blurb, Book, Edition, Shop, Title }
 import ./slug
 import ./state { State }
 
@@ -76,6 +77,27 @@ export mutation set_withdrawn(_: Staff, edit db: State, id: Text, is_withdrawn: 
   if is_withdrawn { db.shop.picks.remove(id) }
   db.shop.books.put(id, Book { ..book, is_withdrawn })
 }
+
+// An import asks this too. A catalog that an earlier release let grow past the limit is only
+// refused new books.
+pub fn check_has_room(book_count: Size, new_count: Size) {
+  claim succeeds == (new_count == 0 or book_count + new_count <= 100_000)
+
+  if new_count > 0 and book_count + new_count > max_books {
+    limit = "The catalog can hold up to {max_books.with_commas()} books, counting withdrawn ones."
+    fail calls.invalid(
+      "{limit} It has {book_count.with_commas()}, and this would add {new_count.with_commas()}."
+    )
+  }
+}
+
+expect check_has_room(each(0, 80_000), 20_000) succeeds
+expect check_has_room(each(100_000, 120_000), 0) succeeds
+expect check_has_room(each(100_000, 120_000), 1) fails _
+
+expect check_has_room(80_001, 20_000) fails e
+  and e.message
+    == "The catalog can hold up to 100,000 books, counting withdrawn ones. It has 80,001, and this would add 20,000."
 
 fn book_from(details: Details) -> Book {
   Book { title: details.title, author: details.author, genre: details.genre, blurb: details.blurb }

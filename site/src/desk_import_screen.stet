@@ -2,9 +2,10 @@
 import calls
 import page { Files }
 import uploads { DropZone, FileButton }
+import ../../share/catalog_limits { max_books }
 import ../../share/direction { isolated }
 import ../../share/genres { Genre, genre_label }
-import ../../share/import_limits { max_books, max_bytes, max_megabytes, max_rows }
+import ../../share/import_limits { max_bytes, max_megabytes, max_rows }
 import ../../src/import_preview { Preview }
 import ../../src/imports
 import ./desk { Desk }
