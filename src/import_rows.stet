@@ -91,21 +91,37 @@ fn start_series(edit shop: Shop, edit ids: NewIds, series: Series) -> Text {
 fn book_meant(shop: Shop, row: Row) -> Text? fails Skip {
   claim if succeeds and result is some(id) { not is_another_book(shop, id, row) }
 
-  (author, title) = row.book.name_key()
-
-  // There are only several if an earlier release let them in.
-  alike = shop.books.all_with_key(it => it.name, (author, title)).to_list()
   if row.isbn is some(number) and shop.editions.get(number) is some(edition) {
     owner = shop.books.get(edition.book_id) else panic("an ISBN's book is in the catalog")
-    (owners_author, owners_title) = owner.name_key()
-    (is_same_author, is_same_title) = (owners_author == author, owners_title == title)
-    if is_same_author and is_same_title { return edition.book_id }
-    if (is_same_author or is_same_title) and alike.is_empty() { return edition.book_id }
-    fail Skip { reason: "Its ISBN belongs to {owner.title_and_author()}." }
+    if is_isbn_mistaken(shop, row.book, owner) {
+      fail Skip { reason: "Its ISBN belongs to {owner.title_and_author()}." }
+    }
+
+    return edition.book_id
   }
 
-  best = try alike.min_by(((_, book)) => {
-    (book.is_withdrawn, book.title != row.book.title or book.author != row.book.author)
+  book_like(shop, row.book)
+}
+
+// A row names `book`, and has the ISBN of `owner`.
+fn is_isbn_mistaken(shop: Shop, book: Book, owner: Book) -> Bool {
+  ((author, title), (owners_author, owners_title)) = (book.name_key(), owner.name_key())
+  match (author == owners_author, title == owners_title) {
+    (true, true) => false
+    (false, false) => true
+
+    // This is taken for another spelling, such as "Emma (Penguin Classics)". But if the catalog has
+    // a book by that name too, the row's name and its ISBN point to two different books.
+    else => shop.books.count_by(it => it.name, (author, title)) > 0
+  }
+}
+
+// This and `series_like` only have a choice if an earlier release let in look-alikes. A listed book
+// comes before a withdrawn one, then the one that's spelled as in the row, and then the first id.
+fn book_like(shop: Shop, book: Book) -> Text? {
+  alike = shop.books.all_with_key(it => it.name, book.name_key()).to_list()
+  best = try alike.min_by(((_, other)) => {
+    (other.is_withdrawn, other.title != book.title or other.author != book.author)
   })
 
   best.0
