@@ -1,13 +1,14 @@
-# Runs the built server, and calls it, for the scripts that import stock lists.
-import contextlib, http.client, json, os, subprocess, time, uuid
+# Runs the built server, and calls it, for the scripts here and in slow/.
+import contextlib, http.client, json, os, signal, subprocess, time, uuid
 
 ROW_COUNT, MAX_BYTES = 20_000, 25_000_000
 PORT, EMAIL, PASSWORD = int(os.environ["PORT"]), "june@example.com", "a-long-password"
 
 
+# Yields an admin's client. It ends in a crash by default, which what was saved has to outlast.
 @contextlib.contextmanager
-def server(folder):
-    settings = dict(os.environ, DATA=folder, ADMIN_EMAIL=EMAIL, ADMIN_PASSWORD=PASSWORD)
+def server(folder, email=EMAIL, stop_with=signal.SIGKILL):
+    settings = dict(os.environ, DATA=folder, ADMIN_EMAIL=email, ADMIN_PASSWORD=PASSWORD)
     with open("server.log", "a") as log:
         process = subprocess.Popen([os.environ["PROGRAM"]], env=settings, stderr=log)
     try:
@@ -16,16 +17,18 @@ def server(folder):
                 http.client.HTTPConnection("127.0.0.1", PORT).connect()
                 break
             time.sleep(0.1)
-        june = Client()
-        june.call("account/sign_in", seconds=60, email=EMAIL, password=PASSWORD)
-        yield june
+        admin = Client()
+        admin.call("account/sign_in", seconds=60, email=email, password=PASSWORD)
+        yield admin
     finally:
-        process.kill()  # What it said was saved has to outlast a crash.
+        process.send_signal(stop_with)
         process.wait()
 
 
 class Client:
-    cookie = ""
+    def __init__(self, cookie=""):
+        self.connection = http.client.HTTPConnection("127.0.0.1", PORT, timeout=120)
+        self.cookie = cookie
 
     def post(self, export, content_type, body, seconds, status=200):
         headers = {
@@ -35,19 +38,19 @@ class Client:
             "idempotency-key": str(uuid.uuid4()),
         }
         start = time.monotonic()
-        connection = http.client.HTTPConnection("127.0.0.1", PORT, timeout=120)
-        connection.request("POST", f"/_calls/{export}", body, headers)
-        reply = connection.getresponse()
+        self.connection.request("POST", f"/_calls/{export}", body, headers)
+        reply = self.connection.getresponse()
         text = reply.read()
         took = time.monotonic() - start
-        if export != "ratings/save":
+        if export not in ["ratings/save", "stock/add"]:  # These are sent by the thousand.
             print(f"{export} took {took:.2f} s")
         assert reply.status == status and took < seconds, (export, reply.status, took, text[:300])
         self.cookie = reply.getheader("set-cookie", self.cookie).split(";")[0]
         return json.loads(text)
 
     def call(self, export, seconds=2, status=200, **arguments):
-        return self.post(export, "application/json", json.dumps(arguments), seconds, status)
+        body = json.dumps(arguments, ensure_ascii=False).encode()
+        return self.post(export, "application/json", body, seconds, status)
 
     def send_file(self, export, text, seconds, status=200, **arguments):
         part = "--edge\r\ncontent-disposition: form-data; name="
