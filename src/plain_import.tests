@@ -1,4 +1,4 @@
-// A slow, plain import, written from the ticket's words, to compare with the real one.
+// A slow, plain import, written from the rules in NOTES.md, to compare with the real one.
 import ./helpers/stock_lists { list_of }
 import ./import_preview
 import ./import_rows
