@@ -7,7 +7,6 @@ import ./access { Viewer }
 import ./catalog { Jacket, jacket }
 import ./loved_authors { Lead }
 import ./matching { Match }
-import ./next_read { stands_in_for }
 import ./notebook { Mark }
 import ./picks { ShelfCard }
 import ./promises
